@@ -1,0 +1,57 @@
+// An automaton, as its maker describes it. Lengths are in millimeters.
+import ./gears { Count, Ratio }
+import ./outline { Outline }
+
+pub type Degrees = Int where 0 <= it < 360
+
+// Crank turns a minute.
+pub type Speed = Int where 1 <= it <= 1000
+
+// The tooth counts of two gears that touch.
+pub data Mesh { driver: Count, driven: Count }
+
+// `meshes` are the pairs of gears between the crank and this shaft.
+pub data Shaft { name: Text, ratio: Ratio, meshes: List<Mesh> }
+
+pub fn Shaft.turns_backward(self) -> Bool { @meshes.size % 2 == 1 }
+
+// A rod rests its tip on top of its cam, and slides in two guides above it.
+pub data Rod {
+  grams: F64,
+  guide_spacing: F64,
+  guide_height: F64,  // from the center of the shaft to the lower guide
+}
+
+pub data Cam {
+  name: Text,
+  shaft: Shaft,
+  outline: Outline,
+  is_flipped: Bool = false,
+  rotation: Degrees = 0,  // how far ahead it's fixed, in the direction that its shaft turns
+  rod: Rod,
+  group: Int,  // Cams that move together have the same number.
+}
+
+pub data Design {
+  cams: List<Cam>,
+  cycle: Count,         // in crank turns
+  speeds: List<Speed>,  // slowest first
+  friction: F64,
+  bounce: F64,  // the share of its speed that a rod keeps when it lands
+  handle_length: F64,
+  max_effort: F64,  // in newtons at the handle
+  max_jump: F64,
+}
+
+// Whether the angles of the outline pass under the rod in decreasing order.
+pub fn Cam.is_reversed(self) -> Bool { @shaft.turns_backward() != @is_flipped }
+
+// The outline in the order that it passes under the rod.
+pub fn Cam.path(self) -> Outline {
+  if @is_reversed() { @outline.mirrored() } else { @outline }
+}
+
+// Converts an angle along `path` to the angle that its maker wrote.
+pub fn Cam.drawn_angle(self, angle: F64) -> F64 {
+  if @is_reversed() { 360.0 - angle } else { angle }
+}

@@ -1,0 +1,247 @@
+// Reads a design file. README.md describes the format.
+import ./design { Cam, Design, Mesh, Rod, Shaft, Speed }
+import ./gears
+import ./lines { Line, Mistake }
+import ./outline { Outline, Point }
+
+const design_keywords = [
+  "friction", "bounce", "speeds", "handle", "max-effort", "max-jump", "gear", "together",
+]
+
+const shape_keywords = ["outline", "snail", "eccentric"]
+const cam_keywords = ["on", "rotation", "flipped", "weight", "guide-spacing", "guide-height"]
+
+const usual_speeds: List<Speed> = [15, 30, 45, 60, 90, 120]
+const usual_guide_clearance = 10.0
+
+// A `cam` line, and the lines that describe that cam.
+data Section { heading: Line, lines: List<Line> }
+
+pub fn parse(text: Str) -> Design {
+  (general, sections) = sort_lines(lines.split(text))
+  shafts = read_shafts(general)
+  var cams = List<Cam>()
+  for section in sections {
+    cam = read_cam(section, shafts, group: cams.size)
+    if cams.any(other => other.name == cam.name) {
+      fail section.heading.mistake("there's already a cam named `{cam.name}`")
+    }
+
+    cams.push(cam)
+  }
+
+  if cams.is_empty() {
+    fail whole_file("there are no cams; begin one with a line like `cam bird`")
+  }
+
+  for line in general {
+    if line.keyword == "together" { read_together(line, edit cams) }
+  }
+
+  Design {
+    cams,
+    cycle: gears.cycle_turns(shafts.map(shaft => shaft.ratio))
+      else fail whole_file("these gears take too many turns to repeat for the cycle to be counted"),
+    speeds: read_speeds(general),
+    friction: lines.find_measure(general, "friction", :friction)
+      else fail whole_file("the wood's friction is missing; add a line like `friction 0.3`"),
+    bounce: lines.find_measure(general, "bounce", :bounce) else 0.3,
+    handle_length: lines.find_measure(general, "handle", :length) else 40.0,
+    max_effort: lines.find_measure(general, "max-effort", :newtons) else 5.0,
+    max_jump: lines.find_measure(general, "max-jump", :length) else 1.0,
+  }
+}
+
+fn whole_file(message: Str) -> Mistake { Mistake { line: none, message } }
+
+// Separates the lines about the whole design from those about each cam.
+fn sort_lines(all: [Line]) -> (List<Line>, List<Section>) {
+  var general = List<Line>(), sections = List<Section>()
+  for line in all {
+    if line.keyword == "cam" {
+      sections.push(Section { heading: line, lines: [] })
+    } else if design_keywords.has(line.keyword) {
+      // An indented `friction` would look as if it were for one cam, so we don't accept it there.
+      if not sections.is_empty() and line.keyword != "together" and line.keyword != "gear" {
+        fail line.mistake("`{line.keyword}` is for the whole design, so put it above the first cam")
+      }
+
+      general.push(line)
+    } else if shape_keywords.has(line.keyword) or cam_keywords.has(line.keyword) {
+      if sections.is_empty() {
+        fail line.mistake("`{line.keyword}` belongs below a `cam` line")
+      }
+
+      sections[sections.size - 1].lines.push(line)
+    } else {
+      known = [
+        design_keywords.join(", "),
+        "cam",
+        shape_keywords.join(", "),
+        cam_keywords.join(", "),
+      ]
+      fail line.mistake("`{line.keyword}` isn't one of: {known.join(", ")}")
+    }
+  }
+
+  (general, sections)
+}
+
+fn read_speeds(general: [Line]) -> List<Speed> {
+  line = lines.find(general, "speeds") else return usual_speeds
+  if line.words.is_empty() { fail line.unlike("speeds 20 40 60") }
+  var speeds = line.words.map(word => Speed(line.whole_number(word, 1, 1000)))
+  speeds.sort()
+  speeds.dedup()
+  speeds
+}
+
+fn read_shafts(general: [Line]) -> List<Shaft> {
+  var shafts: List<Shaft> = [Shaft { name: "crank", ratio: gears.direct, meshes: [] }]
+  for line in general.filter(line => line.keyword == "gear") {
+    [source, driver, "drives", name, driven] =
+      line.words else fail line.unlike("gear crank 12 drives slow 36")
+
+    parent = find_shaft(line, source, shafts)
+    if shafts.any(shaft => shaft.name == name) {
+      fail line.mistake("the shaft `{name}` is already being turned")
+    }
+
+    mesh = Mesh {
+      driver: line.whole_number(driver, 1, Int.max_value()),
+      driven: line.whole_number(driven, 1, Int.max_value()),
+    }
+
+    ratio = parent.ratio.through(mesh.driver, mesh.driven)
+      else fail line.mistake("this gear's ratio is too large to be counted")
+    shafts.push(Shaft { name, ratio, meshes: parent.meshes + [mesh] })
+  }
+
+  shafts
+}
+
+fn find_shaft(line: Line, name: Str, shafts: [Shaft]) -> Shaft {
+  shafts.first_where(shaft => shaft.name == name) else fail line.mistake(
+    "`{name}` isn't one of the shafts: {shafts.map(shaft => shaft.name).join(", ")}"
+  )
+}
+
+fn read_cam(section: Section, shafts: [Shaft], group: Int) -> Cam {
+  [name] = section.heading.words else fail section.heading.unlike("cam bird")
+  if name.chars.any(char => char.is_unsafe_to_print()) {
+    fail section.heading.mistake("this name has a character that can't be printed")
+  }
+
+  shape = read_shape(section)
+  var cam = Cam { name, shaft: shafts[0], outline: shape, rod: read_rod(section, shape), group }
+  if lines.find(section.lines, "on") is some(line) {
+    cam.shaft = find_shaft(line, line.only_word(), shafts)
+  }
+
+  if lines.find(section.lines, "rotation") is some(line) {
+    cam.rotation = line.whole_number(line.only_word(), -360, 360).floor_mod(360)
+  }
+
+  if lines.find(section.lines, "flipped") is some(line) {
+    if not line.words.is_empty() { fail line.unlike("flipped") }
+    cam.is_flipped = true
+  }
+
+  cam
+}
+
+fn Section.lacks(self, example: Str) -> Mistake {
+  @heading.mistake("this cam needs a line like `{example}`")
+}
+
+fn read_rod(section: Section, shape: Outline) -> Rod {
+  var guide_height = shape.highest() + usual_guide_clearance
+  if lines.find(section.lines, "guide-height") is some(line) {
+    guide_height = line.only_measure(:length)
+    if guide_height <= shape.highest() {
+      fail line.mistake(
+        "the cam reaches {shape.highest().round_to(2)} mm, so it would hit this guide"
+      )
+    }
+  }
+
+  Rod {
+    grams: lines.find_measure(section.lines, "weight", :grams) else fail section.lacks("weight 40"),
+    guide_spacing: lines.find_measure(section.lines, "guide-spacing", :length)
+      else fail section.lacks("guide-spacing 50"),
+    guide_height,
+  }
+}
+
+fn read_shape(section: Section) -> Outline {
+  shapes = section.lines.filter(line => shape_keywords.has(line.keyword))
+  line = shapes.first() else fail section.lacks("outline 0:20 180:30")
+  if shapes.all(shape => shape.keyword == "outline") { return read_outline(shapes) }
+  if shapes.size > 1 {
+    fail shapes[1].mistake("this cam already has a shape, on line {line.number}")
+  }
+
+  if line.keyword == "snail" { read_snail(line) } else { read_eccentric(line) }
+}
+
+fn read_outline(outline_lines: [Line]) -> Outline {
+  var points = List<Point>()
+  for line in outline_lines {
+    if line.words.is_empty() { fail line.unlike("outline 0:20 180:30") }
+    for word in line.words {
+      (angle, some(radius)) = word.cut(':') else fail line.unlike("outline 0:20 180:30")
+      point = Point { angle: line.measure(angle, :angle), radius: line.measure(radius, :length) }
+      if points.last() is some(previous) and point.angle < previous.angle {
+        fail line.mistake("`{word}` is out of order; list the angles from small to large")
+      }
+
+      points.push(point)
+    }
+  }
+
+  Outline(points)
+}
+
+fn read_snail(line: Line) -> Outline {
+  if line.words.size is not 2..=3 { fail line.unlike("snail 20 35") }
+  (low, high) = (line.measure(line.words[0], :length), line.measure(line.words[1], :length))
+  if low >= high { fail line.mistake("give the snail's smaller radius first") }
+  ledges = if line.words.get(2) is some(word) { line.whole_number(word, 1, 360) } else { 1 }
+  outline.snail(low, high, ledges)
+}
+
+fn read_eccentric(line: Line) -> Outline {
+  if line.words.size != 2 { fail line.unlike("eccentric 25 8") }
+  (radius, offset) = (line.measure(line.words[0], :length), line.measure(line.words[1], :length))
+  if radius - offset < lines.Measure.length.low {
+    fail line.mistake("the hole would be outside the disc")
+  }
+
+  outline.eccentric(radius, offset)
+}
+
+fn read_together(line: Line, edit cams: List<Cam>) {
+  if line.words.size < 2 { fail line.unlike("together left-wing right-wing") }
+  members = line.words.map(name => {
+    cams.find_where(cam => cam.name == name) else fail line.mistake("there's no cam named `{name}`")
+  })
+
+  for member in members[1..] { join_groups(edit cams, members[0], member) }
+}
+
+fn join_groups(edit cams: List<Cam>, first: Size, second: Size) {
+  require first < cams.size, second < cams.size
+  claim cams.size == (old cams).size and cams[first].group == cams[second].group
+
+  // Cams that an earlier line joined stay together.
+  claim every a in 0..cams.size {
+    every b in 0..cams.size {
+      if (old cams)[a].group == (old cams)[b].group { cams[a].group == cams[b].group }
+    }
+  }
+
+  (kept, dropped) = (cams[first].group, cams[second].group)
+  for edit cam in cams {
+    if cam.group == dropped { cam.group = kept }
+  }
+}

@@ -1,0 +1,93 @@
+const rod = "weight 40\nguide-spacing 50\n"
+const bird = "cam bird\nsnail 20 35\nweight 40\nguide-spacing 50\n"
+
+fn complaint(text: Str) -> Text {
+  _ = parse(text) catch mistake { return "{mistake.line else 0}: {mistake.message}" }
+  "accepted"
+}
+
+test "every kind of line is read" {
+  read = parse("""
+    friction 0.25  # waxed beech
+    bounce 0.1
+    speeds 60 20 60
+    handle 30
+    max-effort 3
+    max-jump 0.5
+    gear crank 12 drives slow 36
+    gear slow 15 drives slower 20
+
+    cam bird
+      on slow
+      outline 0:20 90:22.5
+      outline 180:30
+      flipped
+      rotation -90
+      weight 40
+      guide-spacing 50
+      guide-height 45
+    cam cat
+      eccentric 25 8
+      weight 10
+      guide-spacing 30
+    together bird cat
+    """)
+  expect (read.friction, read.bounce, read.speeds, read.cycle) == (0.25, 0.1, [20, 60], 12)
+  expect (read.handle_length, read.max_effort, read.max_jump) == (30.0, 3.0, 0.5)
+  [first, second] = read.cams else { panic("expected two cams") }
+  expect (first.shaft.name, first.rotation, first.is_reversed()) == ("slow", 270, false)
+  expect first.outline.radius_at(90.0) == 22.5
+  expect first.rod == Rod { grams: 40.0, guide_spacing: 50.0, guide_height: 45.0 }
+  expect (second.shaft.name, second.rod.guide_height, second.group) == ("crank", 43.0, first.group)
+}
+
+test "`together` lines that share a cam make one group" {
+  cams = ["a", "b", "c", "d", "e"].map(name => "cam {name}\nsnail 20 30\n{rod}").join("")
+  read = parse("friction 0.3\n{cams}together a b\ntogether d c\ntogether c b")
+  expect read.cams.map(cam => cam.group) == [3, 3, 3, 3, 4]
+}
+
+test "a file from Windows is read" {
+  expect complaint("\u{feff}friction 0.3\n{bird}".replace("\n", "\r\n")) == "accepted"
+}
+
+test "mistakes about the whole design" {
+  expect complaint("") == "0: there are no cams; begin one with a line like `cam bird`"
+  expect complaint(bird) == "0: the wood's friction is missing; add a line like `friction 0.3`"
+  expect complaint("friction nan\n{bird}") == "1: `nan` should be a number from 0 to 2"
+  expect complaint("friction 0\nfriction 1\n{bird}") == "2: `friction` was already given on line 1"
+  expect complaint("speeds 0\n{bird}") == "1: `0` should be a whole number from 1 to 1000"
+  expect complaint("fiction 0.3").starts_with("1: `fiction` isn't one of: friction, bounce,")
+  expect complaint("weight 3") == "1: `weight` belongs below a `cam` line"
+  expect complaint("{bird}friction 0.3")
+    == "5: `friction` is for the whole design, so put it above the first cam"
+  expect complaint("{bird}{bird}") == "5: there's already a cam named `bird`"
+  expect complaint("{bird}together bird cat") == "5: there's no cam named `cat`"
+}
+
+test "mistakes about gears" {
+  expect complaint("gear crank 12") == "1: write this like `gear crank 12 drives slow 36`"
+  expect complaint("gear a 1 drives b 2") == "1: `a` isn't one of the shafts: crank"
+  expect complaint("gear crank 1 drives crank 2") == "1: the shaft `crank` is already being turned"
+  expect complaint("gear crank 0 drives a 2") == "1: `0` should be a whole number of at least 1"
+  expect complaint("gear crank 1 drives a 9999999999\ngear a 1 drives b 9999999999")
+    == "2: this gear's ratio is too large to be counted"
+  expect complaint("gear crank 1 drives a 9999999999\ngear crank 1 drives b 9999999998\n{bird}")
+    == "0: these gears take too many turns to repeat for the cycle to be counted"
+}
+
+test "mistakes about a cam" {
+  expect complaint("cam a\n{rod}") == "1: this cam needs a line like `outline 0:20 180:30`"
+  expect complaint("cam a\nsnail 20 30") == "1: this cam needs a line like `weight 40`"
+  expect complaint("cam a\noutline 90:20 45:30")
+    == "2: `45:30` is out of order; list the angles from small to large"
+  expect complaint("cam a\noutline 0:0")
+    == "2: `0` should be a length in millimeters from 0.01 to 10000"
+  expect complaint("cam a\neccentric 8 25") == "2: the hole would be outside the disc"
+  expect complaint("cam a\nsnail 30 20") == "2: give the snail's smaller radius first"
+  expect complaint("{bird}outline 0:20") == "5: this cam already has a shape, on line 2"
+  expect complaint("{bird}guide-height 35")
+    == "5: the cam reaches 35 mm, so it would hit this guide"
+  expect complaint("{bird}on back") == "5: `back` isn't one of the shafts: crank"
+  expect complaint("cam \u{1b}[2J") == "1: this name has a character that can't be printed"
+}
