@@ -1,0 +1,99 @@
+// These compare the steps with answers that can be worked out on paper.
+import math { tau }
+import ./samples { cam_lines, design_of }
+
+data Sample { seconds: F64, height: F64, surface: F64, torque: F64, jump: F64, rebound: F64 }
+
+// Turns one cam from 0 degrees, for two turns.
+fn ride(settings: Str, shape: Str, speed: F64, steps_per_turn: Int = 3600) -> List<Sample> {
+  sample = design_of("{settings}\n{cam_lines("a", shape)}")
+  step = 60.0 / speed / F64(steps_per_turn)
+  var follower = Follower(sample.cams[0], sample, speed * tau / 60.0, 0.0), samples = List<Sample>()
+  for count in 1..=2 * steps_per_turn {
+    torque = follower.step(F64(count % steps_per_turn) * 360.0 / F64(steps_per_turn), step)
+    samples.push(Sample {
+      seconds: F64(count) * step,
+      height: follower.height,
+      surface: follower.surface,
+      torque,
+      jump: follower.jump()?.height else 0.0,
+      rebound: follower.rebound(),
+    })
+  }
+
+  samples
+}
+
+fn most(samples: [Sample], measure: fn(Sample) -> F64) -> F64 {
+  samples.map(measure).max() else 0.0
+}
+
+const ledge = "outline 0:40 90:40 90:20 180:20"
+
+test "a rod falls freely off a ledge" {
+  falling = ride("friction 0.3", ledge, 60.0).filter(sample => 0.251 < sample.seconds < 0.31)
+  for sample in falling {
+    expect sample.height.is_near(40.0 - 0.5 * gravity * (sample.seconds - 0.25).powi(2), 0.2)
+    expect sample.torque == 0.0
+  }
+}
+
+test "it bounces by the square of its bounce, and that isn't a jump" {
+  samples = ride("friction 0.3\nbounce 0.5", ledge, 15.0, each(2000, 20_000))
+  after_landing = samples.filter(sample => 1.07 < sample.seconds < 1.9)
+  expect most(after_landing, sample => sample.height).is_near(25.0, 0.02)
+  expect most(samples, sample => sample.rebound).is_near(5.0, 0.001)
+  expect most(samples, sample => sample.jump) < 0.1
+  expect after_landing.last()?.height == 20.0
+}
+
+test "a rod that's rising at a ledge overshoots by its speed squared over 2g" {
+  samples = ride("friction 0.3", "outline 0:20 90:20 180:40 180:20", 120.0)
+  expect most(samples, sample => sample.jump).is_near(160.0 * 160.0 / (2.0 * gravity), 0.06)
+}
+
+test "a rod leaves an eccentric when the cam falls away faster than gravity" {
+  // The top of this disc falls away at 8 * (1 + 8 / 100) mm for each radian squared.
+  critical = (gravity / 8.64).sqrt() * 60.0 / tau
+  expect most(ride("friction 0.1", "eccentric 100 8", critical * 0.95), sample => sample.jump)
+    < 0.01
+  expect most(ride("friction 0.1", "eccentric 100 8", critical * 1.1), sample => sample.jump) > 0.1
+}
+
+test "with no friction, the work done on a climb is the weight times the lift" {
+  climb = ride("friction 0", "snail 20 35", 10.0).last_items(3600)
+  work = climb.sum(sample => sample.torque) * tau / 3600.0
+  expect work.is_near(0.05 * gravity / 1000.0 * 15.0, 0.04)
+}
+
+test "a round cam needs only its friction times its radius" {
+  for sample in ride("friction 0.3", "outline 0:20", 30.0) {
+    expect sample.torque.is_near(0.05 * gravity / 1000.0 * 0.3 * 20.0, 1e-9)
+  }
+}
+
+test "the guides' friction adds to a climb" {
+  // Halfway up: the radius is 30, the edge slopes at 12 degrees, and the tip is 20 below the guide.
+  torque = ride("friction 0.3", "outline 0:20 180:40", 10.0)[899].torque
+  tilt = (20.0 / (tau / 2.0) / 30.0).atan() + (0.3).atan()
+  force = 0.05 * gravity / 1000.0 / (tilt.cos() - 0.3 * (1.0 + 2.0 * 20.0 / 50.0) * tilt.sin())
+  expect torque.is_near(force * tilt.sin() * 30.0, 1e-6)
+}
+
+type Radius = Int where 20 <= it <= 30
+type Pace = Int where 20 <= it <= 1000
+
+test "on any cam, a rod stays on or above it, and the torque is a number" (
+  corners: [(Radius, Bool); 4],
+  speed: Pace,
+) {
+  var shape = "outline"
+  for i, (radius, has_ledge) in corners {
+    shape.add(" {i * 90}:{radius}")
+    if has_ledge { shape.add(" {i * 90}:20") }
+  }
+
+  for sample in ride("friction 0.3\nbounce 0.9", shape, F64(speed), 1500) {
+    expect sample.height >= sample.surface and sample.torque.is_finite()
+  }
+}
