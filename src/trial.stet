@@ -1,0 +1,213 @@
+// Turns the crank steadily through the whole cycle, and records what the rods and the handle do.
+import math { pi, tau }
+import ./design { Cam, Design, Shaft, Speed }
+import ./follower { Follower, Jump }
+import ./guides
+
+// A tick is half a degree of the crank. It takes one or more steps.
+pub const ticks_per_turn = 720
+
+// A hand feels the effort over about 5 degrees, since the play in the gears and the wrist spreads a
+// knock. Without this, a knock's force would depend on the length of a step.
+pub const felt_ticks = 10
+
+// The crank turns that charts show, counted from 1.
+pub data Turns { first: Int, last: Int } where 1 <= first <= last
+
+pub fn Turns.count(self) -> Int { @last - @first + 1 }
+
+// The least and the most of something, in one column of a chart.
+pub data Span { low: F64, high: F64 }
+
+// A trace has this many columns however many turns it shows, so a long cycle needs no more memory.
+pub const trace_columns = ticks_per_turn
+
+pub data RodRecord {
+  cam: Int,  // its position in the design's cams
+  worst_jump: Jump = Jump { height: 0.0, left_at: 0.0 },
+  highest_bounce: F64 = 0.0,
+  heights: List<Span> = [],
+  effort_by_degree: List<F64> = [],  // the average at the handle, for each degree of the cam's path
+}
+
+// Efforts are in newtons at the handle.
+pub data Peak { effort: F64, tick: Int, heaviest_cam: Int }
+
+pub data Run {
+  speed: Speed,
+  rods: List<RodRecord>,
+  peak: Peak?,  // none if every rod jams
+  efforts: List<Span>,
+  ticks: Int,
+  hard_ticks: Int,
+}
+
+// Enough that no cam turns over half a degree in a step, and no step is too long for a bounce.
+fn steps_per_tick(design: Design, speed: Speed) -> Int {
+  tick_seconds = 60.0 / F64(speed * ticks_per_turn)
+  var steps = (tick_seconds / follower.longest_step).ceil().to_int() else panic("a tick is short")
+  for cam in design.cams {
+    steps = max(steps, cam.shaft.ratio.shaft_turns.ceil_div(cam.shaft.ratio.crank_turns))
+  }
+
+  steps
+}
+
+// How many steps each rod takes at all the speeds. A design can only be run if this isn't none.
+pub fn total_steps(design: Design) -> Int? {
+  ticks = try design.cycle.checked_mul(ticks_per_turn)
+  var total = 0
+  for speed in design.speeds {
+    total = try total.checked_add(try ticks.checked_mul(steps_per_tick(design, speed)))
+  }
+
+  total
+}
+
+// What sliding teeth lose: the crank has to give this many times the work that reaches the shaft.
+fn gear_drag(shaft: Shaft, friction: F64) -> F64 {
+  var drag = 1.0
+  for mesh in shaft.meshes {
+    drag *= 1.0 + friction * pi * (1.0 / F64(mesh.driver) + 1.0 / F64(mesh.driven))
+  }
+
+  drag
+}
+
+// How far a cam has turned, as the fraction `position / full`. It's counted in whole numbers, so it
+// doesn't drift however long the cycle is.
+data Phase { position: Int, advance: Int, full: Int, rotation: F64 }
+
+// The cam's phase `turns_before` crank turns before the cycle starts.
+fn Phase.new(cam: Cam, steps_per_turn: Int, turns_before: Int) -> Phase {
+  ratio = cam.shaft.ratio
+  behind = Int(i128(turns_before) * ratio.shaft_turns % ratio.crank_turns)
+  Phase {
+    position: (-behind).floor_mod(ratio.crank_turns) * steps_per_turn,
+    advance: ratio.shaft_turns,
+    full: ratio.crank_turns * steps_per_turn,
+    rotation: F64(cam.rotation),
+  }
+}
+
+fn Phase.step(edit self) {
+  left = @full - @position
+  @position = if @advance < left { @position + @advance } else { @advance - left }
+}
+
+fn Phase.degrees(self) -> F64 {
+  degrees = F64(@position) * 360.0 / F64(@full) + @rotation
+  if degrees < 360.0 { degrees } else { degrees - 360.0 }
+}
+
+// One cam and its rod, during a run.
+data Station {
+  follower: Follower,
+  phase: Phase,
+  effort_per_torque: F64,
+  gear_drag: F64,
+  recent_efforts: [F64; felt_ticks] = [0.0; felt_ticks],
+  visits_by_degree: List<Int> = List.filled(360, 0),
+  record: RodRecord,
+}
+
+fn Station.new(design: Design, index: Int, speed: Speed, steps: Int, turns_before: Int) -> Station {
+  cam = design.cams[index]
+  gearing = F64(cam.shaft.ratio.shaft_turns) / F64(cam.shaft.ratio.crank_turns)
+  phase = Phase(cam, steps * ticks_per_turn, turns_before)
+  Station {
+    follower: Follower(cam, design, F64(speed) * gearing * tau / 60.0, phase.degrees()),
+    phase,
+    effort_per_torque: gearing / design.handle_length,
+    gear_drag: gear_drag(cam.shaft, design.friction),
+    record: RodRecord { cam: index, effort_by_degree: List.filled(360, 0.0) },
+  }
+}
+
+// A tick below 0 is part of the run-up, and isn't recorded.
+fn Station.tick(edit self, tick: Int, steps: Int, seconds: F64, column: Int?) {
+  var total = 0.0
+  for _ in 0..steps {
+    @phase.step()
+    degrees = @phase.degrees()
+    ideal = @follower.step(degrees, seconds) * @effort_per_torque
+    effort = if ideal > 0.0 { ideal * @gear_drag } else { ideal / @gear_drag }
+    total += effort
+    if tick >= 0 { @record_step(degrees, effort, column) }
+  }
+
+  @recent_efforts[tick.floor_mod(felt_ticks)] = total / F64(steps)
+}
+
+fn Station.record_step(edit self, degrees: F64, effort: F64, column: Int?) {
+  if @follower.jump() is some(jump) and jump.height > @record.worst_jump.height {
+    @record.worst_jump = jump
+  }
+
+  @record.highest_bounce = max(@record.highest_bounce, @follower.rebound())
+  degree = degrees.to_int(0, 359) else panic("a phase is less than a turn")
+  @record.effort_by_degree[degree] += effort
+  @visits_by_degree[degree] += 1
+  if column is some(at) { add_to_trace(edit @record.heights, at, @follower.height) }
+}
+
+fn Station.felt_effort(self) -> F64 { @recent_efforts.sum() / F64(felt_ticks) }
+
+fn Station.finish(self) -> RodRecord {
+  averages = List.filled_by(360, at => @record.effort_by_degree[at] / F64(@visits_by_degree[at]))
+  RodRecord { ..@record, effort_by_degree: averages }
+}
+
+// Columns have to be filled in order.
+fn add_to_trace(edit trace: List<Span>, column: Int, value: F64) {
+  if column == trace.size { return trace.push(Span { low: value, high: value }) }
+  trace[column] = Span { low: min(trace[column].low, value), high: max(trace[column].high, value) }
+}
+
+fn Turns.column_of(self, tick: Int) -> Int? {
+  since = tick - (@first - 1) * ticks_per_turn
+  if 0 <= since < @count() * ticks_per_turn { since / @count() } else { none }
+}
+
+// Every cam makes a whole turn before the cycle, so that its rod is already moving as it will.
+fn run_up_turns(design: Design) -> Int {
+  turns = design.cams.map(cam => cam.shaft.ratio.crank_turns.ceil_div(cam.shaft.ratio.shaft_turns))
+  turns.max() else panic("a design has cams")
+}
+
+// A rod that jams is lifted out, so that one run shows what's wrong with the others too.
+pub fn run(design: Design, speed: Speed, shown: Turns) -> Run {
+  claim result.speed == speed and result.ticks == design.cycle * ticks_per_turn
+
+  steps = steps_per_tick(design, speed)
+  seconds = 60.0 / F64(speed) / F64(steps * ticks_per_turn)
+  run_up = run_up_turns(design)
+  var stations = List<Station>()
+  for index, cam in design.cams {
+    if guides.jams_of(cam, design.friction).is_empty() {
+      stations.push(Station(design, index, speed, steps, run_up))
+    }
+  }
+
+  for tick in -run_up * ticks_per_turn..0 {
+    for edit station in stations { station.tick(tick, steps, seconds, none) }
+  }
+
+  var peak: Peak? = none, efforts = List<Span>(), ticks = 0, hard_ticks = 0
+  for tick in 0..design.cycle * ticks_per_turn {
+    column = shown.column_of(tick)
+    for edit station in stations { station.tick(tick, steps, seconds, column) }
+    effort = stations.sum(station => station.felt_effort())
+    if effort > (peak?.effort else -F64.infinity()) { peak = peak_at(stations, effort, tick) }
+    if effort > design.max_effort { hard_ticks += 1 }
+    if column is some(at) { add_to_trace(edit efforts, at, effort) }
+    ticks += 1
+  }
+
+  Run { speed, rods: stations.map(station => station.finish()), peak, efforts, ticks, hard_ticks }
+}
+
+fn peak_at(stations: [Station], effort: F64, tick: Int) -> Peak? {
+  heaviest = try stations.max_by(station => station.felt_effort())
+  Peak { effort, tick, heaviest_cam: heaviest.record.cam }
+}
