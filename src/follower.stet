@@ -1,7 +1,7 @@
 // One rod on its cam, moved a step at a time. Lengths are in millimeters, and times in seconds.
 import ./design { Cam, Design, Rod }
 import ./guides
-import ./outline { Stretch }
+import ./outline { Point, Stretch }
 
 pub const gravity = 9806.65
 
@@ -10,6 +10,9 @@ pub const longest_step = 0.002
 
 // A slower rebound than this, which would rise 0.05 mm, leaves the rod resting on the cam.
 const settling_speed = 30.0
+
+// A smaller gap than this is a rounding error, and not a fall that the rod could bounce from.
+const touching_gap = 1e-9
 
 // What explains a rod's being in the air.
 data Flight {
@@ -54,62 +57,68 @@ pub fn Follower.new(cam: Cam, design: Design, radians_per_second: F64, angle: F6
 }
 
 // Turns the cam on to `angle`, which is less than 360 and takes `seconds` to reach. Returns the
-// torque that this needed from the cam's shaft, in newton millimeters.
+// average torque that this needed from the cam's shaft, in newton millimeters.
 pub fn Follower.step(edit self, angle: F64, seconds: F64) -> F64 {
+  // The step is split at each corner, so that the rod leaves a ledge at its very edge.
+  var impulse = 0.0, remaining = seconds, must_wrap = angle < @angle
+  while must_wrap or angle >= @stretches[@index].end.angle {
+    corner = @stretches[@index].end
+    elapsed = (corner.angle - @angle).to_radians() / @radians_per_second
+    impulse += @slide(corner, elapsed)
+    remaining -= elapsed
+    @index += 1
+    if @index == @stretches.size { (@index, @angle, must_wrap) = (0, 0.0, false) }
+  }
+
+  if angle > @angle {
+    impulse += @slide(
+      Point { angle, radius: @stretches[@index].radius_at(angle) },
+      max(remaining, 0.0),
+    )
+  }
+
+  impulse / seconds
+}
+
+// Turns the cam along one stretch, until `to` is under the rod. Returns the torque that this
+// needed, multiplied by the time that it acted for.
+fn Follower.slide(edit self, to: Point, seconds: F64) -> F64 {
   // The cam can only push, so a rod never falls faster than it would by itself.
   claim not (@height < fallen(old @height, old @velocity, seconds))
 
-  left_at = @angle
-  ledge_top = @turn_to(angle)
   stretch = @stretches[@index]
-  surface = stretch.radius_at(angle)
+  flight = @flight else Flight { left_at: @angle }
+  ledge_top = if stretch.is_ledge() { stretch.start.radius } else { 0.0 }
+  was_clear = @height - @surface > touching_gap
   free_height = fallen(@height, @velocity, seconds)
   free_velocity = @velocity - gravity * seconds
-  if free_height > surface {
-    flight = @flight else Flight { left_at }
+  (@angle, @surface) = (to.angle, to.radius)
+  if free_height > to.radius {
     @flight = Flight { ..flight, ledge_top: max(flight.ledge_top, ledge_top) }
-    (@surface, @height, @velocity) = (surface, free_height, free_velocity)
+    (@height, @velocity) = (free_height, free_velocity)
     return 0.0
   }
 
+  (@height, @flight) = (to.radius, none)
+  if stretch.is_vertical() { return 0.0 }  // This ledge is too small to leave.
+
   slope = stretch.slope()
   surface_velocity = slope * @radians_per_second
-  hop = if @flight is none {
-    none
-  } else {
-    hop_after(surface_velocity - free_velocity, surface - free_height, @bounce, seconds)
+  closing = surface_velocity - free_velocity
+  @velocity = max(surface_velocity, free_velocity)
+  if was_clear and hop_after(closing, to.radius - free_height, @bounce) is some(hop) {
+    @height = max(to.radius, to.radius + hop.gap)
+    @velocity = surface_velocity + hop.velocity
+    @flight = Flight { left_at: to.angle, rebound: hop.peak, ledge_top }
   }
 
-  (@surface, @height, @velocity, @flight) =
-    (surface, surface, max(surface_velocity, free_velocity), none)
-  if hop is some(made) {
-    @height = max(surface, surface + made.gap)
-    @velocity = surface_velocity + made.velocity
-    @flight = Flight { left_at: angle, rebound: made.peak, ledge_top }
-  }
-
-  newtons = @rod.grams * 1e-6 * (@velocity - free_velocity) / seconds
-  push = guides.push(@rod, @friction, surface, slope)
-  newtons * push.sideways / push.upward * surface
+  newton_seconds = @rod.grams * 1e-6 * (@velocity - free_velocity)
+  push = guides.push(@rod, @friction, to.radius, slope)
+  newton_seconds * push.sideways / push.upward * to.radius
 }
 
 fn fallen(height: F64, velocity: F64, seconds: F64) -> F64 {
   height + (velocity - 0.5 * gravity * seconds) * seconds
-}
-
-// Returns the top of the highest ledge on the way, or 0 if there's none.
-fn Follower.turn_to(edit self, angle: F64) -> F64 {
-  var top = 0.0, must_wrap = angle < @angle
-  loop {
-    stretch = @stretches[@index]
-    if stretch.is_ledge() { top = max(top, stretch.start.radius) }
-    if not must_wrap and angle < stretch.end.angle { break }
-    @index += 1
-    if @index == @stretches.size { (@index, must_wrap) = (0, false) }
-  }
-
-  @angle = angle
-  top
 }
 
 // A bounce at the end of the step in which it began, measured from the cam's surface.
@@ -117,14 +126,13 @@ data Hop { gap: F64, velocity: F64, peak: F64 }
 
 // A free fall would have ended the step `depth` inside the cam, and closing at `closing`. From
 // those we work back to the instant that it landed. Returns none if the rod settles.
-fn hop_after(closing: F64, depth: F64, bounce: F64, seconds: F64) -> Hop? {
+fn hop_after(closing: F64, depth: F64, bounce: F64) -> Hop? {
   if closing <= 0.0 { return none }
   impact = max(closing * closing - 2.0 * gravity * depth, 0.0).sqrt()
   rebound = bounce * impact
   if rebound < settling_speed { return none }
 
-  // The depth can seem to need longer than the step, if the slope changed during it.
-  since = min((closing - impact) / gravity, seconds)
+  since = (closing - impact) / gravity
   Hop {
     gap: fallen(0.0, rebound, since),
     velocity: rebound - gravity * since,

@@ -33,7 +33,7 @@ const ledge = "outline 0:40 90:40 90:20 180:20"
 test "a rod falls freely off a ledge" {
   falling = ride("friction 0.3", ledge, 60.0).filter(sample => 0.251 < sample.seconds < 0.31)
   for sample in falling {
-    expect sample.height.is_near(40.0 - 0.5 * gravity * (sample.seconds - 0.25).powi(2), 0.2)
+    expect sample.height.is_near(40.0 - 0.5 * gravity * (sample.seconds - 0.25).powi(2), 1e-6)
     expect sample.torque == 0.0
   }
 }
@@ -43,13 +43,14 @@ test "it bounces by the square of its bounce, and that isn't a jump" {
   after_landing = samples.filter(sample => 1.07 < sample.seconds < 1.9)
   expect most(after_landing, sample => sample.height).is_near(25.0, 0.02)
   expect most(samples, sample => sample.rebound).is_near(5.0, 0.001)
-  expect most(samples, sample => sample.jump) < 0.1
+  expect most(after_landing, sample => sample.jump) < 1e-6
+  expect most(samples, sample => sample.jump) < 0.006  // The top of the climb tosses it 0.005 mm.
   expect after_landing.last()?.height == 20.0
 }
 
 test "a rod that's rising at a ledge overshoots by its speed squared over 2g" {
-  samples = ride("friction 0.3", "outline 0:20 90:20 180:40 180:20", 120.0)
-  expect most(samples, sample => sample.jump).is_near(160.0 * 160.0 / (2.0 * gravity), 0.06)
+  samples = ride("friction 0.3", "outline 0:20 90:20 180:40 180:20", 120.0, each(720, 721, 3600))
+  expect most(samples, sample => sample.jump).is_near(160.0 * 160.0 / (2.0 * gravity), 0.003)
 }
 
 test "a rod leaves an eccentric when the cam falls away faster than gravity" {
