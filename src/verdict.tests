@@ -1,0 +1,41 @@
+import ./samples { cam_lines, design_of }
+import ./trial { Peak }
+
+fn recommended(text: Str) -> Speed? {
+  judge(design_of("friction 0.3\n{text}"), Turns { first: 1, last: 1 }).recommended
+}
+
+// This rod rises at 4/3 mm a second for each turn a minute, so it overshoots by 1 mm at 105.
+const flick = "outline 0:30 90:30 180:50 180:30"
+
+expect recommended(cam_lines("a", "eccentric 25 5")) == 120
+expect recommended("speeds 60 100 110\n{cam_lines("a", flick)}") == 100
+expect recommended("speeds 60 100 110\nmax-jump 2\n{cam_lines("a", flick)}") == 110
+expect recommended("speeds 110\n{cam_lines("a", flick)}") is none
+expect recommended(cam_lines("a", "eccentric 25 5", grams: 5000)) is none
+
+test "one rod that jams rules out every speed" {
+  good = cam_lines("good", "eccentric 25 5")
+  wall = cam_lines("bad", "outline 0:20 100:20 100.001:20.01")
+  expect recommended(each(good + wall, wall + good, wall)) is none
+}
+
+test "guides that are too close together jam a cam that otherwise works" {
+  cam = "cam a\noutline 0:20 60:30 200:30\nweight 20\n"
+  expect recommended("speeds 15\n{cam}guide-spacing 60") == 15
+  expect recommended("speeds 15\n{cam}guide-spacing 10") is none
+}
+
+test "a fast speed that works isn't recommended if a slower one doesn't" {
+  sample = design_of("friction 0.3\n{cam_lines("a", "outline 0:20")}")
+  runs = [(10, 1.0), (20, 9.0), (30, 1.0)].map(((speed, effort)) => Run {
+    speed,
+    rods: [],
+    peak: Peak { effort, tick: 0, heaviest_cam: 0 },
+    efforts: [],
+    ticks: 720,
+    hard_ticks: 0,
+  })
+
+  expect fastest_safe(runs, sample) == 10
+}
