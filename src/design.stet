@@ -55,3 +55,8 @@ pub fn Cam.path(self) -> Outline {
 pub fn Cam.drawn_angle(self, angle: F64) -> F64 {
   if @is_reversed() { 360.0 - angle } else { angle }
 }
+
+// How many turns a cam makes in the cycle.
+pub fn Design.turns_of(self, cam: Cam) -> Int {
+  @cycle / cam.shaft.ratio.crank_turns * cam.shaft.ratio.shaft_turns
+}

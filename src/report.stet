@@ -1,0 +1,164 @@
+// Puts a verdict into words.
+import unicode
+import ./design { Cam, Design }
+import ./guides { Jam }
+import ./trial { Run }
+import ./verdict { Verdict }
+
+// Wood's friction changes with damp and wear, so we warn of a rod that this much more would jam.
+const friction_margin = 1.25
+
+pub fn text(design: Design, outcome: Verdict) -> Text {
+  sections = [
+    cycle(design),
+    jams(design),
+    near_jams(design),
+    speeds(design, outcome),
+    troubles(design, outcome),
+    bounces(design, outcome.main_run()),
+    "{recommendation(outcome)}\n",
+  ]
+  sections.filter(section => not section.is_empty()).join("\n")
+}
+
+// A heading and its indented lines, or nothing if there are no lines.
+fn section(heading: Str, lines: [Text]) -> Text {
+  if lines.is_empty() { return "" }
+  "{heading}\n{lines.map(line => "  {line}\n").join("")}"
+}
+
+pub fn newtons(effort: F64) -> Text { "{effort.to_fixed(2)} N" }
+
+fn millimeters(length: F64) -> Text { "{length.to_fixed(1)} mm" }
+
+fn cycle(design: Design) -> Text {
+  lines = design.cams.map(cam => {
+    turns = design.turns_of(cam).with_noun("turn", "turns")
+    "{cam.name} makes {turns}{if cam.shaft.turns_backward() { ", backward" } else { "" }}"
+  })
+
+  section("The full cycle is {design.cycle.with_noun("turn", "turns")} of the crank.", lines)
+}
+
+// Lists where some jams are, by the angles that the cam's maker wrote.
+fn places(cam: Cam, found: [Jam]) -> Text {
+  ranges = found.map(jam => {
+    (from, to) = (cam.drawn_angle(jam.from).round_to(3), cam.drawn_angle(jam.to).round_to(3))
+    (min(from, to), max(from, to))
+  })
+
+  phrases = ranges.sorted_by(range => range.0).map(((from, to)) => {
+    if from == to { "at {from}°" } else { "from {from}° to {to}°" }
+  })
+
+  "{phrases.join(", ")} on its outline"
+}
+
+fn is_free_when_flipped(cam: Cam, friction: F64) -> Bool {
+  guides.jams_of(Cam { ..cam, is_flipped: not cam.is_flipped }, friction).is_empty()
+}
+
+fn advice(cam: Cam, jam: Jam, friction: F64) -> Text {
+  match jam.remedy {
+    :wider_guides(spacing) =>
+      "It binds in its guides. Space them well over {spacing.ceil()} mm apart, or ease the climb."
+    :gentler_climb => "The climb is too steep for any guides. Make it gentler."
+    :no_wall if is_free_when_flipped(cam, friction) =>
+      "It runs into a ledge from the wrong side. Flip the cam over."
+    :no_wall => "It runs into a wall. Make that a slope."
+  }
+}
+
+fn jams(design: Design) -> Text {
+  var lines = List<Text>()
+  for cam in design.cams {
+    found = guides.jams_of(cam, design.friction)
+    for cure, alike in found.group_by(jam => advice(cam, jam, design.friction)) {
+      lines.push("{cam.name} jams {places(cam, alike)}.")
+      lines.push("  {cure}")
+    }
+  }
+
+  section("Jams", lines)
+}
+
+fn near_jams(design: Design) -> Text {
+  friction = design.friction * friction_margin
+  var lines = List<Text>()
+  for cam in design.cams.filter(cam => guides.jams_of(cam, design.friction).is_empty()) {
+    found = guides.jams_of(cam, friction)
+    if not found.is_empty() { lines.push("{cam.name} would jam {places(cam, found)}.") }
+  }
+
+  section("Close to jamming, if damp or wear raises the friction to {friction.round_to(3)}", lines)
+}
+
+fn result_of(design: Design, run: Run) -> Text {
+  var faults = run.rods
+    .filter(rod => verdict.jumps(rod, design))
+    .map(rod => "{design.cams[rod.cam].name} jumps")
+  if verdict.is_hard(run, design) { faults.push("hard to turn") }
+  if faults.is_empty() { "fine" } else { faults.join(", ") }
+}
+
+fn speeds(design: Design, outcome: Verdict) -> Text {
+  var rows: List<List<Text>> = [["Turns a minute", "Hardest effort", "Highest jump", "Result"]]
+  for run in outcome.runs {
+    peak = run.peak else return ""
+    jump = run.rods.map(rod => rod.worst_jump.height).max() else panic("a peak needs a rod")
+    rows.push(["{run.speed}", newtons(peak.effort), millimeters(jump), result_of(design, run)])
+  }
+
+  heading = if outcome.jams { "Speeds, with the rods that jam lifted out" } else { "Speeds" }
+  section(
+    "{heading} (allowing {design.max_effort} N at the handle, and jumps of {design.max_jump} mm)",
+    unicode.format_table(rows, [:right, :right, :right]).lines().map(line => copy line),
+  )
+}
+
+fn moment(tick: Int) -> Text {
+  degrees = tick % trial.ticks_per_turn * 360 / trial.ticks_per_turn
+  "{degrees}° into turn {tick / trial.ticks_per_turn + 1}"
+}
+
+fn troubles(design: Design, outcome: Verdict) -> Text {
+  var lines = List<Text>()
+  for run in outcome.runs {
+    for rod in run.rods.filter(rod => verdict.jumps(rod, design)) {
+      cam = design.cams[rod.cam]
+      angle = cam.drawn_angle(rod.worst_jump.left_at).round().floor_mod(360.0)
+      height = millimeters(rod.worst_jump.height)
+      lines.push(
+        "At {run.speed}, {cam.name} jumps {height}, taking off at {angle}° on its outline."
+      )
+    }
+
+    if verdict.is_hard(run, design) and run.peak is some(peak) {
+      lines.push("At {run.speed}, the handle needs {newtons(peak.effort)} at {moment(peak.tick)}.")
+      percent = 100.0 * F64(run.hard_ticks) / F64(run.ticks)
+      share = if percent < 1.0 { "under 1%" } else { "{percent.round()}%" }
+      heaviest = design.cams[peak.heaviest_cam].name
+      lines.push("  The heaviest load there is {heaviest}. It's too hard for {share} of the cycle.")
+    }
+  }
+
+  section("Trouble", lines)
+}
+
+fn bounces(design: Design, run: Run) -> Text {
+  lines = run.rods
+    .filter(rod => rod.highest_bounce >= 0.1)
+    .map(
+      rod => "{design.cams[rod.cam].name} bounces {millimeters(rod.highest_bounce)} when it lands."
+    )
+  section("Bounces at {run.speed} turns a minute", lines)
+}
+
+pub fn recommendation(outcome: Verdict) -> Text {
+  if outcome.recommended is some(speed) {
+    return "Recommended speed: up to {speed} turns a minute."
+  }
+
+  if outcome.jams { return "No recommended speed: this design jams." }
+  "No recommended speed: there's trouble even at {outcome.runs[0].speed} turns a minute."
+}
