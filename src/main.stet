@@ -1,21 +1,27 @@
-// camtest DESIGN
+// camtest DESIGN [OPTIONS]
 //
 // Only this module touches files and the terminal.
 import cli
 import io
 import system
-import ./design { Design }
+import ./chart
+import ./design { Design, Speed }
 import ./design_file
 import ./lines { Mistake }
 import ./report
+import ./text_chart
 import ./trial { Turns }
 import ./verdict
 
 // Turns a wooden automaton's crank in simulation, and shows where its rods jump or jam, and where
 // the handle is hard to turn.
-data Options { design: cli.File }
+data Options {
+  design: cli.File,
+  speed: Speed?,  // which of the design's speeds to chart, in place of the recommended one
+  turns: Turns?,  // which crank turns to chart, such as 5-8
+}
 
-Options is cli.Cli { design as "DESIGN" }
+Options is cli.Cli { design as "DESIGN", turns as "--turns FIRST-LAST" }
 
 // The ways that a run can fail. Each one holds the message for the user.
 type Failure = bad_input(Text) | write_failed(Text)
@@ -44,8 +50,19 @@ fn read_design(path: Path) -> Design {
 // Returns whether a speed was recommended.
 fn run(options: Options) -> Bool {
   design = read_design(options.design.path())
-  outcome = verdict.judge(design, Turns { first: 1, last: design.cycle })
-  io.with_stdout(print => print(report.text(design, outcome))) catch e {
+  shown = options.turns else chart.usual_view(design)
+  if shown.last > design.cycle {
+    fail Failure.bad_input("--turns goes past the cycle, which ends with turn {design.cycle}")
+  }
+
+  if options.speed is some(speed) and not design.speeds.has(speed) {
+    fail Failure.bad_input("--speed isn't one of the design's speeds: {design.speeds}")
+  }
+
+  outcome = verdict.judge(design, shown)
+  charted = outcome.runs.first_where(run => run.speed == options.speed) else outcome.main_run()
+  charts = text_chart.draw(design, charted, shown)
+  io.with_stdout(print => print(report.text(design, outcome, charts))) catch e {
     fail Failure.write_failed("the report is incomplete: {e}")
   }
 

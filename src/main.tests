@@ -89,3 +89,21 @@ test "a reader that goes away ends the tool with 141" with scenarios {
     expect process.wait_for_exit(1m) == 141
   })
 }
+
+test "the charts show each figure and the effort, at the speed and turns asked for" with scenarios {
+  with_tool(() => {
+    stdout = run_command("workshop").stdout
+    expect stdout.contains(
+      "Charts at 60 turns a minute, for the whole cycle\n  left-arm\n    20.0 mm │"
+    )
+    expect stdout.contains("  cat\n    22.0 mm │")
+      and stdout.contains("Effort at the handle\n      2.9 N │")
+    expect run_command("workshop --speed 150 --turns 2-3").stdout
+      .contains("Charts at 150 turns a minute, for turns 2 to 3 of 3\n")
+    expect run_command("workshop --turns 4")
+      == refusal("--turns goes past the cycle, which ends with turn 3")
+    expect run_command("workshop --speed 7")
+      == refusal("--speed isn't one of the design's speeds: [15, 30, 45, 60, 90, 150]")
+    expect run_command("workshop --turns {each("0", "3-2", "a")}").exit_code == 2
+  })
+}

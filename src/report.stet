@@ -8,9 +8,10 @@ import ./verdict { Verdict }
 // Wood's friction changes with damp and wear, so we warn of a rod that this much more would jam.
 const friction_margin = 1.25
 
-pub fn text(design: Design, outcome: Verdict) -> Text {
-  sections = [
+pub fn text(design: Design, outcome: Verdict, charts: Str) -> Text {
+  sections: List<Text> = [
     cycle(design),
+    charts,
     jams(design),
     near_jams(design),
     speeds(design, outcome),

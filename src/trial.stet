@@ -14,10 +14,28 @@ pub const felt_ticks = 10
 // The crank turns that charts show, counted from 1.
 pub data Turns { first: Int, last: Int } where 1 <= first <= last
 
+pub Turns is Shown {
+  fn text(self) -> Text { "{@first}-{@last}" }
+}
+
+pub Turns is FromText {
+  misfit = "must be a turn or a range of turns, such as 3 or 5-8"
+
+  fn read(text: Str) -> Turns? {
+    (from, to) = text.cut('-')
+    (first, last) = (try from.to_int(), try (to else from).to_int())
+    if 1 <= first <= last { Turns { first, last } } else { none }
+  }
+}
+
 pub fn Turns.count(self) -> Int { @last - @first + 1 }
 
 // The least and the most of something, in one column of a chart.
 pub data Span { low: F64, high: F64 }
+
+pub fn Span.joined(self, other: Span) -> Span {
+  Span { low: min(@low, other.low), high: max(@high, other.high) }
+}
 
 // A trace has this many columns however many turns it shows, so a long cycle needs no more memory.
 pub const trace_columns = ticks_per_turn
@@ -160,8 +178,8 @@ fn Station.finish(self) -> RodRecord {
 
 // Columns have to be filled in order.
 fn add_to_trace(edit trace: List<Span>, column: Int, value: F64) {
-  if column == trace.size { return trace.push(Span { low: value, high: value }) }
-  trace[column] = Span { low: min(trace[column].low, value), high: max(trace[column].high, value) }
+  span = Span { low: value, high: value }
+  if column == trace.size { trace.push(span) } else { trace[column] = trace[column].joined(span) }
 }
 
 fn Turns.column_of(self, tick: Int) -> Int? {
