@@ -29,7 +29,7 @@ pub data Cam {
   is_flipped: Bool = false,
   rotation: Degrees = 0,  // how far ahead it's fixed, in the direction that its shaft turns
   rod: Rod,
-  group: Int,  // Cams that move together have the same number.
+  group: Int,  // Cams that move together share this, which is the position of one of them.
 }
 
 pub data Design {
@@ -42,6 +42,9 @@ pub data Design {
   max_effort: F64,  // in newtons at the handle
   max_jump: F64,
 }
+  where every cam in cams {
+    cycle % cam.shaft.ratio.crank_turns == 0 and 0 <= cam.group < cams.size
+  }
 
 // Whether the angles of the outline pass under the rod in decreasing order.
 pub fn Cam.is_reversed(self) -> Bool { @shaft.turns_backward() != @is_flipped }
