@@ -9,6 +9,7 @@ import ./design { Design, Speed }
 import ./design_file
 import ./lines { Mistake }
 import ./report
+import ./suggest
 import ./text_chart
 import ./trial { Turns }
 import ./verdict
@@ -62,7 +63,8 @@ fn run(options: Options) -> Bool {
   outcome = verdict.judge(design, shown)
   charted = outcome.runs.first_where(run => run.speed == options.speed) else outcome.main_run()
   charts = text_chart.draw(design, charted, shown)
-  io.with_stdout(print => print(report.text(design, outcome, charts))) catch e {
+  offers = suggest.suggestions(design, outcome)
+  io.with_stdout(print => print(report.text(design, outcome, offers, charts))) catch e {
     fail Failure.write_failed("the report is incomplete: {e}")
   }
 

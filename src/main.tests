@@ -107,3 +107,34 @@ test "the charts show each figure and the effort, at the speed and turns asked f
     expect run_command("workshop --turns {each("0", "3-2", "a")}").exit_code == 2
   })
 }
+
+test "following a suggestion gives the effort and the speed that it promised" with scenarios {
+  with_tool(() => {
+    expect run_command("workshop").stdout.contains("""
+        Suggestion 1 brings that down to 2.12 N:
+          Set hammer to `rotation 155` (it's now 0).
+          It could then be turned at up to 90 turns a minute.
+      """)
+    followed = run_design(workshop.utf8_lossy().replace("cam hammer", "cam hammer\nrotation 155"))
+    expect followed.stdout.contains(" 60          2.12 N ")
+    expect followed.stdout.ends_with("Recommended speed: up to 90 turns a minute.\n")
+  })
+}
+
+test "the printed rotations keep a pair the same angle apart" with scenarios {
+  with_tool(() => {
+    lift = "outline 0:20 40:28 80:28 80:20"
+    pairs = ["x", "y"].map(name => {
+      cams = cam_lines("{name}1", lift) + cam_lines("{name}2", "{lift}\nrotation 350")
+      "{cams}together {name}1 {name}2\n"
+    })
+
+    stdout = run_design("friction 0.2\nspeeds 30\n{pairs.join("")}").stdout
+    [a, b] = stdout.lines()
+        .filter_map(line => (try line.cut_text("`rotation ").1).cut('`').0.to_int()) else {
+      panic("expected one pair to move")
+    }
+
+    expect (b - a).floor_mod(360) == 350
+  })
+}

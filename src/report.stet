@@ -2,13 +2,14 @@
 import unicode
 import ./design { Cam, Design }
 import ./guides { Jam }
+import ./suggest { Suggestion }
 import ./trial { Run }
 import ./verdict { Verdict }
 
 // Wood's friction changes with damp and wear, so we warn of a rod that this much more would jam.
 const friction_margin = 1.25
 
-pub fn text(design: Design, outcome: Verdict, charts: Str) -> Text {
+pub fn text(design: Design, outcome: Verdict, offers: [Suggestion], charts: Str) -> Text {
   sections: List<Text> = [
     cycle(design),
     charts,
@@ -17,6 +18,7 @@ pub fn text(design: Design, outcome: Verdict, charts: Str) -> Text {
     speeds(design, outcome),
     troubles(design, outcome),
     bounces(design, outcome.main_run()),
+    suggestions(design, outcome, offers),
     "{recommendation(outcome)}\n",
   ]
   sections.filter(section => not section.is_empty()).join("\n")
@@ -153,6 +155,34 @@ fn bounces(design: Design, run: Run) -> Text {
       rod => "{design.cams[rod.cam].name} bounces {millimeters(rod.highest_bounce)} when it lands."
     )
   section("Bounces at {run.speed} turns a minute", lines)
+}
+
+fn suggestions(design: Design, outcome: Verdict, offers: [Suggestion]) -> Text {
+  if outcome.jams { return "" }
+  main = outcome.main_run()
+  peak = main.peak else panic("only a jam leaves a run with no rods")
+  var lines: List<Text> = [
+    "At {main.speed} turns a minute, the hardest effort is {newtons(peak.effort)}, at {moment(peak.tick)}.",
+  ]
+  if offers.is_empty() {
+    lines.push("No rotation was found that makes it noticeably easier.")
+  }
+
+  for index, offer in offers {
+    lines.push("Suggestion {index + 1} brings that down to {newtons(offer.effort)}:")
+    for at, cam in design.cams {
+      rotation = offer.retiming.design.cams[at].rotation
+      if rotation != cam.rotation {
+        lines.push("  Set {cam.name} to `rotation {rotation}` (it's now {cam.rotation}).")
+      }
+    }
+
+    if offer.outcome.recommended is some(speed) and speed != outcome.recommended {
+      lines.push("  It could then be turned at up to {speed} turns a minute.")
+    }
+  }
+
+  section("Spreading out the lifts", lines)
 }
 
 pub fn recommendation(outcome: Verdict) -> Text {

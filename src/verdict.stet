@@ -65,6 +65,6 @@ spec fn is_harmless(run: Run, design: Design) -> Bool {
 }
 
 // The run that charts and suggestions are about: the recommended one, or else the slowest.
-pub fn Verdict.main_run(self) -> read Run {
-  @runs[@runs.find_where(run => run.speed == @recommended) else 0]
-}
+pub fn Verdict.main_run(self) -> read Run { @runs[@main_index()] }
+
+pub fn Verdict.main_index(self) -> Int { @runs.find_where(run => run.speed == @recommended) else 0 }
