@@ -8,6 +8,7 @@ import ./chart
 import ./design { Design, Speed }
 import ./design_file
 import ./lines { Mistake }
+import ./picture
 import ./report
 import ./suggest
 import ./text_chart
@@ -18,8 +19,9 @@ import ./verdict
 // the handle is hard to turn.
 data Options {
   design: cli.File,
-  speed: Speed?,  // which of the design's speeds to chart, in place of the recommended one
-  turns: Turns?,  // which crank turns to chart, such as 5-8
+  speed: Speed?,       // which of the design's speeds to chart, in place of the recommended one
+  turns: Turns?,       // which crank turns to chart, such as 5-8
+  picture: cli.File?,  // also draw the cams, and charts of every speed, in this SVG file
 }
 
 Options is cli.Cli { design as "DESIGN", turns as "--turns FIRST-LAST" }
@@ -48,6 +50,10 @@ fn read_design(path: Path) -> Design {
   design
 }
 
+fn is_same_file(first: cli.File, second: cli.File) -> Bool {
+  io.is_same_file(first.path(), second.path()) catch e { fail Failure.bad_input("{e}") }
+}
+
 // Returns whether a speed was recommended.
 fn run(options: Options) -> Bool {
   design = read_design(options.design.path())
@@ -60,12 +66,22 @@ fn run(options: Options) -> Bool {
     fail Failure.bad_input("--speed isn't one of the design's speeds: {design.speeds}")
   }
 
+  if options.picture is some(file) and is_same_file(file, options.design) {
+    fail Failure.bad_input("--picture would overwrite the design")
+  }
+
   outcome = verdict.judge(design, shown)
   charted = outcome.runs.first_where(run => run.speed == options.speed) else outcome.main_run()
   charts = text_chart.draw(design, charted, shown)
   offers = suggest.suggestions(design, outcome)
   io.with_stdout(print => print(report.text(design, outcome, offers, charts))) catch e {
     fail Failure.write_failed("the report is incomplete: {e}")
+  }
+
+  if options.picture is some(file) {
+    io.save(file.path(), picture.draw(design, outcome, shown)) catch e {
+      fail Failure.write_failed("the picture wasn't saved: {e}")
+    }
   }
 
   outcome.recommended is not none

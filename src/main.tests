@@ -1,5 +1,5 @@
 // These tests run the real main on a simulated machine.
-import server/scenarios { CommandResult, run_command, start_command, write_file }
+import server/scenarios { CommandResult, read_file, run_command, start_command, write_file }
 import ./samples { cam_lines }
 
 const workshop: [u8] = embed "../examples/workshop.cams"
@@ -136,5 +136,33 @@ test "the printed rotations keep a pair the same angle apart" with scenarios {
     }
 
     expect (b - a).floor_mod(360) == 350
+  })
+}
+
+test "a picture has every speed of every figure, and the effort" with scenarios {
+  with_tool(() => {
+    expect run_command("workshop --picture out.svg") == run_command("workshop")
+    svg = read_file("out.svg") else panic("no picture")
+    expect svg.starts_with("<svg ") and svg.contains("Recommended speed: up to 60 turns a minute.")
+    expect svg.count("<polygon") == 4 + (4 + 1) * 6
+    expect svg.contains(">limit<")
+  })
+}
+
+test "a picture marks each jam, and escapes names" with scenarios {
+  with_tool(() => {
+    text = "friction 0.3\n{cam_lines("<b>&", "snail 20 30 3\nflipped")}"
+    expect run_design(text, "--picture out.svg").exit_code == 1
+    svg = read_file("out.svg") else panic("no picture")
+    expect svg.count("<polyline") == 3 and svg.contains("&lt;b&gt;&amp;")
+  })
+}
+
+test "a picture never replaces the design, and one that can't be saved is reported" with scenarios {
+  with_tool(() => {
+    expect run_command("jammed --picture ./jammed")
+      == refusal("--picture would overwrite the design")
+    expect read_file("jammed") == jammed.utf8_lossy()
+    expect run_command("jammed --picture nowhere/out.svg").exit_code == 3
   })
 }

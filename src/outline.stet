@@ -74,10 +74,11 @@ pub fn snail(low: F64, high: F64, ledges: Int) -> Outline {
 
 // The same cam seen from its other face, which is also how it meets the rod if it turns backward.
 pub fn Outline.mirrored(self) -> Outline {
-  Outline {
-    stretches: @stretches.reversed()
-      .map(stretch => Stretch { start: stretch.end.mirrored(), end: stretch.start.mirrored() }),
-  }
+  Outline { stretches: @stretches.reversed().map(stretch => stretch.mirrored()) }
+}
+
+pub fn Stretch.mirrored(self) -> Stretch {
+  Stretch { start: @end.mirrored(), end: @start.mirrored() }
 }
 
 fn Point.mirrored(self) -> Point { Point { ..self, angle: 360.0 - @angle } }

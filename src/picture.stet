@@ -1,0 +1,174 @@
+// Draws the cams and the charts as an SVG picture, with every speed on each chart.
+import markup
+import ./chart { Lane }
+import ./design { Cam, Design }
+import ./guides
+import ./outline { Stretch }
+import ./report
+import ./trial { Span, Turns }
+import ./verdict { Verdict }
+
+// Each row has a drawing of a cam on the left, and its chart on the right.
+const page_width = 980
+const top_margin = 100
+const row_height = 170
+const plot_left = 230.0
+const plot_width = 720.0
+const plot_top = 28.0
+const plot_height = 115.0
+const cam_center = 95.0
+const cam_size = 58.0
+
+const alarm = "#c1121f"
+
+pub fn draw(design: Design, outcome: Verdict, shown: Turns) -> Text {
+  // For each run, this has a lane for each rod that doesn't jam, and then one for the effort.
+  lanes = outcome.runs.map(run => chart.lanes(design, run))
+  var rows = List<Html>()
+  for index, cam in design.cams {
+    body: Html = if outcome.runs[0].rods.find_where(rod => rod.cam == index) is some(at) {
+      plot(lanes.map(of_run => of_run[at]), shown, none)
+    } else {
+      "<text x='{number(plot_left)}' y='90' fill='{alarm}'>This rod jams where the outline is red.</text>"
+    }
+
+    rows.push(row(rows.size, cam.name, drawing(cam, design.friction), body))
+  }
+
+  efforts = lanes.filter_map(of_run => try of_run.last())
+  if efforts.first() is some(lane) {
+    rows.push(row(rows.size, lane.title, "", plot(efforts, shown, design.max_effort)))
+  }
+
+  height = top_margin + rows.size * row_height + 10
+  page: Html = """
+    <svg xmlns="http://www.w3.org/2000/svg" viewBox="0 0 {page_width} {height}" font-family="sans-serif" font-size="12">
+    <rect width="{page_width}" height="{height}" fill="white"/>
+    <text x="30" y="36" font-size="20">{report.recommendation(outcome)}</text>
+    <text x="30" y="58">The charts show {chart.describe_view(shown, design)}. Each color is a speed, in turns a minute.</text>
+    {legend(design)}
+    {rows}</svg>
+    """
+  page.xml()
+}
+
+fn number(value: F64) -> Text { value.to_fixed(1) }
+
+// Runs from blue for the slowest speed, through green, to orange for the fastest.
+fn color(index: Int, count: Int) -> Text {
+  "hsl({220 - 195 * index / max(count - 1, 1)}, 80%, 42%)"
+}
+
+fn legend(design: Design) -> List<Html> {
+  count = design.speeds.size
+  spacing = min(60.0, F64(page_width - 60) / F64(count))
+  List.filled_by(count, index => {
+    x = 30.0 + F64(index) * spacing
+    """
+      <rect x="{number(x)}" y="72" width="16" height="8" fill="{color(index, count)}"/>
+      <text x="{number(x + 20.0)}" y="80">{design.speeds[index]}</text>
+      """
+  })
+}
+
+fn row(index: Int, title: Str, left: Html, right: Html) -> Html {
+  """
+    <g transform="translate(0 {top_margin + index * row_height})">
+    <text x="{number(plot_left)}" y="18" font-size="14" font-weight="bold">{title}</text>
+    {left}{right}</g>
+
+    """
+}
+
+// The cam as its maker drew it, with 0 degrees at the top.
+fn drawing(cam: Cam, friction: F64) -> Html {
+  scale = cam_size / cam.outline.highest()
+  edge = cam.outline.stretches.map(stretch => along(stretch, scale)).join(" ")
+  var jams = List<Html>()
+  for stretch in cam.path().stretches {
+    if not guides.binds(cam.rod, friction, stretch) { continue }
+    drawn = if cam.is_reversed() { stretch.mirrored() } else { stretch }
+    jams.push(
+      "<polyline points='{along(drawn, scale)}' fill='none' stroke='{alarm}' stroke-width='5' stroke-linecap='round'/>"
+    )
+  }
+
+  """
+    <g transform="translate({number(cam_center)} {number(plot_top + plot_height / 2.0)})">
+    <polygon points="{edge}" fill="#ecd3a8" stroke="#8a5a2b"/>{jams}
+    <circle r="3" fill="white" stroke="#8a5a2b"/>
+    <text y="{number(-cam_size - 6.0)}" text-anchor="middle" fill="#666666">0°</text>
+    <text x="{number(-cam_size - 6.0)}" y="4" text-anchor="end" fill="#666666">90°</text></g>
+    """
+}
+
+// The points of a stretch, about 3 degrees apart.
+fn along(stretch: Stretch, scale: F64) -> Text {
+  sweep = stretch.end.angle - stretch.start.angle
+  pieces = (sweep / 3.0).ceil().to_int_clamped(1, 120)
+  points = List.filled_by(pieces + 1, piece => {
+    share = F64(piece) / F64(pieces)
+    angle = (stretch.start.angle + sweep * share).to_radians()
+    radius = (stretch.start.radius + stretch.rise() * share) * scale
+    "{number(-radius * angle.sin())},{number(-radius * angle.cos())}"
+  })
+
+  points.join(" ")
+}
+
+// Draws a lane for each speed on one pair of axes, with a line at `limit` if they come near it.
+fn plot(lanes: [Lane], shown: Turns, limit: F64?) -> Html {
+  var scale = lanes[0].scale
+  for lane in lanes { scale = scale.joined(lane.scale) }
+  var parts = List<Html>()
+  if limit is some(most) and most < 2.0 * scale.high {
+    scale.high = max(scale.high, most)
+    parts.push(level(scale, most, "limit", alarm))
+  }
+
+  parts.push(level(scale, 0.0, "0", "#999999"))
+  parts.push(
+    "<text x='{number(plot_left + plot_width)}' y='18' text-anchor='end' fill='#666666'>top of chart: {number(scale.high)} {lanes[0].unit}</text>"
+  )
+  for mark in chart.marks(shown) {
+    x = number(plot_left + mark.share * plot_width)
+    parts.push("""
+      <line x1="{x}" x2="{x}" y1="{number(plot_top)}" y2="{number(plot_top + plot_height)}" stroke="#dddddd"/>
+      <text x="{x}" y="{number(plot_top + plot_height + 15.0)}" fill="#666666">{mark.label}</text>
+      """)
+  }
+
+  // The slowest goes on top, so that faster ones show just where they differ from it.
+  for index, lane in reverse lanes {
+    ink = color(index, lanes.size)
+    parts.push(
+      "<polygon points='{band(lane.trace, scale)}' fill='{ink}' stroke='{ink}' stroke-linejoin='round'/>"
+    )
+  }
+
+  Html.join(parts)
+}
+
+fn y_of(scale: Span, value: F64) -> F64 {
+  plot_top + (1.0 - chart.share_of(scale, value)) * plot_height
+}
+
+fn level(scale: Span, value: F64, label: Str, ink: Str) -> Html {
+  y = y_of(scale, value)
+  """
+    <line x1="{number(plot_left)}" x2="{number(plot_left + plot_width)}" y1="{number(y)}" y2="{number(y)}" stroke="{ink}"/>
+    <text x="{number(plot_left - 6.0)}" y="{number(y + 4.0)}" text-anchor="end" fill="{ink}">{label}</text>
+    """
+}
+
+// Goes out along the trace's highs and back along its lows.
+fn band(trace: [Span], scale: Span) -> Text {
+  var highs = List<Text>(), lows = List<Text>()
+  for column, span in trace {
+    x = number(plot_left + (F64(column) + 0.5) / F64(trace.size) * plot_width)
+    highs.push("{x},{number(y_of(scale, span.high))}")
+    lows.push("{x},{number(y_of(scale, span.low))}")
+  }
+
+  (highs + lows.reversed()).join(" ")
+}
