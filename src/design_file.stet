@@ -190,7 +190,10 @@ fn read_outline(outline_lines: [Line]) -> Outline {
     if line.words.is_empty() { fail line.unlike("outline 0:20 180:30") }
     for word in line.words {
       (angle, some(radius)) = word.cut(':') else fail line.unlike("outline 0:20 180:30")
-      point = Point { angle: line.measure(angle, :angle), radius: line.measure(radius, :length) }
+
+      // A much finer difference would be lost when 360 is added to an angle, or it's mirrored.
+      degrees = line.measure(angle, :angle).round_to(6)
+      point = Point { angle: degrees, radius: line.measure(radius, :length) }
       if points.last() is some(previous) and point.angle < previous.angle {
         fail line.mistake("`{word}` is out of order; list the angles from small to large")
       }

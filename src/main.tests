@@ -166,3 +166,11 @@ test "a picture never replaces the design, and one that can't be saved is report
     expect run_command("jammed --picture nowhere/out.svg").exit_code == 3
   })
 }
+
+test "an angle that's all but 0 is taken as 0" with scenarios {
+  with_tool(() => {
+    tiny = run_design("friction 0.2\n{cam_lines("a", "outline 1e-300:20 160:30 360:30")}")
+    expect tiny == run_design("friction 0.2\n{cam_lines("a", "outline 0:20 160:30 360:30")}")
+    expect tiny.exit_code == 0
+  })
+}

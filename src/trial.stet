@@ -216,6 +216,7 @@ pub fn run(design: Design, speed: Speed, shown: Turns) -> Run {
     column = shown.column_of(tick)
     for edit station in stations { station.tick(tick, steps, seconds, column) }
     effort = stations.sum(station => station.felt_effort())
+    if not effort.is_finite() { panic("a rod that doesn't jam needs a finite effort") }
     if effort > (peak?.effort else -F64.infinity()) { peak = peak_at(stations, effort, tick) }
     if effort > design.max_effort { hard_ticks += 1 }
     if column is some(at) { add_to_trace(edit efforts, at, effort) }
