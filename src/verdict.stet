@@ -36,6 +36,7 @@ pub fn judge(design: Design, shown: Turns) -> Verdict {
     if binds_anywhere(cam, design.friction) { result.recommended is none }
   }
 
+  claim result.jams == any cam in design.cams { binds_anywhere(cam, design.friction) }
   claim result.recommended == if result.jams { none } else { fastest_safe(result.runs, design) }
 
   jams = design.cams.any(cam => not guides.jams_of(cam, design.friction).is_empty())
