@@ -17,3 +17,19 @@
 5. Cams that I marked as moving together keep their relative timing in every suggestion.
 6. A suggestion really makes the hardest moment easier, and spoils no speed that worked.
 7. A rod never sinks into its cam, and never falls faster than gravity pulls it.
+
+## Other rules that a user would notice
+- The recommended speed is the fastest tested one that works, if every slower one works too.
+- The cycle counts every shaft, even one with no cam.
+- A fall that's steeper than 60° is a ledge. A rod that can't keep up with a gentler one is jumping.
+- A rod that jams is lifted out, and the others are still tested. The design gets no suggestions.
+- A rod that would jam with a quarter more friction gets a warning, which doesn't cost it a speed.
+- Effort is averaged over 5° of the crank, and includes knocks and what the gears' teeth lose.
+- The terminal's charts and the suggestions are for the recommended speed, or else the slowest.
+  Charts show the first 12 turns unless `--turns` names others.
+- There are at most two suggestions: the best move of one cam or group, and the best move of them all.
+  Each has to lower the hardest effort by 3% more than what came before.
+- Lines for the whole design go above the first cam, apart from `gear` and `together`. A shaft has to
+  be driven before it drives another. `together` lines that share a cam make one group.
+- Numbers have wide ranges, and a refusal names the range. A cycle may be as long as 64 bits can count,
+  and one that will be slow to test is announced first.
