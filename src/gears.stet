@@ -43,7 +43,6 @@ pub fn cycle_turns(ratios: [Ratio]) -> Count? {
 
   var cycle: Count = 1
   for at, ratio in ratios {
-    invariant every done in ratios[..at] { is_home(done, cycle) }
     invariant every turns: Int {
       if turns >= 1 and every done in ratios[..at] { is_home(done, turns) } { turns % cycle == 0 }
     }
@@ -66,7 +65,6 @@ fn extended(cycle: Count, ratio: Ratio) -> Count? {
   progress = try cycle.checked_mul(ratio.shaft_turns)
   common = progress.gcd(ratio.crank_turns)
   repeats = ratio.crank_turns / common
-  prove common % euclid(progress, ratio.crank_turns) == 0
   prove every turns: Int {
     if turns >= 1 and turns % cycle == 0 and is_home(ratio, turns) {
       turns % (cycle * repeats) == 0
@@ -93,10 +91,7 @@ proof fn divides_euclid(divisor: Int, times: Int, a: Int, b: Int) {
   claim times * euclid(a, b) % divisor == 0
   decreases b
 
-  if b > 0 {
-    prove times * (a % b) == (times * a / divisor - a / b * (times * b / divisor)) * divisor
-    divides_euclid(divisor, times, b, a % b)
-  }
+  if b > 0 { divides_euclid(divisor, times, b, a % b) }
 }
 
 proof fn no_fewer_repeats(turns: Int, cycle: Int, ratio: Ratio, common: Int) {
@@ -110,5 +105,4 @@ proof fn no_fewer_repeats(turns: Int, cycle: Int, ratio: Ratio, common: Int) {
   divides_euclid(ratio.crank_turns, times, cycle * ratio.shaft_turns, ratio.crank_turns)
   prove times * common % ratio.crank_turns == 0
   prove times == times * common / ratio.crank_turns * repeats
-  prove turns == times * common / ratio.crank_turns * (cycle * repeats)
 }

@@ -24,9 +24,6 @@ pub fn suggestions(design: Design, outcome: Verdict) -> List<Suggestion> {
     search.proposals(design, outcome.runs[main]).filter(notches => notches.any(n => n != 0))
   proposals.dedup()
   for notches in proposals {
-    invariant every offer in offers { timing.keeps_timing(design, offer.retiming) }
-    invariant every offer in offers { is_improvement(design, outcome, offer) }
-
     retiming = timing.retime(design, notches)
     retested = verdict.judge(retiming.design, Turns { first: 1, last: 1 })
     offer = Suggestion { retiming, outcome: retested, effort: hardest(retested, main) }

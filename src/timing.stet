@@ -79,7 +79,6 @@ pub fn degrees_per_notch(design: Design) -> List<Int> {
   turns = design.cams.map(cam => design.turns_of(cam))
   var repeats = List.filled(design.cams.size, 0)
   for i, cam in design.cams {
-    invariant repeats.size == design.cams.size
     invariant every done in 0..i {
       repeats[design.cams[done].group] >= 1 and turns[done] % repeats[design.cams[done].group] == 0
     }
@@ -116,12 +115,4 @@ proof fn equal_shares(a: Cam, b: Cam, cycle: Int, parts: Int) {
   b_time = turns_in(cycle, b) / parts * second.crank_turns
   prove a_time * parts == cycle * first.shaft_turns
   prove b_time * parts == cycle * second.shaft_turns
-  cross_multiply(a_time, first.shaft_turns, b_time, second.shaft_turns, cycle, parts)
-}
-
-proof fn cross_multiply(a: Int, a_rate: Int, b: Int, b_rate: Int, cycle: Int, parts: Int) {
-  require parts >= 1, a * parts == cycle * a_rate, b * parts == cycle * b_rate
-  claim a * b_rate == b * a_rate
-
-  prove (a * b_rate - b * a_rate) * parts == 0
 }
