@@ -195,6 +195,7 @@ fn run_up_turns(design: Design) -> Int {
 
 // A rod that jams is lifted out, so that one run shows what's wrong with the others too.
 pub fn run(design: Design, speed: Speed, shown: Turns) -> Run {
+  require total_steps(design) is not none
   claim result.speed == speed and result.ticks == design.cycle * ticks_per_turn
 
   steps = steps_per_tick(design, speed)

@@ -25,6 +25,8 @@ spec fn binds_anywhere(cam: Cam, friction: F64) -> Bool {
 }
 
 pub fn judge(design: Design, shown: Turns) -> Verdict {
+  require trial.total_steps(design) is not none
+
   // Every speed is run for the whole cycle.
   claim result.runs.size == design.speeds.size
   claim every i in 0..design.speeds.size {
