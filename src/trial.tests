@@ -1,4 +1,6 @@
+import ./model { Toy }
 import ./samples { cam_lines, design_of }
+import ./toys
 
 const first_turn = Turns { first: 1, last: 1 }
 const weight = 0.05 * 9.80665  // of a sample's rod, in newtons
@@ -81,4 +83,29 @@ test "a cycle with too many steps to count has no total" {
   cam = cam_lines("a", "snail 20 30")
   expect total_steps(design_of("friction 0.1\nspeeds 60\n{cam}")) == 720
   expect total_steps(design_of("friction 0.1\ngear crank 1 drives b {1 << 60}\n{cam}")) is none
+}
+
+// Compares a run with the model's, at each tick of one turn.
+fn expect_as_modeled(toy: Toy, speed: Speed, turn: Int = 1) {
+  sample = design_of(toy.file())
+  outcome = run(sample, speed, Turns { first: turn, last: turn })
+  free = List.filled_by(toy.figures.size, i => i).filter(i => not toy.jams(toy.figures[i]))
+  expect (sample.cycle, outcome.rods.map(rod => rod.cam)) == (toy.cycle(), free)
+
+  motions = free.map(i => toy.motion(toy.figures[i], speed))
+  start = (turn - 1) * 720
+  for i, rod in outcome.rods {
+    expect rod.heights.size == 720
+    for tick, span in rod.heights {
+      expect span.low - 1e-6 <= motions[i].heights[start + tick] <= span.high + 1e-6
+    }
+  }
+}
+
+type Pace = Int where 10 <= it <= 200
+
+test "a run of any toy agrees with the model" (seed: u64, speed: Pace, turn: u8) {
+  set_time_limit(120s)
+  toy = toys.any_toy(seed)
+  expect_as_modeled(toy, speed, 1 + Int(turn) % toy.cycle())
 }
