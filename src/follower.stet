@@ -21,8 +21,12 @@ data Flight {
   ledge_top: F64 = 0.0,  // the highest ledge that it has passed over
 }
 
+// What each step needs to know about a stretch. `ledge_top` is 0 unless it's a ledge.
+data Grade { slope: F64, ledge_top: F64 }
+
 pub type Follower {
   stretches: List<Stretch>,
+  grades: List<Grade>,  // one for each stretch
   rod: Rod,
   friction: F64,
   bounce: F64,
@@ -43,6 +47,10 @@ pub fn Follower.new(cam: Cam, design: Design, radians_per_second: F64, angle: F6
   surface = path.radius_at(angle)
   Follower {
     stretches: path.stretches,
+    grades: path.stretches.map(stretch => Grade {
+      slope: stretch.slope(),
+      ledge_top: if stretch.is_ledge() { stretch.start.radius } else { 0.0 },
+    }),
     rod: cam.rod,
     friction: design.friction,
     bounce: design.bounce,
@@ -56,88 +64,86 @@ pub fn Follower.new(cam: Cam, design: Design, radians_per_second: F64, angle: F6
   }
 }
 
-// Turns the cam on to `angle`, which is less than 360 and takes `seconds` to reach. Returns the
-// average torque that this needed from the cam's shaft, in newton millimeters.
-pub fn Follower.step(edit self, angle: F64, seconds: F64) -> F64 {
+// What a step asked of the cam's shaft, as torques in newton millimeters times the seconds that
+// they acted for. They're kept apart because gears add to the one, and take from the other.
+pub data Move { needed: F64 = 0.0, given_back: F64 = 0.0 }
+
+// Turns the cam on to `angle`, which is less than 360 and takes `seconds` to reach.
+pub fn Follower.step(edit self, angle: F64, seconds: F64) -> Move {
   // The step is split at each corner, so that the rod leaves a ledge at its very edge.
-  var impulse = 0.0, remaining = seconds, must_wrap = angle < @angle
+  var move = Move {}, remaining = seconds, must_wrap = angle < @angle
   while must_wrap or angle >= @stretches[@index].end.angle {
     corner = @stretches[@index].end
     elapsed = (corner.angle - @angle).to_radians() / @radians_per_second
-    impulse += @slide(corner, elapsed)
+    @slide(corner, elapsed, edit move)
     remaining -= elapsed
     @index += 1
     if @index == @stretches.size { (@index, @angle, must_wrap) = (0, 0.0, false) }
   }
 
   if angle > @angle {
-    impulse += @slide(
-      Point { angle, radius: @stretches[@index].radius_at(angle) },
-      max(remaining, 0.0),
-    )
+    to = Point { angle, radius: @stretches[@index].radius_at(angle) }
+    @slide(to, max(remaining, 0.0), edit move)
   }
 
-  impulse / seconds
+  move
 }
 
-// Turns the cam along one stretch, until `to` is under the rod. Returns the torque that this
-// needed, multiplied by the time that it acted for.
-fn Follower.slide(edit self, to: Point, seconds: F64) -> F64 {
+// Turns the cam along one stretch, until `to` is under the rod.
+fn Follower.slide(edit self, to: Point, seconds: F64, edit move: Move) {
   // The cam can only push, so a rod never falls faster than it would by itself.
   claim not (@height < fallen(old @height, old @velocity, seconds))
 
-  stretch = @stretches[@index]
+  Grade { slope, ledge_top } = @grades[@index]
   flight = @flight else Flight { left_at: @angle }
-  ledge_top = if stretch.is_ledge() { stretch.start.radius } else { 0.0 }
-  was_clear = @height - @surface > touching_gap
+  (from, gap) = (@surface, @height - @surface)
   free_height = fallen(@height, @velocity, seconds)
   free_velocity = @velocity - gravity * seconds
   (@angle, @surface) = (to.angle, to.radius)
   if free_height > to.radius {
     @flight = Flight { ..flight, ledge_top: max(flight.ledge_top, ledge_top) }
     (@height, @velocity) = (free_height, free_velocity)
-    return 0.0
+    return
   }
 
   (@height, @flight) = (to.radius, none)
-  if stretch.is_vertical() { return 0.0 }  // This ledge is too small to leave.
+  if @stretches[@index].is_vertical() { return }  // This ledge is too small to leave.
 
-  slope = stretch.slope()
   surface_velocity = slope * @radians_per_second
-  closing = surface_velocity - free_velocity
+  parting = @velocity - surface_velocity
   @velocity = max(surface_velocity, free_velocity)
-  if was_clear and hop_after(closing, to.radius - free_height, @bounce) is some(hop) {
-    @height = max(to.radius, to.radius + hop.gap)
-    @velocity = surface_velocity + hop.velocity
-    @flight = Flight { left_at: to.angle, rebound: hop.peak, ledge_top }
+  if free_velocity >= surface_velocity { return }  // It's leaving, and has had no time to rise.
+
+  // The rod meets the cam with a knock, at once if it was resting there, and then rides or bounces.
+  var impact = -parting, landing = 0.0
+  if gap > touching_gap or parting > 0.0 {
+    impact = (parting * parting + 2.0 * gravity * gap).sqrt()
+    landing = min((parting + impact) / gravity, seconds)
   }
 
-  newton_seconds = @rod.grams * 1e-6 * (@velocity - free_velocity)
-  push = guides.push(@rod, @friction, to.radius, slope)
-  newton_seconds * push.sideways / push.upward * to.radius
+  (knocked_at, since) = (from + surface_velocity * landing, seconds - landing)
+  rebound = @bounce * impact
+  if gap > touching_gap and rebound >= settling_speed {
+    @height = max(to.radius, to.radius + fallen(0.0, rebound, since))
+    @velocity = free_velocity + (impact + rebound)
+    @flight = Flight { left_at: to.angle, rebound: rebound * rebound / (2.0 * gravity), ledge_top }
+    @push(impact + rebound, knocked_at, slope, edit move)
+  } else {
+    if impact > 0.0 { @push(impact, knocked_at, slope, edit move) }
+    @push(gravity * since, 0.5 * (knocked_at + to.radius), slope, edit move)
+  }
+}
+
+// Counts the torque that adds `gain` to the rod's velocity. On a steep climb that changes quickly
+// with the radius, so it has to be taken where the push really comes.
+fn Follower.push(self, gain: F64, radius: F64, slope: F64, edit move: Move) {
+  push = guides.push(@rod, @friction, radius, slope)
+  impulse = @rod.grams * 1e-6 * gain * push.sideways / push.upward * radius
+  if impulse > 0.0 { move.needed += impulse } else { move.given_back -= impulse }
 }
 
 fn fallen(height: F64, velocity: F64, seconds: F64) -> F64 {
   height + (velocity - 0.5 * gravity * seconds) * seconds
-}
-
-// A bounce at the end of the step in which it began, measured from the cam's surface.
-data Hop { gap: F64, velocity: F64, peak: F64 }
-
-// A free fall would have ended the step `depth` inside the cam, and closing at `closing`. From
-// those we work back to the instant that it landed. Returns none if the rod settles.
-fn hop_after(closing: F64, depth: F64, bounce: F64) -> Hop? {
-  if closing <= 0.0 { return none }
-  impact = max(closing * closing - 2.0 * gravity * depth, 0.0).sqrt()
-  rebound = bounce * impact
-  if rebound < settling_speed { return none }
-
-  since = (closing - impact) / gravity
-  Hop {
-    gap: fallen(0.0, rebound, since),
-    velocity: rebound - gravity * since,
-    peak: rebound * rebound / (2.0 * gravity),
-  }
 }
 
 pub data Jump { height: F64, left_at: F64 }

@@ -10,12 +10,12 @@ fn ride(settings: Str, shape: Str, speed: F64, steps_per_turn: Int = 3600) -> Li
   step = 60.0 / speed / F64(steps_per_turn)
   var follower = Follower(sample.cams[0], sample, speed * tau / 60.0, 0.0), samples = List<Sample>()
   for count in 1..=2 * steps_per_turn {
-    torque = follower.step(F64(count % steps_per_turn) * 360.0 / F64(steps_per_turn), step)
+    move = follower.step(F64(count % steps_per_turn) * 360.0 / F64(steps_per_turn), step)
     samples.push(Sample {
       seconds: F64(count) * step,
       height: follower.height,
       surface: follower.surface,
-      torque,
+      torque: (move.needed - move.given_back) / step,
       jump: follower.jump()?.height else 0.0,
       rebound: follower.rebound(),
     })
@@ -74,11 +74,36 @@ test "a round cam needs only its friction times its radius" {
 }
 
 test "the guides' friction adds to a climb" {
-  // Halfway up: the radius is 30, the edge slopes at 12 degrees, and the tip is 20 below the guide.
-  torque = ride("friction 0.3", "outline 0:20 180:40", 10.0)[899].torque
+  // In the middle of this step the radius is 30, the edge slopes at 12 degrees, and the tip is 20
+  // below the guide.
+  torque = ride("friction 0.3", "outline 0.05:20 180.05:40", 10.0)[900].torque
   tilt = (20.0 / (tau / 2.0) / 30.0).atan() + (0.3).atan()
   force = 0.05 * gravity / 1000.0 / (tilt.cos() - 0.3 * (1.0 + 2.0 * 20.0 / 50.0) * tilt.sin())
   expect torque.is_near(force * tilt.sin() * 30.0, 1e-6)
+}
+
+// The rod all but binds at the foot of this climb, so the knock there is most of the work.
+fn steep_climb(shift: F64) -> Text {
+  "outline 0:20 {90.0 + shift}:20 {120.0 + shift}:30 {200.0 + shift}:30 {200.0 + shift}:20"
+}
+
+test "the work of a turn doesn't depend on the steps, or on where a corner falls in one" {
+  shift = each(0.0, 0.001, 0.13, 0.25, 0.499)
+  steps = each(720, 733, 2000)
+  work = ride("friction 0.3", steep_climb(shift), 60.0, steps).sum(sample => sample.torque)
+  fine = ride("friction 0.3", steep_climb(0.0), 60.0, 7200).sum(sample => sample.torque)
+  expect (work / F64(steps) / (fine / 7200.0)).is_near(1.0, 1e-3)
+}
+
+test "a step that ends a hair past the top of a climb has no knock" {
+  sample = design_of("friction 0.3\n{cam_lines("a", "outline 0:20 90:30 180:30")}")
+  torques = [90.0, (90.0).nextafter(91.0)].map(end => {
+    var follower = Follower(sample.cams[0], sample, tau, 89.0)
+    _ = follower.step(89.5, 0.5 / 360.0)
+    follower.step(end, 0.5 / 360.0).needed
+  })
+
+  expect torques[0].is_near(torques[1], 1e-12)
 }
 
 type Radius = Int where 20 <= it <= 30

@@ -71,6 +71,8 @@ fn steps_per_tick(design: Design, speed: Speed) -> Int {
   steps
 }
 
+fn step_seconds(speed: Speed, steps: Int) -> F64 { 60.0 / F64(speed) / F64(steps * ticks_per_turn) }
+
 // How many steps each rod takes at all the speeds. A design can only be run if this isn't none.
 pub fn total_steps(design: Design) -> Int? {
   ticks = try design.cycle.checked_mul(ticks_per_turn)
@@ -122,8 +124,8 @@ fn Phase.degrees(self) -> F64 {
 data Station {
   follower: Follower,
   phase: Phase,
-  effort_per_torque: F64,
-  gear_drag: F64,
+  effort_per_needed: F64,
+  effort_per_given_back: F64,
   recent_efforts: [F64; felt_ticks] = [0.0; felt_ticks],
   visits_by_degree: List<Int> = List.filled(360, 0),
   record: RodRecord,
@@ -133,11 +135,13 @@ fn Station.new(design: Design, index: Int, speed: Speed, steps: Int, turns_befor
   cam = design.cams[index]
   gearing = F64(cam.shaft.ratio.shaft_turns) / F64(cam.shaft.ratio.crank_turns)
   phase = Phase(cam, steps * ticks_per_turn, turns_before)
+  ideal = gearing / design.handle_length / step_seconds(speed, steps)
+  drag = gear_drag(cam.shaft, design.friction)
   Station {
     follower: Follower(cam, design, F64(speed) * gearing * tau / 60.0, phase.degrees()),
     phase,
-    effort_per_torque: gearing / design.handle_length,
-    gear_drag: gear_drag(cam.shaft, design.friction),
+    effort_per_needed: ideal * drag,
+    effort_per_given_back: ideal / drag,
     record: RodRecord { cam: index, effort_by_degree: List.filled(360, 0.0) },
   }
 }
@@ -148,8 +152,8 @@ fn Station.tick(edit self, tick: Int, steps: Int, seconds: F64, column: Int?) {
   for _ in 0..steps {
     @phase.step()
     degrees = @phase.degrees()
-    ideal = @follower.step(degrees, seconds) * @effort_per_torque
-    effort = if ideal > 0.0 { ideal * @gear_drag } else { ideal / @gear_drag }
+    move = @follower.step(degrees, seconds)
+    effort = move.needed * @effort_per_needed - move.given_back * @effort_per_given_back
     total += effort
     if tick >= 0 { @record_step(degrees, effort, column) }
   }
@@ -199,7 +203,7 @@ pub fn run(design: Design, speed: Speed, shown: Turns) -> Run {
   claim result.speed == speed and result.ticks == design.cycle * ticks_per_turn
 
   steps = steps_per_tick(design, speed)
-  seconds = 60.0 / F64(speed) / F64(steps * ticks_per_turn)
+  seconds = step_seconds(speed, steps)
   run_up = run_up_turns(design)
   var stations = List<Station>()
   for index, cam in design.cams {

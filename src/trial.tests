@@ -1,4 +1,4 @@
-import ./model { Toy }
+import ./model { Figure, Toy }
 import ./samples { cam_lines, design_of }
 import ./toys
 
@@ -100,6 +100,60 @@ fn expect_as_modeled(toy: Toy, speed: Speed, turn: Int = 1) {
       expect span.low - 1e-6 <= motions[i].heights[start + tick] <= span.high + 1e-6
     }
   }
+
+  if free.is_empty() { return }
+
+  // Near a jam, the effort of a climb changes a great deal within one step.
+  damp = Toy { ..toy, friction: toy.friction * 1.25 }
+  felt = model.felt(motions)
+  hardest = felt.max() else panic("a cycle has ticks")
+  tolerance = 1e-9 + hardest * if free.any(i => damp.jams(toy.figures[i])) { 0.03 } else { 1e-4 }
+  expect outcome.efforts.size == 720
+  for tick, span in outcome.efforts { expect span.high.is_near(felt[start + tick], tolerance) }
+
+  peak = outcome.peak else panic("a rod is free")
+  expect peak.effort.is_near(hardest, tolerance)
+    and felt[peak.tick].is_near(hardest, 2.0 * tolerance)
+  expect felt.count(effort => effort > sample.max_effort + tolerance) <= outcome.hard_ticks
+  expect felt.count(effort => effort > sample.max_effort - tolerance) >= outcome.hard_ticks
+}
+
+fn toy_with(outline: Str, friction: F64 = 0.3) -> Toy {
+  Toy { figures: [Figure { corners: model.corners(outline) }], friction }
+}
+
+// How far past the start of a tick some corners come, in degrees.
+const shifts = [0.0, 0.001, 0.13, 0.25, 0.499]
+
+test "a knock is the size that it is on paper, wherever it falls in a tick" {
+  (shift, speed) = (each(shifts), each(15, 60, 120))
+  toy = toy_with("0:20 {90.0 + shift}:20 {180.0 + shift}:40 270:40", friction: 0.0)
+  outcome = run(design_of(toy.file()), speed, first_turn)
+
+  // The rod's 50 grams are brought up to the climb's speed, which the hand feels over 5 degrees.
+  (advantage, degrees_per_second) = (20.0 / (pi / 2.0) / 40.0, 6.0 * F64(speed))
+  knock = 0.05 * (0.020 * degrees_per_second / 90.0) * advantage / (5.0 / degrees_per_second)
+
+  // The average that has the knock at its start begins with the tick, `shift` before the climb.
+  climb = weight * advantage * (5.0 - shift) / 5.0
+  expect outcome.efforts[189].high.is_near(knock + climb, 1e-9)
+}
+
+test "a landing is as hard wherever it falls in a tick" {
+  shift = each(shifts)
+  toy = toy_with("0:40 {90.0 + shift}:40 {90.0 + shift}:20 200:20")
+
+  // It falls 20 mm in 23 degrees, and keeps 0.3 of its speed. Friction passes on 0.3 of the blow.
+  blow = 0.05 * 1.3 * (2.0 * 9.80665 * 0.020).sqrt()
+  at_115_degrees = run(design_of(toy.file()), 60, first_turn).efforts[230].high
+  expect at_115_degrees.is_near(blow * 0.3 * 20.0 / 40.0 / (5.0 / 360.0), 1e-9)
+}
+
+// Worked out at the end of its step, this knock gave from 14.6 N to 18.3 N, and not about 19.
+test "a knock at the foot of a climb that all but jams isn't understated" {
+  shift = each(shifts)
+  toy = toy_with("0:20 {90.0 + shift}:20 {125.0 + shift}:30 200:30")
+  expect_as_modeled(toy, 60)
 }
 
 type Pace = Int where 10 <= it <= 200
