@@ -1,4 +1,5 @@
 // One rod on its cam, moved a step at a time. Lengths are in millimeters, and times in seconds.
+import hint
 import ./design { Cam, Design, Rod }
 import ./guides
 import ./outline { Point, Stretch }
@@ -64,9 +65,17 @@ pub fn Follower.new(cam: Cam, design: Design, radians_per_second: F64, angle: F6
   }
 }
 
-// What a step asked of the cam's shaft, as torques in newton millimeters times the seconds that
-// they acted for. They're kept apart because gears add to the one, and take from the other.
-pub data Move { needed: F64 = 0.0, given_back: F64 = 0.0 }
+// How much higher a rod is than a ledge or a bounce explains.
+pub data Jump { height: F64, left_at: F64 }
+
+// What happened during a step. The first two are torques on the cam's shaft, in newton millimeters
+// times the seconds that they acted for. Gears add to the one, and take from the other.
+pub data Move {
+  needed: F64 = 0.0,
+  given_back: F64 = 0.0,
+  jump: Jump = Jump { height: 0.0, left_at: 0.0 },  // the highest at any instant
+  rebound: F64 = 0.0,                               // the height of the highest bounce
+}
 
 // Turns the cam on to `angle`, which is less than 360 and takes `seconds` to reach.
 pub fn Follower.step(edit self, angle: F64, seconds: F64) -> Move {
@@ -94,68 +103,85 @@ fn Follower.slide(edit self, to: Point, seconds: F64, edit move: Move) {
   // The cam can only push, so a rod never falls faster than it would by itself.
   claim not (@height < fallen(old @height, old @velocity, seconds))
 
-  Grade { slope, ledge_top } = @grades[@index]
-  flight = @flight else Flight { left_at: @angle }
-  (from, gap) = (@surface, @height - @surface)
-  free_height = fallen(@height, @velocity, seconds)
-  free_velocity = @velocity - gravity * seconds
-  (@angle, @surface) = (to.angle, to.radius)
-  if free_height > to.radius {
-    @flight = Flight { ..flight, ledge_top: max(flight.ledge_top, ledge_top) }
-    (@height, @velocity) = (free_height, free_velocity)
-    return
-  }
-
-  (@height, @flight) = (to.radius, none)
-  if @stretches[@index].is_vertical() { return }  // This ledge is too small to leave.
-
+  slope = @grades[@index].slope
   surface_velocity = slope * @radians_per_second
-  parting = @velocity - surface_velocity
-  @velocity = max(surface_velocity, free_velocity)
-  if free_velocity >= surface_velocity { return }  // It's leaving, and has had no time to rise.
+  stays_on = @velocity <= surface_velocity and fallen(@height, @velocity, seconds) <= to.radius
+  if @flight is not none or not stays_on { return @fly(to, seconds, edit move) }
 
-  // The rod meets the cam with a knock, at once if it was resting there, and then rides or bounces.
-  var impact = -parting, landing = 0.0
-  if gap > touching_gap or parting > 0.0 {
-    impact = (parting * parting + 2.0 * gravity * gap).sqrt()
-    landing = min((parting + impact) / gravity, seconds)
+  // The cam knocks the rod up to its own speed, and then carries its weight.
+  if @velocity < surface_velocity {
+    @push(surface_velocity - @velocity, @surface, slope, edit move)
   }
 
-  (knocked_at, since) = (from + surface_velocity * landing, seconds - landing)
+  @push(gravity * seconds, 0.5 * (@surface + to.radius), slope, edit move)
+  (@angle, @surface, @height, @velocity) = (to.angle, to.radius, to.radius, surface_velocity)
+}
+
+// Does the same for a rod that's in the air, or is leaving the cam. It may land again.
+fn Follower.fly(edit self, to: Point, seconds: F64, edit move: Move) {
+  hint.no_inline()  // Inlined, this rarer case makes every step about a sixth slower.
+  Grade { slope, ledge_top } = @grades[@index]
+  is_vertical = @stretches[@index].is_vertical()
+  surface_velocity = slope * @radians_per_second
+  var flight = @flight else Flight { left_at: @angle }
+  flight.ledge_top = max(flight.ledge_top, ledge_top)
+  if not is_vertical { @measure(flight, surface_velocity, seconds, edit move) }
+
+  (from, gap, parting) = (@surface, @height - @surface, @velocity - surface_velocity)
+  free_height = fallen(@height, @velocity, seconds)
+  (@angle, @surface, @height) = (to.angle, to.radius, max(free_height, to.radius))
+  @velocity -= gravity * seconds
+  @flight = if free_height > to.radius { flight } else { none }
+
+  // A rod that has had no time to rise is still touching the cam, but it hasn't landed.
+  if free_height > to.radius or is_vertical or @velocity >= surface_velocity { return }
+
+  impact = (parting * parting + 2.0 * gravity * gap).sqrt()
+  landing = min((parting + impact) / gravity, seconds)
+  (landed_at, since) = (from + surface_velocity * landing, seconds - landing)
   rebound = @bounce * impact
   if gap > touching_gap and rebound >= settling_speed {
+    peak = rebound * rebound / (2.0 * gravity)
     @height = max(to.radius, to.radius + fallen(0.0, rebound, since))
-    @velocity = free_velocity + (impact + rebound)
-    @flight = Flight { left_at: to.angle, rebound: rebound * rebound / (2.0 * gravity), ledge_top }
-    @push(impact + rebound, knocked_at, slope, edit move)
+    @velocity += impact + rebound
+    @flight = Flight { left_at: to.angle, rebound: peak, ledge_top }
+    move.rebound = max(move.rebound, peak)
+    @push(impact + rebound, landed_at, slope, edit move)
   } else {
-    if impact > 0.0 { @push(impact, knocked_at, slope, edit move) }
-    @push(gravity * since, 0.5 * (knocked_at + to.radius), slope, edit move)
+    @velocity = surface_velocity
+    @push(impact, landed_at, slope, edit move)
+    @push(gravity * since, 0.5 * (landed_at + to.radius), slope, edit move)
   }
+}
+
+// Counts the highest jump in the next `seconds` of a flight, which may be between two steps.
+fn Follower.measure(self, flight: Flight, surface_velocity: F64, seconds: F64, edit move: Move) {
+  // It's when the rod stops rising, or stops gaining on the cam, or the cam passes the ledge's top.
+  (top, level) = (@velocity / gravity, (@velocity - surface_velocity) / gravity)
+  passing = if surface_velocity == 0.0 {
+    0.0
+  } else {
+    (flight.ledge_top - @surface) / surface_velocity
+  }
+
+  for instant in [top, level, passing] {
+    time = instant.clamp(0.0, seconds)
+    floor = max(@surface + surface_velocity * time, flight.ledge_top)
+    height = fallen(@height, @velocity, time) - floor - flight.rebound
+    if height > move.jump.height { move.jump = Jump { height, left_at: flight.left_at } }
+  }
+
+  move.rebound = max(move.rebound, flight.rebound)
 }
 
 // Counts the torque that adds `gain` to the rod's velocity. On a steep climb that changes quickly
 // with the radius, so it has to be taken where the push really comes.
 fn Follower.push(self, gain: F64, radius: F64, slope: F64, edit move: Move) {
   push = guides.push(@rod, @friction, radius, slope)
-  impulse = @rod.grams * 1e-6 * gain * push.sideways / push.upward * radius
-  if impulse > 0.0 { move.needed += impulse } else { move.given_back -= impulse }
+  impulse = @rod.grams * 1e-6 * gain * radius * push.sideways / push.upward
+  if push.sideways > 0.0 { move.needed += impulse } else { move.given_back -= impulse }
 }
 
 fn fallen(height: F64, velocity: F64, seconds: F64) -> F64 {
   height + (velocity - 0.5 * gravity * seconds) * seconds
 }
-
-pub data Jump { height: F64, left_at: F64 }
-
-// How much higher the rod is than a ledge or a bounce explains. It's none if the rod is on the cam.
-pub fn Follower.jump(self) -> Jump? {
-  flight = try @flight
-  Jump {
-    height: @height - flight.rebound - max(@surface, flight.ledge_top),
-    left_at: flight.left_at,
-  }
-}
-
-// The height of the bounce that the rod is in, or 0.
-pub fn Follower.rebound(self) -> F64 { @flight?.rebound else 0.0 }

@@ -16,8 +16,8 @@ fn ride(settings: Str, shape: Str, speed: F64, steps_per_turn: Int = 3600) -> Li
       height: follower.height,
       surface: follower.surface,
       torque: (move.needed - move.given_back) / step,
-      jump: follower.jump()?.height else 0.0,
-      rebound: follower.rebound(),
+      jump: move.jump.height,
+      rebound: move.rebound,
     })
   }
 
@@ -50,7 +50,7 @@ test "it bounces by the square of its bounce, and that isn't a jump" {
 
 test "a rod that's rising at a ledge overshoots by its speed squared over 2g" {
   samples = ride("friction 0.3", "outline 0:20 90:20 180:40 180:20", 120.0, each(720, 721, 3600))
-  expect most(samples, sample => sample.jump).is_near(160.0 * 160.0 / (2.0 * gravity), 0.003)
+  expect most(samples, sample => sample.jump).is_near(160.0 * 160.0 / (2.0 * gravity), 1e-9)
 }
 
 test "a rod leaves an eccentric when the cam falls away faster than gravity" {

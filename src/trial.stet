@@ -1,7 +1,7 @@
 // Turns the crank steadily through the whole cycle, and records what the rods and the handle do.
 import math { pi, tau }
 import ./design { Cam, Design, Shaft, Speed }
-import ./follower { Follower, Jump }
+import ./follower { Follower, Jump, Move }
 import ./guides
 
 // A tick is half a degree of the crank. It takes one or more steps.
@@ -155,18 +155,15 @@ fn Station.tick(edit self, tick: Int, steps: Int, seconds: F64, column: Int?) {
     move = @follower.step(degrees, seconds)
     effort = move.needed * @effort_per_needed - move.given_back * @effort_per_given_back
     total += effort
-    if tick >= 0 { @record_step(degrees, effort, column) }
+    if tick >= 0 { @record_step(degrees, move, effort, column) }
   }
 
   @recent_efforts[tick.floor_mod(felt_ticks)] = total / F64(steps)
 }
 
-fn Station.record_step(edit self, degrees: F64, effort: F64, column: Int?) {
-  if @follower.jump() is some(jump) and jump.height > @record.worst_jump.height {
-    @record.worst_jump = jump
-  }
-
-  @record.highest_bounce = max(@record.highest_bounce, @follower.rebound())
+fn Station.record_step(edit self, degrees: F64, move: Move, effort: F64, column: Int?) {
+  if move.jump.height > @record.worst_jump.height { @record.worst_jump = move.jump }
+  @record.highest_bounce = max(@record.highest_bounce, move.rebound)
   degree = degrees.to_int(0, 359) else panic("a phase is less than a turn")
   @record.effort_by_degree[degree] += effort
   @visits_by_degree[degree] += 1

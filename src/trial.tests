@@ -95,6 +95,8 @@ fn expect_as_modeled(toy: Toy, speed: Speed, turn: Int = 1) {
   motions = free.map(i => toy.motion(toy.figures[i], speed))
   start = (turn - 1) * 720
   for i, rod in outcome.rods {
+    expect rod.worst_jump.height.is_near(motions[i].jump, 1e-6)
+    expect rod.highest_bounce.is_near(motions[i].bounce, 1e-6)
     expect rod.heights.size == 720
     for tick, span in rod.heights {
       expect span.low - 1e-6 <= motions[i].heights[start + tick] <= span.high + 1e-6
@@ -103,11 +105,13 @@ fn expect_as_modeled(toy: Toy, speed: Speed, turn: Int = 1) {
 
   if free.is_empty() { return }
 
-  // Near a jam, the effort of a climb changes a great deal within one step.
+  // A climb's steady effort is taken at the middle of each step. Where a rod all but binds, it
+  // soars within the first one, and the middle can miss about 6% of that step and its knock
+  // together.
   damp = Toy { ..toy, friction: toy.friction * 1.25 }
   felt = model.felt(motions)
   hardest = felt.max() else panic("a cycle has ticks")
-  tolerance = 1e-9 + hardest * if free.any(i => damp.jams(toy.figures[i])) { 0.03 } else { 1e-4 }
+  tolerance = 1e-9 + hardest * if free.any(i => damp.jams(toy.figures[i])) { 0.07 } else { 1e-4 }
   expect outcome.efforts.size == 720
   for tick, span in outcome.efforts { expect span.high.is_near(felt[start + tick], tolerance) }
 
@@ -116,6 +120,13 @@ fn expect_as_modeled(toy: Toy, speed: Speed, turn: Int = 1) {
     and felt[peak.tick].is_near(hardest, 2.0 * tolerance)
   expect felt.count(effort => effort > sample.max_effort + tolerance) <= outcome.hard_ticks
   expect felt.count(effort => effort > sample.max_effort - tolerance) >= outcome.hard_ticks
+}
+
+// In order: a knock, a jump, a bounce, the gears' loss, a flight within a step, and a near jam.
+test "the toys that were furthest from the model agree with it" {
+  (seed, speed) = each((2118, 120), (703, 120), (124, 200), (195, 15), (2300, 15), (3195, 15))
+  toy = toys.any_toy(u64(seed))
+  expect_as_modeled(toy, speed, each(1..=toy.cycle()))
 }
 
 fn toy_with(outline: Str, friction: F64 = 0.3) -> Toy {
@@ -162,4 +173,13 @@ test "a run of any toy agrees with the model" (seed: u64, speed: Pace, turn: u8)
   set_time_limit(120s)
   toy = toys.any_toy(seed)
   expect_as_modeled(toy, speed, 1 + Int(turn) % toy.cycle())
+}
+
+// The rod is highest above this dip at its very bottom, which is seldom at the end of a step.
+test "a jump is as high as it is on paper, wherever it falls in a tick" {
+  shift = each(shifts)
+  toy = toy_with("0:30 {90.0 + shift}:30 {92.0 + shift}:28.8 110:30", friction: 0.0)
+  jump = run(design_of(toy.file()), 60, first_turn).rods[0].worst_jump
+  expect jump.height.is_near(1.2 - 0.5 * 9806.65 * (2.0 / 360.0).powi(2), 1e-9)
+  expect jump.left_at.is_near(90.0 + shift, 1e-9)
 }

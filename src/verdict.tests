@@ -39,3 +39,9 @@ test "a fast speed that works isn't recommended if a slower one doesn't" {
 
   expect fastest_safe(runs, sample) == 10
 }
+
+test "a jump that's only over the limit between two steps still costs the speed" {
+  dip = cam_lines("a", "outline 0:30 90.25:30 92.25:28.8 110:30")
+  sample = design_of("friction 0\nspeeds 30 60\nmax-effort 100\n{dip}")
+  expect judge(sample, Turns { first: 1, last: 1 }).recommended == 30
+}
