@@ -9,8 +9,9 @@ pub const gravity = 9806.65
 // A step may not be longer than this, or a whole bounce could fit inside it.
 pub const longest_step = 0.002
 
-// A slower rebound than this, which would rise 0.05 mm, leaves the rod resting on the cam.
-const settling_speed = 30.0
+// A slower rebound than this, which would rise 0.05 mm, leaves the rod resting on the cam. It's a
+// hair under 30, since round designs do rebound at just that, and rounding mustn't decide for them.
+const settling_speed = 30.0 - 1e-6
 
 // A smaller gap than this is a rounding error, and not a fall that the rod could bounce from.
 const touching_gap = 1e-9

@@ -235,7 +235,7 @@ fn Ride.cross(edit self, ramp: Ramp, until: F64) {
     if landing >= until { return }
 
     // A rebound of under 30 mm a second settles.
-    @is_flying = @toy.bounce * impact * @degrees_per_second >= 30.0
+    @is_flying = @toy.bounce * impact * @degrees_per_second >= 30.0 - 1e-6
     kept = if @is_flying { @toy.bounce * impact } else { 0.0 }
     @shove(ramp, landing, impact + kept)
     (@speed, @rebound, @ledge_top) = (ramp_speed + kept, kept * kept / (2.0 * @pull()), 0.0)

@@ -183,3 +183,11 @@ test "a jump is as high as it is on paper, wherever it falls in a tick" {
   expect jump.height.is_near(1.2 - 0.5 * 9806.65 * (2.0 / 360.0).powi(2), 1e-9)
   expect jump.left_at.is_near(90.0 + shift, 1e-9)
 }
+
+// This slope falls at 100 mm a second, so the rod lands on it at 100, and rebounds at just 30.
+test "a rebound that's just fast enough to bounce does so wherever it falls in a tick" {
+  shift = each(shifts)
+  toy = toy_with("0:25 {60.0 + shift}:25 {120.0 + shift}:15")
+  bounce = run(design_of(toy.file()), 100, first_turn).rods[0].highest_bounce
+  expect bounce.is_near(30.0 * 30.0 / (2.0 * 9806.65), 1e-9)
+}
