@@ -1,4 +1,6 @@
 // One rod on its cam, moved a step at a time. Lengths are in millimeters, and times in seconds.
+part proofs/falling
+
 import hint
 import ./design { Cam, Design, Rod }
 import ./guides
@@ -15,6 +17,9 @@ const settling_speed = 30.0 - 1e-6
 
 // A smaller gap than this is a rounding error, and not a fall that the rod could bounce from.
 const touching_gap = 1e-9
+
+// Less than this many seconds left over from a step is a rounding error too.
+const negligible_time = 1e-10
 
 // What explains a rod's being in the air.
 data Flight {
@@ -78,31 +83,81 @@ pub data Move {
   rebound: F64 = 0.0,                               // the height of the highest bounce
 }
 
+// A rod as a step begins, and how long that step is.
+spec data Start { height: F64, velocity: F64, seconds: F64 }
+
+// Where gravity alone would take a rod. This must not share `fallen` or `gravity` with the code.
+spec fn free_fall(start: Start, seconds: F64) -> F64 {
+  start.height + start.velocity * seconds - 9806.65 * seconds * seconds / 2.0
+}
+
+// These two keep rounding errors small. The limits are 100 meters, and a kilometer a second.
+spec fn is_modest(start: Start) -> Bool {
+  start.height.abs() <= 1e5 and start.velocity.abs() <= 1e6 and 0.0 <= start.seconds <= 0.0021
+}
+
+spec fn is_on_a_usual_cam(stretches: [Stretch], angle: F64) -> Bool {
+  stretches.size <= 100_000 and stretches.last() is some(last) and angle < last.end.angle
+}
+
 // Turns the cam on to `angle`, which is less than 360 and takes `seconds` to reach.
 pub fn Follower.step(edit self, angle: F64, seconds: F64) -> Move {
+  spec start = Start { height: old @height, velocity: old @velocity, seconds }
+  spec is_usual = is_modest(start) and is_on_a_usual_cam(old @stretches, angle)
+
+  // The cam can only push. However many corners pass, the rod ends no lower than a free fall would
+  // take it, and isn't falling any faster. The margins are for rounding.
+  claim if is_usual and not @height.is_nan() {
+    @height >= free_fall(start, seconds) - 0.001
+      and not (@velocity < start.velocity - 9806.65 * seconds - 0.001)
+  }
+
   // The step is split at each corner, so that the rod leaves a ledge at its very edge.
   var move = Move {}, remaining = seconds, must_wrap = angle < @angle
+  spec var slides = 0
   while must_wrap or angle >= @stretches[@index].end.angle {
+    invariant identical(@stretches, old @stretches)
+    invariant if is_usual and slides > 0 {
+      0 <= @index < @stretches.size
+        and slides <= @index + if must_wrap { 0 } else { @stretches.size }
+    }
+
+    invariant if is_usual { keeps_above(@height, @velocity, start, remaining, slides) }
+
     corner = @stretches[@index].end
-    elapsed = (corner.angle - @angle).to_radians() / @radians_per_second
+    elapsed = within((corner.angle - @angle).to_radians() / @radians_per_second, remaining)
+    spec before = self
     @slide(corner, elapsed, edit move)
+    proof if is_usual {
+      one_more_slide(before, self, start, remaining, elapsed, slides)
+    }
+
+    spec slides += 1
     remaining -= elapsed
     @index += 1
     if @index == @stretches.size { (@index, @angle, must_wrap) = (0, 0.0, false) }
   }
 
-  if angle > @angle {
-    to = Point { angle, radius: @stretches[@index].radius_at(angle) }
-    @slide(to, max(remaining, 0.0), edit move)
+  if angle > @angle or remaining > negligible_time {
+    spec before = self
+    @slide(Point { angle, radius: @stretches[@index].radius_at(angle) }, remaining, edit move)
+    proof if is_usual {
+      one_more_slide(before, self, start, remaining, remaining, slides)
+    }
   }
 
   move
 }
 
+// Keeps rounding from giving a part of a step more time than is left, or less than none.
+fn within(seconds: F64, limit: F64) -> F64 {
+  if seconds > limit { limit } else if seconds > 0.0 { seconds } else { 0.0 }
+}
+
 // Turns the cam along one stretch, until `to` is under the rod.
 fn Follower.slide(edit self, to: Point, seconds: F64, edit move: Move) {
-  // The cam can only push, so a rod never falls faster than it would by itself.
   claim not (@height < fallen(old @height, old @velocity, seconds))
+  claim if seconds >= 0.0 { was_only_pushed(old self, self, seconds) }
 
   slope = @grades[@index].slope
   surface_velocity = slope * @radians_per_second

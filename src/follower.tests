@@ -2,7 +2,15 @@
 import math { tau }
 import ./samples { cam_lines, design_of }
 
-data Sample { seconds: F64, height: F64, surface: F64, torque: F64, jump: F64, rebound: F64 }
+data Sample {
+  seconds: F64,
+  height: F64,
+  velocity: F64,
+  surface: F64,
+  torque: F64,
+  jump: F64,
+  rebound: F64,
+}
 
 // Turns one cam from 0 degrees, for two turns.
 fn ride(settings: Str, shape: Str, speed: F64, steps_per_turn: Int = 3600) -> List<Sample> {
@@ -14,6 +22,7 @@ fn ride(settings: Str, shape: Str, speed: F64, steps_per_turn: Int = 3600) -> Li
     samples.push(Sample {
       seconds: F64(count) * step,
       height: follower.height,
+      velocity: follower.velocity,
       surface: follower.surface,
       torque: (move.needed - move.given_back) / step,
       jump: move.jump.height,
@@ -109,7 +118,7 @@ test "a step that ends a hair past the top of a climb has no knock" {
 type Radius = Int where 20 <= it <= 30
 type Pace = Int where 20 <= it <= 1000
 
-test "on any cam, a rod stays on or above it, and the torque is a number" (
+test "on any cam, a rod stays on or above it, falls no faster than freely, and has a torque" (
   corners: [(Radius, Bool); 4],
   speed: Pace,
 ) {
@@ -119,7 +128,15 @@ test "on any cam, a rod stays on or above it, and the torque is a number" (
     if has_ledge { shape.add(" {i * 90}:20") }
   }
 
-  for sample in ride("friction 0.3\nbounce 0.9", shape, F64(speed), 1500) {
+  samples = ride("friction 0.3\nbounce 0.9", shape, F64(speed), 1500)
+  for sample in samples {
     expect sample.height >= sample.surface and sample.torque.is_finite()
+  }
+
+  for i in 1..samples.size {
+    (before, after) = (samples[i - 1], samples[i])
+    time = after.seconds - before.seconds
+    expect after.height >= before.height + before.velocity * time - 4903.325 * time * time - 1e-9
+    expect after.velocity >= before.velocity - 9806.65 * time - 1e-6
   }
 }
