@@ -3,6 +3,9 @@
 // The edge pushes the tip square to its slope, and friction drags the tip along. The sideways part
 // of that levers the rod against both guides, and their friction resists the lift. If it's as large
 // as the upward part, pushing harder doesn't help, and the rod binds whatever its weight or speed.
+part proofs/jams
+
+import ./binding
 import ./design { Cam, Rod }
 import ./outline { Stretch }
 
@@ -64,7 +67,31 @@ pub fn find_jams(rod: Rod, friction: F64, stretches: [Stretch]) -> List<Jam> {
 }
 
 pub fn jams_of(cam: Cam, friction: F64) -> List<Jam> {
-  find_jams(cam.rod, friction, cam.path().stretches)
+  claim if binding.must_jam(cam, friction) { not result.is_empty() }
+  claim if binding.must_run_freely(cam, friction) { result.is_empty() }
+
+  path = cam.path().stretches
+  spec drawn = cam.outline.stretches
+  prove path.size == drawn.size
+  prove every i in 0..drawn.size {
+    spec met = path[if cam.is_reversed() { drawn.size - 1 - i } else { i }]
+    (if binding.must_bind(cam, friction, drawn[i]) { binds(cam.rod, friction, met) })
+      and (if binding.must_pass(cam, friction, drawn[i]) { not binds(cam.rod, friction, met) })
+  } by {
+    binds_as_drawn(cam, friction, drawn[i])
+  }
+
+  prove every i in 0..drawn.size {
+    if binding.must_pass(
+      cam,
+      friction,
+      drawn[if cam.is_reversed() { drawn.size - 1 - i } else { i }],
+    ) {
+      not binds(cam.rod, friction, path[i])
+    }
+  }
+
+  find_jams(cam.rod, friction, path)
 }
 
 // Solves `push` for the spacing that leaves nothing upward.

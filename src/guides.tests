@@ -1,5 +1,6 @@
 import ./outline { Point }
 import ./samples { cam_lines, design_of }
+import ./toys
 
 type Millimeters = Int where 5 <= it <= 80
 type Percent = Int where 1 <= it <= 80
@@ -57,5 +58,16 @@ test "the advised spacing is just enough" (overhang: Millimeters, degrees: Steep
     expect binds(Rod { ..rod, guide_spacing: spacing * 0.999 }, 0.3, stretch)
   } else {
     expect binds(Rod { ..rod, guide_spacing: 1e9 }, 0.3, stretch)
+  }
+}
+
+test "a cam jams just when the model's does, whichever way it turns and faces" (seed: u64) {
+  var toy = toys.any_toy(seed)
+  for _ in 0..2 {
+    for index, cam in design_of(toy.file()).cams {
+      expect jams_of(cam, toy.friction).is_empty() == not toy.jams(toy.figures[index])
+    }
+
+    for edit figure in toy.figures { figure.is_flipped = not figure.is_flipped }
   }
 }

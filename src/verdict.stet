@@ -1,5 +1,6 @@
 // Tests a design at each of its speeds, and decides which to recommend.
 import parallel
+import ./binding
 import ./design { Cam, Design, Speed }
 import ./guides
 import ./trial { RodRecord, Run, Turns }
@@ -36,6 +37,15 @@ pub fn judge(design: Design, shown: Turns) -> Verdict {
   // A design that jams gets no recommended speed.
   claim every cam in design.cams {
     if binds_anywhere(cam, design.friction) { result.recommended is none }
+  }
+
+  // The same by the cams as they were drawn, with none of the code's own helpers.
+  claim every cam in design.cams {
+    if binding.must_jam(cam, design.friction) { result.jams and result.recommended is none }
+  }
+
+  claim if every cam in design.cams { binding.must_run_freely(cam, design.friction) } {
+    not result.jams
   }
 
   claim result.jams == any cam in design.cams { binds_anywhere(cam, design.friction) }
