@@ -44,12 +44,16 @@ pub type Follower {
   pub readonly height: F64,
   pub readonly velocity: F64,
   flight: Flight?,
+  pub readonly cam: ProofOnly<Cam>,
+  pub readonly steps: ProofOnly<List<Step>> = proof_only([]),  // every one that it has taken
 }
   // A rod never sinks into its cam.
   claim not (@height < @surface)
 
 // Starts with the rod resting on the cam at `angle`. The cam must not jam.
 pub fn Follower.new(cam: Cam, design: Design, radians_per_second: F64, angle: F64) -> Follower {
+  claim identical(result.cam, cam) and result.steps.is_empty()
+
   path = cam.path()
   surface = path.radius_at(angle)
   Follower {
@@ -68,6 +72,7 @@ pub fn Follower.new(cam: Cam, design: Design, radians_per_second: F64, angle: F6
     height: surface,
     velocity: 0.0,
     flight: none,
+    cam: proof_only(cam),
   }
 }
 
@@ -82,6 +87,8 @@ pub data Move {
   jump: Jump = Jump { height: 0.0, left_at: 0.0 },  // the highest at any instant
   rebound: F64 = 0.0,                               // the height of the highest bounce
 }
+
+pub spec data Step { angle: F64, seconds: F64, move: Move }
 
 // A rod as a step begins, and how long that step is.
 spec data Start { height: F64, velocity: F64, seconds: F64 }
@@ -111,6 +118,9 @@ pub fn Follower.step(edit self, angle: F64, seconds: F64) -> Move {
     @height >= free_fall(start, seconds) - 0.001
       and not (@velocity < start.velocity - 9806.65 * seconds - 0.001)
   }
+
+  claim identical(@steps, old @steps + [Step { angle, seconds, move: result }])
+  claim identical(@cam, old @cam)
 
   // The step is split at each corner, so that the rod leaves a ledge at its very edge.
   var move = Move {}, remaining = seconds, must_wrap = angle < @angle
@@ -146,6 +156,7 @@ pub fn Follower.step(edit self, angle: F64, seconds: F64) -> Move {
     }
   }
 
+  @steps = proof_only(@steps + [Step { angle, seconds, move }])
   move
 }
 

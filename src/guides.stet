@@ -66,7 +66,12 @@ pub fn find_jams(rod: Rod, friction: F64, stretches: [Stretch]) -> List<Jam> {
   jams
 }
 
+pub spec fn runs_freely(cam: Cam, friction: F64) -> Bool {
+  every stretch in cam.path().stretches { not binds(cam.rod, friction, stretch) }
+}
+
 pub fn jams_of(cam: Cam, friction: F64) -> List<Jam> {
+  claim result.is_empty() == runs_freely(cam, friction)
   claim if binding.must_jam(cam, friction) { not result.is_empty() }
   claim if binding.must_run_freely(cam, friction) { result.is_empty() }
 

@@ -1,8 +1,12 @@
 // Turns the crank steadily through the whole cycle, and records what the rods and the handle do.
+part proofs/stepping
+
 import math { pi, tau }
 import ./design { Cam, Design, Shaft, Speed }
 import ./follower { Follower, Jump, Move }
+import ./gears
 import ./guides
+import ./history { History, Setup, Tick }
 
 // A tick is half a degree of the crank. It takes one or more steps.
 pub const ticks_per_turn = 720
@@ -46,6 +50,7 @@ pub data RodRecord {
   highest_bounce: F64 = 0.0,
   heights: List<Span> = [],
   effort_by_degree: List<F64> = [],  // the average at the handle, for each degree of the cam's path
+  history: ProofOnly<History>,
 }
 
 // Efforts are in newtons at the handle.
@@ -62,6 +67,10 @@ pub data Run {
 
 // Enough that no cam turns over half a degree in a step, and no step is too long for a bounce.
 fn steps_per_tick(design: Design, speed: Speed) -> Int {
+  claim every cam in design.cams {
+    cam.shaft.ratio.shaft_turns <= result * cam.shaft.ratio.crank_turns
+  }
+
   tick_seconds = 60.0 / F64(speed * ticks_per_turn)
   var steps = (tick_seconds / follower.longest_step).ceil().to_int() else panic("a tick is short")
   for cam in design.cams {
@@ -100,6 +109,10 @@ data Phase { position: Int, advance: Int, full: Int, rotation: F64 }
 
 // The cam's phase `turns_before` crank turns before the cycle starts.
 fn Phase.new(cam: Cam, steps_per_turn: Int, turns_before: Int) -> Phase {
+  proved require steps_per_turn >= 1, turns_before >= 0
+  claim result.is_at(cam, steps_per_turn, -turns_before * steps_per_turn)
+
+  proof starts_behind(cam.shaft.ratio, steps_per_turn, turns_before)
   ratio = cam.shaft.ratio
   behind = Int(i128(turns_before) * ratio.shaft_turns % ratio.crank_turns)
   Phase {
@@ -132,33 +145,70 @@ data Station {
 }
 
 fn Station.new(design: Design, index: Int, speed: Speed, steps: Int, turns_before: Int) -> Station {
+  proved require 0 <= index < design.cams.size, turns_before >= 1
+  proved require design.cams[index].shaft.ratio.shaft_turns
+    <= steps * design.cams[index].shaft.ratio.crank_turns
+  claim result.record.cam == index and result.is_before(-turns_before * 720)
+  claim identical(result.setup(), Setup {
+    cam: design.cams[index],
+    speed,
+    steps_per_tick: steps,
+    run_up: turns_before * 720,
+  })
+
   cam = design.cams[index]
   gearing = F64(cam.shaft.ratio.shaft_turns) / F64(cam.shaft.ratio.crank_turns)
   phase = Phase(cam, steps * ticks_per_turn, turns_before)
   ideal = gearing / design.handle_length / step_seconds(speed, steps)
   drag = gear_drag(cam.shaft, design.friction)
+  follower = Follower(cam, design, F64(speed) * gearing * tau / 60.0, phase.degrees())
+  spec setup = Setup { cam, speed, steps_per_tick: steps, run_up: turns_before * ticks_per_turn }
+  history: ProofOnly<History> = proof_only(History { setup, follower, ticks: [] })
   Station {
-    follower: Follower(cam, design, F64(speed) * gearing * tau / 60.0, phase.degrees()),
+    follower,
     phase,
     effort_per_needed: ideal * drag,
     effort_per_given_back: ideal / drag,
-    record: RodRecord { cam: index, effort_by_degree: List.filled(360, 0.0) },
+    record: RodRecord { cam: index, effort_by_degree: List.filled(360, 0.0), history },
   }
 }
 
 // A tick below 0 is part of the run-up, and isn't recorded.
 fn Station.tick(edit self, tick: Int, steps: Int, seconds: F64, column: Int?) {
+  proved require @is_before(tick), steps == @setup().steps_per_tick
+  proved require identical(seconds, step_seconds(@setup().speed, steps))
+  claim @is_before(tick + 1)
+  claim identical(@setup(), (old self).setup()) and @record.cam == old @record.cam
+
+  spec setup = @setup()
+  spec var taken = List<follower.Step>()
   var total = 0.0
-  for _ in 0..steps {
+  for count in 0..steps {
+    invariant identical(@record.history, old @record.history) and @record.cam == old @record.cam
+    invariant identical(@follower.cam, old @follower.cam)
+    invariant identical(@follower.steps, old @follower.steps + taken) and taken.size == count
+    invariant @phase.is_at(setup.cam, steps * 720, tick * steps + count)
+    invariant every j in 0..taken.size { setup.is_step(taken[j], tick * steps + j + 1) }
+    invariant @record.worst_jump.height >= 0.0
+    invariant every height: F64 {
+      (@record.worst_jump.height > height)
+        == (old @record.worst_jump.height > height
+          or (tick >= 0 and Tick { steps: taken }.jumps_over(height)))
+    }
+
+    proof next_position(tick * steps + count, @phase.advance, @phase.full)
     @phase.step()
     degrees = @phase.degrees()
     move = @follower.step(degrees, seconds)
+    spec taken = taken + [follower.Step { angle: degrees, seconds, move }]
     effort = move.needed * @effort_per_needed - move.given_back * @effort_per_given_back
     total += effort
     if tick >= 0 { @record_step(degrees, move, effort, column) }
   }
 
   @recent_efforts[tick.floor_mod(felt_ticks)] = total / F64(steps)
+  spec ticks = @record.history.ticks + [Tick { steps: taken }]
+  @record.history = proof_only(History { setup, follower: @follower, ticks })
 }
 
 fn Station.record_step(edit self, degrees: F64, move: Move, effort: F64, column: Int?) {
@@ -190,33 +240,76 @@ fn Turns.column_of(self, tick: Int) -> Int? {
 
 // Every cam makes a whole turn before the cycle, so that its rod is already moving as it will.
 fn run_up_turns(design: Design) -> Int {
+  claim result >= 1
+
   turns = design.cams.map(cam => cam.shaft.ratio.crank_turns.ceil_div(cam.shaft.ratio.shaft_turns))
   turns.max() else panic("a design has cams")
+}
+
+// Every rod that doesn't jam was stepped through the whole cycle, and its worst jump was recorded.
+pub spec fn Run.is_true_to(self, design: Design) -> Bool {
+  (every i in 0..design.cams.size {
+    if guides.runs_freely(design.cams[i], design.friction) {
+      any rod in @rods { rod.cam == i }
+    }
+  }) and every rod in @rods { rod.is_true_to(design, @speed) }
+}
+
+pub spec fn RodRecord.is_true_to(self, design: Design, speed: Speed) -> Bool {
+  setup = @history.setup
+  0 <= @cam < design.cams.size
+    and identical(setup.cam, design.cams[@cam])
+    and setup.speed == speed
+    and setup.steps_per_tick >= 1
+    and setup.run_up >= 720
+    and @history.ticks.size == setup.run_up + design.cycle * 720
+    and @history.is_unbroken()
+    and @has_worst_jump()
+}
+
+spec fn RodRecord.has_worst_jump(self) -> Bool {
+  @worst_jump.height >= 0.0 and every height: F64 {
+    (@worst_jump.height > height) == (height < 0.0 or @history.jumps_over(height))
+  }
 }
 
 // A rod that jams is lifted out, so that one run shows what's wrong with the others too.
 pub fn run(design: Design, speed: Speed, shown: Turns) -> Run {
   require total_steps(design) is not none
   claim result.speed == speed and result.ticks == design.cycle * ticks_per_turn
+  claim result.is_true_to(design)
 
   steps = steps_per_tick(design, speed)
   seconds = step_seconds(speed, steps)
   run_up = run_up_turns(design)
   var stations = List<Station>()
+  spec plan = Plan { design, speed, steps, run_up: run_up * 720 }
   for index, cam in design.cams {
+    invariant every station in stations {
+      station.follows(plan) and station.is_before(-run_up * 720)
+    }
+
+    invariant has_free_rods(stations, design, index)
+
     if guides.jams_of(cam, design.friction).is_empty() {
       stations.push(Station(design, index, speed, steps, run_up))
     }
   }
 
   for tick in -run_up * ticks_per_turn..0 {
-    for edit station in stations { station.tick(tick, steps, seconds, none) }
+    invariant every station in stations { station.follows(plan) and station.is_before(tick) }
+    invariant has_free_rods(stations, design, design.cams.size)
+
+    tick_all(edit stations, tick, steps, seconds, none)
   }
 
   var peak: Peak? = none, efforts = List<Span>(), ticks = 0, hard_ticks = 0
   for tick in 0..design.cycle * ticks_per_turn {
+    invariant every station in stations { station.follows(plan) and station.is_before(tick) }
+    invariant has_free_rods(stations, design, design.cams.size)
+
     column = shown.column_of(tick)
-    for edit station in stations { station.tick(tick, steps, seconds, column) }
+    tick_all(edit stations, tick, steps, seconds, column)
     effort = stations.sum(station => station.felt_effort())
     if not effort.is_finite() { panic("a rod that doesn't jam needs a finite effort") }
     if effort > (peak?.effort else -F64.infinity()) { peak = peak_at(stations, effort, tick) }
@@ -226,6 +319,22 @@ pub fn run(design: Design, speed: Speed, shown: Turns) -> Run {
   }
 
   Run { speed, rods: stations.map(station => station.finish()), peak, efforts, ticks, hard_ticks }
+}
+
+fn tick_all(edit stations: [Station], tick: Int, steps: Int, seconds: F64, column: Int?) {
+  proved require every station in stations {
+    station.is_before(tick)
+      and steps == station.setup().steps_per_tick
+      and identical(seconds, step_seconds(station.setup().speed, steps))
+  }
+
+  claim every i in 0..stations.size {
+    stations[i].is_before(tick + 1)
+      and identical(stations[i].setup(), (old stations)[i].setup())
+      and stations[i].record.cam == (old stations)[i].record.cam
+  }
+
+  for edit station in stations { station.tick(tick, steps, seconds, column) }
 }
 
 fn peak_at(stations: [Station], effort: F64, tick: Int) -> Peak? {

@@ -34,6 +34,8 @@ pub fn judge(design: Design, shown: Turns) -> Verdict {
     result.runs[i].speed == design.speeds[i] and result.runs[i].ticks == design.cycle * 720
   }
 
+  claim every run in result.runs { run.is_true_to(design) }
+
   // A design that jams gets no recommended speed.
   claim every cam in design.cams {
     if binds_anywhere(cam, design.friction) { result.recommended is none }

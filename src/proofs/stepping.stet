@@ -1,0 +1,58 @@
+// What's true of each station between the ticks of a run.
+part of trial
+
+spec data Plan { design: Design, speed: Speed, steps: Int, run_up: Int }
+
+spec fn Station.setup(self) -> Setup { @record.history.setup }
+
+spec fn Station.follows(self, plan: Plan) -> Bool {
+  0 <= @record.cam < plan.design.cams.size and identical(@setup(), Setup {
+    cam: plan.design.cams[@record.cam],
+    speed: plan.speed,
+    steps_per_tick: plan.steps,
+    run_up: plan.run_up,
+  })
+}
+
+// Each of the first `count` cams has a station, unless it jams.
+spec fn has_free_rods(stations: [Station], design: Design, count: Int) -> Bool {
+  every i in 0..design.cams.size {
+    if i < count and guides.runs_freely(design.cams[i], design.friction) {
+      any station in stations { station.record.cam == i }
+    }
+  }
+}
+
+// All the ticks before this one have been taken and recorded.
+spec fn Station.is_before(self, tick: Int) -> Bool {
+  (history, setup) = (@record.history, @setup())
+  setup.steps_per_tick >= 1
+    and history.ticks.size == setup.run_up + tick
+    and identical(history.follower, @follower)
+    and history.is_unbroken()
+    and @record.has_worst_jump()
+    and @phase.advance <= @phase.full
+    and @phase.is_at(setup.cam, setup.steps_per_tick * 720, tick * setup.steps_per_tick)
+}
+
+spec fn Phase.is_at(self, cam: Cam, steps_per_turn: Int, count: Int) -> Bool {
+  @advance == cam.shaft.ratio.shaft_turns
+    and @full == cam.shaft.ratio.crank_turns * steps_per_turn
+    and @full >= 1
+    and identical(@rotation, F64(cam.rotation))
+    and @position == (count * @advance).floor_mod(@full)
+}
+
+proof fn starts_behind(ratio: gears.Ratio, steps_per_turn: Int, turns: Int) {
+  require steps_per_turn >= 1, turns >= 0
+  claim (-(turns * ratio.shaft_turns % ratio.crank_turns)).floor_mod(ratio.crank_turns)
+      * steps_per_turn
+    == (-turns * steps_per_turn * ratio.shaft_turns).floor_mod(ratio.crank_turns * steps_per_turn)
+}
+
+proof fn next_position(count: Int, advance: Int, full: Int) {
+  require 1 <= advance <= full
+
+  spec ahead = (count * advance).floor_mod(full) + advance
+  claim ((count + 1) * advance).floor_mod(full) == if ahead < full { ahead } else { ahead - full }
+}
