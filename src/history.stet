@@ -4,13 +4,16 @@
 import ./design { Cam, Speed }
 import ./follower { Follower, Step }
 
-// The steps of half a degree of the crank.
-pub spec data Tick { steps: List<Step> }
+// The steps of half a degree of the crank, and the efforts of the ten ticks that end with it.
+pub spec data Tick { steps: List<Step>, recent: [F64; 10] }
 
 // How a rod is run. The first `run_up` ticks come before the cycle.
 pub spec data Setup { cam: Cam, speed: Speed, steps_per_tick: Int, run_up: Int }
 
-pub spec data History { setup: Setup, follower: Follower, ticks: List<Tick> }
+// What turns the torques of a step into a force at the handle.
+pub spec data Leverage { needed: F64, given_back: F64 }
+
+pub spec data History { setup: Setup, leverage: Leverage, follower: Follower, ticks: List<Tick> }
 
 // The ticks are all the steps that this cam's follower took, and none was skipped.
 pub spec fn History.is_unbroken(self) -> Bool {
@@ -39,9 +42,44 @@ pub spec fn Setup.is_step(self, step: Step, count: Int) -> Bool {
 
 // Whether the rod was ever more than `height` too high, during the cycle.
 pub spec fn History.jumps_over(self, height: F64) -> Bool {
-  any k in 0..@ticks.size { k >= @setup.run_up and @ticks[k].jumps_over(height) }
+  any k in 0..@ticks.size {
+    k >= @setup.run_up and has_jump_over(@ticks[k].steps, height)
+  }
 }
 
-pub spec fn Tick.jumps_over(self, height: F64) -> Bool {
-  any step in @steps { step.move.jump.height > height }
+pub spec fn has_jump_over(steps: [Step], height: F64) -> Bool {
+  any step in steps { step.move.jump.height > height }
+}
+
+pub spec fn Leverage.total(self, steps: [Step]) -> F64 {
+  last = steps.last() else return 0.0
+  @total(steps[..steps.size - 1])
+    + (last.move.needed * @needed - last.move.given_back * @given_back)
+}
+
+pub spec fn Leverage.average(self, steps: [Step]) -> F64 {
+  if steps.size > Int.max_value() { 0.0 } else { @total(steps) / F64(steps.size) }
+}
+
+// Each tick's `recent` has the average effort of its own steps, and of the nine ticks' before it.
+pub spec fn History.has_true_efforts(self) -> Bool {
+  every k in 0..@ticks.size {
+    every earlier in 0..@ticks.size {
+      if k - 10 < earlier <= k {
+        identical(@ticks[k].recent[earlier % 10], @leverage.average(@ticks[earlier].steps))
+      }
+    }
+  }
+}
+
+// This rod's part of what the hand feels at a tick of the cycle.
+pub spec fn History.felt_at(self, tick: Int) -> F64 {
+  found = @ticks.get(@setup.run_up + tick) else return 0.0
+  found.recent.sum() / 10.0
+}
+
+// What the hand feels from all the rods.
+pub spec fn felt(rods: [History], tick: Int) -> F64 {
+  last = rods.last() else return 0.0
+  felt(rods[..rods.size - 1], tick) + last.felt_at(tick)
 }

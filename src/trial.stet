@@ -6,7 +6,7 @@ import ./design { Cam, Design, Shaft, Speed }
 import ./follower { Follower, Jump, Move }
 import ./gears
 import ./guides
-import ./history { History, Setup, Tick }
+import ./history { History, Leverage, Setup, Tick }
 
 // A tick is half a degree of the crank. It takes one or more steps.
 pub const ticks_per_turn = 720
@@ -163,13 +163,14 @@ fn Station.new(design: Design, index: Int, speed: Speed, steps: Int, turns_befor
   drag = gear_drag(cam.shaft, design.friction)
   follower = Follower(cam, design, F64(speed) * gearing * tau / 60.0, phase.degrees())
   spec setup = Setup { cam, speed, steps_per_tick: steps, run_up: turns_before * ticks_per_turn }
-  history: ProofOnly<History> = proof_only(History { setup, follower, ticks: [] })
+  spec leverage = Leverage { needed: ideal * drag, given_back: ideal / drag }
+  past: ProofOnly<History> = proof_only(History { setup, leverage, follower, ticks: [] })
   Station {
     follower,
     phase,
     effort_per_needed: ideal * drag,
     effort_per_given_back: ideal / drag,
-    record: RodRecord { cam: index, effort_by_degree: List.filled(360, 0.0), history },
+    record: RodRecord { cam: index, effort_by_degree: List.filled(360, 0.0), history: past },
   }
 }
 
@@ -178,6 +179,7 @@ fn Station.tick(edit self, tick: Int, steps: Int, seconds: F64, column: Int?) {
   proved require @is_before(tick), steps == @setup().steps_per_tick
   proved require identical(seconds, step_seconds(@setup().speed, steps))
   claim @is_before(tick + 1)
+  claim every earlier in 0..tick { identical(@felt_at(earlier), (old self).felt_at(earlier)) }
   claim identical(@setup(), (old self).setup()) and @record.cam == old @record.cam
 
   spec setup = @setup()
@@ -189,11 +191,12 @@ fn Station.tick(edit self, tick: Int, steps: Int, seconds: F64, column: Int?) {
     invariant identical(@follower.steps, old @follower.steps + taken) and taken.size == count
     invariant @phase.is_at(setup.cam, steps * 720, tick * steps + count)
     invariant every j in 0..taken.size { setup.is_step(taken[j], tick * steps + j + 1) }
+    invariant identical(total, @record.history.leverage.total(taken))
     invariant @record.worst_jump.height >= 0.0
     invariant every height: F64 {
       (@record.worst_jump.height > height)
         == (old @record.worst_jump.height > height
-          or (tick >= 0 and Tick { steps: taken }.jumps_over(height)))
+          or (tick >= 0 and history.has_jump_over(taken, height)))
     }
 
     proof next_position(tick * steps + count, @phase.advance, @phase.full)
@@ -207,8 +210,8 @@ fn Station.tick(edit self, tick: Int, steps: Int, seconds: F64, column: Int?) {
   }
 
   @recent_efforts[tick.floor_mod(felt_ticks)] = total / F64(steps)
-  spec ticks = @record.history.ticks + [Tick { steps: taken }]
-  @record.history = proof_only(History { setup, follower: @follower, ticks })
+  spec ticks = @record.history.ticks + [Tick { steps: taken, recent: @recent_efforts }]
+  @record.history = proof_only(History { ..@record.history, follower: @follower, ticks })
 }
 
 fn Station.record_step(edit self, degrees: F64, move: Move, effort: F64, column: Int?) {
@@ -246,13 +249,34 @@ fn run_up_turns(design: Design) -> Int {
   turns.max() else panic("a design has cams")
 }
 
-// Every rod that doesn't jam was stepped through the whole cycle, and its worst jump was recorded.
+// Every rod that doesn't jam was stepped through the whole cycle, and the worst jumps and
+// the hardest effort that it records are the ones that occurred.
 pub spec fn Run.is_true_to(self, design: Design) -> Bool {
-  (every i in 0..design.cams.size {
+  @has_every_rod(design)
+    and (every rod in @rods { rod.is_true_to(design, @speed) })
+    and if @rods.is_empty() {
+      @peak is none
+    } else {
+      is_hardest(@peak, @histories(), design.cycle * 720)
+    }
+}
+
+spec fn Run.has_every_rod(self, design: Design) -> Bool {
+  every i in 0..design.cams.size {
     if guides.runs_freely(design.cams[i], design.friction) {
       any rod in @rods { rod.cam == i }
     }
-  }) and every rod in @rods { rod.is_true_to(design, @speed) }
+  }
+}
+
+pub spec fn Run.histories(self) -> [History] { @rods.map(rod => rod.history) }
+
+// The peak's effort was felt at its tick, and no more was felt at any of the first `ticks`.
+spec fn is_hardest(peak: Peak?, rods: [History], ticks: Int) -> Bool {
+  peak is some(found)
+    and 0 <= found.tick < ticks
+    and identical(found.effort, history.felt(rods, found.tick))
+    and every tick in 0..ticks { history.felt(rods, tick) <= found.effort }
 }
 
 pub spec fn RodRecord.is_true_to(self, design: Design, speed: Speed) -> Bool {
@@ -264,6 +288,7 @@ pub spec fn RodRecord.is_true_to(self, design: Design, speed: Speed) -> Bool {
     and setup.run_up >= 720
     and @history.ticks.size == setup.run_up + design.cycle * 720
     and @history.is_unbroken()
+    and @history.has_true_efforts()
     and @has_worst_jump()
 }
 
@@ -308,9 +333,22 @@ pub fn run(design: Design, speed: Speed, shown: Turns) -> Run {
     invariant every station in stations { station.follows(plan) and station.is_before(tick) }
     invariant has_free_rods(stations, design, design.cams.size)
 
+    invariant if tick == 0 or stations.is_empty() {
+      peak is none
+    } else {
+      is_hardest(peak, pasts(stations), tick)
+    }
+
     column = shown.column_of(tick)
+    spec before = pasts(stations)
     tick_all(edit stations, tick, steps, seconds, column)
-    effort = stations.sum(station => station.felt_effort())
+    prove every earlier in 0..tick {
+      identical(history.felt(pasts(stations), earlier), history.felt(before, earlier))
+    } by {
+      same_felt(pasts(stations), before, earlier)
+    }
+
+    effort = felt_effort(stations, proof_only(tick))
     if not effort.is_finite() { panic("a rod that doesn't jam needs a finite effort") }
     if effort > (peak?.effort else -F64.infinity()) { peak = peak_at(stations, effort, tick) }
     if effort > design.max_effort { hard_ticks += 1 }
@@ -318,7 +356,9 @@ pub fn run(design: Design, speed: Speed, shown: Turns) -> Run {
     ticks += 1
   }
 
-  Run { speed, rods: stations.map(station => station.finish()), peak, efforts, ticks, hard_ticks }
+  rods = stations.map(station => station.finish())
+  prove identical(rods.map(rod => rod.history), pasts(stations))
+  Run { speed, rods, peak, efforts, ticks, hard_ticks }
 }
 
 fn tick_all(edit stations: [Station], tick: Int, steps: Int, seconds: F64, column: Int?) {
@@ -332,9 +372,26 @@ fn tick_all(edit stations: [Station], tick: Int, steps: Int, seconds: F64, colum
     stations[i].is_before(tick + 1)
       and identical(stations[i].setup(), (old stations)[i].setup())
       and stations[i].record.cam == (old stations)[i].record.cam
+      and every earlier in 0..tick {
+        identical(stations[i].felt_at(earlier), (old stations)[i].felt_at(earlier))
+      }
   }
 
   for edit station in stations { station.tick(tick, steps, seconds, column) }
+}
+
+fn felt_effort(stations: [Station], tick: ProofOnly<Int>) -> F64 {
+  proved require tick >= 0, every station in stations { station.is_before(tick + 1) }
+  claim identical(result, history.felt(pasts(stations), tick))
+
+  var total = 0.0
+  for at, station in stations {
+    invariant identical(total, history.felt(pasts(stations)[..at], tick))
+
+    total += station.felt_effort()
+  }
+
+  total
 }
 
 fn peak_at(stations: [Station], effort: F64, tick: Int) -> Peak? {

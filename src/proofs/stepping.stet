@@ -5,6 +5,10 @@ spec data Plan { design: Design, speed: Speed, steps: Int, run_up: Int }
 
 spec fn Station.setup(self) -> Setup { @record.history.setup }
 
+spec fn Station.felt_at(self, tick: Int) -> F64 { @record.history.felt_at(tick) }
+
+spec fn pasts(stations: [Station]) -> [History] { stations.map(station => station.record.history) }
+
 spec fn Station.follows(self, plan: Plan) -> Bool {
   0 <= @record.cam < plan.design.cams.size and identical(@setup(), Setup {
     cam: plan.design.cams[@record.cam],
@@ -25,11 +29,20 @@ spec fn has_free_rods(stations: [Station], design: Design, count: Int) -> Bool {
 
 // All the ticks before this one have been taken and recorded.
 spec fn Station.is_before(self, tick: Int) -> Bool {
-  (history, setup) = (@record.history, @setup())
+  (past, setup) = (@record.history, @setup())
   setup.steps_per_tick >= 1
-    and history.ticks.size == setup.run_up + tick
-    and identical(history.follower, @follower)
-    and history.is_unbroken()
+    and past.ticks.size == setup.run_up + tick
+    and identical(past.follower, @follower)
+    and past.is_unbroken()
+    and past.has_true_efforts()
+    and setup.run_up % 10 == 0
+    and setup.run_up >= 0
+    and (past.ticks.is_empty()
+      or identical(past.ticks[past.ticks.size - 1].recent, @recent_efforts))
+    and identical(past.leverage, Leverage {
+      needed: @effort_per_needed,
+      given_back: @effort_per_given_back,
+    })
     and @record.has_worst_jump()
     and @phase.advance <= @phase.full
     and @phase.is_at(setup.cam, setup.steps_per_tick * 720, tick * setup.steps_per_tick)
@@ -55,4 +68,12 @@ proof fn next_position(count: Int, advance: Int, full: Int) {
 
   spec ahead = (count * advance).floor_mod(full) + advance
   claim ((count + 1) * advance).floor_mod(full) == if ahead < full { ahead } else { ahead - full }
+}
+
+proof fn same_felt(now: [History], before: [History], tick: Int) {
+  require now.size == before.size
+  require every i in 0..now.size { identical(now[i].felt_at(tick), before[i].felt_at(tick)) }
+  claim identical(history.felt(now, tick), history.felt(before, tick))
+
+  if now.size > 0 { same_felt(now[..now.size - 1], before[..now.size - 1], tick) }
 }
