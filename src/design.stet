@@ -42,9 +42,14 @@ pub data Design {
   max_effort: F64,  // in newtons at the handle
   max_jump: F64,
 }
-  where every cam in cams {
-    cycle % cam.shaft.ratio.crank_turns == 0 and 0 <= cam.group < cams.size
-  }
+  where max_jump >= 0.0,
+    speeds.size > 0,
+    every fast in 0..speeds.size {
+      every slow in 0..fast { speeds[slow] < speeds[fast] }
+    },
+    every cam in cams {
+      cycle % cam.shaft.ratio.crank_turns == 0 and 0 <= cam.group < cams.size
+    }
 
 // Whether the angles of the outline pass under the rod in decreasing order.
 pub fn Cam.is_reversed(self) -> Bool { @shaft.turns_backward() != @is_flipped }

@@ -3,6 +3,7 @@ import parallel
 import ./binding
 import ./design { Cam, Design, Speed }
 import ./guides
+import ./history
 import ./trial { RodRecord, Run, Turns }
 
 pub data Verdict {
@@ -25,16 +26,61 @@ spec fn binds_anywhere(cam: Cam, friction: F64) -> Bool {
   any stretch in cam.path().stretches { guides.binds(cam.rod, friction, stretch) }
 }
 
+// Whether a rod jumped or the handle was too hard at any moment. This looks at the steps that the
+// rods took, and not at what the run recorded.
+pub spec fn had_trouble(run: Run, design: Design) -> Bool {
+  (any rod in run.rods { rod.history.jumps_over(design.max_jump) })
+    or (run.rods.size > 0 and any tick in 0..design.cycle * 720 {
+      history.felt(run.histories(), tick) > design.max_effort
+    })
+}
+
+pub spec fn has_all_rods(run: Run, design: Design) -> Bool {
+  every i in 0..design.cams.size {
+    any rod in run.rods { rod.cam == i }
+  }
+}
+
+// Each of the design's speeds had a true run, and the advice fits what happened in them.
+pub spec fn Verdict.is_true_to(self, design: Design) -> Bool {
+  @runs.size == design.speeds.size
+    and (every i, run in @runs { run.speed == design.speeds[i] and run.is_true_to(design) })
+    and @jams == (any cam in design.cams { binds_anywhere(cam, design.friction) })
+    and @advises_safely(design)
+    and @advises_all_that_works(design)
+}
+
+// The recommended speed was tested. Up to that speed, every rod was run and there was no trouble.
+spec fn Verdict.advises_safely(self, design: Design) -> Bool {
+  speed = @recommended else return true
+  not @jams and design.speeds.has(speed) and every run in @runs {
+    if run.speed <= speed { has_all_rods(run, design) and not had_trouble(run, design) }
+  }
+}
+
+// Unless a rod jams, a speed is only held back by trouble at that speed or a slower one.
+spec fn Verdict.advises_all_that_works(self, design: Design) -> Bool {
+  @jams or every run in @runs {
+    run.speed <= (@recommended else 0)
+      or any slower in @runs { slower.speed <= run.speed and had_trouble(slower, design) }
+  }
+}
+
+pub proof fn works_unless_troubled(run: Run, design: Design) {
+  require run.is_true_to(design)
+  claim works(run, design) == not had_trouble(run, design)
+}
+
 pub fn judge(design: Design, shown: Turns) -> Verdict {
   require trial.total_steps(design) is not none
+
+  claim result.is_true_to(design)
 
   // Every speed is run for the whole cycle.
   claim result.runs.size == design.speeds.size
   claim every i in 0..design.speeds.size {
     result.runs[i].speed == design.speeds[i] and result.runs[i].ticks == design.cycle * 720
   }
-
-  claim every run in result.runs { run.is_true_to(design) }
 
   // A design that jams gets no recommended speed.
   claim every cam in design.cams {
@@ -55,6 +101,10 @@ pub fn judge(design: Design, shown: Turns) -> Verdict {
 
   jams = design.cams.any(cam => not guides.jams_of(cam, design.friction).is_empty())
   runs = parallel.map(design.speeds, speed => trial.run(design, speed, shown))
+  prove every run in runs { works(run, design) == not had_trouble(run, design) } by {
+    works_unless_troubled(run, design)
+  }
+
   recommended = if jams { none } else { fastest_safe(runs, design) }
   Verdict { jams, runs, recommended }
 }

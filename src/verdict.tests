@@ -1,4 +1,6 @@
+import ./model
 import ./samples { cam_lines, design_of }
+import ./toys
 import ./trial { Peak }
 
 fn recommended(text: Str) -> Speed? {
@@ -44,4 +46,24 @@ test "a jump that's only over the limit between two steps still costs the speed"
   dip = cam_lines("a", "outline 0:30 90.25:30 92.25:28.8 110:30")
   sample = design_of("friction 0\nspeeds 30 60\nmax-effort 100\n{dip}")
   expect judge(sample, Turns { first: 1, last: 1 }).recommended == 30
+}
+
+test "the advice for any toy is what the model's motions call for" (seed: u64) {
+  set_time_limit(120s)
+  toy = toys.any_toy(seed)
+  sample = design_of("speeds 20 50 110\nmax-effort 15\n{toy.file()}")
+  var fastest: Speed? = none
+  if not toy.figures.any(figure => toy.jams(figure)) {
+    for speed in sample.speeds {
+      motions = toy.figures.map(figure => toy.motion(figure, speed))
+      hardest = model.felt(motions).max() else panic("a cycle has ticks")
+
+      // The two work out a steady effort a little differently, so either may be right here.
+      if hardest.is_near(15.0, 0.15) { return }
+      if hardest > 15.0 or motions.any(motion => motion.jump > 1.0) { break }
+      fastest = speed
+    }
+  }
+
+  expect judge(sample, Turns { first: 1, last: 1 }).recommended == fastest
 }
