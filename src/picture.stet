@@ -22,6 +22,8 @@ const cam_size = 58.0
 const alarm = "#c1121f"
 
 pub fn draw(design: Design, outcome: Verdict, shown: Turns) -> Text {
+  proved require outcome.is_true_to(design)
+
   // For each run, this has a lane for each rod that doesn't jam, and then one for the effort.
   lanes = outcome.runs.map(run => chart.lanes(design, run))
   var rows = List<Html>()

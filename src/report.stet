@@ -10,6 +10,9 @@ import ./verdict { Verdict }
 const friction_margin = 1.25
 
 pub fn text(design: Design, outcome: Verdict, offers: [Suggestion], charts: Str) -> Text {
+  proved require outcome.is_true_to(design)
+  proved require every offer in offers { offer.keeps_promise(design, outcome) }
+
   sections: List<Text> = [
     cycle(design),
     charts,

@@ -1,8 +1,9 @@
 // Tests the rotations that the search proposes over the whole cycle, and keeps those that help.
 import ./design { Design }
+import ./history
 import ./search
 import ./timing { Retiming }
-import ./trial { Turns }
+import ./trial { Run, Turns }
 import ./verdict { Verdict }
 
 // Nobody would reglue a cam unless the hardest effort fell below this share of what it was.
@@ -11,9 +12,36 @@ const worthwhile = 0.97
 // `effort` is the hardest at the speed of the original design's main run.
 pub data Suggestion { retiming: Retiming, outcome: Verdict, effort: F64 }
 
+// What the user is promised, in terms of the steps that the rods took before and after. This must
+// not call `is_improvement`, `hardest` or `works`, which decide what's offered.
+pub spec fn Suggestion.keeps_promise(self, design: Design, before: Verdict) -> Bool {
+  (moved, after) = (@retiming.design, @outcome)
+  timing.keeps_timing(design, @retiming)
+    and timing.only_rotates(design, moved)
+    and after.is_true_to(moved)
+    and after.runs.size == before.runs.size
+    and every i, run in after.runs {
+      verdict.has_all_rods(run, moved)
+        and (verdict.had_trouble(before.runs[i], design) or not verdict.had_trouble(run, moved))
+        and if run.speed == (before.recommended else design.speeds[0]) {
+          is_eased(before.runs[i], run, design.cycle * 720, @effort)
+        }
+    }
+}
+
+// The hardest moment is now `effort`, and some moment used to be harder.
+spec fn is_eased(before: Run, after: Run, ticks: Int, effort: F64) -> Bool {
+  (every tick in 0..ticks { history.felt(after.histories(), tick) <= effort })
+    and (any tick in 0..ticks { history.felt(after.histories(), tick) == effort })
+    and any tick in 0..ticks { history.felt(before.histories(), tick) > effort }
+}
+
 // Each one is easier to turn than the one before. No rotation frees a jam, so a design that jams
 // gets none.
 pub fn suggestions(design: Design, outcome: Verdict) -> List<Suggestion> {
+  proved require outcome.is_true_to(design)
+  claim every offer in result { offer.keeps_promise(design, outcome) }
+  claim if outcome.jams { result.is_empty() }
   claim every offer in result { timing.keeps_timing(design, offer.retiming) }
   claim every offer in result { is_improvement(design, outcome, offer) }
 
@@ -24,10 +52,27 @@ pub fn suggestions(design: Design, outcome: Verdict) -> List<Suggestion> {
     search.proposals(design, outcome.runs[main]).filter(notches => notches.any(n => n != 0))
   proposals.dedup()
   for notches in proposals {
+    invariant every offer in offers { offer.keeps_promise(design, outcome) }
+
     retiming = timing.retime(design, notches)
     retested = verdict.judge(retiming.design, Turns { first: 1, last: 1 })
     offer = Suggestion { retiming, outcome: retested, effort: hardest(retested, main) }
     if is_improvement(design, outcome, offer) and offer.effort < to_beat * worthwhile {
+      prove every i in 0..outcome.runs.size {
+        verdict.works(outcome.runs[i], design) == not verdict.had_trouble(outcome.runs[i], design)
+          and verdict.works(offer.outcome.runs[i], design)
+            == not verdict.had_trouble(offer.outcome.runs[i], offer.retiming.design)
+      } by {
+        verdict.works_unless_troubled(outcome.runs[i], design)
+        verdict.works_unless_troubled(offer.outcome.runs[i], offer.retiming.design)
+      }
+
+      prove every i in 0..design.cams.size {
+        identical(offer.retiming.design.cams[i].path(), design.cams[i].path())
+      }
+
+      prove not offer.outcome.jams
+      prove offer.keeps_promise(design, outcome)
       to_beat = offer.effort
       offers.push(offer)
     }

@@ -30,19 +30,19 @@ pub spec fn keeps_timing(before: Design, after: Retiming) -> Bool {
     }
 }
 
+pub spec fn only_rotates(before: Design, after: Design) -> Bool {
+  after.cams.size == before.cams.size
+    and (every i, cam in after.cams {
+      identical(cam, Cam { ..before.cams[i], rotation: cam.rotation })
+    })
+    and identical(after, Design { ..before, cams: after.cams })
+}
+
 // `notches` has an entry for each cam, of which a group uses the one at its own number.
 pub fn retime(design: Design, notches: [Degrees]) -> Retiming {
   require notches.size == design.cams.size
   claim keeps_timing(design, result)
-
-  // Nothing changes but the rotations.
-  claim identical(result.design, Design { ..design, cams: result.design.cams })
-  claim every i in 0..design.cams.size {
-    identical(result.design.cams[i], Cam {
-      ..design.cams[i],
-      rotation: result.design.cams[i].rotation,
-    })
-  }
+  claim only_rotates(design, result.design)
 
   // Two cams of a group that share a shaft stay the same angle apart.
   claim every a in 0..design.cams.size {
