@@ -15,6 +15,29 @@ pub data Shaft { name: Text, ratio: Ratio, meshes: List<Mesh> }
 
 pub fn Shaft.turns_backward(self) -> Bool { @meshes.size % 2 == 1 }
 
+// Whether a shaft has made a whole number of turns, by the teeth alone.
+pub spec fn Shaft.is_home_after(self, crank_turns: Int) -> Bool {
+  crank_turns * driving_teeth(@meshes) % driven_teeth(@meshes) == 0
+}
+
+pub spec fn Shaft.has_true_ratio(self) -> Bool {
+  @ratio.shaft_turns * driven_teeth(@meshes) == @ratio.crank_turns * driving_teeth(@meshes)
+}
+
+pub spec fn driving_teeth(meshes: [Mesh]) -> Int {
+  claim result >= 1
+
+  last = meshes.last() else return 1
+  driving_teeth(meshes[..meshes.size - 1]) * last.driver
+}
+
+pub spec fn driven_teeth(meshes: [Mesh]) -> Int {
+  claim result >= 1
+
+  last = meshes.last() else return 1
+  driven_teeth(meshes[..meshes.size - 1]) * last.driven
+}
+
 // A rod rests its tip on top of its cam, and slides in two guides above it.
 pub data Rod {
   grams: F64,
@@ -33,6 +56,7 @@ pub data Cam {
 }
 
 pub data Design {
+  shafts: List<Shaft>,  // the crank, and then one for each pair of gears
   cams: List<Cam>,
   cycle: Count,         // in crank turns
   speeds: List<Speed>,  // slowest first

@@ -1,4 +1,6 @@
 // Reads a design file. README.md describes the format.
+part proofs/teeth
+
 import ./design { Cam, Design, Mesh, Rod, Shaft, Speed }
 import ./gears
 import ./lines { Line, Mistake }
@@ -17,11 +19,49 @@ const usual_guide_clearance = 10.0
 // A `cam` line, and the lines that describe that cam.
 data Section { heading: Line, lines: List<Line> }
 
+spec fn gear_lines(all: [Line]) -> [Line] { all.filter(line => line.keyword == "gear") }
+
+// There's the crank, and then a shaft for each `gear` line, with the teeth that it gives.
+spec fn are_shafts_of(shafts: [Shaft], written: [Line]) -> Bool {
+  shafts.size == written.size + 1
+    and shafts[0].name == "crank"
+    and shafts[0].meshes.is_empty()
+    and every i, line in written {
+      any parent in 0..=i { is_driven_as_written(shafts[i + 1], shafts[parent], line) }
+    }
+}
+
+spec fn is_driven_as_written(shaft: Shaft, parent: Shaft, line: Line) -> Bool {
+  [source, driver, _, name, driven] = line.words else return false
+  mesh = shaft.meshes.last() else return false
+  parent.name == source
+    and shaft.name == name
+    and shaft.meshes == parent.meshes + [mesh]
+    and driver.to_int() == mesh.driver
+    and driven.to_int() == mesh.driven
+}
+
 pub fn parse(text: Str) -> Design {
+  claim if succeeds { are_shafts_of(result.shafts, gear_lines(lines.split(text))) }
+  claim if succeeds {
+    (every shaft in result.shafts { shaft.has_true_ratio() })
+      and every cam in result.cams { result.shafts.has(cam.shaft) }
+  }
+
+  // The cycle is the fewest crank turns after which the teeth have brought every shaft home.
+  claim if succeeds {
+    (every shaft in result.shafts { shaft.is_home_after(result.cycle) })
+      and every turns in 1..result.cycle {
+        any shaft in result.shafts { not shaft.is_home_after(turns) }
+      }
+  }
+
   (general, sections) = sort_lines(lines.split(text))
   shafts = read_shafts(general)
   var cams = List<Cam>()
   for section in sections {
+    invariant every cam in cams { shafts.has(cam.shaft) }
+
     cam = read_cam(section, shafts, group: cams.size)
     if cams.any(other => other.name == cam.name) {
       fail section.heading.mistake("there's already a cam named `{cam.name}`")
@@ -35,13 +75,17 @@ pub fn parse(text: Str) -> Design {
   }
 
   for line in general {
+    invariant every cam in cams { shafts.has(cam.shaft) }
+
     if line.keyword == "together" { read_together(line, edit cams) }
   }
 
+  cycle = cycle_of(shafts)
+    else fail whole_file("these gears take too many turns to repeat for the cycle to be counted")
   Design {
+    shafts,
     cams,
-    cycle: gears.cycle_turns(shafts.map(shaft => shaft.ratio))
-      else fail whole_file("these gears take too many turns to repeat for the cycle to be counted"),
+    cycle,
     speeds: read_speeds(general),
     friction: lines.find_measure(general, "friction", :friction)
       else fail whole_file("the wood's friction is missing; add a line like `friction 0.3`"),
@@ -52,12 +96,37 @@ pub fn parse(text: Str) -> Design {
   }
 }
 
+fn cycle_of(shafts: [Shaft]) -> gears.Count? {
+  proved require every shaft in shafts { shaft.has_true_ratio() }
+  claim if result is some(cycle) {
+    (every shaft in shafts { shaft.is_home_after(cycle) }) and every turns in 1..cycle {
+      any shaft in shafts { not shaft.is_home_after(turns) }
+    }
+  }
+
+  prove every shaft in shafts {
+    every turns: Int {
+      if turns >= 1 {
+        gears.is_home(shaft.ratio, turns) == shaft.is_home_after(turns)
+      }
+    }
+  } by {
+    teeth_agree_with_ratio(shaft)
+  }
+
+  gears.cycle_turns(shafts.map(shaft => shaft.ratio))
+}
+
 fn whole_file(message: Str) -> Mistake { Mistake { line: none, message } }
 
 // Separates the lines about the whole design from those about each cam.
 fn sort_lines(all: [Line]) -> (List<Line>, List<Section>) {
+  claim if succeeds { gear_lines(result.0) == gear_lines(all) }
+
   var general = List<Line>(), sections = List<Section>()
-  for line in all {
+  for at, line in all {
+    invariant gear_lines(general) == gear_lines(all[..at])
+
     if line.keyword == "cam" {
       sections.push(Section { heading: line, lines: [] })
     } else if design_keywords.has(line.keyword) {
@@ -97,8 +166,17 @@ fn read_speeds(general: [Line]) -> List<Speed> {
 }
 
 fn read_shafts(general: [Line]) -> List<Shaft> {
+  claim if succeeds { are_shafts_of(result, gear_lines(general)) }
+  claim if succeeds {
+    every shaft in result { shaft.has_true_ratio() }
+  }
+
   var shafts: List<Shaft> = [Shaft { name: "crank", ratio: gears.direct, meshes: [] }]
-  for line in general.filter(line => line.keyword == "gear") {
+  written = general.filter(line => line.keyword == "gear")
+  for at, line in written {
+    invariant are_shafts_of(shafts, written[..at])
+    invariant every shaft in shafts { shaft.has_true_ratio() }
+
     [source, driver, "drives", name, driven] =
       line.words else fail line.unlike("gear crank 12 drives slow 36")
 
@@ -127,6 +205,8 @@ fn find_shaft(line: Line, name: Str, shafts: [Shaft]) -> Shaft {
 }
 
 fn read_cam(section: Section, shafts: [Shaft], group: Int) -> Cam {
+  claim if succeeds { shafts.has(result.shaft) }
+
   [name] = section.heading.words else fail section.heading.unlike("cam bird")
   if name.chars.any(char => char.is_unsafe_to_print()) {
     fail section.heading.mistake("this name has a character that can't be printed")

@@ -91,3 +91,9 @@ test "mistakes about a cam" {
   expect complaint("{bird}on back") == "5: `back` isn't one of the shafts: crank"
   expect complaint("cam \u{1b}[2J") == "1: this name has a character that can't be printed"
 }
+
+test "the cycle counts a shaft with no cam, and one that only drives another" {
+  expect parse("friction 0.3\ngear crank 10 drives idle 70\n{bird}").cycle == 7
+  expect parse("friction 0.3\ngear crank 10 drives a 30\n{bird}on b\ngear a 30 drives b 10").cycle
+    == 3
+}

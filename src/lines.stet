@@ -50,7 +50,7 @@ pub fn Line.only_word(self) -> Str {
 pub fn Line.only_measure(self, kind: Measure) -> F64 { @measure(@only_word(), kind) }
 
 pub fn Line.whole_number(self, word: Str, low: Int, high: Int) -> Int {
-  claim if succeeds { low <= result <= high }
+  claim if succeeds { low <= result <= high and word.to_int() == result }
 
   if word.to_int() is some(value) and low <= value <= high { return value }
   range = if high == Int.max_value() { "of at least {low}" } else { "from {low} to {high}" }
