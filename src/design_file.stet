@@ -41,6 +41,17 @@ spec fn is_driven_as_written(shaft: Shaft, parent: Shaft, line: Line) -> Bool {
     and driven.to_int() == mesh.driven
 }
 
+// If this is a `together` line, all the cams that it names are in one group.
+spec fn is_obeyed(line: Line, cams: [Cam]) -> Bool {
+  line.keyword != "together" or every a in 0..cams.size {
+    every b in 0..cams.size {
+      if line.words.has(cams[a].name) and line.words.has(cams[b].name) {
+        cams[a].group == cams[b].group
+      }
+    }
+  }
+}
+
 pub fn parse(text: Str) -> Design {
   claim if succeeds { are_shafts_of(result.shafts, gear_lines(lines.split(text))) }
   claim if succeeds {
@@ -56,11 +67,16 @@ pub fn parse(text: Str) -> Design {
       }
   }
 
+  claim if succeeds {
+    every line in lines.split(text) { is_obeyed(line, result.cams) }
+  }
+
   (general, sections) = sort_lines(lines.split(text))
   shafts = read_shafts(general)
   var cams = List<Cam>()
   for section in sections {
     invariant every cam in cams { shafts.has(cam.shaft) }
+    invariant has_no_namesakes(cams)
 
     cam = read_cam(section, shafts, group: cams.size)
     if cams.any(other => other.name == cam.name) {
@@ -74,8 +90,10 @@ pub fn parse(text: Str) -> Design {
     fail whole_file("there are no cams; begin one with a line like `cam bird`")
   }
 
-  for line in general {
+  for at, line in general {
     invariant every cam in cams { shafts.has(cam.shaft) }
+    invariant has_no_namesakes(cams)
+    invariant every done in 0..at { is_obeyed(general[done], cams) }
 
     if line.keyword == "together" { read_together(line, edit cams) }
   }
@@ -122,10 +140,14 @@ fn whole_file(message: Str) -> Mistake { Mistake { line: none, message } }
 // Separates the lines about the whole design from those about each cam.
 fn sort_lines(all: [Line]) -> (List<Line>, List<Section>) {
   claim if succeeds { gear_lines(result.0) == gear_lines(all) }
+  claim if succeeds {
+    every line in all { line.keyword != "together" or result.0.has(line) }
+  }
 
   var general = List<Line>(), sections = List<Section>()
   for at, line in all {
     invariant gear_lines(general) == gear_lines(all[..at])
+    invariant every done in all[..at] { done.keyword != "together" or general.has(done) }
 
     if line.keyword == "cam" {
       sections.push(Section { heading: line, lines: [] })
@@ -303,25 +325,45 @@ fn read_eccentric(line: Line) -> Outline {
   outline.eccentric(radius, offset)
 }
 
+spec fn has_no_namesakes(cams: [Cam]) -> Bool {
+  every a in 0..cams.size {
+    every b in 0..a { cams[a].name != cams[b].name }
+  }
+}
+
+// Cams that an earlier line joined stay together, and each keeps its name and its shaft.
+spec fn only_joins(before: [Cam], after: [Cam]) -> Bool {
+  after.size == before.size and every a in 0..after.size {
+    after[a].name == before[a].name
+      and after[a].shaft == before[a].shaft
+      and every b in 0..after.size {
+        if before[a].group == before[b].group { after[a].group == after[b].group }
+      }
+  }
+}
+
 fn read_together(line: Line, edit cams: List<Cam>) {
+  proved require has_no_namesakes(cams)
+  claim only_joins(old cams, cams)
+  claim if succeeds { is_obeyed(line, cams) }
+
   if line.words.size < 2 { fail line.unlike("together left-wing right-wing") }
   members = line.words.map(name => {
     cams.find_where(cam => cam.name == name) else fail line.mistake("there's no cam named `{name}`")
   })
 
-  for member in members[1..] { join_groups(edit cams, members[0], member) }
+  for at in 1..members.size {
+    invariant only_joins(old cams, cams)
+    invariant every done in 0..at { cams[members[done]].group == cams[members[0]].group }
+
+    join_groups(edit cams, members[0], members[at])
+  }
 }
 
 fn join_groups(edit cams: List<Cam>, first: Size, second: Size) {
   require first < cams.size, second < cams.size
   claim cams.size == (old cams).size and cams[first].group == cams[second].group
-
-  // Cams that an earlier line joined stay together.
-  claim every a in 0..cams.size {
-    every b in 0..cams.size {
-      if (old cams)[a].group == (old cams)[b].group { cams[a].group == cams[b].group }
-    }
-  }
+  claim only_joins(old cams, cams)
 
   (kept, dropped) = (cams[first].group, cams[second].group)
   for edit cam in cams {
