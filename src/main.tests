@@ -1,5 +1,6 @@
 // These tests run the real main on a simulated machine.
 import server/scenarios { CommandResult, read_file, run_command, start_command, write_file }
+import ./model { Figure, Toy }
 import ./samples { cam_lines }
 
 const workshop: [u8] = embed "../examples/workshop.cams"
@@ -137,6 +138,79 @@ test "the printed rotations keep a pair the same angle apart" with scenarios {
 
     expect (b - a).floor_mod(360) == 350
   })
+}
+
+// A toy with the rotations of one suggestion, and the effort that was promised.
+data Followed { toy: Toy, effort: F64 }
+
+fn follow_each(toy: Toy, printed: Str) -> List<Followed> {
+  var all = List<Followed>()
+  for line in printed.lines() {
+    match line.words().list() {
+      ["Suggestion", _, "brings", "that", "down", "to", effort, "N:"] =>
+        all.push(Followed { toy, effort: effort.to_float() else panic("bad effort") })
+      ["Set", name, "to", "`rotation", degrees, "(it's", "now", now] => {
+        index = name.trim_prefix("c").to_int() else panic("bad name")
+        expect now == "{toy.figures[index].rotation})."
+        all[all.size - 1].toy.figures[index].rotation =
+          degrees.trim_suffix("`").to_int() else panic("bad rotation")
+      }
+      else => {}
+    }
+  }
+
+  all
+}
+
+// Whether one head start of the crank makes all these cams pass under their rods as they did.
+fn is_only_sooner(before: Toy, after: Toy, members: [Int]) -> Bool {
+  (was, now) = (before.figures[members[0]], after.figures[members[0]])
+
+  // Any such head start turns the first cam to its new rotation, after some number of laps.
+  laps = (F64(before.cycle()) * was.gearing()).round().to_int() else panic("too many laps")
+  starts = List.filled_by(laps, lap => F64(now.rotation - was.rotation + 360 * lap) / was.gearing())
+  moments = List.filled_by(50, i => F64(i * before.cycle()) * 7.2 + 0.123)
+  starts.any(start => members.all(cam => moments.all(at => {
+    after.figures[cam].radius_at(at).is_near(before.figures[cam].radius_at(at + start), 1e-6)
+  })))
+}
+
+test "the printed rotations keep the timing of geared, backward and flipped cams" with scenarios {
+  set_time_limit(120s)
+  trains: List<List<(Int, Int)>> = [[], [(20, 20)], [(12, 36)], [(30, 15)], [(20, 30), (20, 20)]]
+  (first, second) = each((0, 1), (0, 2), (3, 0), (1, 4), (2, 3))
+  flips = each([false, false], [false, true], [true, false])
+  lift = model.corners("0:20 50:28 80:28 160:20")
+  pair: List<Figure> = [
+    Figure { corners: lift, teeth: trains[first], is_flipped: flips[0], rotation: 10 },
+    Figure { corners: lift, teeth: trains[second], is_flipped: flips[1], rotation: 345 },
+  ]
+
+  // The two pairs lift at the same moments, so one of them has to move.
+  toy = Toy { figures: pair + pair, friction: 0.2 }
+  with_tool(() => {
+    printed = run_design("speeds 45\n{toy.file()}together c0 c1\ntogether c3 c2").stdout
+    followed = follow_each(toy, printed)
+    expect not followed.is_empty()
+    for offer in followed {
+      moved = offer.toy
+      expect is_only_sooner(toy, moved, [0, 1]) and is_only_sooner(toy, moved, [2, 3])
+      felt = model.felt(moved.figures.map(figure => moved.motion(figure, 45)))
+      expect (felt.max() else 0.0).is_near(offer.effort, 0.006)
+    }
+  })
+}
+
+test "that check notices a cam that's rotated the wrong way, or by the wrong amount" {
+  lift = model.corners("0:20 50:28 80:28 160:20")
+  toy = Toy {
+    figures: [Figure { corners: lift }, Figure { corners: lift, teeth: [(30, 15)] }],
+    friction: 0.2,
+  }
+
+  var moved = copy toy
+  (moved.figures[0].rotation, moved.figures[1].rotation) = (40, each(80, 280, 40, 81))
+  expect is_only_sooner(toy, moved, [0, 1]) == (moved.figures[1].rotation == 80)
 }
 
 test "a picture has every speed of every figure, and the effort" with scenarios {

@@ -60,7 +60,7 @@ fn Figure.tooth_products(self) -> (Int, Int) {
   (drivers, driven)
 }
 
-fn Figure.gearing(self) -> F64 { F64(@tooth_products().0) / F64(@tooth_products().1) }
+pub fn Figure.gearing(self) -> F64 { F64(@tooth_products().0) / F64(@tooth_products().1) }
 
 pub fn Toy.cycle(self) -> Int {
   var turns = 1
@@ -105,6 +105,12 @@ fn Figure.ramps(self, from: F64, to: F64) -> List<Ramp> {
     from_radius: passes[i].radius,
     to_radius: passes[i + 1].radius,
   })
+}
+
+// The height of the cam under its rod, when the crank has turned this many degrees.
+pub fn Figure.radius_at(self, at: F64) -> F64 {
+  ramps = @ramps(at, at)
+  (ramps.first_where(ramp => ramp.to > at) else panic("the ramps go on past it")).radius(at)
 }
 
 // The angle between the edge and the level, where its radius is `radius`.
