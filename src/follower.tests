@@ -62,6 +62,14 @@ test "a rod that's rising at a ledge overshoots by its speed squared over 2g" {
   expect most(samples, sample => sample.jump).is_near(160.0 * 160.0 / (2.0 * gravity), 1e-9)
 }
 
+test "a jump over a ledge stops growing when the next climb passes the ledge's top" {
+  shape = "outline 0:20 90:20 180:40 180:39.5 184:42"
+  early = ride("friction 0", shape, 120.0, each(720, 1000)).filter(sample => sample.seconds < 0.254)
+  time = 0.5 / 450.0  // The rod leaves at 160 mm a second, and the cam climbs after it at 450.
+  expect most(early, sample => sample.jump)
+    .is_near(160.0 * time - 0.5 * gravity * time * time, 1e-9)
+}
+
 test "a rod leaves an eccentric when the cam falls away faster than gravity" {
   // The top of this disc falls away at 8 * (1 + 8 / 100) mm for each radian squared.
   critical = (gravity / 8.64).sqrt() * 60.0 / tau

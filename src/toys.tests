@@ -1,4 +1,5 @@
-// Makes up toys for tests, from a seed.
+// Makes up toys for tests, from a seed. trial.tests names some seeds, which a change here would
+// turn into other toys.
 import random
 import ./model { Corner, Figure, Toy }
 
