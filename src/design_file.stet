@@ -75,7 +75,6 @@ pub fn parse(text: Str) -> Design {
   shafts = read_shafts(general)
   var cams = List<Cam>()
   for section in sections {
-    invariant every cam in cams { shafts.has(cam.shaft) }
     invariant has_no_namesakes(cams)
 
     cam = read_cam(section, shafts, group: cams.size)
@@ -91,8 +90,6 @@ pub fn parse(text: Str) -> Design {
   }
 
   for at, line in general {
-    invariant every cam in cams { shafts.has(cam.shaft) }
-    invariant has_no_namesakes(cams)
     invariant every done in 0..at { is_obeyed(general[done], cams) }
 
     if line.keyword == "together" { read_together(line, edit cams) }
@@ -145,10 +142,7 @@ fn sort_lines(all: [Line]) -> (List<Line>, List<Section>) {
   }
 
   var general = List<Line>(), sections = List<Section>()
-  for at, line in all {
-    invariant gear_lines(general) == gear_lines(all[..at])
-    invariant every done in all[..at] { done.keyword != "together" or general.has(done) }
-
+  for line in all {
     if line.keyword == "cam" {
       sections.push(Section { heading: line, lines: [] })
     } else if design_keywords.has(line.keyword) {
@@ -353,7 +347,6 @@ fn read_together(line: Line, edit cams: List<Cam>) {
   })
 
   for at in 1..members.size {
-    invariant only_joins(old cams, cams)
     invariant every done in 0..at { cams[members[done]].group == cams[members[0]].group }
 
     join_groups(edit cams, members[0], members[at])

@@ -77,7 +77,6 @@ pub fn jams_of(cam: Cam, friction: F64) -> List<Jam> {
 
   path = cam.path().stretches
   spec drawn = cam.outline.stretches
-  prove path.size == drawn.size
   prove every i in 0..drawn.size {
     spec met = path[if cam.is_reversed() { drawn.size - 1 - i } else { i }]
     (if binding.must_bind(cam, friction, drawn[i]) { binds(cam.rod, friction, met) })

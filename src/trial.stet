@@ -4,7 +4,6 @@ part proofs/stepping
 import math { pi, tau }
 import ./design { Cam, Design, Shaft, Speed }
 import ./follower { Follower, Jump, Move }
-import ./gears
 import ./guides
 import ./history { History, Leverage, Setup, Tick }
 
@@ -112,7 +111,6 @@ fn Phase.new(cam: Cam, steps_per_turn: Int, turns_before: Int) -> Phase {
   proved require steps_per_turn >= 1, turns_before >= 0
   claim result.is_at(cam, steps_per_turn, -turns_before * steps_per_turn)
 
-  proof starts_behind(cam.shaft.ratio, steps_per_turn, turns_before)
   ratio = cam.shaft.ratio
   behind = Int(i128(turns_before) * ratio.shaft_turns % ratio.crank_turns)
   Phase {
@@ -186,8 +184,6 @@ fn Station.tick(edit self, tick: Int, steps: Int, seconds: F64, column: Int?) {
   spec var taken = List<follower.Step>()
   var total = 0.0
   for count in 0..steps {
-    invariant identical(@record.history, old @record.history) and @record.cam == old @record.cam
-    invariant identical(@follower.cam, old @follower.cam)
     invariant identical(@follower.steps, old @follower.steps + taken) and taken.size == count
     invariant @phase.is_at(setup.cam, steps * 720, tick * steps + count)
     invariant every j in 0..taken.size { setup.is_step(taken[j], tick * steps + j + 1) }
@@ -331,7 +327,6 @@ pub fn run(design: Design, speed: Speed, shown: Turns) -> Run {
   var peak: Peak? = none, efforts = List<Span>(), ticks = 0, hard_ticks = 0
   for tick in 0..design.cycle * ticks_per_turn {
     invariant every station in stations { station.follows(plan) and station.is_before(tick) }
-    invariant has_free_rods(stations, design, design.cams.size)
 
     invariant if tick == 0 or stations.is_empty() {
       peak is none

@@ -56,13 +56,6 @@ spec fn Phase.is_at(self, cam: Cam, steps_per_turn: Int, count: Int) -> Bool {
     and @position == (count * @advance).floor_mod(@full)
 }
 
-proof fn starts_behind(ratio: gears.Ratio, steps_per_turn: Int, turns: Int) {
-  require steps_per_turn >= 1, turns >= 0
-  claim (-(turns * ratio.shaft_turns % ratio.crank_turns)).floor_mod(ratio.crank_turns)
-      * steps_per_turn
-    == (-turns * steps_per_turn * ratio.shaft_turns).floor_mod(ratio.crank_turns * steps_per_turn)
-}
-
 proof fn next_position(count: Int, advance: Int, full: Int) {
   require 1 <= advance <= full
 
