@@ -288,7 +288,8 @@ fn read_outline(outline_lines: [Line]) -> Outline {
       (angle, some(radius)) = word.cut(':') else fail line.unlike("outline 0:20 180:30")
 
       // A much finer difference would be lost when 360 is added to an angle, or it's mirrored.
-      degrees = line.measure(angle, :angle).round_to(6)
+      // A -0 would give a ledge the slope of a wall.
+      degrees = line.measure(angle, :angle).round_to(6).abs()
       point = Point { angle: degrees, radius: line.measure(radius, :length) }
       if points.last() is some(previous) and point.angle < previous.angle {
         fail line.mistake("`{word}` is out of order; list the angles from small to large")

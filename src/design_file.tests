@@ -97,3 +97,8 @@ test "the cycle counts a shaft with no cam, and one that only drives another" {
   expect parse("friction 0.3\ngear crank 10 drives a 30\n{bird}on b\ngear a 30 drives b 10").cycle
     == 3
 }
+
+test "a ledge at an angle of -0 is still a ledge" {
+  read = parse("friction 0.3\ncam a\noutline 0:30 -0:20\n{rod}")
+  expect read.cams[0].outline.stretches[0].is_ledge()
+}
