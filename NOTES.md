@@ -8,6 +8,9 @@
   that follows. Only height that neither explains counts as a jump.
 - **How hard is "hard to turn", and how high is a jump?** The spec gives no numbers. We use 5 newtons
   at the handle and 1 mm, and a design can set its own.
+- **How exact must the hardest effort be?** We take its 5° average every half degree, and not at every
+  instant. So it can be low by up to a tenth of a climb's steady effort, or miss that two knocks came
+  just under 5° apart.
 
 ## Rules that must always hold
 1. The cycle is exactly the fewest crank turns that bring every shaft back to where it started.
@@ -22,13 +25,16 @@
 - The recommended speed is the fastest tested one that works, if every slower one works too.
 - The cycle counts every shaft, even one with no cam.
 - A fall that's steeper than 60° is a ledge. A rod that can't keep up with a gentler one is jumping.
+- A rod that would rebound at under 30 mm a second stays on its cam.
+- Rods start at rest, early enough for the slowest cam to make one turn before the cycle is measured.
 - A rod that jams is lifted out, and the others are still tested. The design gets no suggestions.
 - A rod that would jam with a quarter more friction gets a warning, which doesn't cost it a speed.
 - Effort is averaged over 5° of the crank, and includes knocks and what the gears' teeth lose.
 - The terminal's charts and the suggestions are for the recommended speed, or else the slowest.
   Charts show the first 12 turns unless `--turns` names others.
 - There are at most two suggestions: the best move of one cam or group, and the best move of them all.
-  Each has to lower the hardest effort by 3% more than what came before.
+  Each has to lower the hardest effort by 3% more than what came before. They're alternatives, and
+  each lists its changes from the design as it's written.
 - Lines for the whole design go above the first cam, apart from `gear` and `together`. A shaft has to
   be driven before it drives another. `together` lines that share a cam make one group.
 - Numbers have wide ranges, and a refusal names the range. A cycle may be as long as 64 bits can count,

@@ -73,19 +73,43 @@ cycle of 113,693 turns took about 100 seconds.
 ## What's proved, and what's tested
 
 Proved:
-- A shaft's ratio follows exactly from the teeth, and a cycle that's worked out from the ratios is
-  the fewest crank turns that bring every shaft home.
-- Every speed is run for as many turns as the cycle has.
-- A design gets no recommended speed if a rod binds on any stretch of its cam. The formula for
-  binding is only tested, against the textbook's.
-- The recommended speed's run, and each one listed before it, recorded no jump or effort over the
-  limits.
-- Cams in one `together` group are shifted by equal times in every suggestion. Two that share a
-  shaft stay the same angle apart.
-- A rod never sinks into its cam, and never ends a move lower than a free fall would take it.
+- **The cycle** is the fewest crank turns after which the teeth in the file's `gear` lines bring
+  every shaft home.
+- **The whole cycle is tested.** At every speed, every rod that doesn't jam takes every step, and
+  each step is at the angle that its gears and its rotation give. The worst jump and the hardest
+  effort that a run records are the worst of those steps.
+- **A design that jams gets no recommended speed.** That's so if any climb, as it was drawn and
+  whichever way the cam turns and faces, is a wall or is past the textbook's limit for binding. If
+  every climb is within that limit, the design isn't said to jam. Within 0.01% of the limit, rounding
+  may decide. The proof is for ranges of numbers, and that every design is within them is only tested.
+- **The speed advice.** At the recommended speed and each slower one that's tested, no step had a
+  jump and no moment had an effort over the limits. Unless a rod jams, nothing else holds a speed back.
+- **Timing.** The cams that a `together` line names are shifted by equal times in every suggestion.
+  Two that share a shaft stay the same angle apart.
+- **A suggestion** changes nothing but rotations, and was run over the whole cycle. Its hardest
+  effort is the one promised, and is lower than before. Every speed that had no trouble still has
+  none. This holds because each suggestion is checked on every run, and dropped if it fails. It may
+  not be the best one possible.
+- **Falling.** A rod is never below the height that was worked out for its cam. However many corners
+  pass, it never ends a step more than 0.001 mm lower than a free fall would take it. That's for
+  steps of up to 2 ms, rods that are under 100 m up and slower than 1 km a second, and cams with up
+  to 100,000 stretches. That a height is always a number is only tested.
 
-Checked on every run: a suggestion is tested over the whole cycle, and is only offered if the hardest
-effort is lower and every speed that worked still does. It may not be the best one possible.
+The proofs take each step's jump and torque as given. Those, the cam's height and the force that a
+torque makes at the handle are only tested, against cases worked out on paper and against a second
+model that takes no steps (src/model.tests). On made-up toys, whole runs agree with it as follows:
 
-Only tested: reading the design file, the sizes of falls, bounces, jumps and forces (against cases
-worked out on paper), recording the worst of them, the report and the charts.
+| What | Within |
+|-|-|
+| Heights, jumps and bounces | 0.000001 mm |
+| The effort at each half degree | 0.01% of the hardest |
+| The same, with a rod that's warned of as close to jamming | 7% of the hardest |
+
+Jumps and knocks are tested to be the same wherever a corner falls within a step. The hardest effort
+can still move a little, since its 5° average is only taken every half degree. The average with a
+knock at its start can miss up to a tenth of the climb that follows, and two knocks that are between
+4.5° and 5° apart may or may not be felt together.
+
+Also only tested: splitting the file into words, reading its other lines, the search, the charts, and
+the report's wording and numbers. The printed rotations are followed through the model, for cams that
+are geared, backward or flipped.

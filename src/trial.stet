@@ -245,8 +245,8 @@ fn run_up_turns(design: Design) -> Int {
   turns.max() else panic("a design has cams")
 }
 
-// Every rod that doesn't jam was stepped through the whole cycle, and the worst jumps and
-// the hardest effort that it records are the ones that occurred.
+// Every rod that doesn't jam was stepped through the whole cycle. The worst jumps and the hardest
+// effort that the run records are the ones that occurred.
 pub spec fn Run.is_true_to(self, design: Design) -> Bool {
   @has_every_rod(design)
     and (every rod in @rods { rod.is_true_to(design, @speed) })
@@ -375,6 +375,7 @@ fn tick_all(edit stations: [Station], tick: Int, steps: Int, seconds: F64, colum
   for edit station in stations { station.tick(tick, steps, seconds, column) }
 }
 
+// `tick` is the one that they've just taken.
 fn felt_effort(stations: [Station], tick: ProofOnly<Int>) -> F64 {
   proved require tick >= 0, every station in stations { station.is_before(tick + 1) }
   claim identical(result, history.felt(pasts(stations), tick))
