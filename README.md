@@ -89,7 +89,7 @@ Proved:
 - **A suggestion** changes nothing but rotations, and was run over the whole cycle. Its hardest
   effort is the one promised, and is lower than before. Every speed that had no trouble still has
   none. This holds because each suggestion is checked on every run, and dropped if it fails. It may
-  not be the best one possible.
+  not be the best one possible, and that one is found at all is only tested.
 - **Falling.** A rod is never below the height that was worked out for its cam. However many corners
   pass, it never ends a step more than 0.001 mm lower than a free fall would take it. That's for
   steps of up to 2 ms, rods that are under 100 m up and slower than 1 km a second, and cams with up

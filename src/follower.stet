@@ -1,7 +1,6 @@
 // One rod on its cam, moved a step at a time. Lengths are in millimeters, and times in seconds.
 part proofs/falling
 
-import hint
 import ./design { Cam, Design, Rod }
 import ./guides
 import ./outline { Point, Stretch }
@@ -165,8 +164,9 @@ fn within(seconds: F64, limit: F64) -> F64 {
   if seconds > limit { limit } else if seconds > 0.0 { seconds } else { 0.0 }
 }
 
-// Turns the cam along one stretch, until `to` is under the rod.
-fn Follower.slide(edit self, to: Point, seconds: F64, edit move: Move) {
+// Turns the cam along one stretch, until `to` is under the rod. It's inline so that the rarer
+// `fly` stays a call, without which every step is about a tenth slower.
+inline fn Follower.slide(edit self, to: Point, seconds: F64, edit move: Move) {
   claim not (@height < fallen(old @height, old @velocity, seconds))
   claim if seconds >= 0.0 { was_only_pushed(old self, self, seconds) }
 
@@ -186,7 +186,6 @@ fn Follower.slide(edit self, to: Point, seconds: F64, edit move: Move) {
 
 // Does the same for a rod that's in the air, or is leaving the cam. It may land again.
 fn Follower.fly(edit self, to: Point, seconds: F64, edit move: Move) {
-  hint.no_inline()  // Inlined, this rarer case makes every step about a sixth slower.
   Grade { slope, ledge_top } = @grades[@index]
   is_vertical = @stretches[@index].is_vertical()
   surface_velocity = slope * @radians_per_second
