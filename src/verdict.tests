@@ -67,3 +67,9 @@ test "the advice for any toy is what the model's motions call for" (seed: u64) {
 
   expect judge(sample, Turns { first: 1, last: 1 }).recommended == fastest
 }
+
+// At 120 turns a minute, this rod is still 15 mm up as the foot of the slope passes under it.
+test "a nick at the top of a slope doesn't hide the jump over that slope" {
+  nick = each("", "180:39.99", "180:38")
+  expect recommended("speeds 15 120\n{cam_lines("a", "outline 0:20 180:40 {nick} 210:20")}") == 15
+}
