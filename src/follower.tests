@@ -1,6 +1,7 @@
 // These compare the steps with answers that can be worked out on paper.
 import math { tau }
 import ./samples { cam_lines, design_of }
+import ./toys
 
 data Sample {
   seconds: F64,
@@ -146,5 +147,37 @@ test "on any cam, a rod stays on or above it, falls no faster than freely, and h
     time = after.seconds - before.seconds
     expect after.height >= before.height + before.velocity * time - 4903.325 * time * time - 1e-9
     expect after.velocity >= before.velocity - 9806.65 * time - 1e-6
+  }
+}
+
+// How far a cam has fallen at its ledges, between 0 degrees and `angle`.
+fn fall_at_ledges(stretches: [Stretch], angle: F64) -> F64 {
+  stretches.filter(stretch => stretch.is_ledge() and stretch.start.angle <= angle).sum(drop => {
+    foot = if drop.end.angle <= angle { drop.end.radius } else { drop.radius_at(angle) }
+    drop.start.radius - foot
+  })
+}
+
+type HandSpeed = Int where 45 <= it <= 200
+
+// This looks only at where the rod is, and not at how a jump is measured.
+test "all the air under a rod is a jump, a bounce, or the depth of the ledges that it flew over" (
+  seed: u64,
+  speed: HandSpeed,
+) {
+  sample = design_of(toys.any_toy(seed).file())
+  for cam in sample.cams.filter(cam => guides.jams_of(cam, sample.friction).is_empty()) {
+    stretches = cam.path().stretches
+    each_turn = fall_at_ledges(stretches, 360.0)
+    var follower = Follower(cam, sample, F64(speed) * tau / 60.0, 0.0)
+    var fall_at_last_touch = fall_at_ledges(stretches, 0.0)
+    for count in 1..=2 * 720 {
+      angle = F64(count % 720) / 2.0
+      move = follower.step(angle, 60.0 / F64(speed) / 720.0)
+      fall = F64(count / 720) * each_turn + fall_at_ledges(stretches, angle)
+      air = follower.height - follower.surface
+      if air == 0.0 { fall_at_last_touch = fall }
+      expect air <= move.jump.height + move.rebound + fall - fall_at_last_touch + 1e-9
+    }
   }
 }
