@@ -5,7 +5,8 @@
   that they're shifted by the same amount of time, so a cam that turns three times as fast is rotated
   three times as far.
 - **Is falling off a ledge a jump?** We say no, since that's what a ledge is for. Nor is the bounce
-  that follows. Only height that neither explains counts as a jump.
+  that follows. Only height that neither explains counts as a jump, and a ledge explains just its own
+  depth. So a slope of over 1 mm at a ledge's foot, such as a rounded corner, can count as a jump.
 - **How hard is "hard to turn", and how high is a jump?** The spec gives no numbers. We use 5 newtons
   at the handle and 1 mm, and a design can set its own.
 - **How exact must the hardest effort be?** We take its 5° average every half degree, and not at every
@@ -24,7 +25,7 @@
 ## Other rules that a user would notice
 - The recommended speed is the fastest tested one that works, if every slower one works too.
 - The cycle counts every shaft, even one with no cam.
-- A fall that's steeper than 60° is a ledge. A rod that can't keep up with a gentler one is jumping.
+- A fall that's steeper than 60° at its top is a ledge. A rod that can't keep up with a gentler one is jumping.
 - A rod that would rebound at under 30 mm a second stays on its cam.
 - Rods start at rest, early enough for the slowest cam to make one turn before the cycle is measured.
 - A rod that jams is lifted out, and the others are still tested. The design gets no suggestions.

@@ -20,15 +20,16 @@ const touching_gap = 1e-9
 // Less than this many seconds left over from a step is a rounding error too.
 const negligible_time = 1e-10
 
-// What explains a rod's being in the air.
+// What explains a rod's being in the air. `floor` is where the cam would be under it if the ledges
+// that it has flown over were filled in: it stays level over one, and sinks with a gentler fall.
 data Flight {
-  left_at: F64,          // the angle along the cam's path
-  rebound: F64 = 0.0,    // how high its last landing made it bounce
-  ledge_top: F64 = 0.0,  // the highest ledge that it has passed over
+  left_at: F64,        // the angle along the cam's path
+  rebound: F64 = 0.0,  // how high its last landing made it bounce
+  floor: F64,
 }
 
-// What each step needs to know about a stretch. `ledge_top` is 0 unless it's a ledge.
-data Grade { slope: F64, ledge_top: F64 }
+// What each step needs to know about a stretch.
+data Grade { slope: F64, is_ledge: Bool }
 
 pub type Follower {
   stretches: List<Stretch>,
@@ -59,7 +60,7 @@ pub fn Follower.new(cam: Cam, design: Design, radians_per_second: F64, angle: F6
     stretches: path.stretches,
     grades: path.stretches.map(stretch => Grade {
       slope: stretch.slope(),
-      ledge_top: if stretch.is_ledge() { stretch.start.radius } else { 0.0 },
+      is_ledge: stretch.is_ledge(),
     }),
     rod: cam.rod,
     friction: design.friction,
@@ -186,12 +187,16 @@ inline fn Follower.slide(edit self, to: Point, seconds: F64, edit move: Move) {
 
 // Does the same for a rod that's in the air, or is leaving the cam. It may land again.
 fn Follower.fly(edit self, to: Point, seconds: F64, edit move: Move) {
-  Grade { slope, ledge_top } = @grades[@index]
+  Grade { slope, is_ledge } = @grades[@index]
   is_vertical = @stretches[@index].is_vertical()
   surface_velocity = slope * @radians_per_second
-  var flight = @flight else Flight { left_at: @angle }
-  flight.ledge_top = max(flight.ledge_top, ledge_top)
-  if not is_vertical { @measure(flight, surface_velocity, seconds, edit move) }
+  floor_velocity = if is_ledge { 0.0 } else { min(surface_velocity, 0.0) }
+  var flight = @flight else Flight { left_at: @angle, floor: @surface }
+  if not is_vertical {
+    @measure(flight, surface_velocity, floor_velocity, seconds, edit move)
+  }
+
+  flight.floor = max(flight.floor + floor_velocity * seconds, to.radius)
 
   (from, gap, parting) = (@surface, @height - @surface, @velocity - surface_velocity)
   free_height = fallen(@height, @velocity, seconds)
@@ -210,7 +215,8 @@ fn Follower.fly(edit self, to: Point, seconds: F64, edit move: Move) {
     peak = rebound * rebound / (2.0 * gravity)
     @height = max(to.radius, to.radius + fallen(0.0, rebound, since))
     @velocity += impact + rebound
-    @flight = Flight { left_at: to.angle, rebound: peak, ledge_top }
+    floor = max(landed_at + floor_velocity * since, to.radius)
+    @flight = Flight { left_at: to.angle, rebound: peak, floor }
     move.rebound = max(move.rebound, peak)
     @push(impact + rebound, landed_at, slope, edit move)
   } else {
@@ -221,18 +227,21 @@ fn Follower.fly(edit self, to: Point, seconds: F64, edit move: Move) {
 }
 
 // Counts the highest jump in the next `seconds` of a flight, which may be between two steps.
-fn Follower.measure(self, flight: Flight, surface_velocity: F64, seconds: F64, edit move: Move) {
-  // It's when the rod stops rising, or stops gaining on the cam, or the cam passes the ledge's top.
+fn Follower.measure(
+  self,
+  flight: Flight,
+  surface_velocity: F64,
+  floor_velocity: F64,
+  seconds: F64,
+  edit move: Move,
+) {
+  // It's when the rod stops rising, or stops gaining on the cam, or the cam climbs past the floor.
   (top, level) = (@velocity / gravity, (@velocity - surface_velocity) / gravity)
-  passing = if surface_velocity == 0.0 {
-    0.0
-  } else {
-    (flight.ledge_top - @surface) / surface_velocity
-  }
+  passing = if surface_velocity == 0.0 { 0.0 } else { (flight.floor - @surface) / surface_velocity }
 
   for instant in [top, level, passing] {
     time = instant.clamp(0.0, seconds)
-    floor = max(@surface + surface_velocity * time, flight.ledge_top)
+    floor = max(@surface + surface_velocity * time, flight.floor + floor_velocity * time)
     height = fallen(@height, @velocity, time) - floor - flight.rebound
     if height > move.jump.height { move.jump = Jump { height, left_at: flight.left_at } }
   }

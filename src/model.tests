@@ -168,7 +168,7 @@ data Ride {
   speed: F64 = 0.0,
   is_flying: Bool = false,
   rebound: F64 = 0.0,
-  ledge_top: F64 = 0.0,
+  hollow: F64 = 0.0,  // the depth of the ledges that it has flown over, less the climbs since
   motion: Motion,
 }
 
@@ -209,31 +209,33 @@ fn Ride.carry(edit self, ramp: Ramp, until: F64) {
   @advance(until, 0.0)
 }
 
-// The rod is highest above the ramp, or above a ledge, when it's level with it or moving as it is.
+// The rod is highest above the ramp and its hollow when it's level, or moving as the ramp is, or
+// the hollow has just been filled.
 fn Ride.fly(edit self, ramp: Ramp, until: F64, ramp_speed: F64) {
+  is_ledge = @figure.incline(ramp, ramp.from_radius) < -pi / 3.0
+  deepening = if is_ledge or ramp_speed > 0.0 { -ramp_speed } else { 0.0 }
   var times: List<F64> = [0.0, until - @now, @speed / @pull(), (@speed - ramp_speed) / @pull()]
-  if ramp_speed != 0.0 { times.push((@ledge_top - ramp.radius(@now)) / ramp_speed) }
+  if ramp_speed != 0.0 { times.push(@hollow / ramp_speed) }
   for time in times.filter(time => 0.0 <= time <= until - @now and @now >= 0.0) {
     height = @height + @speed * time - @pull() * time * time / 2.0
-    floor = max(ramp.radius(@now + time), @ledge_top)
+    floor = ramp.radius(@now + time) + max(@hollow + deepening * time, 0.0)
     @motion.jump = max(@motion.jump, height - floor - @rebound)
     @motion.bounce = max(@motion.bounce, @rebound)
   }
 
+  @hollow = max(@hollow + deepening * (until - @now), 0.0)
   @advance(until, -@pull())
 }
 
 fn Ride.cross(edit self, ramp: Ramp, until: F64) {
-  is_ledge = @figure.incline(ramp, ramp.from_radius) < -pi / 3.0
-  own_top = if is_ledge { ramp.from_radius } else { 0.0 }
   if ramp.from == ramp.to {
-    (@is_flying, @ledge_top) = (true, max(@ledge_top, own_top))
+    (@is_flying, @hollow) = (true, @hollow + ramp.from_radius - ramp.to_radius)
     return
   }
 
   ramp_speed = (ramp.to_radius - ramp.from_radius) / (ramp.to - ramp.from)
   while @is_flying or @speed > ramp_speed {
-    (@is_flying, @ledge_top) = (true, max(@ledge_top, own_top))
+    @is_flying = true
     (gap, parting) = (max(@height - ramp.radius(@now), 0.0), @speed - ramp_speed)
     impact = (parting * parting + 2.0 * @pull() * gap).sqrt()
     landing = @now + (parting + impact) / @pull()
@@ -244,7 +246,7 @@ fn Ride.cross(edit self, ramp: Ramp, until: F64) {
     @is_flying = @toy.bounce * impact * @degrees_per_second >= 30.0 - 1e-6
     kept = if @is_flying { @toy.bounce * impact } else { 0.0 }
     @shove(ramp, landing, impact + kept)
-    (@speed, @rebound, @ledge_top) = (ramp_speed + kept, kept * kept / (2.0 * @pull()), 0.0)
+    (@speed, @rebound, @hollow) = (ramp_speed + kept, kept * kept / (2.0 * @pull()), 0.0)
   }
 
   @shove(ramp, @now, ramp_speed - @speed)
