@@ -73,3 +73,10 @@ test "a nick at the top of a slope doesn't hide the jump over that slope" {
   nick = each("", "180:39.99", "180:38")
   expect recommended("speeds 15 120\n{cam_lines("a", "outline 0:20 180:40 {nick} 210:20")}") == 15
 }
+
+// The first turn has no jump, but the rod never comes to rest, and later ones toss it over 2 mm.
+test "a jump that only comes after the first cycle still costs the speed" {
+  rattle = cam_lines("a", "snail 20 28 8")
+  idle = each("gear crank 10 drives idle 400", "")
+  expect recommended("speeds 60 90\nbounce 0.6\n{rattle}{idle}") == 60
+}
