@@ -191,3 +191,28 @@ test "a rebound that's just fast enough to bounce does so wherever it falls in a
   bounce = run(design_of(toy.file()), 100, first_turn).rods[0].highest_bounce
   expect bounce.is_near(30.0 * 30.0 / (2.0 * 9806.65), 1e-9)
 }
+
+type Ledges = Int where 3 <= it <= 12
+type Tenths = Int where 3 <= it <= 8
+type BriskPace = Int where 60 <= it <= 200
+
+// A gear that drives nothing makes the cycle 20 turns long, and changes nothing that a rod feels.
+test "cranking for longer finds no higher jump or bounce, and no harder effort" (
+  ledges: [Ledges; 2],
+  bounce: Tenths,
+  speed: BriskPace,
+) {
+  set_time_limit(120s)
+  cams = cam_lines("a", "snail 25 30 {ledges[0]}") + cam_lines("b", "snail 30 34 {ledges[1]}")
+  [short, long] = ["", "gear crank 10 drives idle 200"].map(idle => {
+    run(design_of("friction 0.2\nbounce 0.{bounce}\n{cams}{idle}"), speed, first_turn)
+  }) else {
+    panic("there are two runs")
+  }
+
+  expect short.rods.size == 2 and short.peak?.effort == long.peak?.effort
+  for i, rod in short.rods {
+    expect rod.worst_jump.height == long.rods[i].worst_jump.height
+    expect rod.highest_bounce == long.rods[i].highest_bounce
+  }
+}
