@@ -9,13 +9,16 @@
   depth. So a slope of over 1 mm at a ledge's foot, such as a rounded corner, can count as a jump.
 - **How hard is "hard to turn", and how high is a jump?** The spec gives no numbers. We use 5 newtons
   at the handle and 1 mm, and a design can set its own.
+- **May a speed be recommended if a rod never stops bouncing?** We say yes, if 1,000 turns of its cam
+  show no trouble, and the report warns that later ones may be worse. It could cost the speed instead.
 - **How exact must the hardest effort be?** We take its 5° average every half degree, and not at every
   instant. So it can be low by up to a tenth of a climb's steady effort, or miss that two knocks came
   just under 5° apart.
 
 ## Rules that must always hold
 1. The cycle is exactly the fewest crank turns that bring every shaft back to where it started.
-2. The whole cycle is tested, so trouble that only comes on its last turn is still found.
+2. The whole cycle is tested, so trouble that only comes on its last turn is still found. So is
+   trouble that a bouncing rod only gets into in a later cycle.
 3. A design that jams gets no recommended speed, however short the stretch that jams.
 4. I'm never told to use a speed at which a rod jumps or the handle is too hard to turn.
 5. Cams that I marked as moving together keep their relative timing in every suggestion.
@@ -28,6 +31,8 @@
 - A fall that's steeper than 60° at its top is a ledge. A rod that can't keep up with a gentler one is jumping.
 - A rod that would rebound at under 30 mm a second stays on its cam.
 - Rods start at rest, early enough for the slowest cam to make one turn before the cycle is measured.
+- The cycle is tested again until each rod ends it just as it began it, or that rod's cam has made
+  1,000 turns. The report lists the speeds that needed this, and the charts show the first cycle.
 - A rod that jams is lifted out, and the others are still tested. The design gets no suggestions.
 - A rod that would jam with a quarter more friction gets a warning, which doesn't cost it a speed.
 - Effort is averaged over 5° of the crank, and includes knocks and what the gears' teeth lose.

@@ -68,7 +68,8 @@ out flat feet, levers, springs and the friction of the shafts' bearings. It hasn
 a real automaton, so leave a margin.
 
 Every turn of the cycle is stepped at every speed. Most designs take a moment, but four cams with a
-cycle of 113,693 turns took about 100 seconds.
+cycle of 113,693 turns took about 100 seconds. A rod that's still bouncing may do something
+else in the next cycle, so it's followed until it repeats itself, or for 1,000 turns of its cam.
 
 ## What's proved, and what's tested
 

@@ -76,6 +76,13 @@ pub fn Follower.new(cam: Cam, design: Design, radians_per_second: F64, angle: F6
   }
 }
 
+// With its cam's angle, this decides all that a rod will do from now on.
+pub type Pose { height: F64, velocity: F64, flight: Flight? }
+
+pub fn Follower.pose(self) -> Pose {
+  Pose { height: @height, velocity: @velocity, flight: @flight }
+}
+
 // How much higher a rod is than a ledge or a bounce explains.
 pub data Jump { height: F64, left_at: F64 }
 

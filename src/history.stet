@@ -40,7 +40,7 @@ pub spec fn Setup.is_step(self, step: Step, count: Int) -> Bool {
     and identical(step.seconds, 60.0 / F64(@speed) / F64(per_turn))
 }
 
-// Whether the rod was ever more than `height` too high, during the cycle.
+// Whether the rod was ever more than `height` too high, after the run-up.
 pub spec fn History.jumps_over(self, height: F64) -> Bool {
   any k in 0..@ticks.size {
     k >= @setup.run_up and has_jump_over(@ticks[k].steps, height)

@@ -70,6 +70,17 @@ test "a rod that nearly jams gets a warning" with scenarios {
   })
 }
 
+test "a rod that never settles is named, with how long it was tested" with scenarios {
+  with_tool(() => {
+    rattle = cam_lines("a", "snail 20 28 8")
+    stdout = run_design("friction 0.3\nbounce 0.6\nspeeds 15 90\n{rattle}").stdout
+    expect stdout.contains(
+      "the first)\n  At 90, a hadn't settled after 1,000 turns. Later ones may be worse.\n\n"
+    )
+    expect not run_command("workshop").stdout.contains("settled")
+  })
+}
+
 test "input that can't be used is refused" with scenarios {
   with_tool(() => {
     expect run_command("x") == refusal("\"x\": no such file or folder")

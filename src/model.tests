@@ -255,9 +255,10 @@ fn Ride.cross(edit self, ramp: Ramp, until: F64) {
 }
 
 // The rods start at rest, early enough for the slowest cam to make a turn before the cycle.
-pub fn Toy.motion(self, figure: Figure, speed: Int) -> Motion {
+pub fn Toy.motion(self, figure: Figure, speed: Int, cycles: Int = 1) -> Motion {
+  turns = cycles * @cycle()
   slowest = @figures.map(each => each.gearing()).min() else panic("a toy has figures")
-  (start, end) = (-360.0 * (1.0 / slowest - 1e-9).ceil(), 360.0 * F64(@cycle()))
+  (start, end) = (-360.0 * (1.0 / slowest - 1e-9).ceil(), 360.0 * F64(turns))
   ramps = figure.ramps(start, end).filter(ramp => ramp.to > start and ramp.from <= end)
   var ride = Ride {
     toy: self,
@@ -265,7 +266,7 @@ pub fn Toy.motion(self, figure: Figure, speed: Int) -> Motion {
     degrees_per_second: 6.0 * F64(speed),
     now: start,
     height: ramps[0].radius(start),
-    motion: Motion { heights: [], efforts: List.filled(lead + 720 * @cycle(), 0.0) },
+    motion: Motion { heights: [], efforts: List.filled(lead + 720 * turns, 0.0) },
   }
 
   for ramp in ramps {

@@ -20,6 +20,7 @@ pub fn text(design: Design, outcome: Verdict, offers: [Suggestion], charts: Str)
     near_jams(design),
     speeds(design, outcome),
     troubles(design, outcome),
+    later_cycles(design, outcome),
     bounces(design, outcome.main_run()),
     suggestions(design, outcome, offers),
     "{recommendation(outcome)}\n",
@@ -149,6 +150,22 @@ fn troubles(design: Design, outcome: Verdict) -> Text {
   }
 
   section("Trouble", lines)
+}
+
+fn later_cycles(design: Design, outcome: Verdict) -> Text {
+  var lines = List<Text>()
+  for run in outcome.runs {
+    turns = run.ticks / trial.ticks_per_turn
+    tested = turns.with_noun("turn", "turns")
+    if not run.restless.is_empty() {
+      names = run.restless.map(cam => design.cams[cam].name).join(" and ")
+      lines.push("At {run.speed}, {names} hadn't settled after {tested}. Later ones may be worse.")
+    } else if turns > design.cycle {
+      lines.push("At {run.speed}, every rod had settled after {tested}.")
+    }
+  }
+
+  section("Rods that bounce on from one cycle into the next (the charts show the first)", lines)
 }
 
 fn bounces(design: Design, run: Run) -> Text {

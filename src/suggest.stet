@@ -24,16 +24,16 @@ pub spec fn Suggestion.keeps_promise(self, design: Design, before: Verdict) -> B
       verdict.has_all_rods(run, moved)
         and (verdict.had_trouble(before.runs[i], design) or not verdict.had_trouble(run, moved))
         and if run.speed == (before.recommended else design.speeds[0]) {
-          is_eased(before.runs[i], run, design.cycle * 720, @effort)
+          is_eased(before.runs[i], run, @effort)
         }
     }
 }
 
 // The hardest moment is now `effort`, and some moment used to be harder.
-spec fn is_eased(before: Run, after: Run, ticks: Int, effort: F64) -> Bool {
-  (every tick in 0..ticks { history.felt(after.histories(), tick) <= effort })
-    and (any tick in 0..ticks { history.felt(after.histories(), tick) == effort })
-    and any tick in 0..ticks { history.felt(before.histories(), tick) > effort }
+spec fn is_eased(before: Run, after: Run, effort: F64) -> Bool {
+  (every tick in 0..after.ticks { history.felt(after.histories(), tick) <= effort })
+    and (any tick in 0..after.ticks { history.felt(after.histories(), tick) == effort })
+    and any tick in 0..before.ticks { history.felt(before.histories(), tick) > effort }
 }
 
 // Each one is easier to turn than the one before. No rotation frees a jam, so a design that jams

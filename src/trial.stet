@@ -3,7 +3,7 @@ part proofs/stepping
 
 import math { pi, tau }
 import ./design { Cam, Design, Shaft, Speed }
-import ./follower { Follower, Jump, Move }
+import ./follower { Follower, Jump, Move, Pose }
 import ./guides
 import ./history { History, Leverage, Setup, Tick }
 
@@ -13,6 +13,10 @@ pub const ticks_per_turn = 720
 // A hand feels the effort over about 5 degrees, since the play in the gears and the wrist spreads a
 // knock. Without this, a knock's force would depend on the length of a step.
 pub const felt_ticks = 10
+
+// A rod that keeps bouncing may never repeat itself. It's followed for this many turns of its cam,
+// which is several minutes of cranking.
+pub const usual_patience = 1000
 
 // The crank turns that charts show, counted from 1.
 pub data Turns { first: Int, last: Int } where 1 <= first <= last
@@ -60,8 +64,9 @@ pub data Run {
   rods: List<RodRecord>,
   peak: Peak?,  // none if every rod jams
   efforts: List<Span>,
-  ticks: Int,
+  ticks: Int,  // of all the cycles that were tested
   hard_ticks: Int,
+  restless: List<Int> = [],  // the cams whose rods still hadn't repeated a cycle
 }
 
 // Enough that no cam turns over half a degree in a step, and no step is too long for a bounce.
@@ -81,7 +86,8 @@ fn steps_per_tick(design: Design, speed: Speed) -> Int {
 
 fn step_seconds(speed: Speed, steps: Int) -> F64 { 60.0 / F64(speed) / F64(steps * ticks_per_turn) }
 
-// How many steps each rod takes at all the speeds. A design can only be run if this isn't none.
+// How many steps each rod takes in a cycle, at all the speeds. A design can only be run if this
+// isn't none.
 pub fn total_steps(design: Design) -> Int? {
   ticks = try design.cycle.checked_mul(ticks_per_turn)
   var total = 0
@@ -221,6 +227,13 @@ fn Station.record_step(edit self, degrees: F64, move: Move, effort: F64, column:
 
 fn Station.felt_effort(self) -> F64 { @recent_efforts.sum() / F64(felt_ticks) }
 
+// All that one cycle passes on to the next.
+data Carryover { pose: Pose, recent_efforts: [F64; felt_ticks] }
+
+fn Station.carryover(self) -> Carryover {
+  Carryover { pose: @follower.pose(), recent_efforts: @recent_efforts }
+}
+
 fn Station.finish(self) -> RodRecord {
   averages = List.filled_by(360, at => @record.effort_by_degree[at] / F64(@visits_by_degree[at]))
   RodRecord { ..@record, effort_by_degree: averages }
@@ -248,13 +261,10 @@ fn run_up_turns(design: Design) -> Int {
 // Every rod that doesn't jam was stepped through the whole cycle. The worst jumps and the hardest
 // effort that the run records are the ones that occurred.
 pub spec fn Run.is_true_to(self, design: Design) -> Bool {
-  @has_every_rod(design)
-    and (every rod in @rods { rod.is_true_to(design, @speed) })
-    and if @rods.is_empty() {
-      @peak is none
-    } else {
-      is_hardest(@peak, @histories(), design.cycle * 720)
-    }
+  @ticks >= design.cycle * 720
+    and @has_every_rod(design)
+    and (every rod in @rods { rod.is_true_to(design, @speed, @ticks) })
+    and if @rods.is_empty() { @peak is none } else { is_hardest(@peak, @histories(), @ticks) }
 }
 
 spec fn Run.has_every_rod(self, design: Design) -> Bool {
@@ -275,14 +285,14 @@ spec fn is_hardest(peak: Peak?, rods: [History], ticks: Int) -> Bool {
     and every tick in 0..ticks { history.felt(rods, tick) <= found.effort }
 }
 
-pub spec fn RodRecord.is_true_to(self, design: Design, speed: Speed) -> Bool {
+pub spec fn RodRecord.is_true_to(self, design: Design, speed: Speed, ticks: Int) -> Bool {
   setup = @history.setup
   0 <= @cam < design.cams.size
     and identical(setup.cam, design.cams[@cam])
     and setup.speed == speed
     and setup.steps_per_tick >= 1
     and setup.run_up >= 720
-    and @history.ticks.size == setup.run_up + design.cycle * 720
+    and @history.ticks.size == setup.run_up + ticks
     and @history.is_unbroken()
     and @history.has_true_efforts()
     and @has_worst_jump()
@@ -294,10 +304,11 @@ spec fn RodRecord.has_worst_jump(self) -> Bool {
   }
 }
 
+// Tests whole cycles, until each rod ends one as it began it, or its cam has made `patience` turns.
 // A rod that jams is lifted out, so that one run shows what's wrong with the others too.
-pub fn run(design: Design, speed: Speed, shown: Turns) -> Run {
+pub fn run(design: Design, speed: Speed, shown: Turns, patience: Int = usual_patience) -> Run {
   require total_steps(design) is not none
-  claim result.speed == speed and result.ticks == design.cycle * ticks_per_turn
+  claim result.speed == speed and result.ticks % (design.cycle * 720) == 0
   claim result.is_true_to(design)
 
   steps = steps_per_tick(design, speed)
@@ -324,36 +335,50 @@ pub fn run(design: Design, speed: Speed, shown: Turns) -> Run {
     tick_all(edit stations, tick, steps, seconds, none)
   }
 
-  var peak: Peak? = none, efforts = List<Span>(), ticks = 0, hard_ticks = 0
-  for tick in 0..design.cycle * ticks_per_turn {
-    invariant every station in stations { station.follows(plan) and station.is_before(tick) }
+  var peak: Peak? = none, efforts = List<Span>(), ticks = 0, hard_ticks = 0, cycles = 0
+  loop {
+    invariant cycles >= 0 and ticks == cycles * design.cycle * 720
+    invariant are_measured(stations, plan, peak, ticks)
 
-    invariant if tick == 0 or stations.is_empty() {
-      peak is none
-    } else {
-      is_hardest(peak, pasts(stations), tick)
+    began = stations.map(station => station.carryover())
+    for tick in ticks..ticks + design.cycle * ticks_per_turn {
+      invariant ticks == tick and are_measured(stations, plan, peak, tick)
+
+      column = shown.column_of(tick)
+      spec before = pasts(stations)
+      tick_all(edit stations, tick, steps, seconds, column)
+      prove every earlier in 0..tick {
+        identical(history.felt(pasts(stations), earlier), history.felt(before, earlier))
+      } by {
+        same_felt(pasts(stations), before, earlier)
+      }
+
+      effort = felt_effort(stations, proof_only(tick))
+      if not effort.is_finite() { panic("a rod that doesn't jam needs a finite effort") }
+      if effort > (peak?.effort else -F64.infinity()) { peak = peak_at(stations, effort, tick) }
+      if effort > design.max_effort { hard_ticks += 1 }
+      if column is some(at) { add_to_trace(edit efforts, at, effort) }
+      ticks += 1
     }
 
-    column = shown.column_of(tick)
-    spec before = pasts(stations)
-    tick_all(edit stations, tick, steps, seconds, column)
-    prove every earlier in 0..tick {
-      identical(history.felt(pasts(stations), earlier), history.felt(before, earlier))
-    } by {
-      same_felt(pasts(stations), before, earlier)
+    cycles += 1
+    restless = restless_cams(stations, began)
+    if restless.all(cam => cycles * design.turns_of(design.cams[cam]) >= patience) {
+      rods = stations.map(station => station.finish())
+      prove identical(rods.map(rod => rod.history), pasts(stations))
+      return Run { speed, rods, peak, efforts, ticks, hard_ticks, restless }
     }
+  }
+}
 
-    effort = felt_effort(stations, proof_only(tick))
-    if not effort.is_finite() { panic("a rod that doesn't jam needs a finite effort") }
-    if effort > (peak?.effort else -F64.infinity()) { peak = peak_at(stations, effort, tick) }
-    if effort > design.max_effort { hard_ticks += 1 }
-    if column is some(at) { add_to_trace(edit efforts, at, effort) }
-    ticks += 1
+// The cams whose rods didn't end a cycle as they began it, so that the next one may differ.
+fn restless_cams(stations: [Station], began: [Carryover]) -> List<Int> {
+  var cams = List<Int>()
+  for at, station in stations {
+    if station.carryover() != began[at] { cams.push(station.record.cam) }
   }
 
-  rods = stations.map(station => station.finish())
-  prove identical(rods.map(rod => rod.history), pasts(stations))
-  Run { speed, rods, peak, efforts, ticks, hard_ticks }
+  cams
 }
 
 fn tick_all(edit stations: [Station], tick: Int, steps: Int, seconds: F64, column: Int?) {

@@ -85,14 +85,17 @@ test "a cycle with too many steps to count has no total" {
   expect total_steps(design_of("friction 0.1\ngear crank 1 drives b {1 << 60}\n{cam}")) is none
 }
 
-// Compares a run with the model's, at each tick of one turn.
-fn expect_as_modeled(toy: Toy, speed: Speed, turn: Int = 1) {
+// Compares a run with the model's, at each tick of one turn. A rod that keeps bouncing magnifies
+// rounding, so the two can't be compared for many cycles.
+fn expect_as_modeled(toy: Toy, speed: Speed, turn: Int = 1, patience: Int = 1) {
   sample = design_of(toy.file())
-  outcome = run(sample, speed, Turns { first: turn, last: turn })
+  outcome = run(sample, speed, Turns { first: turn, last: turn }, patience)
   free = List.filled_by(toy.figures.size, i => i).filter(i => not toy.jams(toy.figures[i]))
   expect (sample.cycle, outcome.rods.map(rod => rod.cam)) == (toy.cycle(), free)
 
-  motions = free.map(i => toy.motion(toy.figures[i], speed))
+  cycles = outcome.ticks / (720 * toy.cycle())
+  expect 1 <= cycles <= patience
+  motions = free.map(i => toy.motion(toy.figures[i], speed, cycles))
   start = (turn - 1) * 720
   for i, rod in outcome.rods {
     expect rod.worst_jump.height.is_near(motions[i].jump, 1e-6)
@@ -190,6 +193,21 @@ test "a rebound that's just fast enough to bounce does so wherever it falls in a
   toy = toy_with("0:25 {60.0 + shift}:25 {120.0 + shift}:15")
   bounce = run(design_of(toy.file()), 100, first_turn).rods[0].highest_bounce
   expect bounce.is_near(30.0 * 30.0 / (2.0 * 9806.65), 1e-9)
+}
+
+test "a rod that keeps bouncing is followed into later cycles, and agrees with the model" {
+  snail = List.filled_by(4, ledge => "{ledge * 90}:20 {ledge * 90 + 90}:32").join(" ")
+  toy = Toy { ..toy_with(snail), bounce: 0.6 }
+  outcome = run(design_of(toy.file()), 110, first_turn, patience: 3)
+  expect (outcome.ticks, outcome.restless) == (3 * 720, [0])
+  expect_as_modeled(toy, 110, patience: 3)
+}
+
+test "rods that come to rest on their cams need just one cycle" {
+  hammer = cam_lines("a", "snail 20 35\nrotation {each(0, 3, 30, 359)}")
+  outcome =
+    run(design_of("friction 0.3\n{hammer}{cam_lines("b", "eccentric 25 8")}"), 90, first_turn)
+  expect (outcome.ticks, outcome.restless) == (720, [])
 }
 
 type Ledges = Int where 3 <= it <= 12

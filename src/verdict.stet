@@ -30,9 +30,8 @@ spec fn binds_anywhere(cam: Cam, friction: F64) -> Bool {
 // rods took, and not at what the run recorded.
 pub spec fn had_trouble(run: Run, design: Design) -> Bool {
   (any rod in run.rods { rod.history.jumps_over(design.max_jump) })
-    or (run.rods.size > 0 and any tick in 0..design.cycle * 720 {
-      history.felt(run.histories(), tick) > design.max_effort
-    })
+    or (run.rods.size > 0
+      and any tick in 0..run.ticks { history.felt(run.histories(), tick) > design.max_effort })
 }
 
 pub spec fn has_all_rods(run: Run, design: Design) -> Bool {
@@ -71,15 +70,17 @@ pub proof fn works_unless_troubled(run: Run, design: Design) {
   claim works(run, design) == not had_trouble(run, design)
 }
 
-pub fn judge(design: Design, shown: Turns) -> Verdict {
+pub fn judge(design: Design, shown: Turns, patience: Int = trial.usual_patience) -> Verdict {
   require trial.total_steps(design) is not none
 
   claim result.is_true_to(design)
 
-  // Every speed is run for the whole cycle.
+  // Every speed is run for one or more whole cycles.
   claim result.runs.size == design.speeds.size
   claim every i in 0..design.speeds.size {
-    result.runs[i].speed == design.speeds[i] and result.runs[i].ticks == design.cycle * 720
+    result.runs[i].speed == design.speeds[i]
+      and result.runs[i].ticks >= design.cycle * 720
+      and result.runs[i].ticks % (design.cycle * 720) == 0
   }
 
   // A design that jams gets no recommended speed.
@@ -100,7 +101,7 @@ pub fn judge(design: Design, shown: Turns) -> Verdict {
   claim result.recommended == if result.jams { none } else { fastest_safe(result.runs, design) }
 
   jams = design.cams.any(cam => not guides.jams_of(cam, design.friction).is_empty())
-  runs = parallel.map(design.speeds, speed => trial.run(design, speed, shown))
+  runs = parallel.map(design.speeds, speed => trial.run(design, speed, shown, patience))
   prove every run in runs { works(run, design) == not had_trouble(run, design) } by {
     works_unless_troubled(run, design)
   }

@@ -65,7 +65,7 @@ test "the advice for any toy is what the model's motions call for" (seed: u64) {
     }
   }
 
-  expect judge(sample, Turns { first: 1, last: 1 }).recommended == fastest
+  expect judge(sample, Turns { first: 1, last: 1 }, patience: 1).recommended == fastest
 }
 
 // At 120 turns a minute, this rod is still 15 mm up as the foot of the slope passes under it.

@@ -27,6 +27,17 @@ spec fn has_free_rods(stations: [Station], design: Design, count: Int) -> Bool {
   }
 }
 
+// Every rod that doesn't jam has taken the first `ticks`, and `peak` is the hardest of them.
+spec fn are_measured(stations: [Station], plan: Plan, peak: Peak?, ticks: Int) -> Bool {
+  (every station in stations { station.follows(plan) and station.is_before(ticks) })
+    and has_free_rods(stations, plan.design, plan.design.cams.size)
+    and if ticks == 0 or stations.is_empty() {
+      peak is none
+    } else {
+      is_hardest(peak, pasts(stations), ticks)
+    }
+}
+
 // All the ticks before this one have been taken and recorded.
 spec fn Station.is_before(self, tick: Int) -> Bool {
   (past, setup) = (@record.history, @setup())
