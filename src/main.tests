@@ -151,6 +151,43 @@ test "the printed rotations keep a pair the same angle apart" with scenarios {
   })
 }
 
+// The rotation that each cam has, once every line that gives one has been obeyed in order.
+fn rotations_in(advice: Str) -> Map<Text, Int> {
+  var rotations = Map<Text, Int>()
+  for line in advice.lines() {
+    if line.words().list() is [_, name, _, "`rotation", degrees, ..] {
+      rotations[name] = degrees.cut('`').0.to_int() else panic("bad rotation")
+    }
+  }
+
+  rotations
+}
+
+// Runs cams named c0, c1 and so on, each with its shape and weight, rotated as `advice` says.
+fn run_as_advised(cams: [(Str, Int)], advice: Str) -> Text {
+  rotations = rotations_in(advice)
+  var text = "friction 0.3\nspeeds 30\n"
+  for index, (shape, grams) in cams {
+    text.add(cam_lines("c{index}", "{shape}\nrotation {rotations.get("c{index}") else 0}", grams))
+  }
+
+  run_design(text).stdout
+}
+
+// Suggestion 1 moves c2, and suggestion 2 needs it where it was.
+test "trying the first suggestion doesn't spoil the second" with scenarios {
+  cams: List<(Str, Int)> = [
+    ("eccentric 30 10", 40),
+    ("outline 40:25 140:40 150:40 180:25", 40),
+    ("eccentric 30 10", 60),
+  ]
+  with_tool(() => {
+    advice = run_as_advised(cams, "")
+    expect advice.contains("Suggestion 2 brings that down to 0.59 N")
+    expect run_as_advised(cams, advice).contains("the hardest effort is 0.59 N")
+  })
+}
+
 // A toy with the rotations of one suggestion, and the effort that was promised.
 data Followed { toy: Toy, effort: F64 }
 
