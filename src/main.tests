@@ -188,6 +188,27 @@ test "trying the first suggestion doesn't spoil the second" with scenarios {
   })
 }
 
+const shapes = ["eccentric 30 10", "snail 20 30 2", "outline 40:25 140:40 150:40 180:25"]
+
+type Shape = Int where 0 <= it < 3
+type Grams = Int where 20 <= it <= 150
+
+test "a suggestion gives the effort that it promises, whichever was tried before it" (
+  drawn: [(Shape, Grams); 4],
+) with scenarios {
+  set_time_limit(120s)
+  cams: List<(Str, Int)> = drawn.map(((shape, grams)) => (shapes[shape], grams))
+  with_tool(() => {
+    offers = run_as_advised(cams, "").split_text("Suggestion ").list().split_off(1)
+    for offer in offers {
+      promised = offer.cut_text("down to ").1?.cut(':').0 else panic("no effort is promised")
+      for earlier in offers {
+        expect run_as_advised(cams, earlier + offer).contains("the hardest effort is {promised},")
+      }
+    }
+  })
+}
+
 // A toy with the rotations of one suggestion, and the effort that was promised.
 data Followed { toy: Toy, effort: F64 }
 
