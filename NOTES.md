@@ -40,7 +40,7 @@
   Charts show the first 12 turns unless `--turns` names others.
 - There are at most two suggestions: the best move of one cam or group, and the best move of them all.
   Each has to lower the hardest effort by 3% more than what came before. They're alternatives, and
-  each lists its changes from the design as it's written.
+  each gives the rotation of every cam that either one moves.
 - Lines for the whole design go above the first cam, apart from `gear` and `together`. A shaft has to
   be driven before it drives another. `together` lines that share a cam make one group.
 - Numbers have wide ranges, and a refusal names the range. A cycle may be as long as 64 bits can count,

@@ -194,6 +194,8 @@ fn suggestions(design: Design, outcome: Verdict, offers: [Suggestion]) -> Text {
       rotation = offer.retiming.design.cams[at].rotation
       if rotation != cam.rotation {
         lines.push("  Set {cam.name} to `rotation {rotation}` (it's now {cam.rotation}).")
+      } else if offers.any(other => other.retiming.design.cams[at].rotation != rotation) {
+        lines.push("  Keep {cam.name} at `rotation {rotation}`, or put it back if you've moved it.")
       }
     }
 
