@@ -13,7 +13,12 @@
   show no trouble, and the report warns that later ones may be worse. It could cost the speed instead.
 - **How exact must the hardest effort be?** We take its 5° average every half degree, and not at every
   instant. So it can be low by up to a tenth of a climb's steady effort, or miss that two knocks came
-  just under 5° apart.
+  just under 5° apart. One such pair reads 3.0 N or 3.8 N, depending on where it falls.
+- **Should "up to 90" cover the speeds between the tested ones?** We test only the listed speeds, so
+  rule 4 can fail between them. Two landings may coincide at just one speed: a design that's fine at 60
+  and 90 needs 5.3 N at 80. Testing every whole speed would take some 30 times as long.
+- **Is a handle that pulls ahead "hard to turn"?** We say no. A heavy rod that's let down a slope can
+  need more than `max-effort` to hold it back. The chart shows that below 0, but it costs no speed.
 
 ## Rules that must always hold
 1. The cycle is exactly the fewest crank turns that bring every shaft back to where it started.
@@ -35,7 +40,8 @@
   1,000 turns. The report lists the speeds that needed this, and the charts show the first cycle.
 - A rod that jams is lifted out, and the others are still tested. The design gets no suggestions.
 - A rod that would jam with a quarter more friction gets a warning, which doesn't cost it a speed.
-- Effort is averaged over 5° of the crank, and includes knocks and what the gears' teeth lose.
+- Effort is averaged over 5° of the crank, and includes knocks and what the gears' teeth lose. That
+  loss is counted for each cam by itself, so it's overstated where one cam helps another on its shaft.
 - The terminal's charts and the suggestions are for the recommended speed, or else the slowest.
   Charts show the first 12 turns unless `--turns` names others.
 - There are at most two suggestions: the best move of one cam or group, and the best move of them all.

@@ -39,7 +39,7 @@ A design is a text file. Lengths are in millimeters, and `#` begins a comment.
 | `speeds 20 40 60` | The hand speeds to test, in crank turns a minute | 15 30 45 60 90 120 |
 | `handle 40` | From the crank's shaft to the hand | 40 |
 | `bounce 0.3` | The share of its speed that a rod keeps when it lands | 0.3 |
-| `max-effort 5` | The most force at the handle, in newtons (1 N lifts about 100 g) | 5 |
+| `max-effort 5` | The most force that turning the handle may take, in newtons (1 N lifts about 100 g) | 5 |
 | `max-jump 1` | The highest jump that doesn't matter | 1 |
 | `gear crank 12 drives slow 36` | 12 teeth on the shaft `crank` turn 36 on a new shaft, `slow` | |
 | `together bird cat` | These cams keep their relative timing in every suggestion | |
@@ -47,8 +47,8 @@ A design is a text file. Lengths are in millimeters, and `#` begins a comment.
 | Below `cam NAME` | Meaning | If left out |
 |-|-|-|
 | `outline 0:20 90:30 90:20` | Points as angle:radius, joined evenly, on one line or several. The same angle twice makes a ledge | one shape is required |
-| `snail 20 35`, `snail 20 35 3` | Climbs from 20 to 35 and drops, once or 3 times a turn | |
-| `eccentric 25 8` | A disc of radius 25, with its hole 8 off center | |
+| `snail 20 35`, `snail 20 35 3` | Climbs from 20 at 0° to 35 and drops, once or 3 times a turn | |
+| `eccentric 25 8` | A disc of radius 25, with its hole 8 off center. It's lowest at 0° | |
 | `weight 40` | Of the rod and all that it lifts, in grams | required |
 | `guide-spacing 50` | Between the rod's two guides, or the thickness of a single one | required |
 | `guide-height 45` | From the shaft's center up to the lower guide | 10 above the cam's highest point |
@@ -67,6 +67,9 @@ are rigid and corners are sharp, so knocks come out somewhat harder than on a sa
 out flat feet, levers, springs and the friction of the shafts' bearings. It hasn't been compared with
 a real automaton, so leave a margin.
 
+Only the listed speeds are tested, and one between them can be worse than both its neighbors. If a
+design is near a limit, list more `speeds`.
+
 Every turn of the cycle is stepped at every speed. Most designs take a moment, but four cams with a
 cycle of 113,693 turns took about 100 seconds. A rod that's still bouncing may do something
 else in the next cycle, so it's followed until it repeats itself, or for 1,000 turns of its cam.
@@ -78,7 +81,8 @@ Proved:
   every shaft home.
 - **The whole cycle is tested.** At every speed, every rod that doesn't jam takes every step, and
   each step is at the angle that its gears and its rotation give. The worst jump and the hardest
-  effort that a run records are the worst of those steps.
+  effort that a run records are the worst of those steps. That a bouncing rod is followed far enough
+  into later cycles is only tested.
 - **A design that jams gets no recommended speed.** That's so if any climb, as it was drawn and
   whichever way the cam turns and faces, is a wall or is past the textbook's limit for binding. If
   every climb is within that limit, the design isn't said to jam. Within 0.01% of the limit, rounding
@@ -106,11 +110,14 @@ model that takes no steps (src/model.tests). On made-up toys, whole runs agree w
 | The effort at each half degree | 0.01% of the hardest |
 | The same, with a rod that's warned of as close to jamming | 7% of the hardest |
 
+Those are for a run's first cycle. A geared-down rod on the very edge of jamming can be further out:
+one that was within 0.001% of the limit had its effort understated by 15%.
+
 Jumps and knocks are tested to be the same wherever a corner falls within a step. The hardest effort
 can still move a little, since its 5° average is only taken every half degree. The average with a
 knock at its start can miss up to a tenth of the climb that follows, and two knocks that are between
 4.5° and 5° apart may or may not be felt together.
 
-Also only tested: splitting the file into words, reading its other lines, the search, the charts, and
-the report's wording and numbers. The printed rotations are followed through the model, for cams that
-are geared, backward or flipped.
+Also only tested: splitting the file into words, reading its other lines, making an outline from a
+shape, the search, the charts, and the report's wording and numbers. The printed rotations are
+followed through the model, for cams that are geared, backward or flipped.
