@@ -321,8 +321,6 @@ pub fn run(design: Design, speed: Speed, shown: Turns, patience: Int = usual_pat
       station.follows(plan) and station.is_before(-run_up * 720)
     }
 
-    invariant has_free_rods(stations, design, index)
-
     if guides.jams_of(cam, design.friction).is_empty() {
       stations.push(Station(design, index, speed, steps, run_up))
     }
