@@ -1,24 +1,7 @@
 # Notes
 
 ## Open questions about the spec
-- **What does "moving together" mean for cams on shafts of different speeds?** We take it to mean
-  that they're shifted by the same amount of time, so a cam that turns three times as fast is rotated
-  three times as far.
-- **Is falling off a ledge a jump?** We say no, since that's what a ledge is for. Nor is the bounce
-  that follows. Only height that neither explains counts as a jump, and a ledge explains just its own
-  depth. So a slope of over 1 mm at a ledge's foot, such as a rounded corner, can count as a jump.
-- **How hard is "hard to turn", and how high is a jump?** The spec gives no numbers. We use 5 newtons
-  at the handle and 1 mm, and a design can set its own.
-- **May a speed be recommended if a rod never stops bouncing?** We say yes, if 1,000 turns of its cam
-  show no trouble, and the report warns that later ones may be worse. It could cost the speed instead.
-- **How exact must the hardest effort be?** We take its 5° average every half degree, and not at every
-  instant. So it can be low by up to a tenth of a climb's steady effort, or miss that two knocks came
-  just under 5° apart. One such pair reads 3.0 N or 3.8 N, depending on where it falls.
-- **Should "up to 90" cover the speeds between the tested ones?** We test only the listed speeds, so
-  rule 4 can fail between them. Two landings may coincide at just one speed: a design that's fine at 60
-  and 90 needs 5.3 N at 80. Testing every whole speed would take some 30 times as long.
-- **Is a handle that pulls ahead "hard to turn"?** We say no. A heavy rod that's let down a slope can
-  need more than `max-effort` to hold it back. The chart shows that below 0, but it costs no speed.
+None.
 
 ## Rules that must always hold
 1. The cycle is exactly the fewest crank turns that bring every shaft back to where it started.
@@ -32,16 +15,23 @@
 
 ## Other rules that a user would notice
 - The recommended speed is the fastest tested one that works, if every slower one works too.
+- Unless a design sets its own limits, they're 5 newtons at the handle and jumps of 1 mm.
 - The cycle counts every shaft, even one with no cam.
+- Cams that move together are shifted by the same amount of time, so one that turns three times as
+  fast is rotated three times as far.
 - A fall that's steeper than 60° at its top is a ledge. A rod that can't keep up with a gentler one is jumping.
+- A ledge's drop isn't a jump, and nor is the bounce that follows. A ledge excuses just its own depth.
 - A rod that would rebound at under 30 mm a second stays on its cam.
 - Rods start at rest, early enough for the slowest cam to make one turn before the cycle is measured.
 - The cycle is tested again until each rod ends it just as it began it, or that rod's cam has made
   1,000 turns. The report lists the speeds that needed this, and the charts show the first cycle.
+- A rod that never settles is warned of, and can still get a speed if those turns show no trouble.
 - A rod that jams is lifted out, and the others are still tested. The design gets no suggestions.
 - A rod that would jam with a quarter more friction gets a warning, which doesn't cost it a speed.
 - Effort is averaged over 5° of the crank, and includes knocks and what the gears' teeth lose. That
   loss is counted for each cam by itself, so it's overstated where one cam helps another on its shaft.
+- That average is taken every half degree, and not at every instant. README.md says what it can miss.
+- A handle that pulls ahead isn't hard to turn. The chart shows it below 0, and it costs no speed.
 - The terminal's charts and the suggestions are for the recommended speed, or else the slowest.
   Charts show the first 12 turns unless `--turns` names others.
 - There are at most two suggestions: the best move of one cam or group, and the best move of them all.
