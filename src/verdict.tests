@@ -80,3 +80,9 @@ test "a jump that only comes after the first cycle still costs the speed" {
   idle = each("gear crank 10 drives idle 400", "")
   expect recommended("speeds 60 90\nbounce 0.6\n{rattle}{idle}") == 60
 }
+
+// At 120 turns a minute, the rod drops past this foot without touching it.
+test "a little wood in the corner of a ledge costs no speed" {
+  foot = each("340:20", "340:23 344:21 350:20")
+  expect recommended(cam_lines("a", "outline 0:20 340:40 {foot}")) == 120
+}
