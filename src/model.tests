@@ -168,7 +168,9 @@ data Ride {
   speed: F64 = 0.0,
   is_flying: Bool = false,
   rebound: F64 = 0.0,
-  hollow: F64 = 0.0,  // the depth of the ledges that it has flown over, less the climbs since
+  hollow: F64 = 0.0,  // the depth of the falls that it's excused, less the climbs since
+  ledges: F64 = 0.0,  // the depth of the ledges that it has flown over since it last landed
+  slopes: F64 = 0.0,  // the depth of the gentler falls that those have excused
   motion: Motion,
 }
 
@@ -209,27 +211,34 @@ fn Ride.carry(edit self, ramp: Ramp, until: F64) {
   @advance(until, 0.0)
 }
 
+// How much of a ramp's next `fall` is excused. For a climb that's below 0, and fills the hollow.
+fn Ride.excused(self, fall: F64, is_ledge: Bool) -> F64 {
+  if is_ledge { fall } else { min(fall, @ledges - @slopes) }
+}
+
 // The rod is highest above the ramp and its hollow when it's level, or moving as the ramp is, or
 // the hollow has just been filled.
 fn Ride.fly(edit self, ramp: Ramp, until: F64, ramp_speed: F64) {
   is_ledge = @figure.incline(ramp, ramp.from_radius) < -pi / 3.0
-  deepening = if is_ledge or ramp_speed > 0.0 { -ramp_speed } else { 0.0 }
   var times: List<F64> = [0.0, until - @now, @speed / @pull(), (@speed - ramp_speed) / @pull()]
   if ramp_speed != 0.0 { times.push(@hollow / ramp_speed) }
   for time in times.filter(time => 0.0 <= time <= until - @now and @now >= 0.0) {
     height = @height + @speed * time - @pull() * time * time / 2.0
-    floor = ramp.radius(@now + time) + max(@hollow + deepening * time, 0.0)
+    floor = ramp.radius(@now + time) + max(@hollow + @excused(-ramp_speed * time, is_ledge), 0.0)
     @motion.jump = max(@motion.jump, height - floor - @rebound)
     @motion.bounce = max(@motion.bounce, @rebound)
   }
 
-  @hollow = max(@hollow + deepening * (until - @now), 0.0)
+  excused = @excused(-ramp_speed * (until - @now), is_ledge)
+  @hollow = max(@hollow + excused, 0.0)
+  if is_ledge { @ledges += excused } else if excused > 0.0 { @slopes += excused }
   @advance(until, -@pull())
 }
 
 fn Ride.cross(edit self, ramp: Ramp, until: F64) {
   if ramp.from == ramp.to {
-    (@is_flying, @hollow) = (true, @hollow + ramp.from_radius - ramp.to_radius)
+    depth = ramp.from_radius - ramp.to_radius
+    (@is_flying, @hollow, @ledges) = (true, @hollow + depth, @ledges + depth)
     return
   }
 
@@ -246,7 +255,8 @@ fn Ride.cross(edit self, ramp: Ramp, until: F64) {
     @is_flying = @toy.bounce * impact * @degrees_per_second >= 30.0 - 1e-6
     kept = if @is_flying { @toy.bounce * impact } else { 0.0 }
     @shove(ramp, landing, impact + kept)
-    (@speed, @rebound, @hollow) = (ramp_speed + kept, kept * kept / (2.0 * @pull()), 0.0)
+    (@speed, @rebound) = (ramp_speed + kept, kept * kept / (2.0 * @pull()))
+    (@hollow, @ledges, @slopes) = (0.0, 0.0, 0.0)
   }
 
   @shove(ramp, @now, ramp_speed - @speed)
