@@ -12,6 +12,7 @@ None.
 5. Cams that I marked as moving together keep their relative timing in every suggestion.
 6. A suggestion really makes the hardest moment easier, and spoils no speed that worked.
 7. A rod never sinks into its cam, and never falls faster than gravity pulls it.
+8. A ledge never excuses more than twice its own depth.
 
 ## Other rules that a user would notice
 - The recommended speed is the fastest tested one that works, if every slower one works too.
@@ -20,7 +21,8 @@ None.
 - Cams that move together are shifted by the same amount of time, so one that turns three times as
   fast is rotated three times as far.
 - A fall that's steeper than 60° at its top is a ledge. A rod that can't keep up with a gentler one is jumping.
-- A ledge's drop isn't a jump, and nor is the bounce that follows. A ledge excuses just its own depth.
+- A ledge's drop isn't a jump, and nor is the bounce that follows.
+  README.md says how much of the slope after a ledge is excused too.
 - A rod that would rebound at under 30 mm a second stays on its cam.
 - Rods start at rest, early enough for the slowest cam to make one turn before the cycle is measured.
 - The cycle is tested again until each rod ends it just as it began it, or that rod's cam has made

@@ -67,6 +67,12 @@ are rigid and corners are sharp, so knocks come out somewhat harder than on a sa
 out flat feet, levers, springs and the friction of the shafts' bearings. It hasn't been compared with
 a real automaton, so leave a margin.
 
+A fall that's steeper than 60° is a ledge, and dropping off one isn't a jump. Until it next lands, a
+rod that has flown over ledges is also excused the gentler falls that then pass under it, the first
+ones first, up to the depth of those ledges again. So a 4 mm ledge excuses the next 4 mm of slope,
+such as wood left in its corner, and a 0.01 mm nick excuses 0.02 mm in all. Any landing, even one
+that bounces, ends what's left of that allowance.
+
 Only the listed speeds are tested, and one between them can be worse than both its neighbors. If a
 design is near a limit, list more `speeds`.
 

@@ -21,12 +21,17 @@ const touching_gap = 1e-9
 const negligible_time = 1e-10
 
 // What explains a rod's being in the air. `floor` is where the cam would be under it if the ledges
-// that it has flown over were filled in: it stays level over one, and sinks with a gentler fall.
+// that it has flown over were filled in: it stays level over one, and sinks with a gentler fall
+// once the allowance is used up.
 data Flight {
   left_at: F64,        // the angle along the cam's path
   rebound: F64 = 0.0,  // how high its last landing made it bounce
   floor: F64,
+  allowance: F64 = 0.0,  // the depth of those ledges, less the gentler falls since
 }
+
+// The floor once a gentler fall has changed the cam's height by `change`, which isn't above 0.
+fn Flight.floor_after(self, change: F64) -> F64 { @floor + min(@allowance + change, 0.0) }
 
 // What each step needs to know about a stretch.
 data Grade { slope: F64, is_ledge: Bool }
@@ -203,7 +208,9 @@ fn Follower.fly(edit self, to: Point, seconds: F64, edit move: Move) {
     @measure(flight, surface_velocity, floor_velocity, seconds, edit move)
   }
 
-  flight.floor = max(flight.floor + floor_velocity * seconds, to.radius)
+  flight.floor = max(flight.floor_after(floor_velocity * seconds), to.radius)
+  earned = if is_ledge { @surface - to.radius } else { floor_velocity * seconds }
+  flight.allowance = max(flight.allowance + earned, 0.0)
 
   (from, gap, parting) = (@surface, @height - @surface, @velocity - surface_velocity)
   free_height = fallen(@height, @velocity, seconds)
@@ -223,7 +230,10 @@ fn Follower.fly(edit self, to: Point, seconds: F64, edit move: Move) {
     @height = max(to.radius, to.radius + fallen(0.0, rebound, since))
     @velocity += impact + rebound
     floor = max(landed_at + floor_velocity * since, to.radius)
-    @flight = Flight { left_at: to.angle, rebound: peak, floor }
+
+    // A landing ends the allowance, but the rod may bounce on over the rest of a sloping ledge.
+    allowance = if is_ledge { landed_at - to.radius } else { 0.0 }
+    @flight = Flight { left_at: to.angle, rebound: peak, floor, allowance }
     move.rebound = max(move.rebound, peak)
     @push(impact + rebound, landed_at, slope, edit move)
   } else {
@@ -248,7 +258,7 @@ fn Follower.measure(
 
   for instant in [top, level, passing] {
     time = instant.clamp(0.0, seconds)
-    floor = max(@surface + surface_velocity * time, flight.floor + floor_velocity * time)
+    floor = max(@surface + surface_velocity * time, flight.floor_after(floor_velocity * time))
     height = fallen(@height, @velocity, time) - floor - flight.rebound
     if height > move.jump.height { move.jump = Jump { height, left_at: flight.left_at } }
   }

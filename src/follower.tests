@@ -71,6 +71,36 @@ test "a jump over a ledge stops growing when the next climb passes the ledge's t
     .is_near(160.0 * time - 0.5 * gravity * time * time, 1e-9)
 }
 
+// The jump over a slope that ends at 105 degrees. The rod leaves the level at 90, and is in the air
+// for all of it.
+fn jump_over(falls: Str) -> F64 {
+  samples = ride("friction 0\nbounce 0", "outline 0:40 90:40 {falls} 200:20", 120.0, 733)
+  most(samples.filter(sample => sample.seconds < 0.2), sample => sample.jump)
+}
+
+test "ledges excuse as much again of the slopes that come after them" {
+  (falls, unexcused) = each(
+    ("105:25", 15.0),
+    ("90:39.99 105:25", 14.98),
+    ("90:36 105:25", 7.0),
+    ("91:36 105:25", 7.0),
+    ("90:38 92:37 92:35 105:25", 7.0),
+    ("90:36 92:37 105:25", 8.0),  // A climb fills part of the hollow, but leaves the allowance.
+    ("105:25 105:21", 15.0),
+  )
+  expect jump_over(falls).is_near(unexcused - 0.5 * gravity * (15.0 / 720.0).powi(2), 1e-9)
+}
+
+// The rod lands 14 degrees past the ledge, and is still bouncing as the slope arrives.
+test "a landing ends what's left of a ledge's allowance, even if it bounces" {
+  shape = "outline 0:40 90:40 90:38 106:38 108:36.8 200:36.8"
+  samples = ride("friction 0\nbounce 0.5", shape, 120.0).filter(sample => sample.seconds < 0.2)
+  since_landing = 18.0 / 720.0 - (2.0 * 2.0 / gravity).sqrt()
+  risen = fallen(0.0, 0.5 * (2.0 * gravity * 2.0).sqrt(), since_landing)
+  over_the_foot = samples.first_where(sample => sample.seconds > 0.1499) else panic("it's ridden")
+  expect over_the_foot.jump.is_near(risen + 1.2 - 0.5, 1e-9)
+}
+
 test "a rod leaves an eccentric when the cam falls away faster than gravity" {
   // The top of this disc falls away at 8 * (1 + 8 / 100) mm for each radian squared.
   critical = (gravity / 8.64).sqrt() * 60.0 / tau
@@ -150,9 +180,9 @@ test "on any cam, a rod stays on or above it, falls no faster than freely, and h
   }
 }
 
-// How far a cam has fallen at its ledges, between 0 degrees and `angle`.
-fn fall_at_ledges(stretches: [Stretch], angle: F64) -> F64 {
-  stretches.filter(stretch => stretch.is_ledge() and stretch.start.angle <= angle).sum(drop => {
+// How far a cam has fallen along these stretches, between 0 degrees and `angle`.
+fn fall_along(drops: [Stretch], angle: F64) -> F64 {
+  drops.filter(drop => drop.start.angle <= angle).sum(drop => {
     foot = if drop.end.angle <= angle { drop.end.radius } else { drop.radius_at(angle) }
     drop.start.radius - foot
   })
@@ -161,23 +191,28 @@ fn fall_at_ledges(stretches: [Stretch], angle: F64) -> F64 {
 type HandSpeed = Int where 45 <= it <= 200
 
 // This looks only at where the rod is, and not at how a jump is measured.
-test "all the air under a rod is a jump, a bounce, or the depth of the ledges that it flew over" (
+test "a ledge excuses its own depth of the air under a rod, and at most as much again of slope" (
   seed: u64,
   speed: HandSpeed,
 ) {
   sample = design_of(toys.any_toy(seed).file())
   for cam in sample.cams.filter(cam => guides.jams_of(cam, sample.friction).is_empty()) {
-    stretches = cam.path().stretches
-    each_turn = fall_at_ledges(stretches, 360.0)
+    drops = cam.path().stretches.filter(stretch => stretch.rise() < 0.0)
+    ledges = drops.filter(drop => drop.is_ledge())
+    slopes = drops.filter(drop => not drop.is_ledge())
     var follower = Follower(cam, sample, F64(speed) * tau / 60.0, 0.0)
-    var fall_at_last_touch = fall_at_ledges(stretches, 0.0)
+    var at_last_touch = (fall_along(ledges, 0.0), 0.0)
     for count in 1..=2 * 720 {
-      angle = F64(count % 720) / 2.0
+      (turns, angle) = (F64(count / 720), F64(count % 720) / 2.0)
       move = follower.step(angle, 60.0 / F64(speed) / 720.0)
-      fall = F64(count / 720) * each_turn + fall_at_ledges(stretches, angle)
+      falls = (
+        turns * fall_along(ledges, 360.0) + fall_along(ledges, angle),
+        turns * fall_along(slopes, 360.0) + fall_along(slopes, angle),
+      )
       air = follower.height - follower.surface
-      if air == 0.0 { fall_at_last_touch = fall }
-      expect air <= move.jump.height + move.rebound + fall - fall_at_last_touch + 1e-9
+      if air == 0.0 { at_last_touch = falls }
+      (depth, slope) = (falls.0 - at_last_touch.0, falls.1 - at_last_touch.1)
+      expect air <= move.jump.height + move.rebound + depth + min(slope, depth) + 1e-9
     }
   }
 }
