@@ -70,6 +70,18 @@ test "a rod that nearly jams gets a warning" with scenarios {
   })
 }
 
+// This rod jumps at 117, between two speeds that work.
+const tossed = "outline 0:20 120:38 140:38 230:20"
+
+test "a recommendation says which speeds were tested, and so does its picture" with scenarios {
+  with_tool(() => {
+    tested = "That was tested at 15, 30, 45, 60, 90, 120. Other speeds can be worse."
+    outcome = run_design("friction 0.2\n{cam_lines("a", tossed, grams: 150)}", "--picture out.svg")
+    expect outcome.stdout.ends_with("\nRecommended speed: up to 120 turns a minute.\n  {tested}\n")
+    expect (read_file("out.svg") else panic("no picture")).contains(">{tested}</text>")
+  })
+}
+
 test "a rod that never settles is named, with how long it was tested" with scenarios {
   with_tool(() => {
     rattle = cam_lines("a", "snail 20 28 8")
