@@ -82,6 +82,48 @@ test "a recommendation says which speeds were tested, and so does its picture" w
   })
 }
 
+// The lines of a picture's text that come before its note about the charts, and the y of each.
+fn heading_of(svg: Str) -> List<(Int, Text)> {
+  above = svg.cut_text("The charts show").0
+  above.lines().filter_map(line => {
+    (element, _) = line.cut_text("</text>")
+    y = try (try element.cut_text(" y=\"").1).cut('"').0.to_int()
+    text = try element.cut('>').1
+    if text.is_empty() { none } else { (y, copy text) }
+  })
+}
+
+type Pace = Int where 15 <= it <= 130
+type Paces = List<Pace> where 1 <= it.size <= 8
+
+// Whether each speed works is found by a run that tests just that one.
+test "the speeds that are named are those that work, up to the first that doesn't" (
+  listed: Paces,
+  is_tossed: Bool,
+) with scenarios {
+  set_time_limit(120s)
+  shape = if is_tossed { tossed } else { "outline 0:20 180:40 210:20" }
+  cam = "friction 0.2\n{cam_lines("a", shape, grams: 150)}"
+  with_tool(() => {
+    var working = List<Text>()
+    for speed in Set.of(listed).keys().sorted() {
+      if run_design("speeds {speed}\n{cam}").exit_code != 0 { break }
+      working.push("{speed}")
+    }
+
+    speeds = listed.map(speed => "{speed}").join(" ")
+    stdout = run_design("speeds {speeds}\n{cam}", "--picture out.svg").stdout
+    heading = heading_of(read_file("out.svg") else panic("no picture")).map(line => line.1)
+    expect stdout.ends_with("\n\n{heading.join("\n  ")}\n")
+    if working.last() is some(fastest) {
+      expect heading[0] == "Recommended speed: up to {fastest} turns a minute."
+      expect heading[1] == "That was tested at {working.join(", ")}. Other speeds can be worse."
+    } else {
+      expect heading[0].starts_with("No recommended speed") and not stdout.contains("was tested")
+    }
+  })
+}
+
 test "a rod that never settles is named, with how long it was tested" with scenarios {
   with_tool(() => {
     rattle = cam_lines("a", "snail 20 28 8")
