@@ -8,7 +8,8 @@ None.
 2. The whole cycle is tested, so trouble that only comes on its last turn is still found. So is
    trouble that a bouncing rod only gets into in a later cycle.
 3. A design that jams gets no recommended speed, however short the stretch that jams.
-4. I'm never told to use a speed at which a rod jumps or the handle is too hard to turn.
+4. No rod jumps, and the handle isn't too hard to turn, at any tested speed up to the recommended one.
+   Every speed that the report's last line names was tested, and had no trouble.
 5. Cams that I marked as moving together keep their relative timing in every suggestion.
 6. A suggestion really makes the hardest moment easier, and spoils no speed that worked.
 7. A rod never sinks into its cam, and never falls faster than gravity pulls it.

@@ -73,8 +73,12 @@ ones first, up to the depth of those ledges again. So a 4 mm ledge excuses the n
 such as wood left in its corner, and a 0.01 mm nick excuses 0.02 mm in all. Any landing, even one
 that bounces, ends what's left of that allowance.
 
-Only the listed speeds are tested, and one between them can be worse than both its neighbors. If a
+Only the listed speeds are tested, and one between them can be worse than both its neighbors. So a
+recommendation is followed by the speeds that it rests on, in the report and in the picture. If a
 design is near a limit, list more `speeds`.
+
+    Recommended speed: up to 60 turns a minute.
+      That was tested at 15, 30, 45, 60. Other speeds can be worse.
 
 Every turn of the cycle is stepped at every speed. Most designs take a moment, but four cams with a
 cycle of 113,693 turns took about 100 seconds. A rod that's still bouncing may do something
@@ -95,6 +99,7 @@ Proved:
   may decide. The proof is for ranges of numbers, and that every design is within them is only tested.
 - **The speed advice.** At the recommended speed and each slower one that's tested, no step had a
   jump and no moment had an effort over the limits. Unless a rod jams, nothing else holds a speed back.
+  Those are just the speeds that are listed for the report's last line. Printing them is only tested.
 - **Timing.** The cams that a `together` line names are shifted by equal times in every suggestion.
   Two that share a shaft stay the same angle apart.
 - **A suggestion** changes nothing but rotations, and was run over the whole cycle. Its hardest

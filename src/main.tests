@@ -19,6 +19,11 @@ fn refusal(message: Str) -> CommandResult {
   CommandResult { exit_code: 2, stderr: "camtest: {message}\n" }
 }
 
+fn recommending(speed: Int, tested: Str) -> Text {
+  "\nRecommended speed: up to {speed} turns a minute.\n"
+    + "  That was tested at {tested}. Other speeds can be worse.\n"
+}
+
 test "a design that works gets a speed, and its trouble at faster ones" with scenarios {
   with_tool(() => {
     CommandResult { exit_code, stdout, stderr } = run_command("workshop")
@@ -30,7 +35,7 @@ test "a design that works gets a speed, and its trouble at faster ones" with sce
     // The cat takes 36 degrees of the crank to fall 22 mm, and its landing is felt over the next 5.
     expect stdout.contains("At 90, the handle needs 4.07 N at 40° into turn 1.\n")
     expect stdout.contains("hammer bounces 1.6 mm when it lands.\n")
-    expect stdout.ends_with("\nRecommended speed: up to 60 turns a minute.\n")
+    expect stdout.ends_with(recommending(60, "15, 30, 45, 60"))
   })
 }
 
@@ -89,7 +94,7 @@ fn heading_of(svg: Str) -> List<(Int, Text)> {
     (element, _) = line.cut_text("</text>")
     y = try (try element.cut_text(" y=\"").1).cut('"').0.to_int()
     text = try element.cut('>').1
-    if text.is_empty() { none } else { (y, copy text) }
+    if text.is_empty() { none } else { (y, text.replace("&#39;", "'")) }
   })
 }
 
@@ -183,7 +188,7 @@ test "following a suggestion gives the effort and the speed that it promised" wi
       """)
     followed = run_design(workshop.utf8_lossy().replace("cam hammer", "cam hammer\nrotation 155"))
     expect followed.stdout.contains(" 60          2.12 N ")
-    expect followed.stdout.ends_with("Recommended speed: up to 90 turns a minute.\n")
+    expect followed.stdout.ends_with(recommending(90, "15, 30, 45, 60, 90"))
   })
 }
 
@@ -343,6 +348,23 @@ test "a picture has every speed of every figure, and the effort" with scenarios 
     expect svg.starts_with("<svg ") and svg.contains("Recommended speed: up to 60 turns a minute.")
     expect svg.count("<polygon") == 4 + (4 + 1) * 6
     expect svg.contains(">limit<")
+  })
+}
+
+test "a long list of tested speeds is wrapped in a picture, above all the rest" with scenarios {
+  speeds = List.filled_by(60, i => "{941 + i}")
+  with_tool(() => {
+    design = "friction 0.3\nspeeds {speeds.join(" ")}\n{cam_lines("a", "outline 0:20")}"
+    stdout = run_design(design, "--picture out.svg").stdout
+    expect stdout.ends_with(recommending(1000, speeds.join(", ")))
+
+    svg = read_file("out.svg") else panic("no picture")
+    notes = heading_of(svg).split_off(1)
+    expect stdout.ends_with("  {notes.map(note => note.1).join(" ")}\n")
+    expect notes.all(note => 30.0 + 7.7 * F64(note.1.size) <= 980.0)
+    expect notes.map(note => note.0) == [58, 74, 90]
+    expect svg.contains("y=\"106\">The charts show") and svg.contains("y=\"128\">941<")
+    expect svg.contains("translate(0 148)") and svg.contains("viewBox=\"0 0 980 498\"")
   })
 }
 

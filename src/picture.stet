@@ -1,5 +1,6 @@
 // Draws the cams and the charts as an SVG picture, with every speed on each chart.
 import markup
+import unicode/wrapping
 import ./chart { Lane }
 import ./design { Cam, Design }
 import ./guides
@@ -19,6 +20,11 @@ const plot_height = 115.0
 const cam_center = 95.0
 const cam_size = 58.0
 
+// The lines under the heading push down all that follows. This many digits fit across the page even
+// in a wide font, which gives each 7.7 units.
+const line_length = 118.0
+const line_height = 16
+
 const alarm = "#c1121f"
 
 pub fn draw(design: Design, outcome: Verdict, shown: Turns) -> Text {
@@ -26,6 +32,8 @@ pub fn draw(design: Design, outcome: Verdict, shown: Turns) -> Text {
 
   // For each run, this has a lane for each rod that doesn't jam, and then one for the effort.
   lanes = outcome.runs.map(run => chart.lanes(design, run))
+  notes = report.what_was_tested(design, outcome).map(text => wrapped(text)) else []
+  lowered = notes.size * line_height
   var rows = List<Html>()
   for index, cam in design.cams {
     body: Html = if outcome.runs[0].rods.find_where(rod => rod.cam == index) is some(at) {
@@ -34,21 +42,21 @@ pub fn draw(design: Design, outcome: Verdict, shown: Turns) -> Text {
       "<text x='{number(plot_left)}' y='90' fill='{alarm}'>This rod jams where the outline is red.</text>"
     }
 
-    rows.push(row(rows.size, cam.name, drawing(cam, design.friction), body))
+    rows.push(row(rows.size, lowered, cam.name, drawing(cam, design.friction), body))
   }
 
   efforts = lanes.filter_map(of_run => try of_run.last())
   if efforts.first() is some(lane) {
-    rows.push(row(rows.size, lane.title, "", plot(efforts, shown, design.max_effort)))
+    rows.push(row(rows.size, lowered, lane.title, "", plot(efforts, shown, design.max_effort)))
   }
 
-  height = top_margin + rows.size * row_height + 10
+  height = top_margin + lowered + rows.size * row_height + 10
   page: Html = """
     <svg xmlns="http://www.w3.org/2000/svg" viewBox="0 0 {page_width} {height}" font-family="sans-serif" font-size="12">
     <rect width="{page_width}" height="{height}" fill="white"/>
     <text x="30" y="36" font-size="20">{report.recommendation(outcome)}</text>
-    <text x="30" y="58">The charts show {chart.describe_view(shown, design)}. Each color is a speed, in turns a minute.</text>
-    {legend(design)}
+    {under_heading(notes)}<text x="30" y="{58 + lowered}">The charts show {chart.describe_view(shown, design)}. Each color is a speed, in turns a minute.</text>
+    {legend(design, lowered)}
     {rows}</svg>
     """
   page.xml()
@@ -61,21 +69,34 @@ fn color(index: Int, count: Int) -> Text {
   "hsl({220 - 195 * index / max(count - 1, 1)}, 80%, 42%)"
 }
 
-fn legend(design: Design) -> List<Html> {
+fn wrapped(text: Str) -> List<Text> {
+  wrapping.at_spaces(text, line_length, word => F64(word.char_count()))
+}
+
+fn under_heading(lines: [Text]) -> List<Html> {
+  List.filled_by(lines.size, index => {
+    """
+      <text x="30" y="{58 + index * line_height}">{lines[index]}</text>
+
+      """
+  })
+}
+
+fn legend(design: Design, lowered: Int) -> List<Html> {
   count = design.speeds.size
   spacing = min(60.0, F64(page_width - 60) / F64(count))
   List.filled_by(count, index => {
     x = 30.0 + F64(index) * spacing
     """
-      <rect x="{number(x)}" y="72" width="16" height="8" fill="{color(index, count)}"/>
-      <text x="{number(x + 20.0)}" y="80">{design.speeds[index]}</text>
+      <rect x="{number(x)}" y="{72 + lowered}" width="16" height="8" fill="{color(index, count)}"/>
+      <text x="{number(x + 20.0)}" y="{80 + lowered}">{design.speeds[index]}</text>
       """
   })
 }
 
-fn row(index: Int, title: Str, left: Html, right: Html) -> Html {
+fn row(index: Int, lowered: Int, title: Str, left: Html, right: Html) -> Html {
   """
-    <g transform="translate(0 {top_margin + index * row_height})">
+    <g transform="translate(0 {top_margin + lowered + index * row_height})">
     <text x="{number(plot_left)}" y="18" font-size="14" font-weight="bold">{title}</text>
     {left}{right}</g>
 

@@ -23,7 +23,7 @@ pub fn text(design: Design, outcome: Verdict, offers: [Suggestion], charts: Str)
     later_cycles(design, outcome),
     bounces(design, outcome.main_run()),
     suggestions(design, outcome, offers),
-    "{recommendation(outcome)}\n",
+    conclusion(design, outcome),
   ]
   sections.filter(section => not section.is_empty()).join("\n")
 }
@@ -205,6 +205,22 @@ fn suggestions(design: Design, outcome: Verdict, offers: [Suggestion]) -> Text {
   }
 
   section("Spreading out the lifts", lines)
+}
+
+fn conclusion(design: Design, outcome: Verdict) -> Text {
+  proved require outcome.is_true_to(design)
+
+  tested = what_was_tested(design, outcome) else return "{recommendation(outcome)}\n"
+  section(recommendation(outcome), [tested])
+}
+
+// What goes under a recommendation. It's none if no speed is recommended.
+pub fn what_was_tested(design: Design, outcome: Verdict) -> Text? {
+  proved require outcome.is_true_to(design)
+
+  cleared = verdict.cleared_speeds(design, outcome).map(speed => "{speed}")
+  if cleared.is_empty() { return none }
+  "That was tested at {cleared.join(", ")}. Other speeds can be worse."
 }
 
 pub fn recommendation(outcome: Verdict) -> Text {

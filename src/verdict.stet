@@ -130,6 +130,27 @@ spec fn is_harmless(run: Run, design: Design) -> Bool {
     and not (run.peak is some(peak) and peak.effort > design.max_effort)
 }
 
+// The speeds that a recommendation rests on, slowest first. It says nothing of those between them.
+pub fn cleared_speeds(design: Design, outcome: Verdict) -> List<Speed> {
+  proved require outcome.is_true_to(design)
+
+  // Each one was tested with every rod, and had no trouble.
+  claim every speed in result {
+    any run in outcome.runs {
+      run.speed == speed and has_all_rods(run, design) and not had_trouble(run, design)
+    }
+  }
+
+  // They're all the tested ones, up to and including the recommended one.
+  claim result.is_empty() == (outcome.recommended is none)
+  claim every run in outcome.runs {
+    result.has(run.speed) == (run.speed <= (outcome.recommended else 0))
+  }
+
+  fastest = outcome.recommended else return []
+  design.speeds.filter(speed => speed <= fastest)
+}
+
 // The run that charts and suggestions are about: the recommended one, or else the slowest.
 pub fn Verdict.main_run(self) -> read Run { @runs[@main_index()] }
 
