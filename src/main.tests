@@ -140,6 +140,41 @@ test "a rod that never settles is named, with how long it was tested" with scena
   })
 }
 
+test "a jump that's just over its limit is rounded up" with scenarios {
+  with_tool(() => {
+    stdout = run_design("friction 0.2\nspeeds 90 117 120\n{cam_lines("a", tossed, 150)}").stdout
+    expect stdout.contains("""
+                    90          1.35 N        0.6 mm  fine
+                   117          1.79 N        1.1 mm  a jumps
+                   120          1.85 N        0.7 mm  fine
+
+      Trouble
+        At 117, a jumps 1.1 mm, taking off at 140° on its outline.
+      """)
+    expect stdout.ends_with(recommending(90, "90"))
+
+    strict = run_design("friction 0.3\nspeeds 60\nmax-jump 0.01\n{cam_lines("a", "snail 20 40")}")
+    expect strict.stdout.contains("1.05 N        0.1 mm  a jumps\n")
+    expect strict.stdout.contains("At 60, a jumps 0.1 mm,") and strict.exit_code == 1
+  })
+}
+
+test "an effort that's just over its limit is rounded up" with scenarios {
+  cam = "cam a\nsnail 18 33 4\nweight 150\nguide-spacing 80\non slow\nflipped"
+  with_tool(() => {
+    stdout = run_design("friction 0.3\nspeeds 60 90\ngear crank 12 drives slow 24\n{cam}").stdout
+    expect stdout.contains("""
+                    60          3.42 N        0.0 mm  fine
+                    90          5.01 N        0.1 mm  hard to turn
+
+      Trouble
+        At 90, the handle needs 5.01 N at 29° into turn 1.
+      """)
+    expect stdout.ends_with(recommending(60, "60"))
+    expect run_command("design --speed 90").stdout.contains("handle\n      5.1 N │")
+  })
+}
+
 test "input that can't be used is refused" with scenarios {
   with_tool(() => {
     expect run_command("x") == refusal("\"x\": no such file or folder")
