@@ -1,7 +1,7 @@
 // These tests run the real main on a simulated machine.
 import server/scenarios { CommandResult, read_file, run_command, start_command, write_file }
 import ./model { Figure, Toy }
-import ./samples { cam_lines }
+import ./samples { cam_lines, design_of }
 
 const workshop: [u8] = embed "../examples/workshop.cams"
 const jammed: [u8] = embed "../examples/jammed.cams"
@@ -300,6 +300,54 @@ test "a suggestion gives the effort that it promises, whichever was tried before
         expect run_as_advised(cams, earlier + offer).contains("the hardest effort is {promised},")
       }
     }
+  })
+}
+
+// Every number in these lines that's followed by `unit`.
+fn figures_in(lines: [Str], unit: Str) -> List<F64> {
+  var figures = List<F64>()
+  for line in lines {
+    words = line.split_in(ascii_set(" ,:<")).list()
+    for at in 1..words.size {
+      if words[at] == unit {
+        figures.push(words[at - 1].to_float() else panic("bad figure"))
+      }
+    }
+  }
+
+  figures
+}
+
+// The limits are put a hair under the jump and the efforts that the design really has.
+test "no jump or effort that's over its limit is printed as within it, anywhere" (
+  drawn: [(Shape, Grams); 2],
+  speed: Pace,
+  is_suggestion_hard: Bool,
+) with scenarios {
+  set_time_limit(120s)
+  cams = List.filled_by(2, i => cam_lines("c{i}", shapes[drawn[i].0], drawn[i].1)).join("")
+  text = "friction 0.3\nbounce 0\nspeeds {speed}\n{cams}"
+  strict = design_of("max-effort 0.01\n{text}")
+  outcome = verdict.judge(strict, Turns { first: 1, last: 1 })
+  var effort = suggest.hardest(outcome, 0)
+  if is_suggestion_hard {
+    for offer in suggest.suggestions(strict, outcome) { effort = offer.effort }
+  }
+
+  jump = outcome.runs[0].rods.map(rod => rod.worst_jump.height).max() else panic("no rods")
+  (max_effort, max_jump) = (effort - 1e-9, max(jump - 1e-9, 0.01))
+  with_tool(() => {
+    limits = "max-effort {max_effort}\nmax-jump {max_jump}\n"
+    stdout = run_design(limits + text, "--picture out.svg").stdout
+    printed = stdout + (read_file("out.svg") else panic("no picture"))
+    lines = printed.lines().filter(line => {
+      not line.contains("(allowing") and (is_suggestion_hard or not line.contains("down to"))
+    })
+
+    efforts = figures_in(lines, "N")
+    expect efforts.size >= 5 and efforts.all(figure => figure > max_effort)
+    jumps = figures_in(lines.filter(line => line.contains(" jumps")), "mm")
+    expect (jumps.size >= 2) == (jump > max_jump) and jumps.all(figure => figure > max_jump)
   })
 }
 
