@@ -14,6 +14,7 @@ None.
 6. A suggestion really makes the hardest moment easier, and spoils no speed that worked.
 7. A rod never sinks into its cam, and never falls faster than gravity pulls it.
 8. A ledge never excuses more than twice its own depth.
+9. A jump or an effort that's over my limit is never printed as within it.
 
 ## Other rules that a user would notice
 - The recommended speed is the fastest tested one that works, if every slower one works too.
@@ -37,6 +38,8 @@ None.
 - A handle that pulls ahead isn't hard to turn. The chart shows it below 0, and it costs no speed.
 - The terminal's charts and the suggestions are for the recommended speed, or else the slowest.
   Charts show the first 12 turns unless `--turns` names others.
+- Figures are rounded to the nearest. But a jump or an effort that's over its limit is rounded up if
+  it would otherwise show as within it. So is the top of an effort chart, in the picture too.
 - There are at most two suggestions: the best move of one cam or group, and the best move of them all.
   Each has to lower the hardest effort by 3% more than what came before. They're alternatives, and
   each gives the rotation of every cam that either one moves.

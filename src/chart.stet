@@ -1,5 +1,6 @@
 // What the charts show, whether they're drawn in the terminal or in a picture.
 import ./design { Design }
+import ./rounding
 import ./trial { Run, Span, Turns }
 
 // More turns than this run together into a smear, so they have to be asked for.
@@ -15,8 +16,13 @@ pub fn describe_view(shown: Turns, design: Design) -> Text {
   "turns {shown.first} to {shown.last} of {design.cycle}"
 }
 
-// One chart. `scale` is the range of its upright axis.
-pub data Lane { title: Text, unit: Text, scale: Span, trace: List<Span> }
+// One chart. `scale` is the range of its upright axis. Only the effort has a limit.
+pub data Lane { title: Text, unit: Text, scale: Span, trace: List<Span>, limit: F64? = none }
+
+// Labels the top of a chart. That's the highest value on it, so it mustn't hide one over the limit.
+pub fn Lane.top_label(self, top: F64) -> Text {
+  "{rounding.to_fixed(top, 1, @limit else F64.infinity())} {@unit}"
+}
 
 // A chart for each rod that doesn't jam, with heights above its lowest rest, and then the effort.
 pub fn lanes(design: Design, run: Run) -> List<Lane> {
@@ -29,7 +35,8 @@ pub fn lanes(design: Design, run: Run) -> List<Lane> {
 
   if not all.is_empty() {
     scale = scale_for(run.efforts, 0.1)
-    all.push(Lane { title: "Effort at the handle", unit: "N", scale, trace: run.efforts })
+    limit = design.max_effort
+    all.push(Lane { title: "Effort at the handle", unit: "N", scale, trace: run.efforts, limit })
   }
 
   all

@@ -37,7 +37,7 @@ pub fn draw(design: Design, outcome: Verdict, shown: Turns) -> Text {
   var rows = List<Html>()
   for index, cam in design.cams {
     body: Html = if outcome.runs[0].rods.find_where(rod => rod.cam == index) is some(at) {
-      plot(lanes.map(of_run => of_run[at]), shown, none)
+      plot(lanes.map(of_run => of_run[at]), shown)
     } else {
       "<text x='{number(plot_left)}' y='90' fill='{alarm}'>This rod jams where the outline is red.</text>"
     }
@@ -47,7 +47,7 @@ pub fn draw(design: Design, outcome: Verdict, shown: Turns) -> Text {
 
   efforts = lanes.filter_map(of_run => try of_run.last())
   if efforts.first() is some(lane) {
-    rows.push(row(rows.size, lowered, lane.title, "", plot(efforts, shown, design.max_effort)))
+    rows.push(row(rows.size, lowered, lane.title, "", plot(efforts, shown)))
   }
 
   height = top_margin + lowered + rows.size * row_height + 10
@@ -139,19 +139,19 @@ fn along(stretch: Stretch, scale: F64) -> Text {
   points.join(" ")
 }
 
-// Draws a lane for each speed on one pair of axes, with a line at `limit` if they come near it.
-fn plot(lanes: [Lane], shown: Turns, limit: F64?) -> Html {
+// Draws a lane for each speed on one pair of axes, with a line at their limit if they come near it.
+fn plot(lanes: [Lane], shown: Turns) -> Html {
   var scale = lanes[0].scale
   for lane in lanes { scale = scale.joined(lane.scale) }
   var parts = List<Html>()
-  if limit is some(most) and most < 2.0 * scale.high {
+  if lanes[0].limit is some(most) and most < 2.0 * scale.high {
     scale.high = max(scale.high, most)
     parts.push(level(scale, most, "limit", alarm))
   }
 
   parts.push(level(scale, 0.0, "0", "#999999"))
   parts.push(
-    "<text x='{number(plot_left + plot_width)}' y='18' text-anchor='end' fill='#666666'>top of chart: {number(scale.high)} {lanes[0].unit}</text>"
+    "<text x='{number(plot_left + plot_width)}' y='18' text-anchor='end' fill='#666666'>top of chart: {lanes[0].top_label(scale.high)}</text>"
   )
   for mark in chart.marks(shown) {
     x = number(plot_left + mark.share * plot_width)

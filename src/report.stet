@@ -2,6 +2,7 @@
 import unicode
 import ./design { Cam, Design }
 import ./guides { Jam }
+import ./rounding
 import ./suggest { Suggestion }
 import ./trial { Run }
 import ./verdict { Verdict }
@@ -34,9 +35,13 @@ fn section(heading: Str, lines: [Text]) -> Text {
   "{heading}\n{lines.map(line => "  {line}\n").join("")}"
 }
 
-pub fn newtons(effort: F64) -> Text { "{effort.to_fixed(2)} N" }
+fn newtons(effort: F64, design: Design) -> Text {
+  "{rounding.to_fixed(effort, 2, design.max_effort)} N"
+}
 
-fn millimeters(length: F64) -> Text { "{length.to_fixed(1)} mm" }
+fn jump_height(height: F64, design: Design) -> Text {
+  "{rounding.to_fixed(height, 1, design.max_jump)} mm"
+}
 
 fn cycle(design: Design) -> Text {
   lines = design.cams.map(cam => {
@@ -113,7 +118,8 @@ fn speeds(design: Design, outcome: Verdict) -> Text {
   for run in outcome.runs {
     peak = run.peak else return ""
     jump = run.rods.map(rod => rod.worst_jump.height).max() else panic("a peak needs a rod")
-    rows.push(["{run.speed}", newtons(peak.effort), millimeters(jump), result_of(design, run)])
+    effort = newtons(peak.effort, design)
+    rows.push(["{run.speed}", effort, jump_height(jump, design), result_of(design, run)])
   }
 
   heading = if outcome.jams { "Speeds, with the rods that jam lifted out" } else { "Speeds" }
@@ -134,14 +140,15 @@ fn troubles(design: Design, outcome: Verdict) -> Text {
     for rod in run.rods.filter(rod => verdict.jumps(rod, design)) {
       cam = design.cams[rod.cam]
       angle = cam.drawn_angle(rod.worst_jump.left_at).round().floor_mod(360.0)
-      height = millimeters(rod.worst_jump.height)
+      height = jump_height(rod.worst_jump.height, design)
       lines.push(
         "At {run.speed}, {cam.name} jumps {height}, taking off at {angle}° on its outline."
       )
     }
 
     if verdict.is_hard(run, design) and run.peak is some(peak) {
-      lines.push("At {run.speed}, the handle needs {newtons(peak.effort)} at {moment(peak.tick)}.")
+      effort = newtons(peak.effort, design)
+      lines.push("At {run.speed}, the handle needs {effort} at {moment(peak.tick)}.")
       percent = 100.0 * F64(run.hard_ticks) / F64(run.ticks)
       share = if percent < 1.0 { "under 1%" } else { "{percent.round()}%" }
       heaviest = design.cams[peak.heaviest_cam].name
@@ -172,7 +179,7 @@ fn bounces(design: Design, run: Run) -> Text {
   lines = run.rods
     .filter(rod => rod.highest_bounce >= 0.1)
     .map(
-      rod => "{design.cams[rod.cam].name} bounces {millimeters(rod.highest_bounce)} when it lands."
+      rod => "{design.cams[rod.cam].name} bounces {rod.highest_bounce.to_fixed(1)} mm when it lands."
     )
   section("Bounces at {run.speed} turns a minute", lines)
 }
@@ -181,15 +188,16 @@ fn suggestions(design: Design, outcome: Verdict, offers: [Suggestion]) -> Text {
   if outcome.jams { return "" }
   main = outcome.main_run()
   peak = main.peak else panic("only a jam leaves a run with no rods")
+  effort = newtons(peak.effort, design)
   var lines: List<Text> = [
-    "At {main.speed} turns a minute, the hardest effort is {newtons(peak.effort)}, at {moment(peak.tick)}.",
+    "At {main.speed} turns a minute, the hardest effort is {effort}, at {moment(peak.tick)}.",
   ]
   if offers.is_empty() {
     lines.push("No rotation was found that makes it noticeably easier.")
   }
 
   for index, offer in offers {
-    lines.push("Suggestion {index + 1} brings that down to {newtons(offer.effort)}:")
+    lines.push("Suggestion {index + 1} brings that down to {newtons(offer.effort, design)}:")
     for at, cam in design.cams {
       rotation = offer.retiming.design.cams[at].rotation
       if rotation != cam.rotation {

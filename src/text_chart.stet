@@ -21,7 +21,7 @@ fn draw_lane(lane: Lane) -> Text {
   var text = "  {lane.title}\n"
   for row, cells in plot(lane.trace, lane.scale) {
     label = if row == 0 {
-      "{lane.scale.high.to_fixed(1)} {lane.unit}"
+      lane.top_label(lane.scale.high)
     } else if row == rows - 1 {
       "{lane.scale.low.round_to(1) + 0.0}"
     } else {
