@@ -196,6 +196,16 @@ test "a reader that goes away ends the tool with 141" with scenarios {
   })
 }
 
+test "the picture is saved even if the report's reader goes away" with scenarios {
+  with_tool(() => {
+    process = start_command("workshop --picture out.svg")
+    process.close_output()
+    expect process.wait_for_exit(1m) == 141
+    expect run_command("workshop --picture usual.svg").exit_code == 0
+    expect read_file("out.svg") == read_file("usual.svg")
+  })
+}
+
 test "the charts show each figure and the effort, at the speed and turns asked for" with scenarios {
   with_tool(() => {
     stdout = run_command("workshop").stdout
