@@ -56,6 +56,9 @@ fn is_same_file(first: cli.File, second: cli.File) -> Bool {
 
 // Returns whether a speed was recommended.
 fn run(options: Options) -> Bool {
+  // Once a design has been tested, no failure stops us from trying to save its picture.
+  claim after verdict.judge returned _ { options.picture is none or io.save called }
+
   design = read_design(options.design.path())
   shown = options.turns else chart.usual_view(design)
   if shown.last > design.cycle {

@@ -1,0 +1,45 @@
+#!/bin/sh
+# Fails the report and the picture in every pairing. Neither may cost the other, or its message.
+set -eu
+
+printf 'friction 0.3\ncam a\nsnail 20 30\nweight 50\nguide-spacing 50\n' > toy.cams
+"$PROGRAM" toy.cams --picture usual.svg > usual.txt
+
+# Descriptor 4 is a pipe that nobody reads any longer.
+mkfifo pipe
+exec 3<> pipe 4> pipe 3<&-
+
+# Takes where the report goes, the picture's path, the exit code, and the lines of standard error.
+check() {
+  report=$1 picture=$2 expected_code=$3
+  shift 3
+  rm -f report.txt toy.svg
+  code=0
+  case $report in
+    file) "$PROGRAM" toy.cams --picture "$picture" > report.txt 2> err || code=$? ;;
+    full) "$PROGRAM" toy.cams --picture "$picture" > /dev/full 2> err || code=$? ;;
+    pipe) "$PROGRAM" toy.cams --picture "$picture" >&4 2> err || code=$? ;;
+  esac
+
+  for line in "$@"; do echo "camtest: $line"; done > expected_err
+  problem=
+  [ "$code" = "$expected_code" ] || problem="the exit code is $code"
+  cmp -s err expected_err || problem="standard error has: $(cat err)"
+  [ "$report" != file ] || cmp -s report.txt usual.txt || problem="the report is lost"
+  [ "$picture" != toy.svg ] || cmp -s toy.svg usual.svg || problem="the picture is lost"
+  [ -z "$problem" ] || { echo "report to $report, picture to $picture: $problem"; exit 1; }
+}
+
+no_report='the report is incomplete: "standard output": the disk is full'
+no_picture='the picture wasn'\''t saved: "nowhere/toy.svg": no such file or folder'
+
+check file toy.svg 0
+check file nowhere/toy.svg 3 "$no_picture"
+check full toy.svg 3 "$no_report"
+check full nowhere/toy.svg 3 "$no_report" "$no_picture"
+check pipe toy.svg 141
+check pipe nowhere/toy.svg 3 "$no_picture"
+
+# Nor is the picture lost if the report's message can't be written.
+"$PROGRAM" toy.cams --picture toy.svg > /dev/full 2>&4 || true
+cmp toy.svg usual.svg
