@@ -10,7 +10,9 @@ speed, and suggests cam rotations that spread out the heavy lifts.
     ./camtest examples/jammed.cams --picture jammed.svg       # open this in a browser
 
 It exits with 0 if it recommends a speed, 1 if it can't, 2 for a mistake in the design or the
-options, and 3 if its output couldn't be written.
+options, and 3 if its report or its picture couldn't be written. If one of those is lost, you still
+get the other. If the report's reader has gone, as with `| head`, it exits quietly with 141, unless
+the picture couldn't be saved either.
 
 ## Writing a design
 

@@ -26,21 +26,23 @@ data Options {
 
 Options is cli.Cli { design as "DESIGN", turns as "--turns FIRST-LAST" }
 
-// The ways that a run can fail. Each one holds the message for the user.
-type Failure = bad_input(Text) | write_failed(Text)
+// A mistake in the design or the options.
+type BadInput { message: Text }
+
+fn BadInput.new(message: Str) -> BadInput { BadInput { message } }
 
 // Beyond this many steps of all the rods, a test takes long enough to deserve a warning.
 const patient_steps = 500_000_000
 
 fn read_design(path: Path) -> Design {
-  text = io.read_text(path) catch e { fail Failure.bad_input("{e}") }
+  text = io.read_text(path) catch e { fail BadInput("{e}") }
   design = design_file.parse(text) catch Mistake { line, message } {
-    fail Failure.bad_input(if line is some(number) { "line {number}: {message}" } else { message })
+    fail BadInput(if line is some(number) { "line {number}: {message}" } else { message })
   }
 
   cycle = design.cycle.with_commas()
   steps = trial.total_steps(design)
-    else fail Failure.bad_input("a cycle of {cycle} turns has too many steps to be counted")
+    else fail BadInput("a cycle of {cycle} turns has too many steps to be counted")
   if steps > patient_steps / design.cams.size {
     io.print_error(
       "camtest: this will take a while, with {cycle} turns in the cycle and {steps.with_commas()} steps for each rod"
@@ -51,43 +53,50 @@ fn read_design(path: Path) -> Design {
 }
 
 fn is_same_file(first: cli.File, second: cli.File) -> Bool {
-  io.is_same_file(first.path(), second.path()) catch e { fail Failure.bad_input("{e}") }
+  io.is_same_file(first.path(), second.path()) catch e { fail BadInput("{e}") }
 }
 
-// Returns whether a speed was recommended.
-fn run(options: Options) -> Bool {
+// Returns the exit code.
+fn run(options: Options) -> u8 {
   // Once a design has been tested, no failure stops us from trying to save its picture.
   claim after verdict.judge returned _ { options.picture is none or io.save called }
 
   design = read_design(options.design.path())
   shown = options.turns else chart.usual_view(design)
   if shown.last > design.cycle {
-    fail Failure.bad_input("--turns goes past the cycle, which ends with turn {design.cycle}")
+    fail BadInput("--turns goes past the cycle, which ends with turn {design.cycle}")
   }
 
   if options.speed is some(speed) and not design.speeds.has(speed) {
-    fail Failure.bad_input("--speed isn't one of the design's speeds: {design.speeds}")
+    fail BadInput("--speed isn't one of the design's speeds: {design.speeds}")
   }
 
   if options.picture is some(file) and is_same_file(file, options.design) {
-    fail Failure.bad_input("--picture would overwrite the design")
+    fail BadInput("--picture would overwrite the design")
   }
 
   outcome = verdict.judge(design, shown)
   charted = outcome.runs.first_where(run => run.speed == options.speed) else outcome.main_run()
   charts = text_chart.draw(design, charted, shown)
   offers = suggest.suggestions(design, outcome)
-  io.with_stdout(print => print(report.text(design, outcome, offers, charts))) catch e {
-    fail Failure.write_failed("the report is incomplete: {e}")
+  var exit_code: u8 = if outcome.recommended is none { 1 } else { 0 }
+
+  // An ordinary print would end the program here if its reader had gone.
+  io.write_stdout(report.text(design, outcome, offers, charts)) catch e {
+    exit_code = if e.reason is :closed {
+      141
+    } else {
+      report_error(3, "the report is incomplete: {e}")
+    }
   }
 
   if options.picture is some(file) {
     io.save(file.path(), picture.draw(design, outcome, shown)) catch e {
-      fail Failure.write_failed("the picture wasn't saved: {e}")
+      exit_code = report_error(3, "the picture wasn't saved: {e}")
     }
   }
 
-  outcome.recommended is not none
+  exit_code
 }
 
 fn report_error(exit_code: u8, message: Str) -> u8 {
@@ -96,12 +105,5 @@ fn report_error(exit_code: u8, message: Str) -> u8 {
 
 fn main() -> u8 {
   options = cli.read<Options>("camtest") catch e { return cli.report(e) }
-  has_speed = run(options) catch failure {
-    return match failure {
-      :bad_input(message) => report_error(2, message)
-      :write_failed(message) => report_error(3, message)
-    }
-  }
-
-  if has_speed { 0 } else { 1 }
+  run(options) catch BadInput { message } { report_error(2, message) }
 }
