@@ -86,3 +86,10 @@ test "a little wood in the corner of a ledge costs no speed" {
   foot = each("340:20", "340:23 344:21 350:20")
   expect recommended(cam_lines("a", "outline 0:20 340:40 {foot}")) == 120
 }
+
+// These are one cam, marked from two places. Its fall is 55 degrees at the top, and 62 halfway
+// down.
+test "a slope that 0 degrees falls on doesn't become a ledge" {
+  marks = each("0:20 170:40 340:40", "10:20 180:40 350:40")
+  expect recommended("speeds 60 120\nmax-jump 10\n{cam_lines("a", "outline {marks}")}") == 60
+}
