@@ -212,6 +212,29 @@ test "a foot that the rod drops past changes no jump, movement or effort" (
   }
 }
 
+type FallDegrees = Int where 10 <= it <= 30
+
+// The fall is a ledge if it takes 16 degrees or less, and gets steeper on its way down.
+test "a jump is as high wherever a cam's marks start" (
+  span: FallDegrees,
+  start: FallDegrees,
+  is_flipped: Bool,
+) {
+  corners = [(0, 40), (span, 20), (span + 10, 20), (250, 40)]
+  jumps = [0, start - 9].map(zero => {
+    marks = corners.map(((angle, radius)) => {
+      mark = if is_flipped { zero - angle } else { angle - zero }
+      model.Corner { angle: F64(mark.floor_mod(360)), radius: F64(radius) }
+    })
+
+    figure = Figure { corners: marks.sorted_by(mark => mark.angle), is_flipped }
+    toy = Toy { figures: [figure], friction: 0.3, bounce: 0.0 }
+    run(design_of(toy.file()), 120, first_turn).rods[0].worst_jump.height
+  })
+
+  expect jumps[0].is_near(jumps[1], 1e-9)
+}
+
 // This slope falls at 100 mm a second, so the rod lands on it at 100, and rebounds at just 30.
 test "a rebound that's just fast enough to bounce does so wherever it falls in a tick" {
   shift = each(shifts)
