@@ -63,9 +63,9 @@ pub fn Follower.new(cam: Cam, design: Design, radians_per_second: F64, angle: F6
   surface = path.radius_at(angle)
   Follower {
     stretches: path.stretches,
-    grades: path.stretches.map(stretch => Grade {
-      slope: stretch.slope(),
-      is_ledge: stretch.is_ledge(),
+    grades: List.filled_by(path.stretches.size, index => Grade {
+      slope: path.stretches[index].slope(),
+      is_ledge: path.is_ledge(index),
     }),
     rod: cam.rod,
     friction: design.friction,

@@ -7,7 +7,10 @@ pub data Point { angle: F64, radius: F64 }
 pub data Stretch { start: Point, end: Point }
 
 // The stretches run from 0 to 360 degrees, and each starts where the one before it ends.
-pub type Outline { pub readonly stretches: List<Stretch> }
+pub type Outline {
+  pub readonly stretches: List<Stretch>,
+  is_cut: Bool,  // The last stretch and the first were drawn as one, with no point at 0.
+}
 
 // A fall that's steeper than this many degrees is a ledge, which the rod is meant to drop off.
 const ledge_steepness = 60.0
@@ -44,6 +47,7 @@ pub fn Outline.new(points: [Point]) -> Outline {
   ring.dedup()
   Outline {
     stretches: List.filled_by(ring.size - 1, i => Stretch { start: ring[i], end: ring[i + 1] }),
+    is_cut: first.angle > 0.0 and last.angle < 360.0,
   }
 }
 
@@ -74,7 +78,7 @@ pub fn snail(low: F64, high: F64, ledges: Int) -> Outline {
 
 // The same cam seen from its other face, which is also how it meets the rod if it turns backward.
 pub fn Outline.mirrored(self) -> Outline {
-  Outline { stretches: @stretches.reversed().map(stretch => stretch.mirrored()) }
+  Outline { ..self, stretches: @stretches.reversed().map(stretch => stretch.mirrored()) }
 }
 
 pub fn Stretch.mirrored(self) -> Stretch {
@@ -82,6 +86,11 @@ pub fn Stretch.mirrored(self) -> Stretch {
 }
 
 fn Point.mirrored(self) -> Point { Point { ..self, angle: 360.0 - @angle } }
+
+// A fall is judged at its top, which for one that's cut at 0 degrees is in the last stretch.
+pub fn Outline.is_ledge(self, index: Int) -> Bool {
+  @stretches[if index == 0 and @is_cut { @stretches.size - 1 } else { index }].is_ledge()
+}
 
 pub fn Outline.lowest(self) -> F64 {
   @stretches.map(stretch => stretch.start.radius).min() else panic("an outline has stretches")
