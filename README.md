@@ -69,11 +69,11 @@ are rigid and corners are sharp, so knocks come out somewhat harder than on a sa
 out flat feet, levers, springs and the friction of the shafts' bearings. It hasn't been compared with
 a real automaton, so leave a margin.
 
-A fall that's steeper than 60° is a ledge, and dropping off one isn't a jump. Until it next lands, a
-rod that has flown over ledges is also excused the gentler falls that then pass under it, the first
-ones first, up to the depth of those ledges again. So a 4 mm ledge excuses the next 4 mm of slope,
-such as wood left in its corner, and a 0.01 mm nick excuses 0.02 mm in all. Any landing, even one
-that bounces, ends what's left of that allowance.
+A fall that's steeper than 60° at its top is a ledge, and dropping off one isn't a jump. Until it
+next lands, a rod that has flown over ledges is also excused the gentler falls that then pass under
+it, the first ones first, up to the depth of those ledges again. So a 4 mm ledge excuses the next
+4 mm of slope, such as wood left in its corner, and a 0.01 mm nick excuses 0.02 mm in all. Any
+landing, even one that bounces, ends what's left of that allowance.
 
 Only the listed speeds are tested, and one between them can be worse than both its neighbors. So a
 recommendation is followed by the speeds that it rests on, in the report and in the picture. If a
@@ -101,7 +101,7 @@ Proved:
   may decide. The proof is for ranges of numbers, and that every design is within them is only tested.
 - **The speed advice.** At the recommended speed and each slower one that's tested, no step had a
   jump and no moment had an effort over the limits. Unless a rod jams, nothing else holds a speed back.
-  Those are just the speeds that are listed for the report's last line. Printing them is only tested.
+  The list for the report's last line has all those speeds and no others. Printing it is only tested.
 - **Timing.** The cams that a `together` line names are shifted by equal times in every suggestion.
   Two that share a shaft stay the same angle apart.
 - **A suggestion** changes nothing but rotations, and was run over the whole cycle. Its hardest
@@ -112,6 +112,8 @@ Proved:
   pass, it never ends a step more than 0.001 mm lower than a free fall would take it. That's for
   steps of up to 2 ms, rods that are under 100 m up and slower than 1 km a second, and cams with up
   to 100,000 stretches. That a height is always a number is only tested.
+- **The picture.** Once a design is tested, no error keeps the command from trying to save it. That a
+  closed pipe doesn't end the command first is only tested, as are the messages and exit codes.
 
 The proofs take each step's jump and torque as given. Those, the cam's height and the force that a
 torque makes at the handle are only tested, against cases worked out on paper and against a second
@@ -125,6 +127,9 @@ model that takes no steps (src/model.tests). On made-up toys, whole runs agree w
 
 Those are for a run's first cycle. A geared-down rod on the very edge of jamming can be further out:
 one that was within 0.001% of the limit had its effort understated by 15%.
+
+That a ledge excuses at most twice its depth is tested at every step of made-up toys. That a figure
+over its limit is never printed as within it is tested with limits a hair under the real figures.
 
 Jumps and knocks are tested to be the same wherever a corner falls within a step. The hardest effort
 can still move a little, since its 5° average is only taken every half degree. The average with a
