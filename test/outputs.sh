@@ -40,6 +40,15 @@ check full nowhere/toy.svg 3 "$no_report" "$no_picture"
 check pipe toy.svg 141
 check pipe nowhere/toy.svg 3 "$no_picture"
 
+# A path that can't even be looked up is a mistake in the options, but costs only the picture.
+ln -s loop loop
+for path in loop loop/toy.svg "$(printf '%0300d' 0).svg"; do
+  bad_path="\"$path\": the path or the operation is invalid"
+  check file "$path" 2 "$bad_path"
+  check full "$path" 2 "$no_report" "$bad_path"
+  check pipe "$path" 2 "$bad_path"
+done
+
 # Nor is the picture lost if the report's message can't be written.
 "$PROGRAM" toy.cams --picture toy.svg > /dev/full 2>&4 || true
 cmp toy.svg usual.svg
