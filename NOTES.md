@@ -43,6 +43,8 @@ None.
 - There are at most two suggestions: the best move of one cam or group, and the best move of them all.
   Each has to lower the hardest effort by 3% more than what came before. They're alternatives, and
   each gives the rotation of every cam that either one moves.
+- If the report and the picture both fail, the exit code is the picture's. A picture's path that can't
+  even be looked up is a mistake in the options, so it gives 2, after the report.
 - Lines for the whole design go above the first cam, apart from `gear` and `together`. A shaft has to
   be driven before it drives another. `together` lines that share a cam make one group.
 - Numbers have wide ranges, and a refusal names the range. A cycle may be as long as 64 bits can count,

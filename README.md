@@ -112,8 +112,9 @@ Proved:
   pass, it never ends a step more than 0.001 mm lower than a free fall would take it. That's for
   steps of up to 2 ms, rods that are under 100 m up and slower than 1 km a second, and cams with up
   to 100,000 stretches. That a height is always a number is only tested.
-- **The picture.** Once a design is tested, no error keeps the command from trying to save it. That a
-  closed pipe doesn't end the command first is only tested, as are the messages and exit codes.
+- **The picture.** Once a design is tested, the command tries to save it, unless its own path couldn't
+  be looked up. That a closed pipe doesn't end the command first is only tested, as are the messages
+  and exit codes.
 
 The proofs take each step's jump and torque as given. Those, the cam's height and the force that a
 torque makes at the handle are only tested, against cases worked out on paper and against a second

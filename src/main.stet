@@ -52,14 +52,12 @@ fn read_design(path: Path) -> Design {
   design
 }
 
-fn is_same_file(first: cli.File, second: cli.File) -> Bool {
-  io.is_same_file(first.path(), second.path()) catch e { fail BadInput("{e}") }
-}
-
 // Returns the exit code.
 fn run(options: Options) -> u8 {
-  // Once a design has been tested, no failure stops us from trying to save its picture.
-  claim after verdict.judge returned _ { options.picture is none or io.save called }
+  // Once a design has been tested, we try to save its picture if that path could be looked up.
+  claim after verdict.judge returned _ {
+    options.picture is none or not (io.is_same_file returned _) or io.save called
+  }
 
   design = read_design(options.design.path())
   shown = options.turns else chart.usual_view(design)
@@ -71,8 +69,16 @@ fn run(options: Options) -> u8 {
     fail BadInput("--speed isn't one of the design's speeds: {design.speeds}")
   }
 
-  if options.picture is some(file) and is_same_file(file, options.design) {
-    fail BadInput("--picture would overwrite the design")
+  // A path that can't be looked up might be the design's. That costs the picture, but not the
+  // report.
+  var bad_path: BadInput? = none
+  if options.picture is some(file) {
+    is_design = io.is_same_file(file.path(), options.design.path()) catch e {
+      bad_path = BadInput("{e}")
+      false
+    }
+
+    if is_design { fail BadInput("--picture would overwrite the design") }
   }
 
   outcome = verdict.judge(design, shown)
@@ -90,6 +96,7 @@ fn run(options: Options) -> u8 {
     }
   }
 
+  if bad_path is some(mistake) { fail mistake }
   if options.picture is some(file) {
     io.save(file.path(), picture.draw(design, outcome, shown)) catch e {
       exit_code = report_error(3, "the picture wasn't saved: {e}")
