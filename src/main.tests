@@ -140,6 +140,23 @@ test "a rod that never settles is named, with how long it was tested" with scena
   })
 }
 
+// These are a rounded foot, a slope that's deeper than its ledge, a nick, and a slope that comes
+// after the rod has landed.
+test "the table shows just the jumps that a ledge doesn't excuse" with scenarios {
+  (outline, speeds, jumps, tested) = each(
+    ("0:20 340:40 340:23 344:21 350:20", "30 60 120", [0.0, 0.0, 0.1], "30, 60, 120"),
+    ("0:20 180:40 180:36 210:20", "30 60 90", [0.0, 0.1, 2.2], "30, 60"),
+    ("0:20 180:40 180:39.99 210:20", "15 60 120", [0.2, 4.0, 14.8], "15"),
+    ("0:20 120:42 120:31 240:30 255:20", "30 60 90", [0.7, 2.9, 6.1], "30"),
+  )
+  with_tool(() => {
+    cam = cam_lines("a", "outline {outline}")
+    stdout = run_design("friction 0.3\nspeeds {speeds}\n{cam}").stdout
+    expect figures_in(stdout.lines().filter(line => line.contains(" N   ")), "mm") == jumps
+    expect stdout.ends_with("  That was tested at {tested}. Other speeds can be worse.\n")
+  })
+}
+
 test "a jump that's just over its limit is rounded up" with scenarios {
   with_tool(() => {
     stdout = run_design("friction 0.2\nspeeds 90 117 120\n{cam_lines("a", tossed, 150)}").stdout
