@@ -7,14 +7,17 @@ None.
 1. The cycle is exactly the fewest crank turns that bring every shaft back to where it started.
 2. The whole cycle is tested, so trouble that only comes on its last turn is still found. So is
    trouble that a bouncing rod only gets into in a later cycle.
-3. A design that jams gets no recommended speed, however short the stretch that jams.
+3. A design that jams gets no recommended speed, however short the stretch that jams, and however
+   briefly a foot binds.
 4. No rod jumps, and the handle isn't too hard to turn, at any tested speed up to the recommended one.
    Every speed that the report's last line names was tested, and had no trouble.
 5. Cams that I marked as moving together keep their relative timing in every suggestion.
 6. A suggestion really makes the hardest moment easier, and spoils no speed that worked.
-7. A rod never sinks into its cam, and never falls faster than gravity pulls it.
+7. A rod never sinks into its cam, and never falls faster than gravity pulls it. No part of a foot
+   goes into its cam, however thin a spike is.
 8. A ledge never excuses more than twice its own depth.
 9. A jump or an effort that's over my limit is never printed as within it.
+10. A design with no `foot` line gets the report and the picture of pointed rods, and feet cost it no time.
 
 ## Other rules that a user would notice
 - The recommended speed is the fastest tested one that works, if every slower one works too.
@@ -25,6 +28,15 @@ None.
 - A fall that's steeper than 60° at its top is a ledge. A rod that can't keep up with a gentler one is jumping.
 - A ledge's drop isn't a jump, and nor is the bounce that follows.
   README.md says how much of the slope after a ledge is excused too.
+- For a foot, ledges in a row make one. Its fall is a ledge's drop while it would be touching that
+  ledge or its top corner, until it has fallen the ledge's depth. Any other fall is a gentler one.
+- A rod with a foot jams wherever it has to rise and no push could lift it. It gets the advice for a
+  wall if it binds on one or on its top corner.
+- For a rod with a foot, an angle on the outline is where the foot touches it, to the nearest degree.
+- A foot's jam runs on for as long as it binds, even if it bridges a hollow meanwhile. Jams that are
+  within a degree of each other on the outline make one. One that crosses 0° is listed as two.
+- Every rod with a foot is listed with its travel, even if it jams. A flat foot that the cam lifts
+  by its edge anywhere gets a warning, which doesn't cost it a speed.
 - A rod that would rebound at under 30 mm a second stays on its cam.
 - Rods start at rest, early enough for the slowest cam to make one turn before the cycle is measured.
 - The cycle is tested again until each rod ends it just as it began it, or that rod's cam has made
