@@ -1,4 +1,5 @@
 // An automaton, as its maker describes it. Lengths are in millimeters.
+import ./foot { Foot }
 import ./gears { Count, Ratio }
 import ./outline { Outline }
 
@@ -38,11 +39,12 @@ pub spec fn driven_teeth(meshes: [Mesh]) -> Int {
   driven_teeth(meshes[..meshes.size - 1]) * last.driven
 }
 
-// A rod rests its tip on top of its cam, and slides in two guides above it.
+// A rod rests on top of its cam, and slides in two guides above it. With no foot, it's pointed.
 pub data Rod {
   grams: F64,
   guide_spacing: F64,
   guide_height: F64,  // from the center of the shaft to the lower guide
+  foot: Foot? = none,
 }
 
 pub data Cam {

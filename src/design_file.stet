@@ -2,6 +2,7 @@
 part proofs/teeth
 
 import ./design { Cam, Design, Mesh, Rod, Shaft, Speed }
+import ./foot { Foot, Kind }
 import ./gears
 import ./lines { Line, Mistake }
 import ./outline { Outline, Point }
@@ -11,7 +12,10 @@ const design_keywords = [
 ]
 
 const shape_keywords = ["outline", "snail", "eccentric"]
-const cam_keywords = ["on", "rotation", "flipped", "weight", "guide-spacing", "guide-height"]
+
+const cam_keywords = [
+  "on", "rotation", "flipped", "weight", "guide-spacing", "guide-height", "foot",
+]
 
 const usual_speeds: List<Speed> = [15, 30, 45, 60, 90, 120]
 const usual_guide_clearance = 10.0
@@ -266,7 +270,17 @@ fn read_rod(section: Section, shape: Outline) -> Rod {
     guide_spacing: lines.find_measure(section.lines, "guide-spacing", :length)
       else fail section.lacks("guide-spacing 50"),
     guide_height,
+    foot: read_foot(section),
   }
+}
+
+fn read_foot(section: Section) -> Foot? {
+  line = try lines.find(section.lines, "foot")
+  [name, width] = line.words else fail line.unlike("foot round 6")
+  kind = Kind.from_name(name) else fail line.mistake(
+    "`{name}` isn't one of the feet: {Kind.all.map(each => each.name).join(", ")}"
+  )
+  Foot { kind, width: line.measure(width, :length) }
 }
 
 fn read_shape(section: Section) -> Outline {

@@ -102,3 +102,24 @@ test "a ledge at an angle of -0 is still a ledge" {
   read = parse("friction 0.3\ncam a\noutline 0:30 -0:20\n{rod}")
   expect read.cams[0].outline.stretches[0].is_ledge()
 }
+
+test "a rod may have a foot" {
+  (line, foot) = each(
+    ("foot flat 30", Foot { kind: :flat, width: 30.0 }),
+    ("foot round 0.01", Foot { kind: :round, width: 0.01 }),
+    ("foot roller 10000", Foot { kind: :roller, width: 10_000.0 }),
+  )
+  expect parse("friction 0.3\n{bird}{line}").cams[0].rod.foot == foot
+}
+
+test "mistakes about a foot" {
+  expect complaint("{bird}foot square 10")
+    == "5: `square` isn't one of the feet: flat, round, roller"
+  expect complaint("{bird}foot {each("", "flat", "6", "flat 6 mm")}")
+    == "5: write this like `foot round 6`"
+  width = each("0", "0.009", "10001", "nan", "wide")
+  expect complaint("{bird}foot flat {width}")
+    == "5: `{width}` should be a length in millimeters from 0.01 to 10000"
+  expect complaint("{bird}foot flat 6\nfoot flat 6") == "6: `foot` was already given on line 5"
+  expect complaint("foot flat 6\n{bird}") == "1: `foot` belongs below a `cam` line"
+}
