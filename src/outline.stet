@@ -26,6 +26,11 @@ pub fn Stretch.radius_at(self, angle: F64) -> F64 {
   @start.radius + @rise() * (angle - @start.angle) / (@end.angle - @start.angle)
 }
 
+// The angle in radians by which it climbs away from a circle about the shaft.
+pub fn Stretch.tilt_at(self, radius: F64) -> F64 {
+  @rise().atan2(radius * (@end.angle - @start.angle).to_radians())
+}
+
 pub fn Stretch.is_ledge(self) -> Bool {
   -@slope() / @start.radius > ledge_steepness.to_radians().tan()
 }

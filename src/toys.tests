@@ -1,6 +1,7 @@
 // Makes up toys for tests, from a seed. trial.tests names some seeds, which a change here would
 // turn into other toys.
 import random
+import ./foot_model { Shoe }
 import ./model { Corner, Figure, Toy }
 
 const gear_trains: List<List<(Int, Int)>> = [
@@ -63,5 +64,13 @@ pub fn any_toy(seed: u64) -> Toy {
     friction: pick(edit rng, [0.0, 0.2, 0.3, 0.4]),
     bounce: pick(edit rng, [0.0, 0.3, 0.6]),
     handle: F64(30 + rng.below(40)),
+  }
+}
+
+pub fn any_shoe(seed: u64) -> Shoe {
+  var rng = random.new(~seed)
+  Shoe {
+    kind: pick(edit rng, ["flat", "flat", "round", "roller"]),
+    width: pick(edit rng, [0.5, 3.0, 6.0, 12.0, 24.0, 40.0, 100.0]),
   }
 }

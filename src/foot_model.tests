@@ -1,0 +1,119 @@
+// A second account of rods with feet, for tests to compare with.
+//
+// It finds where a foot rests by searching the outline afresh at each angle. It's written from the
+// rules in README.md and NOTES.md, and like model.tests it must import nothing from the program.
+import ./model { Corner, Figure }
+
+// `kind` is flat, round or roller.
+pub data Shoe { kind: Text, width: F64 }
+
+pub fn Shoe.line(self) -> Text { "foot {@kind} {@width}" }
+
+// A part of the edge between two corners, by the degrees of the cam at which they pass the rod.
+data Side { from: Corner, to: Corner }
+
+fn Side.rise(self) -> F64 { @to.radius - @from.radius }
+
+fn Side.corner_at(self, share: F64) -> Corner {
+  Corner {
+    angle: @from.angle + (@to.angle - @from.angle) * share,
+    radius: @from.radius + @rise() * share,
+  }
+}
+
+// A foot, and four turns of its cam's edge in the order that they pass.
+pub data Pair { shoe: Shoe, sides: List<Side> }
+
+pub fn Pair.new(figure: Figure, shoe: Shoe) -> Pair {
+  var corners = List<Corner>()
+  for lap in -2..3 {
+    for corner in if figure.marks_count_up() { figure.corners } else { figure.corners.reversed() } {
+      angle = if figure.marks_count_up() { corner.angle } else { 360.0 - corner.angle }
+      corners.push(Corner { ..corner, angle: angle + 360.0 * F64(lap) })
+    }
+  }
+
+  corners.dedup()
+  Pair {
+    shoe,
+    sides: List.filled_by(corners.size - 1, i => Side { from: corners[i], to: corners[i + 1] }),
+  }
+}
+
+// Where a point of the cam is, once that has turned by `turn`. It comes from where x is above 0.
+fn place(corner: Corner, turn: F64) -> (F64, F64) {
+  lead = (corner.angle - turn).to_radians()
+  (corner.radius * lead.sin(), corner.radius * lead.cos())
+}
+
+// How high the foot has to be to clear one point. It's none if the point isn't under the foot.
+fn Shoe.height_over(self, corner: Corner, turn: F64) -> F64? {
+  ((x, y), half) = (place(corner, turn), @width / 2.0)
+  if x.abs() > half { return none }
+  if @kind == "flat" { y } else { y + (half * half - x * x).sqrt() - half }
+}
+
+// The most that any of many points along the edge asks for. This takes no view of where the foot
+// touches, so it's a check that the foot isn't inside the cam.
+pub fn Pair.least_height(self, turn: F64) -> F64 {
+  var least = 0.0
+  for side in @sides.filter(side => side.to.angle > turn - 90.0 and side.from.angle < turn + 90.0) {
+    for part in 0..=100 {
+      least = max(least, @shoe.height_over(side.corner_at(F64(part) / 100.0), turn) else 0.0)
+    }
+  }
+
+  least
+}
+
+// `share` is how far along that side the foot touches.
+pub data Rest { height: F64, side: Int, share: F64 }
+
+pub fn Pair.rest(self, turn: F64) -> Rest {
+  var best = Rest { height: 0.0, side: 0, share: 0.0 }
+  for index, side in @sides {
+    // A climb can only hold the foot up before it passes the rod, and a fall only after.
+    from = max(side.from.angle, if side.rise() > 0.0 { turn } else { turn - 90.0 })
+    to = min(side.to.angle, if side.rise() < 0.0 { turn } else { turn + 90.0 })
+    if from > to or max(side.from.radius, side.to.radius) < best.height { continue }
+    span = side.to.angle - side.from.angle
+    (low, high) = if span == 0.0 {
+      (0.0, 1.0)
+    } else {
+      ((from - side.from.angle) / span, (to - side.from.angle) / span)
+    }
+
+    for share in [low, high] + near_peak(low, high, share => @score(side, share, turn)) {
+      height = @shoe.height_over(side.corner_at(share), turn) else continue
+      if height > best.height { best = Rest { height, side: index, share } }
+    }
+  }
+
+  best
+}
+
+// Beside the foot, this leads a search back toward the rod.
+fn Pair.score(self, side: Side, share: F64, turn: F64) -> F64 {
+  corner = side.corner_at(share)
+  @shoe.height_over(corner, turn) else (-@shoe.width - place(corner, turn).0.abs())
+}
+
+// Two numbers that are close either side of where `f` is greatest.
+fn near_peak(low: F64, high: F64, f: fn(F64) -> F64) -> List<F64> {
+  var (from, to) = (low, high)
+  var (left, right) = (to - (to - from) * 0.618034, from + (to - from) * 0.618034)
+  var (at_left, at_right) = (f(left), f(right))
+  for _ in 0..60 {
+    if at_left < at_right {
+      (from, left, at_left) = (left, right, at_right)
+      right = left + (to - left) * 0.381966
+      at_right = f(right)
+    } else {
+      (to, right, at_right) = (right, left, at_left)
+      left = right - (right - from) * 0.381966
+      at_left = f(left)
+    }
+  }
+
+  [from, to]
+}

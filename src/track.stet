@@ -1,0 +1,148 @@
+// Where a foot rests on its cam, all through a turn.
+//
+// A foot can touch each stretch and each corner only at moments that follow from its shape. Those
+// make a leg, and at each moment the foot rests on the highest leg. Nothing is sampled, so no spike
+// is too thin to be met, and no touch is too brief.
+import ./foot { Contact, Foot }
+import ./outline { Outline, Point, Stretch }
+import ./solve { between }
+
+// A leg has to get above the others by more than this share of its height. Round numbers can put a
+// wall's top just level with a plate, and rounding mustn't decide for them.
+const tie = 1e-12
+
+// The tilts between which a foot rocks over a corner.
+data Sweep { from: F64, to: F64 }
+
+// A time for which a foot touches one stretch, or that stretch's top corner. All through it, the
+// rod only rises, only falls or stays level, as the stretch does.
+pub type Leg {
+  pub readonly foot: Foot,
+  pub readonly stretch: Stretch,
+  corner: Sweep?,
+  lap: F64,  // 360 once the track has passed 0 degrees
+
+  // The part of the stretch or the sweep that's touched, as shares of it.
+  pub readonly from: F64 = 0.0,
+  pub readonly to: F64 = 1.0,
+}
+
+pub fn Leg.at(self, share: F64) -> Contact {
+  (start, end) = (@stretch.start, @stretch.end)
+  (point, tilt) = if @corner is some(sweep) {
+    (if @stretch.rise() > 0.0 { end } else { start }, between(sweep.from, sweep.to, share))
+  } else {
+    radius = between(start.radius, end.radius, share)
+    (Point { angle: between(start.angle, end.angle, share), radius }, @stretch.tilt_at(radius))
+  }
+
+  Contact { ..@foot.contact(Point { ..point, angle: point.angle + @lap }, tilt), point }
+}
+
+pub fn Leg.start(self) -> Contact { @at(@from) }
+
+pub fn Leg.end(self) -> Contact { @at(@to) }
+
+fn Leg.share_at(self, turn: F64) -> F64 {
+  solve.crossing(@from, @to, share => @at(share).turn - turn)
+}
+
+// The legs run for one turn, from when the cam's highest point is under the rod. So the last ones
+// may be past 360 degrees.
+pub type Track { pub readonly legs: List<Leg> }
+
+pub fn Track.new(path: Outline, foot: Foot) -> Track {
+  stretches = path.stretches
+  top = stretches.find_max_by(stretch => stretch.start.radius) else panic("a path has stretches")
+  var track = Track { legs: [] }
+  for count in top..top + stretches.size {
+    [before, stretch, after] = [-1, 0, 1].map(i => stretches[(count + i).floor_mod(stretches.size)])
+      else panic("there are three stretches")
+    lap = if count < stretches.size { 0.0 } else { 360.0 }
+    for leg in legs_on(Leg { foot, stretch, corner: none, lap }, before, after) { track.add(leg) }
+  }
+
+  track.stop_at(stretches[top].start.angle + 360.0)
+  track
+}
+
+// The legs of a whole stretch and its top corner, in order. A corner that's hollow has none.
+fn legs_on(whole: Leg, before: Stretch, after: Stretch) -> List<Leg> {
+  (foot, stretch) = (whole.foot, whole.stretch)
+  var legs = List<Leg>()
+  first = sweep_over(foot, before, stretch)
+  if first.to < min(first.from, 0.0) {
+    legs.push(Leg { ..whole, corner: Sweep { ..first, from: min(first.from, 0.0) } })
+  }
+
+  if edge_share(foot, stretch) is some(share) {
+    legs.extend([Leg { ..whole, to: share }, Leg { ..whole, from: share }])
+  } else {
+    legs.push(whole)
+  }
+
+  last = sweep_over(foot, stretch, after)
+  if last.from > max(last.to, 0.0) {
+    legs.push(Leg { ..whole, corner: Sweep { ..last, to: max(last.to, 0.0) } })
+  }
+
+  legs
+}
+
+fn sweep_over(foot: Foot, before: Stretch, after: Stretch) -> Sweep {
+  radius = after.start.radius
+  Sweep {
+    from: foot.facing(radius, before.tilt_at(radius)),
+    to: foot.facing(radius, after.tilt_at(radius)),
+  }
+}
+
+// Where a stretch passes between a plate's face and its edge, if it does.
+fn edge_share(foot: Foot, stretch: Stretch) -> F64? {
+  if foot.kind is not :flat or stretch.slope().abs() <= foot.half_width() { return none }
+  radius = foot.half_width() / (1.0 - (foot.half_width() / stretch.slope()).powi(2)).sqrt()
+  share = (radius - stretch.start.radius) / stretch.rise()
+  if 0.0 < share < 1.0 { share } else { none }
+}
+
+// A leg that's further along the path can overtake the ones before it, but they never overtake it.
+fn Track.add(edit self, leg: Leg) {
+  end = leg.end()
+  if @clearance(end) <= tie * end.height { return }
+  from = solve.crossing(leg.from, leg.to, share => @clearance(leg.at(share)))
+  @stop_at(leg.at(from).turn)
+  @legs.push(Leg { ..leg, from })
+}
+
+// How far a contact is above the legs so far. Where there's none, only the sign means anything.
+fn Track.clearance(self, contact: Contact) -> F64 {
+  if @legs.last() is some(last) and last.end().turn <= contact.turn { return 1.0 }
+  at = @legs.partition_point(leg => leg.end().turn <= contact.turn)
+  leg = @legs.get(at) else return 1.0
+  if contact.turn < leg.start().turn {
+    return if at == 0 { -1.0 } else { 1.0 }
+  }
+
+  contact.height - leg.at(leg.share_at(contact.turn)).height
+}
+
+fn Track.stop_at(edit self, turn: F64) {
+  while @legs.last() is some(last) and last.start().turn > turn { _ = @legs.pop() }
+  if edit @legs.last() is some(last) and last.end().turn > turn { last.to = last.share_at(turn) }
+}
+
+pub fn Track.lowest(self) -> F64 {
+  @legs.map(leg => leg.start().height).min() else panic("a track has legs")
+}
+
+// The height at which the foot rests when `angle`, from 0 to 360, is under the rod.
+pub fn Track.height_at(self, angle: F64) -> F64 {
+  turn = if angle < @legs[0].start().turn { angle + 360.0 } else { angle }
+  leg = @legs.last_where(leg => leg.start().turn <= turn) else panic("a track covers a turn")
+  leg.at(leg.share_at(turn)).height
+}
+
+// Whether the cam ever lifts a plate by its edge.
+pub fn Track.scrapes(self) -> Bool {
+  @legs.any(leg => leg.foot.kind is :flat and leg.at(between(leg.from, leg.to, 0.5)).grade > 0.0)
+}

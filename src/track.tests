@@ -1,0 +1,92 @@
+import ./foot_model { Pair, Shoe }
+import ./model { Figure, Toy }
+import ./samples { cam_lines, design_of }
+import ./toys
+
+fn track_of(text: Str) -> Track {
+  cam = design_of(text).cams[0]
+  Track(cam.path(), cam.rod.foot else panic("this rod has no foot"))
+}
+
+fn track_with(shape: Str, foot: Str) -> Track {
+  track_of("friction 0.3\n{cam_lines("a", "{shape}\nfoot {foot}")}")
+}
+
+const notch = "outline 0:30 100:30 100:24 110:24 110:30"
+
+test "a foot bridges a narrow hollow" {
+  (across, up) = (30.0 * (5.0).to_radians().sin(), 30.0 * (5.0).to_radians().cos())
+  expect track_with(notch, "flat 12").lowest().is_near(up, 1e-9)
+  expect track_with(notch, each("round 6", "roller 6"))
+    .lowest()
+    .is_near(up + (9.0 - across * across).sqrt() - 3.0, 1e-9)
+  expect track_with(notch, "round 1").lowest() == 24.0
+}
+
+test "a plate hangs on a ledge's corner until it's clear, and its edge then follows the ledge" {
+  track = track_with("outline 0:40 90:40 90:20 180:20", "flat 20")
+  expect track.height_at(100.0).is_near(40.0 * (10.0).to_radians().cos(), 1e-9)
+  expect track.height_at(110.0).is_near(10.0 / (20.0).to_radians().tan(), 1e-9)
+  expect track.height_at(120.0) == 20.0
+}
+
+test "a foot meets a spike early, however thin it is" {
+  track = track_with("outline 0:20 {each("90", "89.999999")}:20 90:40 90:20", "flat 20")
+  expect track.height_at(70.0).is_near(10.0 / (20.0).to_radians().tan(), 1e-5)
+  expect track.height_at(80.0).is_near(40.0 * (10.0).to_radians().cos(), 1e-9)
+  expect track.height_at(90.0) == 40.0
+}
+
+test "a wide plate on an eccentric rises and falls as the disc's center does" {
+  track = track_with("eccentric 25 8", "flat 20")
+  for degree in 0..360 {
+    angle = F64(degree) + 0.3
+    expect track.height_at(angle).is_near(25.0 - 8.0 * angle.to_radians().cos(), 1e-3)
+  }
+}
+
+test "only a plate that's lifted by its edge scrapes" {
+  expect track_with("eccentric 25 8", "flat 15.9").scrapes()
+  expect not track_with("eccentric 25 8", "flat 16.1").scrapes()
+  expect not track_with("eccentric 25 8", "round 2").scrapes()
+  expect not track_with("snail 20 34", "flat 20").scrapes()  // Its edge only goes down the ledge.
+}
+
+// The wall's top is 15 across and 20 up as it reaches the plate.
+test "a wall whose top comes just level with a plate slips under it" {
+  angle = each(60, 90, 177, 200)
+  wall = "outline 0:20 {angle}:20"
+  expect not track_with("{wall} {angle}:25 250:25", "flat 30").scrapes()
+  expect track_with("{wall} {angle}:25.001 250:25", "flat 30").scrapes()
+}
+
+fn expect_rests_as_modeled(figure: Figure, shoe: Shoe) {
+  track = track_of("{Toy { figures: [figure], friction: 0.3 }.file()}{shoe.line()}")
+  for at in 1..track.legs.size {
+    (before, after) = (track.legs[at - 1].end(), track.legs[at].start())
+    expect before.turn.is_near(after.turn, 1e-9) and before.height.is_near(after.height, 1e-6)
+  }
+
+  pair = Pair(figure, shoe)
+  middles = track.legs.map(leg => leg.at(between(leg.from, leg.to, 0.5)).turn.floor_mod(360.0))
+  for angle in middles + List.filled_by(120, i => F64(i) * 3.0 + 0.1234) {
+    expect track.height_at(angle) >= pair.least_height(angle) - 1e-9
+    expect track.height_at(angle).is_near(pair.rest(angle).height, 1e-6)
+  }
+}
+
+test "a foot rests as low as it can with no part inside the cam" (seed: u64) {
+  expect_rests_as_modeled(toys.any_toy(seed).figures[0], toys.any_shoe(seed))
+}
+
+type Mark = Int where 0 <= it <= 24
+type Radius = Int where 1 <= it <= 12
+type Marks = List<(Mark, Radius)> where 1 <= it.size <= 30
+
+// These have walls, spikes and slits with no width at all, and many ties.
+test "so it does on a jagged cam" (marks: Marks, is_flipped: Bool, seed: u64) {
+  corners = marks
+    .sorted_by(mark => mark.0)
+    .map(((mark, radius)) => model.Corner { angle: F64(mark * 15), radius: F64(radius * 4) })
+  expect_rests_as_modeled(Figure { corners, is_flipped }, toys.any_shoe(seed))
+}
