@@ -503,3 +503,22 @@ test "an angle that's all but 0 is taken as 0" with scenarios {
     expect tiny.exit_code == 0
   })
 }
+
+test "each rod with a foot is listed, between the charts and the jams" with scenarios {
+  frog = cam_lines("frog", "outline 0:20 60:38 120:38 300:20\nfoot flat 14")
+  point = cam_lines("point", "snail 20 30\nflipped")
+  dowel = cam_lines("dowel", "outline 0:30 100:30 100:24 110:24 110:30\nfoot round 6.0")
+  with_tool(() => {
+    expect run_design("friction 0.3\n{frog}{point}{dowel}").stdout.contains("""
+      270°
+
+      Feet
+        frog has a flat foot, 14 mm across. It travels 18.0 mm, of the 18.0 mm that's drawn.
+          Its edge scrapes a climb. Try a wider foot.
+        dowel has a round foot, 6 mm across. It travels 1.6 mm, of the 6.0 mm that's drawn.
+
+      Jams
+      """)
+    expect not run_command("workshop").stdout.contains("Feet")
+  })
+}

@@ -4,6 +4,7 @@ import ./design { Cam, Design }
 import ./guides { Jam }
 import ./rounding
 import ./suggest { Suggestion }
+import ./track { Track }
 import ./trial { Run }
 import ./verdict { Verdict }
 
@@ -17,6 +18,7 @@ pub fn text(design: Design, outcome: Verdict, offers: [Suggestion], charts: Str)
   sections: List<Text> = [
     cycle(design),
     charts,
+    feet(design),
     jams(design),
     near_jams(design),
     speeds(design, outcome),
@@ -50,6 +52,23 @@ fn cycle(design: Design) -> Text {
   })
 
   section("The full cycle is {design.cycle.with_noun("turn", "turns")} of the crank.", lines)
+}
+
+fn feet(design: Design) -> Text {
+  var lines = List<Text>()
+  for cam in design.cams {
+    foot = cam.rod.foot else continue
+    track = Track(cam.path(), foot)
+    travel = (cam.outline.highest() - track.lowest()).to_fixed(1)
+    drawn = (cam.outline.highest() - cam.outline.lowest()).to_fixed(1)
+    lines.push(
+      "{cam.name} has a {foot.kind.name} foot, {foot.width} mm across. "
+        + "It travels {travel} mm, of the {drawn} mm that's drawn."
+    )
+    if track.scrapes() { lines.push("  Its edge scrapes a climb. Try a wider foot.") }
+  }
+
+  section("Feet", lines)
 }
 
 // Lists where some jams are, by the angles that the cam's maker wrote.
