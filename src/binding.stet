@@ -3,6 +3,7 @@
 //
 // This is the textbook's balance for a pointed rod, at the foot of a climb. Within a ten-thousandth
 // of the limit it says neither that a rod binds nor that it passes, and rounding may decide.
+// Nor does it say either of a rod with a foot.
 import ./design { Cam, Rod }
 import ./outline { Stretch }
 
@@ -48,7 +49,7 @@ pub fn is_in_range(rod: Rod, friction: F64, stretch: Stretch) -> Bool {
 }
 
 pub spec fn must_jam(cam: Cam, friction: F64) -> Bool {
-  any drawn in cam.outline.stretches { must_bind(cam, friction, drawn) }
+  cam.rod.foot is none and any drawn in cam.outline.stretches { must_bind(cam, friction, drawn) }
 }
 
 pub spec fn must_bind(cam: Cam, friction: F64, drawn: Stretch) -> Bool {
@@ -61,7 +62,7 @@ pub spec fn must_bind(cam: Cam, friction: F64, drawn: Stretch) -> Bool {
 }
 
 pub spec fn must_run_freely(cam: Cam, friction: F64) -> Bool {
-  every drawn in cam.outline.stretches { must_pass(cam, friction, drawn) }
+  cam.rod.foot is none and every drawn in cam.outline.stretches { must_pass(cam, friction, drawn) }
 }
 
 pub spec fn must_pass(cam: Cam, friction: F64, drawn: Stretch) -> Bool {

@@ -117,3 +117,45 @@ fn near_peak(low: F64, high: F64, f: fn(F64) -> F64) -> List<F64> {
 
   [from, to]
 }
+
+// How the rod moves at one angle, and the torque on the cam for each newton that holds the rod up.
+// `lift` is the share of the push that's left to do that.
+pub data Balance { slope: F64, lift: F64, arm: F64, is_on_wall: Bool }
+
+pub fn Pair.balance(self, figure: Figure, friction: F64, turn: F64, rest: Rest) -> Balance {
+  side = @sides[rest.side]
+  corner = side.corner_at(rest.share)
+  ((x, y), half) = (place(corner, turn), @shoe.width / 2.0)
+  incline = if @shoe.kind != "flat" {
+    (x / half).asin()
+  } else if x.abs() < half * (1.0 - 1e-7) {
+    0.0
+  } else {
+    side.rise().atan2(corner.radius * (side.to.angle - side.from.angle).to_radians()) - x.atan2(y)
+  }
+
+  // A push of one newton leans downstream. Each guide's load balances the moments about the other.
+  lean = incline + if @shoe.kind == "roller" { 0.0 } else { friction.atan() }
+  (push_x, push_y) = (-lean.sin(), lean.cos())
+  loads = [figure.guide_height, figure.guide_height + figure.guide_spacing].map(
+    guide => (x * push_y - (y - guide) * push_x).abs() / figure.guide_spacing
+  )
+  slope = x + y * incline.tan()
+  sense = if slope.abs() < 1e-4 { 0.0 } else { slope.sign() }
+  lift = push_y - sense * friction * loads.sum()
+  Balance {
+    slope: slope * sense.abs(),
+    lift,
+    arm: (x * push_y - y * push_x) / lift,
+    is_on_wall: @sides.any(wall => {
+      wall.rise() > 0.0
+        and wall.from.angle == wall.to.angle
+        and wall.to.angle.is_near(corner.angle, 1e-6)
+    }),
+  }
+}
+
+// The angle along the cam's path at which the foot touches.
+pub fn Pair.touched(self, rest: Rest) -> F64 {
+  @sides[rest.side].corner_at(rest.share).angle.floor_mod(360.0)
+}

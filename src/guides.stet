@@ -3,10 +3,12 @@
 // The edge pushes the tip square to its slope, and friction drags the tip along. The sideways part
 // of that levers the rod against both guides, and their friction resists the lift. If it's as large
 // as the upward part, pushing harder doesn't help, and the rod binds whatever its weight or speed.
+// That's for a pointed rod, and foot_guides.stet has the same for one with a foot.
 part proofs/jams
 
 import ./binding
 import ./design { Cam, Rod }
+import ./foot_guides
 import ./outline { Stretch }
 
 // The parts of the cam's push, on a common scale. `upward` is what's left after the guides'
@@ -67,13 +69,20 @@ pub fn find_jams(rod: Rod, friction: F64, stretches: [Stretch]) -> List<Jam> {
 }
 
 pub spec fn runs_freely(cam: Cam, friction: F64) -> Bool {
-  every stretch in cam.path().stretches { not binds(cam.rod, friction, stretch) }
+  match cam.rod.foot {
+    some(foot) => foot_guides.binds(cam.rod, foot, friction, cam.path()).is_empty()
+    none => every stretch in cam.path().stretches { not binds(cam.rod, friction, stretch) }
+  }
 }
 
 pub fn jams_of(cam: Cam, friction: F64) -> List<Jam> {
   claim result.is_empty() == runs_freely(cam, friction)
   claim if binding.must_jam(cam, friction) { not result.is_empty() }
   claim if binding.must_run_freely(cam, friction) { result.is_empty() }
+
+  if cam.rod.foot is some(foot) {
+    return foot_guides.find_jams(foot_guides.binds(cam.rod, foot, friction, cam.path()))
+  }
 
   path = cam.path().stretches
   spec drawn = cam.outline.stretches
@@ -107,7 +116,7 @@ fn remedy(rod: Rod, friction: F64, stretch: Stretch) -> Remedy {
   :wider_guides(2.0 * (rod.guide_height - stretch.start.radius) / (leverage - 1.0))
 }
 
-fn stronger(first: Remedy, second: Remedy) -> Remedy {
+pub fn stronger(first: Remedy, second: Remedy) -> Remedy {
   match (first, second) {
     (:no_wall, _) | (_, :no_wall) => :no_wall
     (:gentler_climb, _) | (_, :gentler_climb) => :gentler_climb

@@ -522,3 +522,49 @@ test "each rod with a foot is listed, between the charts and the jams" with scen
     expect not run_command("workshop").stdout.contains("Feet")
   })
 }
+
+test "a wide plate binds in a thin guide, where it touches the outline" with scenarios {
+  cam = "cam frog\noutline 0:15 60:50 120:50 300:15\nfoot flat 80\nweight 40\nguide-spacing 6"
+  with_tool(() => {
+    expect run_design("friction 0.3\n{cam}") == CommandResult {
+      exit_code: 1,
+      stdout: """
+        The full cycle is 1 turn of the crank.
+          frog makes 1 turn
+
+        Feet
+          frog has a flat foot, 80 mm across. It travels 35.0 mm, of the 35.0 mm that's drawn.
+
+        Jams
+          frog jams from 27° to 60° on its outline.
+            It binds in its guides. Space them well over 13 mm apart, or ease the climb.
+
+        No recommended speed: this design jams.
+
+        """,
+    }
+  })
+}
+
+test "a foot that meets a ledge from the wrong side is told to flip the cam" with scenarios {
+  cam = cam_lines("cat", "on back\noutline 0:20 340:35 340:20\nfoot round 8", grams: 40)
+  with_tool(() => {
+    expect run_design("friction 0.3\ngear crank 12 drives back 12\n{cam}") == CommandResult {
+      exit_code: 1,
+      stdout: """
+        The full cycle is 1 turn of the crank.
+          cat makes 1 turn, backward
+
+        Feet
+          cat has a round foot, 8 mm across. It travels 15.0 mm, of the 15.0 mm that's drawn.
+
+        Jams
+          cat jams at 340° on its outline.
+            It runs into a ledge from the wrong side. Flip the cam over.
+
+        No recommended speed: this design jams.
+
+        """,
+    }
+  })
+}

@@ -73,8 +73,10 @@ fn feet(design: Design) -> Text {
 
 // Lists where some jams are, by the angles that the cam's maker wrote.
 fn places(cam: Cam, found: [Jam]) -> Text {
+  decimals = if cam.rod.foot is none { 3 } else { 0 }
   ranges = found.map(jam => {
-    (from, to) = (cam.drawn_angle(jam.from).round_to(3), cam.drawn_angle(jam.to).round_to(3))
+    from = cam.drawn_angle(jam.from).round_to(decimals)
+    to = cam.drawn_angle(jam.to).round_to(decimals)
     (min(from, to), max(from, to))
   })
 

@@ -11,6 +11,9 @@ import ./solve { between }
 // wall's top just level with a plate, and rounding mustn't decide for them.
 const tie = 1e-12
 
+// Over fewer degrees than this, rounding hides how a foot's height curves.
+pub const instant = 1e-7
+
 // The tilts between which a foot rocks over a corner.
 data Sweep { from: F64, to: F64 }
 
@@ -45,6 +48,34 @@ pub fn Leg.end(self) -> Contact { @at(@to) }
 
 fn Leg.share_at(self, turn: F64) -> F64 {
   solve.crossing(@from, @to, share => @at(share).turn - turn)
+}
+
+// Shares from one end of the leg to the other. Between two neighbors, the foot's height is all but
+// a parabola, and its push changes evenly.
+pub fn Leg.knots(self) -> List<F64> {
+  var knots: List<F64> = [@from], ahead: List<F64> = [@to]
+  while ahead.last() is some(next) {
+    last = knots[knots.size - 1]
+    middle = between(last, next, 0.5)
+    if @stretch.rise() != 0.0 and last < middle < next and not are_close(@at(last), @at(next)) {
+      ahead.push(middle)
+    } else {
+      knots.push(next)
+      _ = ahead.pop()
+    }
+  }
+
+  knots
+}
+
+fn are_close(first: Contact, last: Contact) -> Bool {
+  degrees = last.turn - first.turn
+  if degrees < instant { return true }
+  scale = first.point.radius + first.slope().abs()
+  chord = (last.height - first.height) / degrees.to_radians()
+  degrees <= 0.5
+    and first.slope().is_near(last.slope(), 0.02 * scale)
+    and chord.is_near((first.slope() + last.slope()) / 2.0, 1e-5 * scale)
 }
 
 // The legs run for one turn, from when the cam's highest point is under the rod. So the last ones
@@ -130,6 +161,9 @@ fn Track.stop_at(edit self, turn: F64) {
   while @legs.last() is some(last) and last.start().turn > turn { _ = @legs.pop() }
   if edit @legs.last() is some(last) and last.end().turn > turn { last.to = last.share_at(turn) }
 }
+
+// The same legs, starting with those that touch the path just past 0 degrees.
+pub fn Track.legs_in_path_order(self) -> List<Leg> { @legs.sorted_by(leg => -leg.lap) }
 
 pub fn Track.lowest(self) -> F64 {
   @legs.map(leg => leg.start().height).min() else panic("a track has legs")

@@ -22,9 +22,7 @@ pub fn works(run: Run, design: Design) -> Bool {
   not is_hard(run, design) and not run.rods.any(rod => jumps(rod, design))
 }
 
-spec fn binds_anywhere(cam: Cam, friction: F64) -> Bool {
-  any stretch in cam.path().stretches { guides.binds(cam.rod, friction, stretch) }
-}
+spec fn binds_anywhere(cam: Cam, friction: F64) -> Bool { not guides.runs_freely(cam, friction) }
 
 // Whether a rod jumped or the handle was too hard at any moment. This looks at the steps that the
 // rods took, and not at what the run recorded.
