@@ -3,6 +3,7 @@
 // A foot can touch each stretch and each corner only at moments that follow from its shape. Those
 // make a leg, and at each moment the foot rests on the highest leg. Nothing is sampled, so no spike
 // is too thin to be met, and no touch is too brief.
+import arrays
 import ./foot { Contact, Foot }
 import ./outline { Outline, Point, Stretch }
 import ./solve { between }
@@ -22,8 +23,9 @@ data Sweep { from: F64, to: F64 }
 pub type Leg {
   pub readonly foot: Foot,
   pub readonly stretch: Stretch,
-  corner: Sweep?,
-  lap: F64,  // 360 once the track has passed 0 degrees
+  corner: Sweep? = none,
+  ledge: Int? = none,  // which ledge's drop this is, counted from the start of the track
+  lap: F64,            // 360 once the track has passed 0 degrees
 
   // The part of the stretch or the sweep that's touched, as shares of it.
   pub readonly from: F64 = 0.0,
@@ -41,6 +43,8 @@ pub fn Leg.at(self, share: F64) -> Contact {
 
   Contact { ..@foot.contact(Point { ..point, angle: point.angle + @lap }, tilt), point }
 }
+
+pub fn Leg.is_drop(self) -> Bool { @ledge is not none }
 
 pub fn Leg.start(self) -> Contact { @at(@from) }
 
@@ -85,16 +89,41 @@ pub type Track { pub readonly legs: List<Leg> }
 pub fn Track.new(path: Outline, foot: Foot) -> Track {
   stretches = path.stretches
   top = stretches.find_max_by(stretch => stretch.start.radius) else panic("a path has stretches")
-  var track = Track { legs: [] }
+  var track = Track { legs: [] }, depths = List<F64>()
   for count in top..top + stretches.size {
-    [before, stretch, after] = [-1, 0, 1].map(i => stretches[(count + i).floor_mod(stretches.size)])
-      else panic("there are three stretches")
-    lap = if count < stretches.size { 0.0 } else { 360.0 }
-    for leg in legs_on(Leg { foot, stretch, corner: none, lap }, before, after) { track.add(leg) }
+    [behind, here, ahead] = arrays.map([-1, 0, 1], i => (count + i).floor_mod(stretches.size))
+    var whole = Leg { foot, stretch: stretches[here], lap: if here < top { 360.0 } else { 0.0 } }
+    if path.is_ledge(here) {
+      // Ledges in a row make one.
+      if not path.is_ledge(behind) { depths.push(0.0) }
+      depths[depths.size - 1] -= whole.stretch.rise()
+      whole.ledge = depths.size - 1
+    }
+
+    for leg in legs_on(whole, stretches[behind], stretches[ahead]) { track.add(leg) }
   }
 
   track.stop_at(stretches[top].start.angle + 360.0)
-  track
+  Track { legs: within_depths(track.legs, depths) }
+}
+
+// A foot can fall further on a ledge's corner than the ledge is deep. The rest is a gentler fall.
+fn within_depths(legs: [Leg], take depths: List<F64>) -> List<Leg> {
+  var parts = List<Leg>()
+  for leg in legs {
+    ledge = leg.ledge else {
+      parts.push(leg)
+      continue
+    }
+
+    bottom = leg.start().height - depths[ledge]
+    share = solve.crossing(leg.from, leg.to, share => bottom - leg.at(share).height)
+    if share > leg.from { parts.push(Leg { ..leg, to: share }) }
+    if share < leg.to or share == leg.from { parts.push(Leg { ..leg, from: share, ledge: none }) }
+    depths[ledge] = max(leg.end().height - bottom, 0.0)
+  }
+
+  parts
 }
 
 // The legs of a whole stretch and its top corner, in order. A corner that's hollow has none.

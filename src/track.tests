@@ -60,6 +60,35 @@ test "a wall whose top comes just level with a plate slips under it" {
   expect track_with("{wall} {angle}:25.001 250:25", "flat 30").scrapes()
 }
 
+// How far a foot falls in ledges' drops.
+fn drop_of(track: Track) -> F64 {
+  track.legs.filter(leg => leg.is_drop()).sum(leg => leg.start().height - leg.end().height)
+}
+
+test "a fall on a ledge or its top corner is a drop, up to the ledge's depth" {
+  (falls, drop) = each(
+    ("90:20", 20.0),
+    ("90:39.99 110:25", 0.01),  // The plate hangs on this nick's corner for far longer.
+    ("90:39 90:38 91:36 120:20", 4.0),
+    ("120:20", 0.0),
+  )
+  track = track_with("outline 0:40 90:40 {falls} 200:20", "flat 20")
+  expect drop_of(track).is_near(drop, 1e-9)
+}
+
+// The first of these ledges is 1 mm deep, and the foot falls over 4 mm on its corner.
+test "ledges in a row make one, even across 0 degrees" {
+  row = each("90:40 90:39 90:20 200:20 330:40", "0:39 0:20 110:20 240:40 360:40 360:39")
+  expect drop_of(track_with("outline {row}", "round 10")).is_near(20.0, 1e-9)
+  apart = track_with("outline 90:40 90:39 90.01:39 90.01:20 200:20 330:40", "round 10")
+  expect drop_of(apart) < 17.0
+}
+
+test "a ledge that's bridged excuses only the fall on its own corner" {
+  track = track_with(notch, "round 6")
+  expect drop_of(track).is_near(30.0 - track.lowest(), 1e-9)
+}
+
 fn expect_rests_as_modeled(figure: Figure, shoe: Shoe) {
   track = track_of("{Toy { figures: [figure], friction: 0.3 }.file()}{shoe.line()}")
   for at in 1..track.legs.size {
