@@ -1,6 +1,7 @@
 // What the charts show, whether they're drawn in the terminal or in a picture.
 import ./design { Design }
 import ./rounding
+import ./track { Track }
 import ./trial { Run, Span, Turns }
 
 // More turns than this run together into a smear, so they have to be asked for.
@@ -28,7 +29,12 @@ pub fn Lane.top_label(self, top: F64) -> Text {
 pub fn lanes(design: Design, run: Run) -> List<Lane> {
   var all = run.rods.map(rod => {
     cam = design.cams[rod.cam]
-    floor = cam.outline.lowest()
+    floor = if cam.rod.foot is some(foot) {
+      Track(cam.path(), foot).lowest()
+    } else {
+      cam.outline.lowest()
+    }
+
     trace = rod.heights.map(span => Span { low: span.low - floor, high: span.high - floor })
     Lane { title: cam.name, unit: "mm", scale: scale_for(trace, 1.0), trace }
   })

@@ -1,9 +1,11 @@
 // One rod on its cam, moved a step at a time. Lengths are in millimeters, and times in seconds.
-part proofs/falling
+part gliding, proofs/falling
 
+import ./arc { Arc }
 import ./design { Cam, Design, Rod }
 import ./guides
 import ./outline { Point, Stretch }
+import ./track { Track }
 
 pub const gravity = 9806.65
 
@@ -37,15 +39,16 @@ fn Flight.floor_after(self, change: F64) -> F64 { @floor + min(@allowance + chan
 data Grade { slope: F64, is_ledge: Bool }
 
 pub type Follower {
-  stretches: List<Stretch>,
-  grades: List<Grade>,  // one for each stretch
+  stretches: List<Stretch>,  // of the cam's path, or of the heights at which a foot rests
+  grades: List<Grade>,       // one for each stretch, if the rod is pointed
+  arcs: List<Arc>,           // one for each stretch, if it has a foot
   rod: Rod,
   friction: F64,
   bounce: F64,
   radians_per_second: F64,
   index: Int,  // the stretch that's under the rod
   angle: F64,
-  pub readonly surface: F64,  // the height of the cam under the rod
+  pub readonly surface: F64,  // the height at which the rod would rest
   pub readonly height: F64,
   pub readonly velocity: F64,
   flight: Flight?,
@@ -60,18 +63,28 @@ pub fn Follower.new(cam: Cam, design: Design, radians_per_second: F64, angle: F6
   claim identical(result.cam, cam) and result.steps.is_empty()
 
   path = cam.path()
-  surface = path.radius_at(angle)
-  Follower {
-    stretches: path.stretches,
-    grades: List.filled_by(path.stretches.size, index => Grade {
-      slope: path.stretches[index].slope(),
+  var stretches = path.stretches, grades = List<Grade>(), arcs = List<Arc>()
+  if cam.rod.foot is some(foot) {
+    arcs = arc.arcs_of(Track(path, foot), cam.rod, design.friction)
+    stretches = arcs.map(each => each.stretch())
+  } else {
+    grades = List.filled_by(stretches.size, index => Grade {
+      slope: stretches[index].slope(),
       is_ledge: path.is_ledge(index),
-    }),
+    })
+  }
+
+  index = stretches.partition_point(stretch => stretch.end.angle <= angle)
+  surface = if arcs.is_empty() { path.radius_at(angle) } else { arcs[index].height_at(angle) }
+  Follower {
+    stretches,
+    grades,
+    arcs,
     rod: cam.rod,
     friction: design.friction,
     bounce: design.bounce,
     radians_per_second,
-    index: path.stretches.partition_point(stretch => stretch.end.angle <= angle),
+    index,
     angle,
     surface,
     height: surface,
@@ -183,7 +196,7 @@ inline fn Follower.slide(edit self, to: Point, seconds: F64, edit move: Move) {
   claim not (@height < fallen(old @height, old @velocity, seconds))
   claim if seconds >= 0.0 { was_only_pushed(old self, self, seconds) }
 
-  slope = @grades[@index].slope
+  slope = @grades.get(@index)?.slope else return @glide(to.angle, seconds, edit move)
   surface_velocity = slope * @radians_per_second
   stays_on = @velocity <= surface_velocity and fallen(@height, @velocity, seconds) <= to.radius
   if @flight is not none or not stays_on { return @fly(to, seconds, edit move) }

@@ -216,3 +216,101 @@ test "a ledge excuses its own depth of the air under a rod, and at most as much 
     }
   }
 }
+
+test "a foot on a round cam needs its friction times its radius, and a roller needs nothing" {
+  (foot, grip) = each(("flat 30", 0.3), ("round 6", 0.3), ("roller 12", 0.0))
+  for sample in ride("friction 0.3", "outline 0:20\nfoot {foot}", 30.0) {
+    expect sample.torque.is_near(0.05 * gravity / 1000.0 * grip * 20.0, 1e-9)
+    expect (sample.height, sample.jump) == (20.0, 0.0)
+  }
+}
+
+test "a plate that's lifted off center levers its rod" {
+  // In the middle of this step, the corner at the top of the climb is 5.5 degrees short of the rod.
+  torque = ride("friction 0.3", "outline 0:20 100.05:40 200:40\nfoot flat 60", 10.0)[945].torque
+  lead = (100.05 - 94.55).to_radians()
+  (across, up) = (40.0 * lead.sin(), 40.0 * lead.cos())
+  on_upper_guide = (0.3 * (50.0 - up) - across) / 50.0
+  guides = on_upper_guide.abs() + (0.3 + on_upper_guide).abs()
+  force = 0.05 * (gravity - up * (tau / 6.0).powi(2)) / 1000.0 / (1.0 - 0.3 * guides)
+  expect torque.is_near(force * (across + 0.3 * up), 1e-4)
+}
+
+test "a plate leaves a corner when that falls away faster than gravity" {
+  critical = (gravity / 40.0).sqrt() * 60.0 / tau
+  shape = "outline 0:30 90:40 180:30\nfoot flat 60"
+  expect ride("friction 0.1", shape, critical * 0.99)
+    .all(sample => sample.height - sample.surface < 1e-6)
+  expect most(ride("friction 0.1", shape, critical * 1.2), sample => sample.jump) > 0.01
+}
+
+test "a foot that's carried over a corner and into a climb is knocked, and doesn't bounce" {
+  shape = "outline 0:30 100:30 100:24 {each("110", "110.13", "112.77")}:24 115:30\nfoot flat 20"
+  samples = ride("friction 0.3\nbounce 0.9", shape, each(60.0, 100.0, 140.0), each(720, 733))
+  expect most(samples, sample => sample.rebound) == 0.0
+}
+
+// The rod flies from the level at 90 degrees, and is still in the air as its foot reaches the
+// bottom.
+test "a ledge excuses a foot its depth, and as much again of the gentler fall" {
+  (falls, depth) = each(("", 0.0), ("90:39.99", 0.01), ("90:36", 4.0), ("90:38 90.5:36", 4.0))
+  shape = "outline 0:40 90:40 {falls} 115:20 200:20\nfoot {each("flat 10", "round 10")}"
+  samples =
+    ride("friction 0\nbounce 0", shape, 600.0, 36_000).filter(sample => sample.seconds < 0.05)
+  air = most(samples, sample => sample.height - sample.surface)
+  expect air > 15.0 and most(samples, sample => sample.jump).is_near(air - 2.0 * depth, 0.001)
+}
+
+test "a jump says where the foot touched as it took off" {
+  sample =
+    design_of("friction 0\n{cam_lines("a", "outline 0:20 60:38 120:38 300:20\nfoot round 20")}")
+  var follower = Follower(sample.cams[0], sample, 3.0 * tau, 30.0)
+  var highest = Jump { height: 0.0, left_at: 0.0 }
+  for count in 61..200 {
+    jump = follower.step(F64(count) / 2.0, 1.0 / 3.0 / 720.0).jump
+    if jump.height > highest.height { highest = jump }
+  }
+
+  expect highest.height > 1.0 and highest.left_at == 60.0
+}
+
+// A follower keeps its rod from sinking, and from outrunning a free fall, whatever a glide works
+// out. This shows that those limits only ever make up for rounding.
+test "a glide leaves a foot on or above its cam, and no lower than a free fall" (
+  seed: u64,
+  speed: Pace,
+) {
+  toy = toys.any_toy(seed)
+  sample = design_of(toy.file() + toys.any_shoe(seed).line())
+  cam = sample.cams[sample.cams.size - 1]
+  if not guides.jams_of(cam, sample.friction).is_empty() { return }
+  var follower = Follower(cam, sample, F64(speed) * tau / 60.0, 0.0), move = Move {}
+  for index, stretch in copy follower.stretches {
+    follower.index = index
+    to = follower.rest_at(stretch.end.angle)
+    seconds = (to.angle - follower.angle) / 6.0 / F64(speed)
+    pose = follower.pose_after(to, seconds, edit move)
+    expect pose.height >= max(to.height, fallen(follower.height, follower.velocity, seconds)) - 1e-8
+    expect pose.velocity >= follower.velocity - gravity * seconds - 1e-6
+    follower.glide(to.angle, seconds, edit move)
+    expect move.needed.is_finite() and move.given_back.is_finite()
+  }
+}
+
+type Hundredths = Int where 1 <= it <= 800
+type SlopeDegrees = Int where 16 <= it <= 60
+
+// This looks only at where the rod is. The cam has one ledge, somewhere on a long fall.
+test "no ledge excuses more than twice its depth of the air under a foot" (
+  hundredths: Hundredths,
+  slopes: (SlopeDegrees, SlopeDegrees),
+  speed: HandSpeed,
+  seed: u64,
+) {
+  (depth, at) = (F64(hundredths) / 100.0, 180 + slopes.0)
+  falls = "180:45 {at}:35 {at}:{35.0 - depth} {at + slopes.1}:{28.0 - depth}"
+  shape = "outline 0:20 {falls}\n{toys.any_shoe(seed).line()}"
+  for sample in ride("friction 0", shape, F64(speed), 900) {
+    expect sample.height - sample.surface <= sample.jump + sample.rebound + 2.0 * depth + 1e-9
+  }
+}

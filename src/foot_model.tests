@@ -2,7 +2,7 @@
 //
 // It finds where a foot rests by searching the outline afresh at each angle. It's written from the
 // rules in README.md and NOTES.md, and like model.tests it must import nothing from the program.
-import ./model { Corner, Figure }
+import ./model { Corner, Figure, Motion, Toy }
 
 // `kind` is flat, round or roller.
 pub data Shoe { kind: Text, width: F64 }
@@ -128,7 +128,7 @@ pub fn Pair.balance(self, figure: Figure, friction: F64, turn: F64, rest: Rest) 
   ((x, y), half) = (place(corner, turn), @shoe.width / 2.0)
   incline = if @shoe.kind != "flat" {
     (x / half).asin()
-  } else if x.abs() < half * (1.0 - 1e-7) {
+  } else if x.abs() < half * (1.0 - 1e-7) or rest.share == 0.0 or rest.share == 1.0 {
     0.0
   } else {
     side.rise().atan2(corner.radius * (side.to.angle - side.from.angle).to_radians()) - x.atan2(y)
@@ -158,4 +158,85 @@ pub fn Pair.balance(self, figure: Figure, friction: F64, turn: F64, rest: Rest) 
 // The angle along the cam's path at which the foot touches.
 pub fn Pair.touched(self, rest: Rest) -> F64 {
   @sides[rest.side].corner_at(rest.share).angle.floor_mod(360.0)
+}
+
+fn Side.is_ledge(self) -> Bool {
+  -@rise() > (3.0).sqrt() * @from.radius * (@to.angle - @from.angle).to_radians()
+}
+
+// The first side and the depth of the ledge that a foot is touching, or whose top corner it is.
+fn Pair.ledge_at(self, rest: Rest) -> (Int, F64)? {
+  var first = if rest.share > 1.0 - 1e-9 { rest.side + 1 } else { rest.side }
+  if not @sides[first].is_ledge() { return none }
+  var last = first
+  while @sides[first - 1].is_ledge() { first -= 1 }
+  while @sides[last + 1].is_ledge() { last += 1 }
+  (first, @sides[first].from.radius - @sides[last].to.radius)
+}
+
+// The cam at the end of a small step. `drop` is how much of that step's fall was a ledge's.
+data Frame { height: F64, drop: F64, balance: Balance }
+
+// One turn's frames. This starts a quarter turn early, so as to have met each ledge at its top.
+fn Pair.frames(self, figure: Figure, friction: F64, per_degree: Int) -> List<Frame> {
+  var frames = List<Frame>(), used = Map<Int, F64>()
+  for count in -90 * per_degree..360 * per_degree {
+    turn = F64(count + 1) / F64(per_degree) - 1e-9
+    rest = @rest(turn)
+    var drop = 0.0
+    if @ledge_at(rest) is some((first, depth)) and frames.last() is some(before) {
+      edit so_far = used.get_or_insert(first, 0.0)
+      drop = min(max(before.height - rest.height, 0.0), depth - so_far)
+      so_far += drop
+    }
+
+    frames.push(Frame {
+      height: rest.height,
+      drop,
+      balance: @balance(figure, friction, turn, rest),
+    })
+  }
+
+  frames.split_off(90 * per_degree)
+}
+
+// Follows the rod of a cam that's on the crank through its run-up and one more turn, in steps that
+// are small enough for each landing to wait until one ends. `per_degree` must be even.
+pub fn Pair.motion(self, toy: Toy, speed: Int, per_degree: Int) -> Motion {
+  figure = toy.figures[0]
+  frames = @frames(figure, toy.friction, per_degree)
+  (g, dt) = (9806.65, 1.0 / F64(6 * speed * per_degree))
+  var motion = Motion { heights: [], efforts: List.filled(9 + 720, 0.0) }
+  var surface = frames[(figure.rotation * per_degree - 1).floor_mod(frames.size)].height
+  var height = surface, velocity = 0.0, rebound = 0.0, hollow = 0.0, allowance = 0.0
+  var was_flying = false
+  for count in -frames.size..frames.size {
+    frame = frames[(count + figure.rotation * per_degree).floor_mod(frames.size)]
+    fall = surface - frame.height
+    (height, velocity) = (height + velocity * dt - g * dt * dt / 2.0, velocity - g * dt)
+    surface = frame.height
+    half = count.floor_div(per_degree / 2)
+    if height > surface {
+      was_flying = was_flying or height > surface + 1e-6
+      slope_excused = min(fall - frame.drop, allowance)
+      hollow = max(hollow + frame.drop + slope_excused, 0.0)
+      allowance += frame.drop - max(slope_excused, 0.0)
+    } else {
+      impact = max(frame.balance.slope * (6.0 * F64(speed)).to_radians() - velocity, 0.0)
+      kept = if was_flying and toy.bounce * impact >= 30.0 { toy.bounce * impact } else { 0.0 }
+      (height, velocity, rebound) = (surface, velocity + impact + kept, kept * kept / (2.0 * g))
+      (hollow, allowance, was_flying) = (0.0, 0.0, false)
+      if edit motion.efforts.get(half + 9) is some(effort) {
+        newtons = figure.grams * 1e-6 * (impact + kept) / (dt * F64(per_degree / 2))
+        effort += newtons * frame.balance.arm / toy.handle
+      }
+    }
+
+    if count < 0 { continue }
+    motion.jump = max(motion.jump, height - surface - hollow - rebound)
+    motion.bounce = max(motion.bounce, rebound)
+    if (count + 1) % (per_degree / 2) == 0 { motion.heights.push(height) }
+  }
+
+  motion
 }

@@ -1,3 +1,4 @@
+import ./foot_model { Pair }
 import ./model { Figure, Toy }
 import ./samples { cam_lines, design_of }
 import ./toys
@@ -281,4 +282,54 @@ test "cranking for longer finds no higher jump or bounce, and no harder effort" 
     expect rod.worst_jump.height == long.rods[i].worst_jump.height
     expect rod.highest_bounce == long.rods[i].highest_bounce
   }
+}
+
+// The model's landings wait for the end of a step, so it's the less exact of the two. A toy that
+// keeps bouncing magnifies that, which is why these aren't generated.
+test "a run of a rod with a foot agrees with the model" {
+  set_time_limit(120s)
+  seed = each(0..30)
+  var toy = toys.any_toy(u64(seed))
+  first = toy.figures[0]
+  toy.figures = [Figure { ..first, teeth: [], is_flipped: not first.marks_count_up() }]
+  (shoe, speed) = (toys.any_shoe(u64(seed)), [20, 45, 60, 90, 120, 200][seed % 6])
+  outcome = run(design_of(toy.file() + shoe.line()), speed, first_turn, patience: 1)
+  motion = Pair(toy.figures[0], shoe).motion(toy, speed, per_degree: 100)
+
+  rod = outcome.rods[0]
+  expect rod.worst_jump.height.is_near(motion.jump, 0.02)
+  expect rod.highest_bounce.is_near(motion.bounce, 0.02)
+  for tick, span in rod.heights {
+    expect span.low - 0.02 <= motion.heights[tick] <= span.high + 0.02
+  }
+
+  // A knock may fall on either side of a tick's end, so the efforts are compared on average.
+  felt = model.felt([motion])
+  hardest = felt.max() else panic("a cycle has ticks")
+  expect (outcome.peak?.effort else 0.0).is_near(hardest, 0.005 * hardest)
+  errors = List.filled_by(720, tick => (outcome.efforts[tick].high - felt[tick]).abs())
+  expect errors.sum() / 720.0 < 0.001 * hardest
+}
+
+// The climbs start inside a tick, since even a tiny foot meets them a little early.
+test "a tiny foot moves as a point does, on a geared cam too" {
+  var toy = toy_with("0:20 30.1:20 130:38 150:38 150:20 200.1:20 260:30 300:30")
+  toy.figures[0].teeth = each([], [(12, 24), (20, 20)], [(30, 15), (20, 20)])
+  speed = each(30, 120)
+  outcome =
+    run(design_of("{toy.file()}foot {each("flat", "round")} 0.01"), speed, first_turn, patience: 1)
+  motion = toy.motion(toy.figures[0], speed)
+  expect outcome.rods[0].worst_jump.height.is_near(motion.jump, 0.02)
+  expect outcome.rods[0].highest_bounce.is_near(motion.bounce, 0.02)
+  hardest = model.felt([motion]).max() else panic("a cycle has ticks")
+  expect (outcome.peak?.effort else 0.0).is_near(hardest, 0.02 * hardest)
+}
+
+test "a foot that comes to rest on its cam needs just one cycle" {
+  cam = cam_lines(
+    "a",
+    "{each("snail 20 35", "eccentric 25 8")}\nfoot {each("flat 20", "roller 8")}",
+  )
+  outcome = run(design_of("friction 0.3\n{cam}"), each(15, 90), first_turn)
+  expect (outcome.ticks, outcome.restless) == (720, [])
 }
