@@ -568,3 +568,305 @@ test "a foot that meets a ledge from the wrong side is told to flip the cam" wit
     }
   })
 }
+
+test "a plate hangs on a snail's ledge, and travels less than is drawn" with scenarios {
+  design = """
+    friction 0.3
+    speeds 60 120
+
+    cam bird
+      snail 20 34
+      foot flat 20
+      weight 50
+      guide-spacing 45
+      rotation 20
+    """
+  stdout = """
+    The full cycle is 1 turn of the crank.
+      bird makes 1 turn
+
+    Charts at 120 turns a minute, for the whole cycle
+      bird
+        12.9 mm │⣀                                          ⣀⣀⣀⣀⡤⠤⠤⠴⠒⠒⠒⠚⠉⠉⠉⠓⠦
+                │⠈⢧⡀                         ⢀⣀⣀⣀⡤⠤⠤⠤⠖⠒⠒⠚⠉⠉⠉⠁
+                │  ⢳⡀         ⢀⣀⣀⣀⣠⠤⠤⠤⠖⠒⠒⠚⠉⠉⠉⠉
+              0 │   ⠳⠖⠋⠙⠒⠒⠒⠋⠉⠉⠉
+      Effort at the handle
+          1.2 N │   ⢸⢹
+                │   ⢸⢸
+                │   ⢸⢸  ⡤⡄
+              0 │⣀⣀⣀⣸⢸⣀⣀⡇⣷⠓⠒⠒⠒⠒⠒⠒⠒⠒⠒⠒⠒⠒⠒⠒⠒⠒⠒⠒⠒⠒⠒⠒⠒⠒⠒⠒⠒⠒⠒⠒⠒⠒⠒⠒⠒⠒⠒⠒⠒⠒⠒⠒⠒⠒⠒⠒⠦⢤⣀⣀
+                └┬──────────────┬──────────────┬──────────────┬──────────────
+                 0°             90°            180°           270°
+
+    Feet
+      bird has a flat foot, 20 mm across. It travels 12.9 mm, of the 14.0 mm that's drawn.
+
+    Speeds (allowing 5 N at the handle, and jumps of 1 mm)
+      Turns a minute  Hardest effort  Highest jump  Result
+                  60          0.58 N        0.0 mm  fine
+                 120          1.21 N        0.0 mm  fine
+
+    Bounces at 120 turns a minute
+      bird bounces 1.2 mm when it lands.
+
+    Spreading out the lifts
+      At 120 turns a minute, the hardest effort is 1.21 N, at 22° into turn 1.
+      No rotation was found that makes it noticeably easier.
+
+    Recommended speed: up to 120 turns a minute.
+      That was tested at 60, 120. Other speeds can be worse.
+
+    """
+  with_tool(() => {
+    expect run_design(design) == CommandResult { exit_code: 0, stdout }
+  })
+}
+
+test "a round foot takes off from the corner that it touches" with scenarios {
+  design = """
+    friction 0.3
+    speeds 60 150
+
+    cam hammer
+      outline 0:20 30:20 130:38 150:38 150:20
+      foot round 8
+      weight 40
+      guide-spacing 45
+      rotation 20
+    """
+  stdout = """
+    The full cycle is 1 turn of the crank.
+      hammer makes 1 turn
+
+    Charts at 60 turns a minute, for the whole cycle
+      hammer
+        18.1 mm │              ⣀⡤⠴⠚⠉⠉⠉⠉⠳⡄
+                │         ⢀⣠⠤⠖⠋⠁        ⠹⡄
+                │     ⣀⡤⠴⠚⠉              ⢳
+              0 │⣀⣠⠤⠖⠋⠁                  ⠘⣦⠤⣄⣀⣀⣀⣀⣀⣀⣀⣀⣀⣀⣀⣀⣀⣀⣀⣀⣀⣀⣀⣀⣀⣀⣀⣀⣀⣀⣀⣀⣀⣀⣀⣀
+      Effort at the handle
+          0.5 N │ ⢰⡇
+                │ ⡼⠓⠒⠒⠲⠤⠤⠤⠤⠤⠤⠤⠤⠤⠤⠤⠤⡄      ⡤⡄
+                │ ⡇                ⣇⣀     ⡇⡇ ⡀
+              0 │⠒⠃                ⠘⠋⠉⠙⣆⣀⣀⡇⣇⡏⠷⠒⠒⠒⠒⠒⠒⠒⠒⠒⠒⠒⠒⠒⠒⠒⠒⠒⠒⠒⠒⠒⠒⠒⠒⠒⠒⠒⠒⠒⠒⠒
+                └┬──────────────┬──────────────┬──────────────┬──────────────
+                 0°             90°            180°           270°
+
+    Feet
+      hammer has a round foot, 8 mm across. It travels 18.0 mm, of the 18.0 mm that's drawn.
+
+    Speeds (allowing 5 N at the handle, and jumps of 1 mm)
+      Turns a minute  Hardest effort  Highest jump  Result
+                  60          0.53 N        0.1 mm  fine
+                 150          1.44 N        1.2 mm  hammer jumps
+
+    Trouble
+      At 150, hammer jumps 1.2 mm, taking off at 130° on its outline.
+
+    Bounces at 60 turns a minute
+      hammer bounces 1.6 mm when it lands.
+
+    Spreading out the lifts
+      At 60 turns a minute, the hardest effort is 0.53 N, at 12° into turn 1.
+      No rotation was found that makes it noticeably easier.
+
+    Recommended speed: up to 60 turns a minute.
+      That was tested at 60. Other speeds can be worse.
+
+    """
+  with_tool(() => {
+    expect run_design(design) == CommandResult { exit_code: 0, stdout }
+  })
+}
+
+test "a narrow plate scrapes a climb, which costs it no speed" with scenarios {
+  design = """
+    friction 0.3
+    speeds 60 120
+
+    cam frog
+      outline 0:20 60:38 120:38 300:20
+      foot flat 14
+      weight 30
+      guide-spacing 50
+    """
+  stdout = """
+    The full cycle is 1 turn of the crank.
+      frog makes 1 turn
+
+    Charts at 60 turns a minute, for the whole cycle
+      frog
+        18.0 mm │      ⣠⠴⠋⠉⠉⠉⠉⠉⠉⠉⠉⠉⠉⠉⠉⠙⠒⠲⠤⢤⣀⣀
+                │   ⣠⠴⠋⠁                    ⠈⠉⠙⠒⠲⠤⢤⣀⣀
+                │⣠⠴⠋⠁                               ⠈⠉⠙⠒⠒⠦⠤⣄⣀⡀
+              0 │⠁                                           ⠉⠉⠓⠒⠦⠤⣄⣀⣀⣀⣀⣀⣀⣠⠴⠋
+      Effort at the handle
+          0.4 N │                                                         ⢠⡇
+                │⠤⠤⠤⠤⠤⠤⠤⠤⡄                                                ⣸⠧⠤
+                │        ⢳⣠                                               ⡇
+              0 │        ⠸⠏⠉⠉⠉⠉⠉⠉⠉⠉⠉⠉⠓⠦⠤⠤⠤⠤⠤⠤⠤⠤⠤⠤⠤⠤⠤⠤⠤⠤⠤⠤⣄⣀⣀⣀⣀⣀⣀⣀⣀⣀⣀⡴⠒⠒⠒⠒⠒⠃
+                └┬──────────────┬──────────────┬──────────────┬──────────────
+                 0°             90°            180°           270°
+
+    Feet
+      frog has a flat foot, 14 mm across. It travels 18.0 mm, of the 18.0 mm that's drawn.
+        Its edge scrapes a climb. Try a wider foot.
+
+    Speeds (allowing 5 N at the handle, and jumps of 1 mm)
+      Turns a minute  Hardest effort  Highest jump  Result
+                  60          0.43 N        0.2 mm  fine
+                 120          0.95 N        1.4 mm  frog jumps
+
+    Trouble
+      At 120, frog jumps 1.4 mm, taking off at 60° on its outline.
+
+    Spreading out the lifts
+      At 60 turns a minute, the hardest effort is 0.43 N, at 349° into turn 1.
+      No rotation was found that makes it noticeably easier.
+
+    Recommended speed: up to 60 turns a minute.
+      That was tested at 60. Other speeds can be worse.
+
+    """
+  with_tool(() => {
+    expect run_design(design) == CommandResult { exit_code: 0, stdout }
+  })
+}
+
+test "a roller climbs a cam that jams a point" with scenarios {
+  design = """
+    friction 0.3
+    speeds 45 60
+
+    cam point
+      outline 0:20 60:40 120:40 300:20
+      weight 40
+      guide-spacing 50
+
+    cam wheel
+      outline 0:20 60:40 120:40 300:20
+      foot roller 16
+      weight 40
+      guide-spacing 50
+    """
+  stdout = """
+    The full cycle is 1 turn of the crank.
+      point makes 1 turn
+      wheel makes 1 turn
+
+    Charts at 45 turns a minute, for the whole cycle
+      wheel
+        20.0 mm │       ⣠⠴⠋⠉⠉⠉⠉⠉⠉⠉⠉⠉⠉⠉⠓⠒⠦⠤⣄⣀⡀
+                │    ⣀⡴⠚⠁                   ⠉⠉⠓⠒⠦⠤⣄⣀⡀
+                │ ⢀⡴⠚⠁                              ⠉⠉⠓⠒⠦⠤⣄⣀⡀
+              0 │⠚⠉                                         ⠉⠉⠓⠒⠦⠤⣄⣀⣀⣀⣀⣀⣀⣀⣀⣀⡤
+      Effort at the handle
+          0.3 N │                                                           ⣸
+                │⠉⠉⠉⠉⠙⠒⠒⠒⠒⢦                                                 ⡏
+                │         ⠸⡄                                               ⢸⠁
+           -0.1 │          ⠓⠒⠒⠒⠒⠒⠒⠒⠒⠒⢦⣀⣀⣀⣀⣀⣀⣀⣀⣀⣀⣀⣀⣀⣀⣀⣀⣀⣀⣀⣀⣀⣀⣀⣀⣀⣀⣀⣀⣀⣰⠒⠒⠒⠒⠒⠒⠒⠚
+                └┬──────────────┬──────────────┬──────────────┬──────────────
+                 0°             90°            180°           270°
+
+    Feet
+      wheel has a roller foot, 16 mm across. It travels 20.0 mm, of the 20.0 mm that's drawn.
+
+    Jams
+      point jams from 0° to 60° on its outline.
+        It binds in its guides. Space them well over 68 mm apart, or ease the climb.
+
+    Speeds, with the rods that jam lifted out (allowing 5 N at the handle, and jumps of 1 mm)
+      Turns a minute  Hardest effort  Highest jump  Result
+                  45          0.35 N        0.0 mm  fine
+                  60          0.43 N        0.0 mm  fine
+
+    No recommended speed: this design jams.
+
+    """
+  with_tool(() => {
+    expect run_design(design) == CommandResult { exit_code: 1, stdout }
+  })
+}
+
+test "a plate bridges a notch whose wall jams a dowel" with scenarios {
+  design = """
+    friction 0.3
+    speeds 45 60
+
+    cam plate
+      outline 0:30 100:30 100:24 110:24 110:30
+      foot flat 12
+      weight 40
+      guide-spacing 50
+      rotation 10
+
+    cam dowel
+      outline 0:30 100:30 100:24 110:24 110:30
+      foot round 6
+      weight 40
+      guide-spacing 50
+    """
+  stdout = """
+    The full cycle is 1 turn of the crank.
+      plate makes 1 turn
+      dowel makes 1 turn
+
+    Charts at 45 turns a minute, for the whole cycle
+      plate
+         1.0 mm │
+                │
+                │
+              0 │⠒⠒⠒⠒⠒⠒⠒⠒⠒⠒⠒⠒⠒⠒⠒⢦⠖⠒⠒⠒⠒⠒⠒⠒⠒⠒⠒⠒⠒⠒⠒⠒⠒⠒⠒⠒⠒⠒⠒⠒⠒⠒⠒⠒⠒⠒⠒⠒⠒⠒⠒⠒⠒⠒⠒⠒⠒⠒⠒⠒
+      Effort at the handle
+          0.1 N │                ⣾⡀
+                │⠉⠉⠉⠉⠉⠉⠉⠉⠉⠉⠉⠉⠉⠉⠉⢿⠁⠉⠉⠉⠉⠉⠉⠉⠉⠉⠉⠉⠉⠉⠉⠉⠉⠉⠉⠉⠉⠉⠉⠉⠉⠉⠉⠉⠉⠉⠉⠉⠉⠉⠉⠉⠉⠉⠉⠉⠉⠉⠉⠉
+                │
+              0 │
+                └┬──────────────┬──────────────┬──────────────┬──────────────
+                 0°             90°            180°           270°
+
+    Feet
+      plate has a flat foot, 12 mm across. It travels 0.1 mm, of the 6.0 mm that's drawn.
+      dowel has a round foot, 6 mm across. It travels 1.6 mm, of the 6.0 mm that's drawn.
+
+    Jams
+      dowel jams at 110° on its outline.
+        It runs into a wall. Make that a slope.
+
+    Speeds, with the rods that jam lifted out (allowing 5 N at the handle, and jumps of 1 mm)
+      Turns a minute  Hardest effort  Highest jump  Result
+                  45          0.12 N        0.0 mm  fine
+                  60          0.13 N        0.0 mm  fine
+
+    No recommended speed: this design jams.
+
+    """
+  with_tool(() => {
+    expect run_design(design) == CommandResult { exit_code: 1, stdout }
+  })
+}
+
+test "a foot of another kind is a mistake on its line" with scenarios {
+  with_tool(() => {
+    expect run_design("friction 0.3\n\n{cam_lines("bird", "snail 20 35\nfoot square 10")}")
+      == refusal("line 5: `square` isn't one of the feet: flat, round, roller")
+  })
+}
+
+test "a foot that nearly binds gets a warning, and a suggestion allows for feet" with scenarios {
+  lift = "outline 0:20 31:30 90:30 200:20\nfoot round 4"
+  design = "friction 0.3\nspeeds 30\n{cam_lines("a", lift)}{cam_lines("b", lift)}"
+  with_tool(() => {
+    stdout = run_design(design).stdout
+    expect stdout.contains("friction to 0.375\n  a would jam from 1° to 6° on its outline.")
+    promised = stdout.cut_text("down to ").1?.cut(':').0 else panic("no effort is promised")
+    (name, rotation) = rotations_in(stdout)
+        .entry_list()
+        .first()
+        .map(entry => (copy entry.key, entry.value))
+      else panic("no cam is moved")
+    followed = run_design(design.replace("cam {name}", "cam {name}\nrotation {rotation}"))
+    expect followed.stdout.contains("the hardest effort is {promised},")
+  })
+}
