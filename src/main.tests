@@ -870,3 +870,46 @@ test "a foot that nearly binds gets a warning, and a suggestion allows for feet"
     expect followed.stdout.contains("the hardest effort is {promised},")
   })
 }
+
+fn picture_of(details: Str) -> Text {
+  _ = run_design("friction 0.3\nspeeds 30\n{cam_lines("a", details)}", "--picture out.svg")
+  read_file("out.svg") else panic("no picture")
+}
+
+// This cam is 58 mm high, so a millimeter is a unit of the picture. Its notch is at the top.
+test "a picture has each foot to scale, resting on its cam" with scenarios {
+  (foot, element) = each(
+    ("flat 20", "<rect x='-10.0' y='-32.9' width='20.0' height='3'"),
+    ("round 20", "<path d='M -10.0 -39.5 A 10.0 10.0 0 0 0 10.0 -39.5 Z'"),
+    ("roller 20", "<circle cy='-39.5' r='10.0'"),
+    ("roller 2", "<circle cy='-21.0' r='1.0'"),
+  )
+  shape = "outline 5:20 5:30 90:30 180:58 270:30 355:30 355:20"
+  with_tool(() => {
+    expect picture_of("{shape}\nfoot {foot}\n{each("", "flipped")}").contains(element)
+  })
+}
+
+test "a cam is drawn smaller to make room for a large foot" with scenarios {
+  with_tool(() => {
+    svg = picture_of("outline 0:20\nfoot roller 96")
+    expect svg.contains("<circle cy='-34.0' r='24.0'") and svg.contains("0.0,-10.0 ")
+    expect picture_of("outline 0:20\nfoot flat 232").contains("x='-58.0' y='-13.0' width='116.0'")
+  })
+}
+
+test "a picture is red just where a foot binds" with scenarios {
+  with_tool(() => {
+    expect not picture_of("outline 0:29 90:29 90:29.2 180:58\nfoot roller 30").contains("<polyline")
+
+    // It meets this wall 4.1 mm above its bottom, and binds up to and on the corner.
+    (wall, face, corner) = each(
+      ("0:20 90:20 90:58 180:58", "-24.1,0.0 -58.0,0.0", "-58.0,0.0"),
+      ("0:20 180:58 270:58 270:20\nflipped", "58.0,0.0 24.1,0.0", "58.0,0.0"),
+    )
+    svg = picture_of("outline {wall}\nfoot round 9").replace("-0.0", "0.0")
+    expect svg.count("<polyline") == 2
+    expect svg.contains("points='{face}'")
+    expect svg.contains("points='{corner} {corner}'")
+  })
+}

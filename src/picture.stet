@@ -3,9 +3,12 @@ import markup
 import unicode/wrapping
 import ./chart { Lane }
 import ./design { Cam, Design }
+import ./foot { Foot }
+import ./foot_guides
 import ./guides
 import ./outline { Stretch }
 import ./report
+import ./track { Track }
 import ./trial { Span, Turns }
 import ./verdict { Verdict }
 
@@ -26,6 +29,7 @@ const line_length = 118.0
 const line_height = 16
 
 const alarm = "#c1121f"
+const foot_ink = "#4a6274"
 
 pub fn draw(design: Design, outcome: Verdict, shown: Turns) -> Text {
   proved require outcome.is_true_to(design)
@@ -103,13 +107,18 @@ fn row(index: Int, lowered: Int, title: Str, left: Html, right: Html) -> Html {
     """
 }
 
-// The cam as its maker drew it, with 0 degrees at the top.
+// The cam as its maker drew it, with 0 degrees at the top, and any foot resting on it.
 fn drawing(cam: Cam, friction: F64) -> Html {
-  scale = cam_size / cam.outline.highest()
+  var scale = cam_size / cam.outline.highest(), shod: Html = ""
+  if cam.rod.foot is some(foot) {
+    rest = Track(cam.outline, foot).height_at(0.0)
+    scale = min(scale, cam_size / max(foot.half_width(), rest + foot_height(foot)))
+    shod = foot_drawing(foot, rest, scale)
+  }
+
   edge = cam.outline.stretches.map(stretch => along(stretch, scale)).join(" ")
   var jams = List<Html>()
-  for stretch in cam.path().stretches {
-    if not guides.binds(cam.rod, friction, stretch) { continue }
+  for stretch in jammed_stretches(cam, friction) {
     drawn = if cam.is_reversed() { stretch.mirrored() } else { stretch }
     jams.push(
       "<polyline points='{along(drawn, scale)}' fill='none' stroke='{alarm}' stroke-width='5' stroke-linecap='round'/>"
@@ -118,11 +127,41 @@ fn drawing(cam: Cam, friction: F64) -> Html {
 
   """
     <g transform="translate({number(cam_center)} {number(plot_top + plot_height / 2.0)})">
-    <polygon points="{edge}" fill="#ecd3a8" stroke="#8a5a2b"/>{jams}
+    <polygon points="{edge}" fill="#ecd3a8" stroke="#8a5a2b"/>{shod}{jams}
     <circle r="3" fill="white" stroke="#8a5a2b"/>
     <text y="{number(-cam_size - 6.0)}" text-anchor="middle" fill="#666666">0°</text>
     <text x="{number(-cam_size - 6.0)}" y="4" text-anchor="end" fill="#666666">90°</text></g>
     """
+}
+
+// The parts of a cam's path where its rod binds. A foot may bind on just a corner.
+fn jammed_stretches(cam: Cam, friction: F64) -> List<Stretch> {
+  path = cam.path()
+  foot =
+    cam.rod.foot else return path.stretches.filter(each => guides.binds(cam.rod, friction, each))
+  foot_guides.binds(cam.rod, foot, friction, path)
+    .map(bind => Stretch { start: bind.from.point, end: bind.to.point })
+}
+
+fn foot_height(foot: Foot) -> F64 {
+  match foot.kind {
+    :flat => 0.0
+    :round => foot.half_width()
+    :roller => foot.width
+  }
+}
+
+// `rest` is the height of its lowest part. A design doesn't say how thick a plate is.
+fn foot_drawing(foot: Foot, rest: F64, scale: F64) -> Html {
+  (half, bottom) = (foot.half_width() * scale, -rest * scale)
+  (left, radius, width, center) =
+    (number(-half), number(half), number(2.0 * half), number(bottom - half))
+  match foot.kind {
+    :flat =>
+      "<rect x='{left}' y='{number(bottom - 3.0)}' width='{width}' height='3' fill='{foot_ink}'/>"
+    :round => "<path d='M {left} {center} A {radius} {radius} 0 0 0 {radius} {center} Z' fill='{foot_ink}'/>"
+    :roller => "<circle cy='{center}' r='{radius}' fill='{foot_ink}'/>"
+  }
 }
 
 // The points of a stretch, about 3 degrees apart.
