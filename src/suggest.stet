@@ -72,6 +72,13 @@ pub fn suggestions(design: Design, outcome: Verdict) -> List<Suggestion> {
       }
 
       prove not offer.outcome.jams
+      prove every run in offer.outcome.runs { verdict.has_all_rods(run, offer.retiming.design) }
+      prove every i, run in offer.outcome.runs {
+        if run.speed == (outcome.recommended else design.speeds[0]) {
+          i == main and is_eased(outcome.runs[i], run, offer.effort)
+        }
+      }
+
       prove offer.keeps_promise(design, outcome)
       to_beat = offer.effort
       offers.push(offer)
