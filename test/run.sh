@@ -33,6 +33,22 @@ expect_exit 0 "$PROGRAM" long.cams
 expect_text out 'The full cycle is 9,635 turns of the crank.'
 expect_text out 'Recommended speed: up to 60 turns a minute.'
 
+sed 's/^weight/foot roller 12\nweight/' long.cams > rollers.cams
+expect_exit 0 "$PROGRAM" rollers.cams
+expect_text out 'c has a roller foot, 12 mm across. It travels 16.0 mm'
+expect_text out 'Recommended speed: up to 60 turns a minute.'
+
+# This outline has a point every tenth of a degree, and one spike with no width at all.
+awk 'BEGIN {
+  print "friction 0.3\ncam a\nfoot flat 10\nweight 50\nguide-spacing 50"
+  for (i = 0; i < 3600; i++) {
+    point = sprintf("%.1f:%.6f", i / 10, 30 + 3 * sin(i * 3.14159265 / 900))
+    print "outline", point, (i == 1234 ? "123.4:40 " point : "")
+  }
+}' > spiked.cams
+expect_exit 1 "$PROGRAM" spiked.cams --picture spiked.svg
+expect_text out 'a jams at 123° on its outline.'
+
 printf 'cam wall\nsnail 20 30\nflipped\nweight 50\nguide-spacing 50\n' >> long.cams
 expect_exit 1 "$PROGRAM" long.cams
 expect_text out 'No recommended speed: this design jams.'
