@@ -51,7 +51,8 @@ A design is a text file. Lengths are in millimeters, and `#` begins a comment.
 | `outline 0:20 90:30 90:20` | Points as angle:radius, joined evenly, on one line or several. The same angle twice makes a ledge | one shape is required |
 | `snail 20 35`, `snail 20 35 3` | Climbs from 20 at 0° to 35 and drops, once or 3 times a turn | |
 | `eccentric 25 8` | A disc of radius 25, with its hole 8 off center. It's lowest at 0° | |
-| `weight 40` | Of the rod and all that it lifts, in grams | required |
+| `foot flat 30`, `foot round 6`, `foot roller 12` | The rod's foot, and how wide it is | a sharp point |
+| `weight 40` | Of the rod, its foot and all that it lifts, in grams | required |
 | `guide-spacing 50` | Between the rod's two guides, or the thickness of a single one | required |
 | `guide-height 45` | From the shaft's center up to the lower guide | 10 above the cam's highest point |
 | `on slow` | The cam's shaft | `crank` |
@@ -62,11 +63,40 @@ Look from the handle's end, with the crank turning clockwise. Mark 0° at the to
 counterclockwise. Each pair of gears reverses the direction, so a snail behind one pair has to be
 `flipped`, or its ledge becomes a wall.
 
+## Feet
+
+A `flat` foot is a level plate, a `round` one is a half circle, and a `roller` is a wheel that turns
+freely, so nothing drags where it meets the cam. Each is centered on its rod.
+
+A resting rod is as low as it can be with no part of its foot inside the cam. So a foot meets a climb
+early, bridges a narrow hollow, and hangs on a ledge's corner until it's clear. Its chart shows its
+height above its lowest rest, and the report says how much of the drawn movement is left:
+
+    Feet
+      frog has a flat foot, 14 mm across. It travels 18.0 mm, of the 18.0 mm that's drawn.
+        Its edge scrapes a climb. Try a wider foot.
+
+That last line means that the cam lifts a plate by its edge somewhere. It costs no speed.
+
+The cam pushes where it touches the foot, and a push that's off center levers the rod against its
+guides. A rod jams wherever it has to rise and no push could lift it. So a foot may ride over a low
+wall, and a wide plate may bind in a thin guide. The report's angles are where the foot touches the
+outline, to the nearest degree. The picture draws each foot to scale, with 0° under its rod.
+
+Ledges are found on the outline as it's drawn, and for a foot, ledges in a row make one. A fall is
+that ledge's drop while the foot would be touching it or its top corner, up to the ledge's depth.
+Any other fall is a gentler one.
+
+These are left out:
+- The room that a foot takes under the guide. Check that it clears, and set `guide-height` if not.
+- A roller's spin, and the friction of its axle.
+- The thickness of a plate and of the rod, any play in the guides, and a foot's twisting or wear.
+
 ## What's simulated
 
-Each rod is upright, with its tip resting on top of its cam, and the crank turns steadily. The parts
-are rigid and corners are sharp, so knocks come out somewhat harder than on a sanded cam. It leaves
-out flat feet, levers, springs and the friction of the shafts' bearings. It hasn't been compared with
+Each rod is upright, with its tip or its foot resting on top of its cam, and the crank turns steadily.
+The parts are rigid and corners are sharp, so knocks come out somewhat harder than on a sanded cam.
+It leaves out levers, springs and the friction of the shafts' bearings. It hasn't been compared with
 a real automaton, so leave a margin.
 
 A fall that's steeper than 60° at its top is a ledge, and dropping off one isn't a jump. Until it
@@ -85,6 +115,8 @@ design is near a limit, list more `speeds`.
 Every turn of the cycle is stepped at every speed. Most designs take a moment, but four cams with a
 cycle of 113,693 turns took about 100 seconds. A rod that's still bouncing may do something
 else in the next cycle, so it's followed until it repeats itself, or for 1,000 turns of its cam.
+A rod with a foot takes about three times as long, and a second or two more if its outline has
+thousands of points.
 
 ## What's proved, and what's tested
 
@@ -95,10 +127,12 @@ Proved:
   each step is at the angle that its gears and its rotation give. The worst jump and the hardest
   effort that a run records are the worst of those steps. That a bouncing rod is followed far enough
   into later cycles is only tested.
-- **A design that jams gets no recommended speed.** That's so if any climb, as it was drawn and
-  whichever way the cam turns and faces, is a wall or is past the textbook's limit for binding. If
-  every climb is within that limit, the design isn't said to jam. Within 0.01% of the limit, rounding
-  may decide. The proof is for ranges of numbers, and that every design is within them is only tested.
+- **A design that jams gets no recommended speed.** That's so if any climb under a pointed rod, as it
+  was drawn and whichever way the cam turns and faces, is a wall or is past the textbook's limit for
+  binding. If every rod is pointed and every climb is within that limit, the design isn't said to jam.
+  Within 0.01% of the limit, rounding may decide. The proof is for ranges of numbers, and that every
+  design is within them is only tested. A design also gets no speed if a foot was found to bind
+  anywhere. Finding those places is only tested.
 - **The speed advice.** At the recommended speed and each slower one that's tested, no step had a
   jump and no moment had an effort over the limits. Unless a rod jams, nothing else holds a speed back.
   The list for the report's last line has all those speeds and no others. Printing it is only tested.
@@ -111,7 +145,9 @@ Proved:
 - **Falling.** A rod is never below the height that was worked out for its cam. However many corners
   pass, it never ends a step more than 0.001 mm lower than a free fall would take it. That's for
   steps of up to 2 ms, rods that are under 100 m up and slower than 1 km a second, and cams with up
-  to 100,000 stretches. That a height is always a number is only tested.
+  to 100,000 stretches. That a height is always a number is only tested. For a foot, the
+  stretches are the short arcs that its movement is cut into, of which a usual cam has a few thousand.
+  Its rod is held to both limits at each one, and that this only makes up for rounding is only tested.
 - **The picture.** Once a design is tested, the command tries to save it, unless its own path couldn't
   be looked up. That a closed pipe doesn't end the command first is only tested, as are the messages
   and exit codes.
@@ -128,6 +164,16 @@ model that takes no steps (src/model.tests). On made-up toys, whole runs agree w
 
 Those are for a run's first cycle. A geared-down rod on the very edge of jamming can be further out:
 one that was within 0.001% of the limit had its effort understated by 15%.
+
+Where a foot rests, where it binds and how it moves are only tested, on paper and against a model
+that searches the outline afresh at each angle (src/foot_model.tests). The program meets every corner
+and stretch in turn, and is tested on spikes with no width and on a wall that's 0.000000001 mm too high.
+
+| For a foot | Within |
+|-|-|
+| How far it's inside its cam, or above its true rest | 0.00000001 mm, and 0.00001 mm |
+| Heights, jumps and bounces, on 30 made-up toys | 0.02 mm |
+| The hardest effort, on those toys | 0.5% |
 
 That a ledge excuses at most twice its depth is tested at every step of made-up toys. That a figure
 over its limit is never printed as within it is tested with limits a hair under the real figures.
