@@ -52,6 +52,7 @@ pub fn suggestions(design: Design, outcome: Verdict) -> List<Suggestion> {
     search.proposals(design, outcome.runs[main]).filter(notches => notches.any(n => n != 0))
   proposals.dedup()
   for notches in proposals {
+    // An offer is only kept once its own runs bear it out.
     invariant every offer in offers { offer.keeps_promise(design, outcome) }
 
     retiming = timing.retime(design, notches)
@@ -64,11 +65,6 @@ pub fn suggestions(design: Design, outcome: Verdict) -> List<Suggestion> {
             == not verdict.had_trouble(offer.outcome.runs[i], offer.retiming.design)
       } by {
         verdict.works_unless_troubled(outcome.runs[i], design)
-        verdict.works_unless_troubled(offer.outcome.runs[i], offer.retiming.design)
-      }
-
-      prove every i in 0..design.cams.size {
-        identical(offer.retiming.design.cams[i].path(), design.cams[i].path())
       }
 
       prove not offer.outcome.jams

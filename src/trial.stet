@@ -328,6 +328,8 @@ pub fn run(design: Design, speed: Speed, shown: Turns, patience: Int = usual_pat
 
   for tick in -run_up * ticks_per_turn..0 {
     invariant every station in stations { station.follows(plan) and station.is_before(tick) }
+
+    // No rod is lost in the run-up.
     invariant has_free_rods(stations, design, design.cams.size)
 
     tick_all(edit stations, tick, steps, seconds, none)
