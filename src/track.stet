@@ -3,7 +3,6 @@
 // A foot can touch each stretch and each corner only at moments that follow from its shape. Those
 // make a leg, and at each moment the foot rests on the highest leg. Nothing is sampled, so no spike
 // is too thin to be met, and no touch is too brief.
-import arrays
 import ./foot { Contact, Foot }
 import ./outline { Outline, Point, Stretch }
 import ./solve { between }
@@ -91,7 +90,8 @@ pub fn Track.new(path: Outline, foot: Foot) -> Track {
   top = stretches.find_max_by(stretch => stretch.start.radius) else panic("a path has stretches")
   var track = Track { legs: [] }, depths = List<F64>()
   for count in top..top + stretches.size {
-    [behind, here, ahead] = arrays.map([-1, 0, 1], i => (count + i).floor_mod(stretches.size))
+    here = count % stretches.size
+    (behind, ahead) = ((here - 1).floor_mod(stretches.size), (here + 1) % stretches.size)
     var whole = Leg { foot, stretch: stretches[here], lap: if here < top { 360.0 } else { 0.0 } }
     if path.is_ledge(here) {
       // Ledges in a row make one.
