@@ -7,10 +7,6 @@ import ./foot { Contact, Foot }
 import ./outline { Outline, Point, Stretch }
 import ./solve { between }
 
-// A leg has to get above the others by more than this share of its height. Round numbers can put a
-// wall's top just level with a plate, and rounding mustn't decide for them.
-const tie = 1e-12
-
 // Over fewer degrees than this, rounding hides how a foot's height curves.
 pub const instant = 1e-7
 
@@ -167,8 +163,7 @@ fn edge_share(foot: Foot, stretch: Stretch) -> F64? {
 
 // A leg that's further along the path can overtake the ones before it, but they never overtake it.
 fn Track.add(edit self, leg: Leg) {
-  end = leg.end()
-  if @clearance(end) <= tie * end.height { return }
+  if @clearance(leg.end()) <= 0.0 { return }
   from = solve.crossing(leg.from, leg.to, share => @clearance(leg.at(share)))
   @stop_at(leg.at(from).turn)
   @legs.push(Leg { ..leg, from })
@@ -183,7 +178,10 @@ fn Track.clearance(self, contact: Contact) -> F64 {
     return if at == 0 { -1.0 } else { 1.0 }
   }
 
-  contact.height - leg.at(leg.share_at(contact.turn)).height
+  // A tie goes to the earlier leg, whatever rounding does to a height or a turn. Round numbers can
+  // put a wall's top just level with a plate, and a climb can start on a spike that's hiding it.
+  under = leg.at(leg.share_at(contact.turn))
+  contact.height - under.height - (1e-12 * under.height + 1e-14 * under.slope().abs())
 }
 
 fn Track.stop_at(edit self, turn: F64) {

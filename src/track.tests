@@ -119,3 +119,25 @@ test "so it does on a jagged cam" (marks: Marks, is_flipped: Bool, seed: u64) {
     .map(((mark, radius)) => model.Corner { angle: F64(mark * 15), radius: F64(radius * 4) })
   expect_rests_as_modeled(Figure { corners, is_flipped }, toys.any_shoe(seed))
 }
+
+// The climb starts on the spike itself, so the plate's edge meets both at once.
+test "a spike with no width isn't lost in the climb that starts at its base" {
+  corners = model.corners("90:4 90:32 90:28 {each("120:44", "91:33", "90.001:32.5")} 200:44")
+  shoe = Shoe { kind: "flat", width: each(0.01, 0.5, 12.0, 40.0) }
+  expect_rests_as_modeled(Figure { corners }, shoe)
+}
+
+type Cluster = Int where 0 <= it <= 3
+type Clusters = List<(Cluster, Radius)> where 4 <= it.size <= 16
+
+test "a foot rests truly where many points share a few angles" (
+  marks: Clusters,
+  is_flipped: Bool,
+  seed: u64,
+) {
+  corners = marks.sorted_by(mark => mark.0).map(((mark, radius)) => {
+    model.Corner { angle: [0.0, 10.0, 40.0, 340.0][mark], radius: F64(radius * 4) }
+  })
+
+  expect_rests_as_modeled(Figure { corners, is_flipped }, toys.any_shoe(seed))
+}
