@@ -32,7 +32,8 @@ test "a plate that's pushed off center binds in a thin guide" {
 }
 
 test "a rod that doesn't have to rise never jams" {
-  expect jams_with("outline 0:20", each("flat 20", "round 20"), spacing: 0.01) == []
+  slit = each("", "0:10 0:20", "90:20 90:10 90:20", "360:20 360:10")
+  expect jams_with("outline 0:20 {slit}", each("flat 20", "round 20"), spacing: 0.01) == []
 }
 
 // The edge is 10 across, so it meets the level at a radius of the square root of 500.
@@ -85,7 +86,11 @@ test "a foot jams just where the model's does" (seed: u64, spacing: Spacing) {
   pair = Pair(figure, toys.any_shoe(seed))
   found = binds(cam.rod, cam.rod.foot else panic("it's shod"), toy.friction, cam.path())
   jams = find_jams(found)
-  middles = found.map(bind => (bind.from.turn + bind.to.turn) / 2.0)
+
+  // A rod that binds only as its rise ends is just on the limit, and the model sees it as level.
+  middles = found
+    .filter(bind => bind.from.slope() > 1e-9)
+    .map(bind => (bind.from.turn + bind.to.turn) / 2.0)
   for turn in middles + List.filled_by(360, degree => F64(degree) + 0.1234) {
     rest = pair.rest(turn)
     balance = pair.balance(figure, toy.friction, turn, rest)
