@@ -28,15 +28,12 @@ None.
 - A fall that's steeper than 60° at its top is a ledge. A rod that can't keep up with a gentler one is jumping.
 - A ledge's drop isn't a jump, and nor is the bounce that follows.
   README.md says how much of the slope after a ledge is excused too.
-- For a foot, ledges in a row make one. Its fall is a ledge's drop while it would be touching that
-  ledge or its top corner, until it has fallen the ledge's depth. Any other fall is a gentler one.
-- A rod with a foot jams wherever it has to rise and no push could lift it. It gets the advice for a
-  wall if it binds on one or on its top corner.
-- For a rod with a foot, an angle on the outline is where the foot touches it, to the nearest degree.
+- A foot that binds on a wall, or on its top corner, gets the advice for a wall. A wall whose top
+  comes just level with a plate slips under it.
 - A foot's jam runs on for as long as it binds, even if it bridges a hollow meanwhile. Jams that are
   within a degree of each other on the outline make one. One that crosses 0° is listed as two.
-- Every rod with a foot is listed with its travel, even if it jams. A flat foot that the cam lifts
-  by its edge anywhere gets a warning, which doesn't cost it a speed.
+- Every rod with a foot is listed with its travel, in the file's order, even if it jams.
+- The picture draws a cam smaller if its foot wouldn't otherwise fit.
 - A rod that would rebound at under 30 mm a second stays on its cam.
 - Rods start at rest, early enough for the slowest cam to make one turn before the cycle is measured.
 - The cycle is tested again until each rod ends it just as it began it, or that rod's cam has made

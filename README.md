@@ -154,7 +154,8 @@ Proved:
 
 The proofs take each step's jump and torque as given. Those, the cam's height and the force that a
 torque makes at the handle are only tested, against cases worked out on paper and against a second
-model that takes no steps (src/model.tests). On made-up toys, whole runs agree with it as follows:
+model that takes no steps (src/model.tests). On made-up toys with pointed rods, whole runs agree with
+it as follows:
 
 | What | Within |
 |-|-|
