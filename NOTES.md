@@ -1,7 +1,9 @@
 # Notes
 
 ## Open questions about the spec
-None.
+- May a loose cam be rotated if it's `together` with a glued one? The ticket for glue says that any cam
+  without a `glued` line is free, but rotating it alone would break rule 5, so that rule wins. Such a
+  group is only shifted by whole turns of its glued cams, which on one shaft means not at all.
 
 ## Rules that must always hold
 1. The cycle is exactly the fewest crank turns that bring every shaft back to where it started.
@@ -18,6 +20,9 @@ None.
 8. A ledge never excuses more than twice its own depth.
 9. A jump or an effort that's over my limit is never printed as within it.
 10. A design with no `foot` line gets the report and the picture of pointed rods, and feet cost it no time.
+11. No suggestion ever changes a glued cam's rotation, or has a "Set" or "Keep" line for it.
+12. Glue changes nothing but the section on spreading out the lifts, and a design with no `glued` line
+    gets no word about glue.
 
 ## Other rules that a user would notice
 - The recommended speed is the fastest tested one that works, if every slower one works too.
@@ -52,6 +57,8 @@ None.
 - There are at most two suggestions: the best move of one cam or group, and the best move of them all.
   Each has to lower the hardest effort by 3% more than what came before. They're alternatives, and
   each gives the rotation of every cam that either one moves.
+- "Left as glued" and "Every cam is glued" go by the `glued` lines alone, in the file's order. A loose
+  cam that's held by its `together` line doesn't count as glued.
 - If the report and the picture both fail, the exit code is the picture's. A picture's path that can't
   even be looked up is a mistake in the options, so it gives 2, after the report.
 - Lines for the whole design go above the first cam, apart from `gear` and `together`. A shaft has to
