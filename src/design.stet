@@ -52,7 +52,8 @@ pub data Cam {
   shaft: Shaft,
   outline: Outline,
   is_flipped: Bool = false,
-  rotation: Degrees = 0,  // how far ahead it's fixed, in the direction that its shaft turns
+  rotation: Degrees = 0,   // how far ahead it's fixed, in the direction that its shaft turns
+  is_glued: Bool = false,  // Its rotation is fixed for good.
   rod: Rod,
   group: Int,  // Cams that move together share this, which is the position of one of them.
 }

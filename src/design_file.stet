@@ -14,7 +14,7 @@ const design_keywords = [
 const shape_keywords = ["outline", "snail", "eccentric"]
 
 const cam_keywords = [
-  "on", "rotation", "flipped", "weight", "guide-spacing", "guide-height", "foot",
+  "on", "rotation", "flipped", "weight", "guide-spacing", "guide-height", "foot", "glued",
 ]
 
 const usual_speeds: List<Speed> = [15, 30, 45, 60, 90, 120]
@@ -242,11 +242,8 @@ fn read_cam(section: Section, shafts: [Shaft], group: Int) -> Cam {
     cam.rotation = line.whole_number(line.only_word(), -360, 360).floor_mod(360)
   }
 
-  if lines.find(section.lines, "flipped") is some(line) {
-    if not line.words.is_empty() { fail line.unlike("flipped") }
-    cam.is_flipped = true
-  }
-
+  cam.is_flipped = lines.has_flag(section.lines, "flipped")
+  cam.is_glued = lines.has_flag(section.lines, "glued")
   cam
 }
 

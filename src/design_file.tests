@@ -123,3 +123,16 @@ test "mistakes about a foot" {
   expect complaint("{bird}foot flat 6\nfoot flat 6") == "6: `foot` was already given on line 5"
   expect complaint("foot flat 6\n{bird}") == "1: `foot` belongs below a `cam` line"
 }
+
+test "`glued` marks just the cam above it, even in a group" {
+  cams = "cam a\nglued  # on Monday\nsnail 20 30\n{rod}{bird}cam b\nsnail 20 30\n{rod}glued\n"
+  read = parse("friction 0.3\n{cams}{each("", "together a bird")}")
+  expect read.cams.map(cam => cam.is_glued) == [true, false, true]
+}
+
+test "mistakes about a word that stands alone" {
+  word = each("glued", "flipped")
+  expect complaint("{bird}{word} {each("90", "bird", word)}") == "5: write this like `{word}`"
+  expect complaint("{bird}{word}\nrotation 30\n{word}") == "7: `{word}` was already given on line 5"
+  expect complaint("{word}\n{bird}") == "1: `{word}` belongs below a `cam` line"
+}

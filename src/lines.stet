@@ -70,3 +70,10 @@ pub fn find(lines: [Line], keyword: Str) -> Line? {
 pub fn find_measure(lines: [Line], keyword: Str, kind: Measure) -> F64? {
   (try find(lines, keyword)).only_measure(kind)
 }
+
+// Whether there's a line with this keyword, which has to stand alone.
+pub fn has_flag(lines: [Line], keyword: Str) -> Bool {
+  line = find(lines, keyword) else return false
+  if not line.words.is_empty() { fail line.unlike(keyword) }
+  true
+}
