@@ -11,9 +11,14 @@ const sampled_moments = 7200
 const golden_ratio = 0.6180339887498949
 
 // One cam's part of the effort.
-data Load { effort_by_degree: List<F64>, degree_at_moment: List<u16>, degrees_per_notch: Int }
+data Load {
+  effort_by_degree: List<F64>,
+  degree_at_moment: List<u16>,
+  degrees_per_notch: Int,
+  is_glued: Bool,
+}
 
-// Cams that move together. A cam that's free to move is a group by itself.
+// Cams that move together. Any other cam is a group by itself.
 data Group { number: Int, loads: List<Load>, notch: Degrees = 0 }
 
 // The groups, and their total effort at each moment.
@@ -48,6 +53,7 @@ fn groups_of(design: Design, run: Run) -> List<Group> {
         u16(degrees.floor_mod(360.0).to_int(0, 359) else panic("this is less than a turn"))
       }),
       degrees_per_notch: strides[rod.cam] % 360,
+      is_glued: cam.is_glued,
     })
   }
 
@@ -88,6 +94,14 @@ fn strain(efforts: [F64]) -> F64 {
   peak + 0.1 * (efforts.sum(effort => effort * effort) / F64(efforts.size)).sqrt()
 }
 
+fn Group.has_glue(self) -> Bool { @loads.any(load => load.is_glued) }
+
+// A glued cam only lets its group shift by whole turns of it, which may still rotate a geared
+// partner.
+fn Group.can_reach(self, notch: Degrees) -> Bool {
+  @loads.all(load => not load.is_glued or notch * load.degrees_per_notch % 360 == 0)
+}
+
 // Moves a group to where it best fits among `others`. It stays put unless a move clearly helps.
 fn Group.fit(edit self, others: [F64]) {
   // Multiples of 5 degrees are easy to mark out. In a geared group, a notch is already coarse.
@@ -95,6 +109,7 @@ fn Group.fit(edit self, others: [F64]) {
   now = @strain_at(@notch, others)
   var to_beat = now - 0.001 * now.abs() - 1e-9
   for notch in 0..360 by spacing {
+    if not @can_reach(notch) { continue }
     found = @strain_at(notch, others)
     if found < to_beat { (@notch, to_beat) = (notch, found) }
   }
@@ -126,9 +141,11 @@ fn best_single_move(current: Layout) -> Layout {
   best
 }
 
+// Groups with a glued cam go in before the rest, which have to fit around them.
 fn placed_heaviest_first(groups: [Group]) -> Layout {
   var layout = Layout { groups: [], efforts: List.filled(sampled_moments, 0.0) }
-  for group in groups.sorted_by(group => -group.strain_at(0, layout.efforts)) {
+  in_order = groups.sorted_by(group => (not group.has_glue(), -group.strain_at(0, layout.efforts)))
+  for group in in_order {
     var placed = group
     if not layout.groups.is_empty() { placed.fit(layout.efforts) }
     placed.add_to(edit layout.efforts, 1.0)

@@ -24,3 +24,21 @@ test "nothing moves if there's nothing to move it against" {
   expect proposals_for("{cam_lines("a", lift)}{cam_lines("b", lift)}together a b")
     == [[0, 0], [0, 0]]
 }
+
+test "loose lifts are separated from each other and from a glued one, which stays put" {
+  glued = each(0..4)
+  cams = List.filled_by(4, i => cam_lines("c{i}", if i == glued { "{lift}\nglued" } else { lift }))
+  [single, all] = proposals_for(cams.join(""))
+  expect single[glued] == 0 and all[glued] == 0
+  expect single.count(notch => notch != 0) == 1
+  for a in 0..4 {
+    for b in 0..a { expect degrees_apart(all[a], all[b]) >= 40 }
+  }
+}
+
+test "a heavy lift is placed around a lighter one that's glued" {
+  sample = design_of("friction 0.2\n{cam_lines("a", lift, 200)}{cam_lines("b", "{lift}\nglued")}")
+  groups = groups_of(sample, trial.run(sample, 15, Turns { first: 1, last: 1 }))
+  notches = placed_heaviest_first(groups).notches(sample)
+  expect notches[1] == 0 and degrees_apart(notches[0], 0) >= 40
+}

@@ -18,6 +18,7 @@ pub spec fn Suggestion.keeps_promise(self, design: Design, before: Verdict) -> B
   (moved, after) = (@retiming.design, @outcome)
   timing.keeps_timing(design, @retiming)
     and timing.only_rotates(design, moved)
+    and timing.leaves_glued_cams(design, moved)
     and after.is_true_to(moved)
     and after.runs.size == before.runs.size
     and every i, run in after.runs {

@@ -60,3 +60,43 @@ test "easing one speed doesn't make up for spoiling another" {
     effort: 2.0,
   })
 }
+
+// For each suggestion, the names of the cams that it rotates.
+fn moved_in(cams: Str) -> List<List<Text>> {
+  sample = design_of("friction 0.2\nspeeds 30\n{cams}")
+  offers_for(sample).map(offer => {
+    var names = List<Text>()
+    for i, cam in offer.retiming.design.cams {
+      if cam.rotation != sample.cams[i].rotation { names.push(cam.name) }
+    }
+
+    names
+  })
+}
+
+test "if the best move is of a cam that's glued, the best that's left is suggested" {
+  (light, middle, heavy) =
+    (cam_lines("a", lift, 40), cam_lines("b", lift, 60), cam_lines("c", lift, 120))
+  expect moved_in("{light}{middle}{heavy}")[0] == ["c"]
+  expect moved_in("{light}{middle}{heavy}glued") == [["b"], ["a", "b"]]
+  expect moved_in("{light}{middle}glued\n{heavy}glued") == [["a"]]
+  expect moved_in("{light}glued\n{middle}glued\n{heavy}glued").is_empty()
+}
+
+test "a glued cam holds a loose one that moves together with it on its shaft" {
+  pair = "{lifts(["a", "b"])}glued\ntogether {each("a b", "b a")}\n"
+  expect moved_in("{pair}{lifts(["c"])}") == [["c"]]
+  expect moved_in("{pair}{lifts(["c"])}glued").is_empty()
+}
+
+// The crank turns twice for each turn of `slow`, so a turn later the pair does just what it did.
+test "a loose cam may be shifted by whole turns of a faster partner that's glued" {
+  slow = "{lift}\non slow\nflipped"
+  cams = "gear crank 12 drives slow 24\n{cam_lines("other", "{slow}\nglued", 200)}"
+    + "{cam_lines("fast", lift, 20)}glued\n{cam_lines("partner", slow, 200)}together fast partner"
+  [offer] = offers_for(design_of("friction 0.2\nspeeds 30\n{cams}")) else {
+    panic("expected one suggestion")
+  }
+
+  expect offer.retiming.design.cams.map(cam => cam.rotation) == [0, 0, 180]
+}

@@ -38,11 +38,19 @@ pub spec fn only_rotates(before: Design, after: Design) -> Bool {
     and identical(after, Design { ..before, cams: after.cams })
 }
 
-// `notches` has an entry for each cam, of which a group uses the one at its own number.
+pub spec fn leaves_glued_cams(before: Design, after: Design) -> Bool {
+  after.cams.size == before.cams.size and every i, cam in before.cams {
+    if cam.is_glued { after.cams[i].rotation == cam.rotation }
+  }
+}
+
+// `notches` has an entry for each cam, of which a group uses the one at its own number. They must
+// bring each glued cam round to where it is.
 pub fn retime(design: Design, notches: [Degrees]) -> Retiming {
   require notches.size == design.cams.size
   claim keeps_timing(design, result)
   claim only_rotates(design, result.design)
+  claim leaves_glued_cams(design, result.design)
 
   // Two cams of a group that share a shaft stay the same angle apart.
   claim every a in 0..design.cams.size {
@@ -57,6 +65,10 @@ pub fn retime(design: Design, notches: [Degrees]) -> Retiming {
 
   strides = degrees_per_notch(design)
   advances = List.filled_by(design.cams.size, i => notches[design.cams[i].group] * strides[i])
+  for i, cam in design.cams {
+    if cam.is_glued and advances[i] % 360 != 0 { panic("a glued cam can't be rotated") }
+  }
+
   cams = List.filled_by(design.cams.size, i => Cam {
     ..design.cams[i],
     rotation: (design.cams[i].rotation + advances[i]).floor_mod(360),
