@@ -913,3 +913,177 @@ test "a picture is red just where a foot binds" with scenarios {
     expect svg.contains("points='{corner} {corner}'")
   })
 }
+
+test "glued cams are named in the file's order, and their loads still count" with scenarios {
+  design = """
+    friction 0.3
+    speeds 30 60
+    gear crank 12 drives slow 24
+
+    cam mill
+      on slow
+      eccentric 30 9
+      foot flat 30
+      weight 150
+      guide-spacing 50
+      rotation 45
+      glued
+
+    cam hen
+      outline 0:20 120:30 140:30 280:20
+      foot round 6
+      weight 90
+      guide-spacing 50
+      rotation 300
+
+    cam cock
+      glued
+      eccentric 26 8
+      weight 110
+      guide-spacing 50
+    """
+  stdout = """
+    The full cycle is 2 turns of the crank.
+      mill makes 1 turn, backward
+      hen makes 2 turns
+      cock makes 2 turns
+
+    Charts at 60 turns a minute, for the whole cycle
+      mill
+        18.0 mm │            ⢀⣀⣤⠤⠖⠒⠚⠋⠉⠉⠉⠉⠉⠉⠓⠒⠲⠤⢤⣀⡀
+                │       ⢀⣠⠤⠖⠋⠉                   ⠉⠙⠲⠤⣄⣀
+                │  ⣀⣠⠴⠒⠋⠉                             ⠉⠙⠒⠦⣄⣀
+              0 │⠚⠉⠁                                       ⠈⠉⠛⠒⠦⠤⢤⣄⣀⣀⣀⣀⣀⣀⡤⠤⠴⠒
+      hen
+        10.0 mm │            ⢀⡴⠞⠉⠉⠳⢤⡀                      ⢀⡴⠞⠉⠉⠳⢤⡀
+                │         ⢀⣠⠞⠋      ⠉⠳⢦⣀                ⢀⣠⠞⠋      ⠉⠳⢦⣀
+                │       ⣠⠴⠋            ⠈⠓⢦⣀           ⣠⠴⠋            ⠈⠓⢦⣀
+              0 │⣀⣀⣀⣀⣀⡴⠚⠁                 ⠈⠓⠦⣄⣀⣀⣀⣀⣀⣀⡴⠚⠁                 ⠈⠓⠦⣄⣀
+      cock
+        16.0 mm │          ⢀⣤⠖⠛⠉⠉⠙⠲⢤⡀                    ⢀⣤⠖⠛⠉⠉⠙⠲⢤⡀
+                │        ⣠⠖⠋        ⠙⠲⣄                ⣠⠖⠋        ⠙⠲⣄
+                │     ⢀⡴⠞⠁            ⠈⠓⢦⣀          ⢀⡴⠞⠁            ⠈⠓⢦⣀
+              0 │⣀⣀⡤⠴⠚⠉                  ⠉⠓⠦⢤⣀⣀⣀⣀⡤⠴⠚⠉                  ⠉⠓⠦⢤⣀⣀
+      Effort at the handle
+          1.5 N │    ⢀⡶⠒⠋⠉⠉⠓⠲⠤⣄⡀
+                │ ⢀⣀⡤⠞⠁        ⠙⣇⡀                 ⢀⡶⠚⠉⠉⠉⠓⠲⠤⣄⡀
+                │⠚⠉              ⠙⠲⠤⣄⣀⣀        ⣀⣠⠤⠖⠛         ⠙⣇⣀          ⣀⣠⠴
+              0 │                     ⠈⠉⠓⠒⠒⠒⠒⠋⠉⠁               ⠈⠓⠒⠒⠒⠒⠒⠒⠋⠉⠉⠁
+                └┬─────────────────────────────┬─────────────────────────────
+                 turn 1                        turn 2
+
+    Feet
+      mill has a flat foot, 30 mm across. It travels 18.0 mm, of the 18.0 mm that's drawn.
+      hen has a round foot, 6 mm across. It travels 10.0 mm, of the 10.0 mm that's drawn.
+
+    Speeds (allowing 5 N at the handle, and jumps of 1 mm)
+      Turns a minute  Hardest effort  Highest jump  Result
+                  30          1.52 N        0.0 mm  fine
+                  60          1.52 N        0.0 mm  fine
+
+    Spreading out the lifts
+      At 60 turns a minute, the hardest effort is 1.52 N, at 104° into turn 1.
+      Left as glued: mill, cock.
+      Suggestion 1 brings that down to 1.21 N:
+        Set hen to `rotation 150` (it's now 300).
+
+    Recommended speed: up to 60 turns a minute.
+      That was tested at 30, 60. Other speeds can be worse.
+
+    """
+  with_tool(() => {
+    expect run_design(design) == CommandResult { exit_code: 0, stdout }
+  })
+}
+
+// The lines of a report's section on spreading out the lifts, and the report without them.
+fn split_at_advice(stdout: Str) -> (List<Text>, Text) {
+  (before, some(rest)) = stdout.cut_text("Spreading out the lifts\n") else return ([], stdout)
+  (advice, some(after)) = rest.cut_text("\n\n") else panic("nothing follows the advice")
+  (advice.lines().map(line => copy line.trim_prefix("  ")), before + after)
+}
+
+// Returns the advice for a design, once it has checked that nothing else depends on the glue.
+fn advice_with_glue(design: Str) -> List<Text> {
+  loose = run_design(design.replace("glued", ""), "--picture loose.svg")
+  glued = run_design(design, "--picture glued.svg")
+  (advice, rest) = split_at_advice(glued.stdout)
+  (loose_advice, loose_rest) = split_at_advice(loose.stdout)
+  expect (glued.exit_code, glued.stderr, rest) == (loose.exit_code, "", loose_rest)
+  expect advice.first() == loose_advice.first() and not loose.stdout.contains("glued")
+  expect read_file("glued.svg") == (read_file("loose.svg") else panic("no picture"))
+  advice
+}
+
+const two_speeds = "friction 0.3\nspeeds 30 60\n\n"
+const smith = cam_lines("smith", "outline 0:20 150:34 170:34 320:20", grams: 120)
+const dog = cam_lines("dog", "outline 0:20 190:32 200:32 340:20\nrotation 20", grams: 100)
+
+test "whichever of two cams is glued, the other is rotated" with scenarios {
+  (cams, glued, move) = each(
+    ("{smith}glued\n{dog}", "smith", "dog to `rotation 200` (it's now 20)"),
+    ("{smith}{dog}glued", "dog", "smith to `rotation 180` (it's now 0)"),
+  )
+  with_tool(() => {
+    expect advice_with_glue(two_speeds + cams) == [
+      "At 60 turns a minute, the hardest effort is 1.06 N, at 4° into turn 1.",
+      "Left as glued: {glued}.",
+      "Suggestion 1 brings that down to 0.79 N:",
+      "  Set {move}.",
+    ]
+  })
+}
+
+test "if every cam is glued, one line says so" with scenarios {
+  with_tool(() => {
+    expect advice_with_glue("{two_speeds}{smith}glued\n{dog}glued") == [
+      "At 60 turns a minute, the hardest effort is 1.06 N, at 4° into turn 1.",
+      "Every cam is glued, so there's nothing to rotate.",
+    ]
+  })
+}
+
+test "glued cams are named even if no rotation is found" with scenarios {
+  moth = cam_lines("moth", "eccentric 20 2", grams: 2)
+  with_tool(() => {
+    expect advice_with_glue("{two_speeds}{smith}glued\n{dog}glued\n{moth}") == [
+      "At 60 turns a minute, the hardest effort is 1.07 N, at 4° into turn 1.",
+      "Left as glued: smith, dog.",
+      "No rotation was found that makes it noticeably easier.",
+    ]
+  })
+}
+
+test "a loose cam that a glued one holds isn't said to be glued" with scenarios {
+  with_tool(() => {
+    expect advice_with_glue("{two_speeds}{smith}glued\n{dog}together smith dog")[1..]
+      == ["Left as glued: smith.", "No rotation was found that makes it noticeably easier."]
+  })
+}
+
+test "a glued cam that jams gets the same advice, and no word about glue" with scenarios {
+  design = two_speeds + cam_lines("cat", "snail 20 35\nflipped\nglued", grams: 40)
+  stdout = """
+    The full cycle is 1 turn of the crank.
+      cat makes 1 turn
+
+    Jams
+      cat jams at 360° on its outline.
+        It runs into a ledge from the wrong side. Flip the cam over.
+
+    No recommended speed: this design jams.
+
+    """
+  with_tool(() => {
+    expect run_design(design) == CommandResult { exit_code: 1, stdout }
+    expect advice_with_glue(design + smith).is_empty()
+  })
+}
+
+test "a `glued` line with a value, or a second one, is a mistake on its line" with scenarios {
+  with_tool(() => {
+    expect run_design("{two_speeds}{smith}glued 90") == refusal("line 8: write this like `glued`")
+    expect run_design("{two_speeds}{smith}glued\nrotation 30\nglued")
+      == refusal("line 10: `glued` was already given on line 8")
+  })
+}

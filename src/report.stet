@@ -213,8 +213,14 @@ fn suggestions(design: Design, outcome: Verdict, offers: [Suggestion]) -> Text {
   var lines: List<Text> = [
     "At {main.speed} turns a minute, the hardest effort is {effort}, at {moment(peak.tick)}.",
   ]
-  if offers.is_empty() {
-    lines.push("No rotation was found that makes it noticeably easier.")
+  glued = design.cams.filter(cam => cam.is_glued).map(cam => cam.name)
+  if glued.size == design.cams.size {
+    lines.push("Every cam is glued, so there's nothing to rotate.")
+  } else {
+    if not glued.is_empty() { lines.push("Left as glued: {glued.join(", ")}.") }
+    if offers.is_empty() {
+      lines.push("No rotation was found that makes it noticeably easier.")
+    }
   }
 
   for index, offer in offers {
