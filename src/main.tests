@@ -1087,3 +1087,49 @@ test "a `glued` line with a value, or a second one, is a mistake on its line" wi
       == refusal("line 10: `glued` was already given on line 8")
   })
 }
+
+const gearings: List<List<(Int, Int)>> = [[], [(20, 20)], [(12, 24)], [(30, 15)], [(20, 30)]]
+
+type Gearing = Int where 0 <= it < 5
+type Lead = Int where 0 <= it <= 40
+type Tied = Int where 1 <= it <= 3
+
+// The lifts start close together, so there's usually something to suggest. The first `tied` cams
+// move together.
+test "no suggestion names a glued cam, or upsets the timing of its group" (
+  drawn: [(Gearing, Lead, Grams, Bool); 4],
+  tied: Tied,
+) with scenarios {
+  set_time_limit(120s)
+  corners = model.corners("0:20 50:28 80:28 160:20")
+  figures: List<Figure> = drawn.map(((gearing, rotation, grams, _)) => {
+    Figure { corners, teeth: gearings[gearing], rotation, grams: F64(grams) }
+  })
+
+  toy = Toy { figures, friction: 0.2 }
+  members = List.filled_by(tied, i => i)
+  var design = "speeds 30\n{toy.file()}", glued = List<Text>()
+  if tied > 1 {
+    design.add("together {members.map(i => "c{i}").join(" ")}\n")
+  }
+
+  for i, (_, _, _, is_glued) in drawn {
+    if is_glued { glued.push("c{i}") }
+  }
+
+  for name in glued {
+    design = design.replace("cam {name}\n", "cam {name}\nglued\n")
+  }
+
+  with_tool(() => {
+    advice = advice_with_glue(design)
+    expect (advice[1] == "Left as glued: {glued.join(", ")}.") == (1 <= glued.size < 4)
+    expect advice[2..].all(line => not glued.any(name => line.contains(name)))
+    for offer in follow_each(toy, advice.join("\n")) {
+      moved = offer.toy
+      expect is_only_sooner(toy, moved, members)
+      felt = model.felt(moved.figures.map(figure => moved.motion(figure, 30)))
+      expect (felt.max() else 0.0).is_near(offer.effort, 0.006)
+    }
+  })
+}

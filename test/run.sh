@@ -33,6 +33,12 @@ expect_exit 0 "$PROGRAM" long.cams
 expect_text out 'The full cycle is 9,635 turns of the crank.'
 expect_text out 'Recommended speed: up to 60 turns a minute.'
 
+sed 's/^on [ab]$/&\nglued/' long.cams > glued.cams
+echo 'together crank a' >> glued.cams
+expect_exit 0 "$PROGRAM" glued.cams
+expect_text out 'Left as glued: a, b.'
+if grep -E '(Set|Keep) (a|b) ' out; then exit 1; fi
+
 sed 's/^weight/foot roller 12\nweight/' long.cams > rollers.cams
 expect_exit 0 "$PROGRAM" rollers.cams
 expect_text out 'c has a roller foot, 12 mm across. It travels 16.0 mm'
