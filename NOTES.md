@@ -58,7 +58,8 @@
   Each has to lower the hardest effort by 3% more than what came before. They're alternatives, and
   each gives the rotation of every cam that either one moves.
 - "Left as glued" and "Every cam is glued" go by the `glued` lines alone, in the file's order. A loose
-  cam that's held by its `together` line doesn't count as glued.
+  cam that's held by its `together` line doesn't count as glued. The first is there even if no rotation
+  is found, and the second replaces it and ends the section.
 - If the report and the picture both fail, the exit code is the picture's. A picture's path that can't
   even be looked up is a mistake in the options, so it gives 2, after the report.
 - Lines for the whole design go above the first cam, apart from `gear` and `together`. A shaft has to

@@ -58,10 +58,28 @@ A design is a text file. Lengths are in millimeters, and `#` begins a comment.
 | `on slow` | The cam's shaft | `crank` |
 | `rotation 90` | Whole degrees that the cam is fixed ahead, the way its shaft turns | 0 |
 | `flipped` | The cam is put on back to front | |
+| `glued` | The cam is fixed for good at its `rotation`, so no suggestion moves it | it's loose |
 
 Look from the handle's end, with the crank turning clockwise. Mark 0° at the top of a cam, and count
 counterclockwise. Each pair of gears reverses the direction, so a snail behind one pair has to be
 `flipped`, or its ledge becomes a wall.
+
+## Glued cams
+
+Once you've glued a cam on, add a `glued` line below it. Its load still counts, and the suggestions
+are chosen among the cams that are still loose. Nothing else in the report or the picture changes.
+
+    Spreading out the lifts
+      At 60 turns a minute, the hardest effort is 1.52 N, at 104° into turn 1.
+      Left as glued: mill, cock.
+      Suggestion 1 brings that down to 1.21 N:
+        Set hen to `rotation 150` (it's now 300).
+
+If every cam is glued, the report says that there's nothing to rotate.
+
+A loose cam that's `together` with a glued one has to keep time with it, so it usually stays put too.
+If they turn at different speeds, it may still be shifted by whole turns of the glued cam: one that
+turns half as fast can be rotated 180°. To free it altogether, take it out of the `together` line.
 
 ## Feet
 
@@ -142,6 +160,9 @@ Proved:
   effort is the one promised, and is lower than before. Every speed that had no trouble still has
   none. This holds because each suggestion is checked on every run, and dropped if it fails. It may
   not be the best one possible, and that one is found at all is only tested.
+- **Glue.** No suggestion changes a glued cam's rotation. This is checked on every move that the search
+  proposes, and the command would stop if one did. That the search never proposes one is only tested,
+  as are reading the `glued` line and leaving those cams out of the printed advice.
 - **Falling.** A rod is never below the height that was worked out for its cam. However many corners
   pass, it never ends a step more than 0.001 mm lower than a free fall would take it. That's for
   steps of up to 2 ms, rods that are under 100 m up and slower than 1 km a second, and cams with up
