@@ -138,40 +138,42 @@ thousands of points.
 
 ## What's proved, and what's tested
 
+The crank is turned in small steps. Below, an effort is the force that turns the handle, averaged over
+5° and taken every half degree.
+
 Proved:
-- **The cycle** is the fewest crank turns after which the teeth in the file's `gear` lines bring
-  every shaft home.
-- **The whole cycle is tested.** At every speed, every rod that doesn't jam takes every step, and
-  each step is at the angle that its gears and its rotation give. The worst jump and the hardest
-  effort that a run records are the worst of those steps. That a bouncing rod is followed far enough
-  into later cycles is only tested.
-- **A design that jams gets no recommended speed.** That's so if any climb under a pointed rod, as it
-  was drawn and whichever way the cam turns and faces, is a wall or is past the textbook's limit for
-  binding. If every rod is pointed and every climb is within that limit, the design isn't said to jam.
-  Within 0.01% of the limit, rounding may decide. The proof is for ranges of numbers, and that every
-  design is within them is only tested. A design also gets no speed if a foot was found to bind
-  anywhere. Finding those places is only tested.
-- **The speed advice.** At the recommended speed and each slower one that's tested, no step had a
-  jump and no moment had an effort over the limits. Unless a rod jams, nothing else holds a speed back.
-  The list for the report's last line has all those speeds and no others. Printing it is only tested.
+- **The cycle** is the fewest crank turns that bring every shaft back to where it started, by the
+  teeth in the file's `gear` lines.
+- **The whole cycle is tested.** At every listed speed, every rod that doesn't jam takes every step,
+  with its cam at the angle that its gears and its rotation give. The worst jump and the hardest effort
+  of those steps are the ones recorded. That a bouncing rod is followed far enough into later cycles
+  is only tested.
+- **A design that jams gets no recommended speed.** A pointed rod is said to jam if it meets a wall, or
+  a climb that's past the textbook's limit for binding, whichever way its cam turns and faces. A design
+  whose rods are all pointed isn't said to jam otherwise. Within 0.01% of the limit, rounding may
+  decide. The proof assumes wide ranges for the numbers, and that every design is within them is only
+  tested. A foot that's found to bind also rules out every speed, but finding where it binds is only
+  tested.
+- **The speed advice.** At the recommended speed and each slower one that's listed, no jump or effort
+  was over your limits. Those are just the speeds that the advice is said to rest on. Unless a rod
+  jams, the next listed speed is only held back by a jump or an effort that's over them.
 - **Timing.** The cams that a `together` line names are shifted by equal times in every suggestion.
   Two that share a shaft stay the same angle apart.
-- **A suggestion** changes nothing but rotations, and was run over the whole cycle. Its hardest
-  effort is the one promised, and is lower than before. Every speed that had no trouble still has
-  none. This holds because each suggestion is checked on every run, and dropped if it fails. It may
-  not be the best one possible, and that one is found at all is only tested.
+- **A suggestion** changes nothing but rotations. At the one speed that the report names for it, the
+  hardest effort is the one promised, and is lower than before. Other speeds may get harder, but any
+  that had no trouble still has none. This holds because each suggestion is tried over the whole cycle,
+  and dropped if it fails. The search itself is only tested, and it can miss a rotation that helps a
+  lot, even when the report says that none was found.
 - **Glue.** No suggestion changes a glued cam's rotation. This is checked on every move that the search
-  proposes, and the command would stop if one did. That the search never proposes one is only tested,
-  as are reading the `glued` line and leaving those cams out of the printed advice.
-- **Falling.** A rod is never below the height that was worked out for its cam. However many corners
-  pass, it never ends a step more than 0.001 mm lower than a free fall would take it. That's for
-  steps of up to 2 ms, rods that are under 100 m up and slower than 1 km a second, and cams with up
-  to 100,000 stretches. That a height is always a number is only tested. For a foot, the
-  stretches are the short arcs that its movement is cut into, of which a usual cam has a few thousand.
-  Its rod is held to both limits at each one, and that this only makes up for rounding is only tested.
-- **The picture.** Once a design is tested, the command tries to save it, unless its own path couldn't
-  be looked up. That a closed pipe doesn't end the command first is only tested, as are the messages
-  and exit codes.
+  proposes, and the command would stop at a bad one. That the search never proposes one is only tested.
+- **Falling.** A rod never ends a step below the height that was worked out for its cam, or more than
+  0.001 mm lower than a free fall would take it. The second is proved for steps of up to 2 ms, rods that
+  are under 100 m up and slower than 1 km a second, and cams with up to 100,000 stretches (a foot cuts
+  a usual cam into a few thousand). A rod with a foot is simply held to both limits. That this only
+  makes up for rounding is only tested, as is that a height is always a number.
+- **The picture.** Once a design is tested, the command tries to save the picture that you asked for,
+  unless the picture's path couldn't be looked up. That a closed pipe doesn't end the command first is
+  only tested.
 
 The proofs take each step's jump and torque as given. Those, the cam's height and the force that a
 torque makes at the handle are only tested, against cases worked out on paper and against a second
@@ -205,6 +207,7 @@ can still move a little, since its 5° average is only taken every half degree. 
 knock at its start can miss up to a tenth of the climb that follows, and two knocks that are between
 4.5° and 5° apart may or may not be felt together.
 
-Also only tested: splitting the file into words, reading its other lines, making an outline from a
-shape, the search, the charts, and the report's wording and numbers. The printed rotations are
-followed through the model, for cams that are geared, backward or flipped.
+Also only tested: splitting the file into words, reading any line but `gear` and `together` (so
+`glued` too), making an outline from a shape, the charts, the messages and the exit codes.
+So is all that the report prints, including its list of speeds and its "Set" and "Keep" lines. The
+printed rotations are followed through the model, for cams that are geared, backward or flipped.
