@@ -47,7 +47,7 @@ saves over 10%. Of those, 44 had a gear.
     60 apart, `foot roller 6`) is "fine" at 15 with `max-effort 2`, and takes 6.5 N to hold back.
   - Speeds between the listed ones aren't tested. `outline 0:20 120:38 140:38 230:20` (friction 0.2,
     150 g, guides 50 apart) gets "up to 120" and jumps at 117. The report warns of this.
-  - The effort's average is taken every half degree. Moving two climbs by 0.4° changed it by 5%.
+  - The effort's average is taken every half degree. Moving two climbs by 0.4° changed it by 4%.
 
 ### Tried, with no bug found
 
