@@ -496,6 +496,26 @@ test "a picture never replaces the design, and one that can't be saved is report
   })
 }
 
+const not_a_picture = "--picture would overwrite a file that isn't a picture"
+
+test "forgetting the picture's name doesn't cost another design" with scenarios {
+  [bird, cat] = [("bird", 50), ("cat", 80)].map(((name, grams)) => {
+    "friction 0.3\nspeeds 30 60\ncam {name}\nsnail 20 35\nweight {grams}\nguide-spacing 60\n"
+  }) else {
+    panic("there are two designs")
+  }
+
+  with_tool(() => {
+    for (name, text) in [("a.cams", bird), ("b.cams", cat)] { write_file(name, text) }
+    expect run_command("--picture a.cams b.cams") == refusal(not_a_picture)
+    expect read_file("a.cams") == bird
+
+    write_file("old.SVG", "<svg/>\n")
+    expect run_command("a.cams --picture old.SVG") == run_command("a.cams")
+    expect read_file("old.SVG")?.contains("Recommended speed: up to 60") == true
+  })
+}
+
 test "an angle that's all but 0 is taken as 0" with scenarios {
   with_tool(() => {
     tiny = run_design("friction 0.2\n{cam_lines("a", "outline 1e-300:20 160:30 360:30")}")
