@@ -15,6 +15,15 @@ import ./text_chart
 import ./trial { Turns }
 import ./verdict
 
+// A save only goes ahead if its name ends in .svg, or the latest look found no ordinary file there.
+claim before io.save(path, _) {
+  path.display().lower_ascii().ends_with(".svg")
+    or (last io.stat(path) returned found and not (found is some(stat) and stat.kind is :file))
+}
+
+// There's no other way to change a file.
+claim never uses files except [files.read, io.save]
+
 // Turns a wooden automaton's crank in simulation, and shows where its rods jump or jam, and where
 // the handle is hard to turn.
 data Options {

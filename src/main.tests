@@ -516,6 +516,26 @@ test "forgetting the picture's name doesn't cost another design" with scenarios 
   })
 }
 
+test "a picture replaces a file only if it's called .svg, and a new one may have any name"
+    with scenarios {
+  pictures = ["old.svg", "OLD.SVG", "old.cams.sVg", ".svg"]
+  others = ["notes", "svg", "oldsvg", "old.svg.cams", "old.svgz", "old.png"]
+  (name, kept) = (each(pictures[..] + others), each("", "<svg/>", "friction 0.3"))
+  with_tool(() => {
+    usual = run_command("jammed --picture {name}")
+    picture = read_file(name) else panic("no picture")
+    expect usual == run_command("jammed") and picture.starts_with("<svg ")
+
+    write_file(name, kept)
+    again = run_command("jammed --picture {name}")
+    if pictures.has(name) {
+      expect again == usual and read_file(name) == picture
+    } else {
+      expect again == refusal(not_a_picture) and read_file(name) == kept
+    }
+  })
+}
+
 test "an angle that's all but 0 is taken as 0" with scenarios {
   with_tool(() => {
     tiny = run_design("friction 0.2\n{cam_lines("a", "outline 1e-300:20 160:30 360:30")}")
