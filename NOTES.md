@@ -23,6 +23,7 @@
 11. No suggestion ever changes a glued cam's rotation, or has a "Set" or "Keep" line for it.
 12. Glue changes nothing but the section on spreading out the lifts, and a design with no `glued` line
     gets no word about glue.
+13. A picture never replaces a file unless I called it `.svg`.
 
 ## Other rules that a user would notice
 - The recommended speed is the fastest tested one that works, if every slower one works too.
@@ -61,7 +62,8 @@
   cam that's held by its `together` line doesn't count as glued. The first is there even if no rotation
   is found, and the second replaces it and ends the section.
 - If the report and the picture both fail, the exit code is the picture's. A picture's path that can't
-  even be looked up is a mistake in the options, so it gives 2, after the report.
+  even be looked up is a mistake in the options, so it gives 2, after the report. So does a file that
+  appears there during the test, if the picture may not replace it.
 - Lines for the whole design go above the first cam, apart from `gear` and `together`. A shaft has to
   be driven before it drives another. `together` lines that share a cam make one group.
 - Numbers have wide ranges, and a refusal names the range. A cycle may be as long as 64 bits can count,

@@ -14,6 +14,9 @@ options, and 3 if its report or its picture couldn't be written. If one of those
 get the other. If the report's reader has gone, as with `| head`, it exits quietly with 141, unless
 the picture couldn't be saved either.
 
+A new picture may have any name. It only replaces a file if the name that you give ends in `.svg`, in
+capitals or not, and it never replaces the design that's being tested.
+
 ## Writing a design
 
 A design is a text file. Lengths are in millimeters, and `#` begins a comment.
@@ -171,9 +174,11 @@ Proved:
   are under 100 m up and slower than 1 km a second, and cams with up to 100,000 stretches (a foot cuts
   a usual cam into a few thousand). A rod with a foot is simply held to both limits. That this only
   makes up for rounding is only tested, as is that a height is always a number.
-- **The picture.** Once a design is tested, the command tries to save the picture that you asked for,
-  unless the picture's path couldn't be looked up. That a closed pipe doesn't end the command first is
-  only tested.
+- **The picture.** It's only saved under a name that doesn't end in `.svg` if a last look found no
+  ordinary file there. One that another program makes in the instant between the two isn't seen. Once a
+  design is tested, the command tries to save the picture that you asked for, unless its path was refused
+  or couldn't be looked up. That no other path is refused is only tested, as is that a closed pipe
+  doesn't end the command first.
 
 The proofs take each step's jump and torque as given. Those, the cam's height and the force that a
 torque makes at the handle are only tested, against cases worked out on paper and against a second

@@ -61,12 +61,23 @@ fn read_design(path: Path) -> Design {
   design
 }
 
+// Refuses a picture that would replace the wrong file. It fails with an `io.Error` if the path
+// can't be looked up.
+fn check_picture(path: Path, design: Path) {
+  if io.is_same_file(path, design) { fail BadInput("--picture would overwrite the design") }
+  if path.display().lower_ascii().ends_with(".svg") { return }
+  if io.stat(path) is some(stat) and stat.kind is :file {
+    fail BadInput("--picture would overwrite a file that isn't a picture")
+  }
+}
+
 // Returns the exit code.
 fn run(options: Options) -> u8 {
-  // Once a design has been tested, we try to save its picture if that path could be looked up.
-  claim after verdict.judge returned _ {
-    options.picture is none or not (io.is_same_file returned _) or io.save called
-  }
+  // Once a design has been tested, we try to save its picture unless that path is ruled out.
+  claim not (verdict.judge returned _)
+    or options.picture is none
+    or check_picture failed _
+    or io.save called
 
   design = read_design(options.design.path())
   shown = options.turns else chart.usual_view(design)
@@ -82,12 +93,9 @@ fn run(options: Options) -> u8 {
   // report.
   var bad_path: BadInput? = none
   if options.picture is some(file) {
-    is_design = io.is_same_file(file.path(), options.design.path()) catch e {
+    check_picture(file.path(), options.design.path()) catch io.Error(e) {
       bad_path = BadInput("{e}")
-      false
     }
-
-    if is_design { fail BadInput("--picture would overwrite the design") }
   }
 
   outcome = verdict.judge(design, shown)
@@ -107,7 +115,13 @@ fn run(options: Options) -> u8 {
 
   if bad_path is some(mistake) { fail mistake }
   if options.picture is some(file) {
-    io.save(file.path(), picture.draw(design, outcome, shown)) catch e {
+    svg = picture.draw(design, outcome, shown)
+
+    // A long test leaves time for a file to appear under that name.
+    {
+      check_picture(file.path(), options.design.path())
+      io.save(file.path(), svg)
+    } catch io.Error(e) {
       exit_code = report_error(3, "the picture wasn't saved: {e}")
     }
   }

@@ -52,3 +52,27 @@ done
 # Nor is the picture lost if the report's message can't be written.
 "$PROGRAM" toy.cams --picture toy.svg > /dev/full 2>&4 || true
 cmp toy.svg usual.svg
+
+# The name that's given decides what may be replaced, wherever it leads. A device isn't replaced.
+echo precious > other.cams
+ln -s other.cams link
+ln -s usual.svg to_picture
+for path in other.cams link to_picture; do
+  check pipe "$path" 2 "--picture would overwrite a file that isn't a picture"
+done
+for path in other.cams/ other.cams/. nowhere/../other.cams; do
+  "$PROGRAM" toy.cams --picture "$path" > /dev/null 2>&1 && exit 1
+done
+[ "$(cat other.cams)" = precious ]
+check file /dev/null 0
+ln -s other.cams link.svg
+check file link.svg 0
+cmp other.cams usual.svg
+
+# Nor is a file replaced if it appears during the test. This report is too long for a pipe to hold, so
+# it can't end until the file is there.
+name=$(printf '%0100000d' 0)
+sed "s/cam a/cam $name/" toy.cams > wordy.cams
+"$PROGRAM" wordy.cams --picture late 2> err | { head -c 1; echo precious > late; cat; } > /dev/null
+[ "$(cat late)" = precious ]
+grep -q "isn't a picture" err
