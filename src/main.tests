@@ -887,6 +887,33 @@ test "a plate bridges a notch whose wall jams a dowel" with scenarios {
   })
 }
 
+test "a wheel that needs a higher guide jams in it, and a guide that it would hit is refused"
+    with scenarios {
+  frog = "friction 0.3\ncam frog\noutline 0:20 50:35 180:35 300:20\nweight 50\nguide-spacing 9\n"
+  with_tool(() => {
+    expect run_design("{frog}foot roller 20") == CommandResult {
+      exit_code: 1,
+      stdout: """
+        The full cycle is 1 turn of the crank.
+          frog makes 1 turn
+
+        Feet
+          frog has a roller foot, 20 mm across. It travels 15.0 mm, of the 15.0 mm that's drawn.
+
+        Jams
+          frog jams from 5° to 6° on its outline.
+            It binds in its guides. Space them well over 10 mm apart, or ease the climb.
+
+        No recommended speed: this design jams.
+
+        """,
+    }
+
+    expect run_design("{frog}foot roller 20\nguide-height 55")
+      == refusal("line 7: the foot reaches 55 mm, so it would hit this guide")
+  })
+}
+
 test "a foot of another kind is a mistake on its line" with scenarios {
   with_tool(() => {
     expect run_design("friction 0.3\n\n{cam_lines("bird", "snail 20 35\nfoot square 10")}")
