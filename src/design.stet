@@ -47,6 +47,20 @@ pub data Rod {
   foot: Foot? = none,
 }
 
+// Whether the foot is all below the guide, wherever it rests on the cam. A roller is a whole
+// circle, and a round foot is the lower half of one. A file can't give a radius that's anywhere
+// near the limit.
+pub spec fn Rod.has_room(self, outline: Outline) -> Bool {
+  highest = outline.highest()
+  reach = match @foot {
+    some(Foot { kind: :roller, width }) => highest + width
+    some(Foot { kind: :round, width }) => highest + width / 2.0
+    else => highest
+  }
+
+  if highest.abs() <= 1e9 { reach < @guide_height }
+}
+
 pub data Cam {
   name: Text,
   shaft: Shaft,

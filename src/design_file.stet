@@ -75,11 +75,17 @@ pub fn parse(text: Str) -> Design {
     every line in lines.split(text) { is_obeyed(line, result.cams) }
   }
 
+  // No foot passes through its guide.
+  claim if succeeds {
+    every cam in result.cams { cam.rod.has_room(cam.outline) }
+  }
+
   (general, sections) = sort_lines(lines.split(text))
   shafts = read_shafts(general)
   var cams = List<Cam>()
   for section in sections {
     invariant has_no_namesakes(cams)
+    invariant every cam in cams { cam.rod.has_room(cam.outline) }
 
     cam = read_cam(section, shafts, group: cams.size)
     if cams.any(other => other.name == cam.name) {
@@ -95,6 +101,7 @@ pub fn parse(text: Str) -> Design {
 
   for at, line in general {
     invariant every done in 0..at { is_obeyed(general[done], cams) }
+    invariant every cam in cams { cam.rod.has_room(cam.outline) }
 
     if line.keyword == "together" { read_together(line, edit cams) }
   }
@@ -225,7 +232,9 @@ fn find_shaft(line: Line, name: Str, shafts: [Shaft]) -> Shaft {
 }
 
 fn read_cam(section: Section, shafts: [Shaft], group: Int) -> Cam {
-  claim if succeeds { shafts.has(result.shaft) }
+  claim if succeeds {
+    shafts.has(result.shaft) and result.rod.has_room(result.outline)
+  }
 
   [name] = section.heading.words else fail section.heading.unlike("cam bird")
   if name.chars.any(char => char.is_unsafe_to_print()) {
@@ -252,6 +261,8 @@ fn Section.lacks(self, example: Str) -> Mistake {
 }
 
 fn read_rod(section: Section, shape: Outline) -> Rod {
+  claim if succeeds { result.has_room(shape) }
+
   var guide_height = shape.highest() + usual_guide_clearance
   if lines.find(section.lines, "guide-height") is some(line) {
     guide_height = line.only_measure(:length)
@@ -337,14 +348,12 @@ spec fn has_no_namesakes(cams: [Cam]) -> Bool {
   }
 }
 
-// Cams that an earlier line joined stay together, and each keeps its name and its shaft.
+// Cams that an earlier line joined stay together, and nothing changes but their groups.
 spec fn only_joins(before: [Cam], after: [Cam]) -> Bool {
   after.size == before.size and every a in 0..after.size {
-    after[a].name == before[a].name
-      and after[a].shaft == before[a].shaft
-      and every b in 0..after.size {
-        if before[a].group == before[b].group { after[a].group == after[b].group }
-      }
+    identical(after[a], Cam { ..before[a], group: after[a].group }) and every b in 0..after.size {
+      if before[a].group == before[b].group { after[a].group == after[b].group }
+    }
   }
 }
 

@@ -124,6 +124,31 @@ test "mistakes about a foot" {
   expect complaint("foot flat 6\n{bird}") == "1: `foot` belongs below a `cam` line"
 }
 
+type Hundredths = Int where 1 <= it <= 4000
+
+// The lengths are in hundredths of a millimeter, so that the sums here are exact.
+test "a guide is above all that its foot reaches, and no higher than it has to be" (
+  highest: Hundredths,
+  half_width: Hundredths,
+) {
+  (kind, halves) = each(("", 0), ("flat", 0), ("round", 1), ("roller", 2))
+  reach = highest + halves * half_width
+  foot = if kind == "" { "" } else { "foot {kind} {F64(2 * half_width) / 100.0}\n" }
+  cam = "cam a\noutline 0:0.01 90:{F64(highest) / 100.0}\n{rod}{foot}"
+  usual = parse("friction 0.3\n{cam}").cams[0].rod.guide_height
+  expect usual.is_near(F64(max(highest + 1000, reach + 100)) / 100.0, 1e-9)
+
+  height = each(0.01, F64(reach) / 100.0, F64(reach + 1) / 100.0)
+  text = "friction 0.3\n{cam.replace("cam a", "cam a\nguide-height {height}")}"
+  if height > F64(reach) / 100.0 {
+    expect parse(text).cams[0].rod.guide_height == height
+  } else {
+    culprit = if halves == 0 { "cam" } else { "foot" }
+    expect complaint(text)
+      == "3: the {culprit} reaches {F64(reach) / 100.0} mm, so it would hit this guide"
+  }
+}
+
 test "`glued` marks just the cam above it, even in a group" {
   cams = "cam a\nglued  # on Monday\nsnail 20 30\n{rod}{bird}cam b\nsnail 20 30\n{rod}glued\n"
   read = parse("friction 0.3\n{cams}{each("", "together a bird")}")
