@@ -4,6 +4,9 @@
 - May a loose cam be rotated if it's `together` with a glued one? The ticket for glue says that any cam
   without a `glued` line is free, but rotating it alone would break rule 5, so that rule wins. Such a
   group is only shifted by whole turns of its glued cams, which on one shaft means not at all.
+- Should a jump count toward a foot's reach? The ticket for guides measures it from the cam's highest
+  point, so rule 14 is kept for a foot that's on its cam. The usual guide may be just 1 mm above that,
+  and a rod that jumps or bounces higher isn't stopped by it. README.md says to allow for that.
 
 ## Rules that must always hold
 1. The cycle is exactly the fewest crank turns that bring every shaft back to where it started.
@@ -24,6 +27,7 @@
 12. Glue changes nothing but the section on spreading out the lifts, and a design with no `glued` line
     gets no word about glue.
 13. A picture never replaces a file unless I called it `.svg`.
+14. No foot passes through its guide.
 
 ## Other rules that a user would notice
 - The recommended speed is the fastest tested one that works, if every slower one works too.

@@ -57,7 +57,7 @@ A design is a text file. Lengths are in millimeters, and `#` begins a comment.
 | `foot flat 30`, `foot round 6`, `foot roller 12` | The rod's foot, and how wide it is | a sharp point |
 | `weight 40` | Of the rod, its foot and all that it lifts, in grams | required |
 | `guide-spacing 50` | Between the rod's two guides, or the thickness of a single one | required |
-| `guide-height 45` | From the shaft's center up to the lower guide | 10 above the cam's highest point |
+| `guide-height 45` | From the shaft's center up to the lower guide | 10 above the cam's highest point, or 1 above a foot's reach if that's higher |
 | `on slow` | The cam's shaft | `crank` |
 | `rotation 90` | Whole degrees that the cam is fixed ahead, the way its shaft turns | 0 |
 | `flipped` | The cam is put on back to front | |
@@ -89,6 +89,10 @@ turns half as fast can be rotated 180°. To free it altogether, take it out of t
 A `flat` foot is a level plate, a `round` one is a half circle, and a `roller` is a wheel that turns
 freely, so nothing drags where it meets the cam. Each is centered on its rod.
 
+A roller reaches its width above the cam's highest point, and a round foot half its width. A
+`guide-height` has to be above that reach. A higher guide gives the cam more leverage, so a large foot
+can jam where a small one doesn't.
+
 A resting rod is as low as it can be with no part of its foot inside the cam. So a foot meets a climb
 early, bridges a narrow hollow, and hangs on a ledge's corner until it's clear. Its chart shows its
 height above its lowest rest, and the report says how much of the drawn movement is left:
@@ -109,7 +113,7 @@ that ledge's drop while the foot would be touching it or its top corner, up to t
 Any other fall is a gentler one.
 
 These are left out:
-- The room that a foot takes under the guide. Check that it clears, and set `guide-height` if not.
+- The room that a rod needs to jump. If it flies higher than its cam, allow for that in `guide-height`.
 - A roller's spin, and the friction of its axle.
 - The thickness of a plate and of the rod, any play in the guides, and a foot's twisting or wear.
 
@@ -174,6 +178,8 @@ Proved:
   are under 100 m up and slower than 1 km a second, and cams with up to 100,000 stretches (a foot cuts
   a usual cam into a few thousand). A rod with a foot is simply held to both limits. That this only
   makes up for rounding is only tested, as is that a height is always a number.
+- **Guides.** In every design that's accepted, a foot that rests on its cam's highest point is all below
+  its guide. Finding that point is only tested, and so is the height of the usual guide.
 - **The picture.** It's only saved under a name that doesn't end in `.svg` if a last look found no
   ordinary file there. One that another program makes in the instant between the two isn't seen. Once a
   design is tested, the command tries to save the picture that you asked for, unless its path was refused

@@ -10,7 +10,8 @@ fn clearance(arc: Arc, turn: F64, height: F64) -> F64 {
 }
 
 fn expect_arcs_to_fit(figure: Figure, shoe: Shoe) {
-  cam = design_of("{Toy { figures: [figure], friction: 0.0 }.file()}{shoe.line()}").cams[0]
+  toy = Toy { figures: [shoe.make_room(figure)], friction: 0.0 }
+  cam = design_of(toy.file() + shoe.line()).cams[0]
   track = Track(cam.path(), cam.rod.foot else panic("it's shod"))
   arcs = arcs_of(track, cam.rod, 0.0)
   expect (arcs[0].stretch().start.angle, arcs[arcs.size - 1].stretch().end.angle) == (0.0, 360.0)

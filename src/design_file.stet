@@ -19,6 +19,7 @@ const cam_keywords = [
 
 const usual_speeds: List<Speed> = [15, 30, 45, 60, 90, 120]
 const usual_guide_clearance = 10.0
+const usual_foot_clearance = 1.0
 
 // A `cam` line, and the lines that describe that cam.
 data Section { heading: Line, lines: List<Line> }
@@ -263,9 +264,20 @@ fn Section.lacks(self, example: Str) -> Mistake {
 fn read_rod(section: Section, shape: Outline) -> Rod {
   claim if succeeds { result.has_room(shape) }
 
-  var guide_height = shape.highest() + usual_guide_clearance
+  foot = read_foot(section)
+  prove if foot is some(shod) { 0.01 <= shod.width <= 10_000.0 }
+  reach = shape.highest() + (foot?.height() else 0.0)
+  var guide_height = max(shape.highest() + usual_guide_clearance, reach + usual_foot_clearance)
+  prove if shape.highest().abs() <= 1e9 { reach.abs() <= 2e9 }
+  prove if shape.highest().abs() <= 1e9 { reach < guide_height }
   if lines.find(section.lines, "guide-height") is some(line) {
     guide_height = line.only_measure(:length)
+
+    // Rounding in the sum mustn't let a foot pass that only just touches.
+    if reach > shape.highest() and guide_height <= reach + 1e-9 {
+      fail line.mistake("the foot reaches {reach.round_to(2)} mm, so it would hit this guide")
+    }
+
     if guide_height <= shape.highest() {
       fail line.mistake(
         "the cam reaches {shape.highest().round_to(2)} mm, so it would hit this guide"
@@ -273,12 +285,13 @@ fn read_rod(section: Section, shape: Outline) -> Rod {
     }
   }
 
+  prove if shape.highest().abs() <= 1e9 { reach < guide_height }
   Rod {
     grams: lines.find_measure(section.lines, "weight", :grams) else fail section.lacks("weight 40"),
     guide_spacing: lines.find_measure(section.lines, "guide-spacing", :length)
       else fail section.lacks("guide-spacing 50"),
     guide_height,
-    foot: read_foot(section),
+    foot,
   }
 }
 

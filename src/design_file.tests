@@ -149,6 +149,12 @@ test "a guide is above all that its foot reaches, and no higher than it has to b
   }
 }
 
+// As floats, 20.2 and 10.1 add up to a hair under 30.3.
+test "a guide that a foot only just touches is refused" {
+  expect complaint("cam a\noutline 0:20.2\nguide-height 30.3\nfoot roller 10.1\n{rod}")
+    == "3: the foot reaches 30.3 mm, so it would hit this guide"
+}
+
 test "`glued` marks just the cam above it, even in a group" {
   cams = "cam a\nglued  # on Monday\nsnail 20 30\n{rod}{bird}cam b\nsnail 20 30\n{rod}glued\n"
   read = parse("friction 0.3\n{cams}{each("", "together a bird")}")

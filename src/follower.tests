@@ -280,8 +280,10 @@ test "a glide leaves a foot on or above its cam, and no lower than a free fall" 
   seed: u64,
   speed: Pace,
 ) {
-  toy = toys.any_toy(seed)
-  sample = design_of(toy.file() + toys.any_shoe(seed).line())
+  var toy = toys.any_toy(seed)
+  shoe = toys.any_shoe(seed)
+  toy.figures = toy.figures.map(figure => shoe.make_room(figure))
+  sample = design_of(toy.file() + shoe.line())
   cam = sample.cams[sample.cams.size - 1]
   if not guides.jams_of(cam, sample.friction).is_empty() { return }
   var follower = Follower(cam, sample, F64(speed) * tau / 60.0, 0.0), move = Move {}

@@ -25,6 +25,15 @@ pub fn Contact.slope(self) -> F64 { @across + @up * @grade }
 
 pub fn Foot.half_width(self) -> F64 { @width / 2.0 }
 
+// From its lowest part to its highest. A design doesn't say how thick a plate is.
+pub fn Foot.height(self) -> F64 {
+  match @kind {
+    :flat => 0.0
+    :round => @half_width()
+    :roller => @width
+  }
+}
+
 // The nearest tilt that the foot can lie against at this radius. A plate meets a steeper one with
 // its edge.
 pub fn Foot.facing(self, radius: F64, tilt: F64) -> F64 {

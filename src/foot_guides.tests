@@ -73,7 +73,8 @@ test "the corners of an eccentric don't break up a jam" {
 }
 
 fn shod(toy: Toy, seed: u64) -> Cam {
-  design_of(Toy { ..toy, figures: [toy.figures[0]] }.file() + toys.any_shoe(seed).line()).cams[0]
+  shoe = toys.any_shoe(seed)
+  design_of(Toy { ..toy, figures: [shoe.make_room(toy.figures[0])] }.file() + shoe.line()).cams[0]
 }
 
 type Spacing = Int where 2 <= it <= 60
@@ -82,7 +83,7 @@ test "a foot jams just where the model's does" (seed: u64, spacing: Spacing) {
   set_time_limit(120s)
   var toy = toys.any_toy(seed)
   toy.figures[0].guide_spacing = F64(spacing)
-  (figure, cam) = (toy.figures[0], shod(toy, seed))
+  (figure, cam) = (toys.any_shoe(seed).make_room(toy.figures[0]), shod(toy, seed))
   pair = Pair(figure, toys.any_shoe(seed))
   found = binds(cam.rod, cam.rod.foot else panic("it's shod"), toy.friction, cam.path())
   jams = find_jams(found)

@@ -9,6 +9,18 @@ pub data Shoe { kind: Text, width: F64 }
 
 pub fn Shoe.line(self) -> Text { "foot {@kind} {@width}" }
 
+// The same figure, with its guide raised if that isn't 1 mm above this foot's reach.
+pub fn Shoe.make_room(self, figure: Figure) -> Figure {
+  top = figure.corners.map(corner => corner.radius).max() else panic("a cam has corners")
+  tall = match @kind {
+    "roller" => @width
+    "round" => @width / 2.0
+    else => 0.0
+  }
+
+  Figure { ..figure, guide_height: max(figure.guide_height, top + tall + 1.0) }
+}
+
 // A part of the edge between two corners, by the degrees of the cam at which they pass the rod.
 data Side { from: Corner, to: Corner }
 

@@ -802,10 +802,10 @@ test "a roller climbs a cam that jams a point" with scenarios {
                 │ ⢀⡴⠚⠁                              ⠉⠉⠓⠒⠦⠤⣄⣀⡀
               0 │⠚⠉                                         ⠉⠉⠓⠒⠦⠤⣄⣀⣀⣀⣀⣀⣀⣀⣀⣀⡤
       Effort at the handle
-          0.3 N │                                                           ⣸
-                │⠉⠉⠉⠉⠙⠒⠒⠒⠒⢦                                                 ⡏
-                │         ⠸⡄                                               ⢸⠁
-           -0.1 │          ⠓⠒⠒⠒⠒⠒⠒⠒⠒⠒⢦⣀⣀⣀⣀⣀⣀⣀⣀⣀⣀⣀⣀⣀⣀⣀⣀⣀⣀⣀⣀⣀⣀⣀⣀⣀⣀⣀⣀⣀⣰⠒⠒⠒⠒⠒⠒⠒⠚
+          0.4 N │                                                           ⣸
+                │⠉⠉⠉⠓⠒⠒⠒⠒⠒⣆                                                 ⡏
+                │         ⢸⡀                                               ⢸⠁
+           -0.1 │          ⠓⠒⠒⠒⠒⠒⠒⠒⠒⠒⢦⣀⣀⣀⣀⣀⣀⣀⣀⣀⣀⣀⣀⣀⣀⣀⣀⣀⣀⣀⣀⣀⣀⣀⣀⣀⣀⣀⣀⣀⣠⠖⠒⠒⠒⠒⠒⠒⠚
                 └┬──────────────┬──────────────┬──────────────┬──────────────
                  0°             90°            180°           270°
 
@@ -818,8 +818,8 @@ test "a roller climbs a cam that jams a point" with scenarios {
 
     Speeds, with the rods that jam lifted out (allowing 5 N at the handle, and jumps of 1 mm)
       Turns a minute  Hardest effort  Highest jump  Result
-                  45          0.35 N        0.0 mm  fine
-                  60          0.43 N        0.0 mm  fine
+                  45          0.37 N        0.0 mm  fine
+                  60          0.46 N        0.0 mm  fine
 
     No recommended speed: this design jams.
 
@@ -911,6 +911,55 @@ test "a wheel that needs a higher guide jams in it, and a guide that it would hi
 
     expect run_design("{frog}foot roller 20\nguide-height 55")
       == refusal("line 7: the foot reaches 55 mm, so it would hit this guide")
+  })
+}
+
+test "a wide round foot raises the usual guide, which makes the handle harder" with scenarios {
+  design = """
+    friction 0.3
+    speeds 30 60
+    cam frog
+      outline 0:20 90:35 180:35 300:20
+      weight 200
+      guide-spacing 25
+      foot round 30
+    """
+  stdout = """
+    The full cycle is 1 turn of the crank.
+      frog makes 1 turn
+
+    Charts at 60 turns a minute, for the whole cycle
+      frog
+        15.0 mm │           ⣀⡤⠖⠋⠉⠉⠉⠉⠉⠉⠉⠉⠉⠉⠉⠉⠉⠉⠉⠙⠒⠦⢤⣀⡀
+                │      ⢀⣠⠴⠒⠋⠁                       ⠉⠓⠲⠤⣄⡀
+                │  ⢀⣠⠴⠚⠉                                 ⠉⠙⠒⠦⢤⣀
+              0 │⠴⠚⠉                                          ⠈⠉⠓⠲⠤⣄⣀⣀⣀⣀⣀⣀⣀⣀⣠
+      Effort at the handle
+          2.4 N │                                                           ⢸
+                │⠙⠒⠒⠒⠒⠒⠒⠒⠒⠲⠤⠤⠤⠤⣄                                            ⡏
+                │              ⢸⡀                                           ⡇
+              0 │               ⠉⠉⠉⠉⠉⠉⠉⠉⠉⠉⠉⠉⠉⠉⠉⠳⠤⠤⠤⠤⠤⠤⠤⠤⠤⠤⣄⣀⣀⣀⣀⣀⣀⣀⣀⣠⠟⠒⠒⠒⠒⠒⠒⠒⠃
+                └┬──────────────┬──────────────┬──────────────┬──────────────
+                 0°             90°            180°           270°
+
+    Feet
+      frog has a round foot, 30 mm across. It travels 15.0 mm, of the 15.0 mm that's drawn.
+
+    Speeds (allowing 5 N at the handle, and jumps of 1 mm)
+      Turns a minute  Hardest effort  Highest jump  Result
+                  30          1.84 N        0.0 mm  fine
+                  60          2.36 N        0.0 mm  fine
+
+    Spreading out the lifts
+      At 60 turns a minute, the hardest effort is 2.36 N, at 359° into turn 1.
+      No rotation was found that makes it noticeably easier.
+
+    Recommended speed: up to 60 turns a minute.
+      That was tested at 30, 60. Other speeds can be worse.
+
+    """
+  with_tool(() => {
+    expect run_design(design) == CommandResult { exit_code: 0, stdout }
   })
 }
 

@@ -112,7 +112,7 @@ fn drawing(cam: Cam, friction: F64) -> Html {
   var scale = cam_size / cam.outline.highest(), shod: Html = ""
   if cam.rod.foot is some(foot) {
     rest = Track(cam.outline, foot).height_at(0.0)
-    scale = min(scale, cam_size / max(foot.half_width(), rest + foot_height(foot)))
+    scale = min(scale, cam_size / max(foot.half_width(), rest + foot.height()))
     shod = foot_drawing(foot, rest, scale)
   }
 
@@ -141,14 +141,6 @@ fn jammed_stretches(cam: Cam, friction: F64) -> List<Stretch> {
     cam.rod.foot else return path.stretches.filter(each => guides.binds(cam.rod, friction, each))
   foot_guides.binds(cam.rod, foot, friction, path)
     .map(bind => Stretch { start: bind.from.point, end: bind.to.point })
-}
-
-fn foot_height(foot: Foot) -> F64 {
-  match foot.kind {
-    :flat => 0.0
-    :round => foot.half_width()
-    :roller => foot.width
-  }
 }
 
 // `rest` is the height of its lowest part. A design doesn't say how thick a plate is.

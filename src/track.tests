@@ -90,7 +90,7 @@ test "a ledge that's bridged excuses only the fall on its own corner" {
 }
 
 fn expect_rests_as_modeled(figure: Figure, shoe: Shoe) {
-  track = track_of("{Toy { figures: [figure], friction: 0.3 }.file()}{shoe.line()}")
+  track = track_of(Toy { figures: [shoe.make_room(figure)], friction: 0.3 }.file() + shoe.line())
   for at in 1..track.legs.size {
     (before, after) = (track.legs[at - 1].end(), track.legs[at].start())
     expect before.turn.is_near(after.turn, 1e-9) and before.height.is_near(after.height, 1e-6)

@@ -291,8 +291,10 @@ test "a run of a rod with a foot agrees with the model" {
   seed = each(0..30)
   var toy = toys.any_toy(u64(seed))
   first = toy.figures[0]
-  toy.figures = [Figure { ..first, teeth: [], is_flipped: not first.marks_count_up() }]
   (shoe, speed) = (toys.any_shoe(u64(seed)), [20, 45, 60, 90, 120, 200][seed % 6])
+  toy.figures = [
+    shoe.make_room(Figure { ..first, teeth: [], is_flipped: not first.marks_count_up() }),
+  ]
   outcome = run(design_of(toy.file() + shoe.line()), speed, first_turn, patience: 1)
   motion = Pair(toy.figures[0], shoe).motion(toy, speed, per_degree: 100)
 
