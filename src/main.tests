@@ -1249,3 +1249,46 @@ test "no suggestion names a glued cam, or upsets the timing of its group" (
     }
   })
 }
+
+// Snails named a, b and c, each with its shape and weight, and with guides that are 60 apart.
+fn snails(cams: [(Str, Int)]) -> Text {
+  var text = "friction 0.3\n"
+  for at, (shape, grams) in cams {
+    text.add("cam {["a", "b", "c"][at]}\nsnail {shape}\nweight {grams}\nguide-spacing 60\n")
+  }
+
+  text
+}
+
+// The effort at one speed, as the report's table gives it, once the cams have these rotations.
+fn effort_with(design: Str, rotations: Map<Text, Int>, speed: Int) -> F64 {
+  var text = "speeds {speed}\n{design}"
+  for name, rotation in rotations {
+    text = text.replace("cam {name}\n", "cam {name}\nrotation {rotation}\n")
+  }
+
+  figures_in(run_design(text).stdout.lines().filter(line => line.contains(" N   ")), "N")[0]
+}
+
+// In the first, a at 111 takes 5.76 N. In the second, a at 356 gains nothing.
+test "advice for three snails still helps if a cam is glued a degree out" with scenarios {
+  (design, speed, now) = each(
+    (snails([("20 28 3", 200), ("20 28 3", 50), ("20 35", 200)]), 60, 3.96),
+    (snails([("20 35", 100), ("20 35", 100), ("20 30 2", 50)]), 90, 4.48),
+  )
+  with_tool(() => {
+    stdout = run_design(design).stdout
+    expect stdout.contains("At {speed} turns a minute, the hardest effort is {now} N")
+    for offer in stdout.split_text("Suggestion ").list().split_off(1) {
+      (promised, rotations) = (figures_in(offer.lines(), "N")[0], rotations_in(offer))
+      expect effort_with(design, rotations, speed) == promised
+      for name, rotation in rotations {
+        for slip in [-1, 1] {
+          var glued = copy rotations
+          glued[name] = rotation + slip
+          expect effort_with(design, glued, speed) <= (now + promised) / 2.0
+        }
+      }
+    }
+  })
+}
