@@ -1,5 +1,5 @@
 // Tests the rotations that the search proposes over the whole cycle, and keeps those that help.
-import ./design { Design }
+import ./design { Design, Speed }
 import ./history
 import ./search
 import ./timing { Retiming }
@@ -8,6 +8,9 @@ import ./verdict { Verdict }
 
 // Nobody would reglue a cam unless the hardest effort fell below this share of what it was.
 const worthwhile = 0.97
+
+// A retest is never charted, so any turn will do.
+const first_turn = Turns { first: 1, last: 1 }
 
 // `effort` is the hardest at the speed of the original design's main run.
 pub data Suggestion { retiming: Retiming, outcome: Verdict, effort: F64 }
@@ -37,6 +40,19 @@ spec fn is_eased(before: Run, after: Run, effort: F64) -> Bool {
     and any tick in 0..before.ticks { history.felt(before.histories(), tick) > effort }
 }
 
+// It keeps half of its gain when any one cam that it moves is a degree out, either way.
+spec fn Suggestion.survives_the_glue(self, design: Design, before: Verdict) -> Bool {
+  (moved, main) = (@retiming.design, before.main_index())
+  every i in 0..design.cams.size {
+    every error in -1..=1 {
+      if error != 0 and moved.cams[i].rotation != design.cams[i].rotation {
+        hardest_at(timing.slipped(moved, i, error), design.speeds[main])
+          <= (hardest(before, main) + @effort) / 2.0
+      }
+    }
+  }
+}
+
 // Each one is easier to turn than the one before. No rotation frees a jam, so a design that jams
 // gets none.
 pub fn suggestions(design: Design, outcome: Verdict) -> List<Suggestion> {
@@ -45,6 +61,7 @@ pub fn suggestions(design: Design, outcome: Verdict) -> List<Suggestion> {
   claim if outcome.jams { result.is_empty() }
   claim every offer in result { timing.keeps_timing(design, offer.retiming) }
   claim every offer in result { is_improvement(design, outcome, offer) }
+  claim every offer in result { offer.survives_the_glue(design, outcome) }
 
   if outcome.jams { return [] }
   main = outcome.main_index()
@@ -57,7 +74,7 @@ pub fn suggestions(design: Design, outcome: Verdict) -> List<Suggestion> {
     invariant every offer in offers { offer.keeps_promise(design, outcome) }
 
     retiming = timing.retime(design, notches)
-    retested = verdict.judge(retiming.design, Turns { first: 1, last: 1 })
+    retested = verdict.judge(retiming.design, first_turn)
     offer = Suggestion { retiming, outcome: retested, effort: hardest(retested, main) }
     if is_improvement(design, outcome, offer) and offer.effort < to_beat * worthwhile {
       prove every i in 0..outcome.runs.size {
@@ -87,6 +104,10 @@ pub fn suggestions(design: Design, outcome: Verdict) -> List<Suggestion> {
 
 pub fn hardest(outcome: Verdict, index: Int) -> F64 {
   outcome.runs[index].peak?.effort else panic("only a jam leaves a run with no rods")
+}
+
+fn hardest_at(design: Design, speed: Speed) -> F64 {
+  trial.run(design, speed, first_turn).peak?.effort else panic("no rotation makes a rod jam")
 }
 
 // The hardest moment is easier, and every speed that worked still does.

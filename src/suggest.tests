@@ -1,7 +1,6 @@
 import ./samples { cam_lines, design_of }
 import ./trial { Peak, Run }
 
-const first_turn = Turns { first: 1, last: 1 }
 const lift = "outline 0:20 40:28 80:28 200:20"
 
 // A rod that's let down gently helps another's lift, so where it comes still matters. This one's

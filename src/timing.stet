@@ -77,6 +77,18 @@ pub fn retime(design: Design, notches: [Degrees]) -> Retiming {
   Retiming { design: Design { ..design, cams }, advances }
 }
 
+// The design with one cam glued `error` degrees further ahead than it should be.
+pub fn slipped(design: Design, index: Int, error: Int) -> Design {
+  claim only_rotates(design, result)
+  claim every i, cam in design.cams {
+    result.cams[i].rotation == (cam.rotation + if i == index { error } else { 0 }).floor_mod(360)
+  }
+
+  var cams = design.cams
+  cams[index].rotation = (cams[index].rotation + error).floor_mod(360)
+  Design { ..design, cams }
+}
+
 // How far one notch of its group rotates each cam.
 pub fn degrees_per_notch(design: Design) -> List<Int> {
   claim result.size == design.cams.size
