@@ -28,6 +28,7 @@
     gets no word about glue.
 13. A picture never replaces a file unless I called it `.svg`.
 14. No foot passes through its guide.
+15. Every suggestion keeps half of its gain with any one of its cams a degree out.
 
 ## Other rules that a user would notice
 - The recommended speed is the fastest tested one that works, if every slower one works too.
@@ -62,6 +63,8 @@
 - There are at most two suggestions: the best move of one cam or group, and the best move of them all.
   Each has to lower the hardest effort by 3% more than what came before. They're alternatives, and
   each gives the rotation of every cam that either one moves.
+- The cams that may be a degree out are those on a suggestion's "Set" lines, and each slips alone even
+  if it's in a group. Both suggestions measure their gain from the design as it stands.
 - "Left as glued" and "Every cam is glued" go by the `glued` lines alone, in the file's order. A loose
   cam that's held by its `together` line doesn't count as glued. The first is there even if no rotation
   is found, and the second replaces it and ends the section.

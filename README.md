@@ -67,6 +67,21 @@ Look from the handle's end, with the crank turning clockwise. Mark 0° at the to
 counterclockwise. Each pair of gears reverses the direction, so a snail behind one pair has to be
 `flipped`, or its ledge becomes a wall.
 
+## Suggestions
+
+Nobody glues a cam exactly. So a suggestion is only offered if it keeps at least half of its gain when
+any one cam that it moves is a degree out, either way. The gain is how far the hardest effort falls
+from that of your design as it stands, at the speed that the report names for it. The effort that's
+printed is for the exact rotations.
+
+That margin doesn't cover:
+- Two or more cams that are out at once, or one that the suggestion doesn't move.
+- An error of more than a degree, or of a part of one. Only a whole degree each way is tried, and on a
+  cam that's geared down, that can step over a bad spot.
+- Other speeds, jumps, or your limits. With a cam a degree out, a speed that only just worked may not,
+  and that includes one that "It could then be turned at".
+- An outline that's cut or marked a little differently from the design.
+
 ## Glued cams
 
 Once you've glued a cam on, add a `glued` line below it. Its load still counts, and the suggestions
@@ -168,8 +183,9 @@ Proved:
   Two that share a shaft stay the same angle apart.
 - **A suggestion** changes nothing but rotations. At the one speed that the report names for it, the
   hardest effort is the one promised, and is lower than before. Other speeds may get harder, but any
-  that had no trouble still has none. This holds because each suggestion is tried over the whole cycle,
-  and dropped if it fails. The search itself is only tested, and it can miss a rotation that helps a
+  that had no trouble still has none. With any one cam that it moves a degree out, a run at that
+  speed keeps half of the gain. This holds because each suggestion is tried over the whole cycle, and
+  dropped if it fails. The search itself is only tested, and it can miss a rotation that helps a
   lot, even when the report says that none was found.
 - **Glue.** No suggestion changes a glued cam's rotation. This is checked on every move that the search
   proposes, and the command would stop at a bad one. That the search never proposes one is only tested.

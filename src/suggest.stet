@@ -1,5 +1,6 @@
 // Tests the rotations that the search proposes over the whole cycle, and keeps those that help.
-import ./design { Design, Speed }
+import parallel
+import ./design { Degrees, Design, Speed }
 import ./history
 import ./search
 import ./timing { Retiming }
@@ -53,6 +54,12 @@ spec fn Suggestion.survives_the_glue(self, design: Design, before: Verdict) -> B
   }
 }
 
+spec fn Suggestion.is_sound(self, design: Design, before: Verdict) -> Bool {
+  @keeps_promise(design, before)
+    and is_improvement(design, before, self)
+    and @survives_the_glue(design, before)
+}
+
 // Each one is easier to turn than the one before. No rotation frees a jam, so a design that jams
 // gets none.
 pub fn suggestions(design: Design, outcome: Verdict) -> List<Suggestion> {
@@ -70,36 +77,45 @@ pub fn suggestions(design: Design, outcome: Verdict) -> List<Suggestion> {
     search.proposals(design, outcome.runs[main]).filter(notches => notches.any(n => n != 0))
   proposals.dedup()
   for notches in proposals {
-    // An offer is only kept once its own runs bear it out.
-    invariant every offer in offers { offer.keeps_promise(design, outcome) }
+    invariant every offer in offers { offer.is_sound(design, outcome) }
 
-    retiming = timing.retime(design, notches)
-    retested = verdict.judge(retiming.design, first_turn)
-    offer = Suggestion { retiming, outcome: retested, effort: hardest(retested, main) }
-    if is_improvement(design, outcome, offer) and offer.effort < to_beat * worthwhile {
-      prove every i in 0..outcome.runs.size {
-        verdict.works(outcome.runs[i], design) == not verdict.had_trouble(outcome.runs[i], design)
-          and verdict.works(offer.outcome.runs[i], design)
-            == not verdict.had_trouble(offer.outcome.runs[i], offer.retiming.design)
-      } by {
-        verdict.works_unless_troubled(outcome.runs[i], design)
-      }
-
-      prove not offer.outcome.jams
-      prove every run in offer.outcome.runs { verdict.has_all_rods(run, offer.retiming.design) }
-      prove every i, run in offer.outcome.runs {
-        if run.speed == (outcome.recommended else design.speeds[0]) {
-          i == main and is_eased(outcome.runs[i], run, offer.effort)
-        }
-      }
-
-      prove offer.keeps_promise(design, outcome)
-      to_beat = offer.effort
-      offers.push(offer)
-    }
+    offer = retest(design, outcome, notches, to_beat * worthwhile) else continue
+    to_beat = offer.effort
+    offers.push(offer)
   }
 
   offers
+}
+
+// A move is only offered once its own runs bear it out, with an effort that's under `to_beat`.
+fn retest(design: Design, outcome: Verdict, notches: [Degrees], to_beat: F64) -> Suggestion? {
+  proved require outcome.is_true_to(design), not outcome.jams
+  claim if result is some(offer) { offer.is_sound(design, outcome) }
+
+  main = outcome.main_index()
+  retiming = timing.retime(design, notches)
+  retested = verdict.judge(retiming.design, first_turn)
+  offer = Suggestion { retiming, outcome: retested, effort: hardest(retested, main) }
+  if not (is_improvement(design, outcome, offer) and offer.effort < to_beat) { return none }
+
+  prove every i in 0..outcome.runs.size {
+    verdict.works(outcome.runs[i], design) == not verdict.had_trouble(outcome.runs[i], design)
+      and verdict.works(offer.outcome.runs[i], design)
+        == not verdict.had_trouble(offer.outcome.runs[i], offer.retiming.design)
+  } by {
+    verdict.works_unless_troubled(outcome.runs[i], design)
+  }
+
+  prove not offer.outcome.jams
+  prove every run in offer.outcome.runs { verdict.has_all_rods(run, offer.retiming.design) }
+  prove every i, run in offer.outcome.runs {
+    if run.speed == (outcome.recommended else design.speeds[0]) {
+      i == main and is_eased(outcome.runs[i], run, offer.effort)
+    }
+  }
+
+  prove offer.keeps_promise(design, outcome)
+  if has_margin(design, outcome, offer) { offer } else { none }
 }
 
 pub fn hardest(outcome: Verdict, index: Int) -> F64 {
@@ -115,4 +131,22 @@ fn is_improvement(design: Design, before: Verdict, offer: Suggestion) -> Bool {
   offer.effort < hardest(before, before.main_index()) and every i in 0..before.runs.size {
     verdict.works(offer.outcome.runs[i], design) or not verdict.works(before.runs[i], design)
   }
+}
+
+// Nobody glues a cam exactly, so half of the gain has to be left when one is a degree out.
+fn has_margin(design: Design, before: Verdict, offer: Suggestion) -> Bool {
+  claim if result { offer.survives_the_glue(design, before) }
+
+  (moved, main) = (offer.retiming.design, before.main_index())
+  halfway = (hardest(before, main) + offer.effort) / 2.0
+  for error in [-1, 1] {
+    kept = parallel.filled_by(design.cams.size, i => {
+      moved.cams[i].rotation == design.cams[i].rotation
+        or hardest_at(timing.slipped(moved, i, error), design.speeds[main]) <= halfway
+    })
+
+    if kept.has(false) { return false }
+  }
+
+  true
 }
