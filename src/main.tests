@@ -1292,3 +1292,241 @@ test "advice for three snails still helps if a cam is glued a degree out" with s
     }
   })
 }
+
+// In turn, these are helped by a at 105, by b at 150, and by b at 10.
+test "a rotation that helps isn't missed" with scenarios {
+  slow = "\non slow\nflipped"
+  (design, best) = each(
+    (snails([("20 28 3", 200), ("20 28 3", 50), ("20 35", 200)]), 3.68),
+    (snails([("20 35{slow}", 300), ("20 30 2", 200)]) + "gear crank 12 drives slow 24", 2.60),
+    (snails([("20 28 3{slow}", 300), ("20 30 2", 100)]) + "gear crank 12 drives slow 48", 3.03),
+  )
+  with_tool(() => {
+    promised = run_design(design).stdout.lines().filter(line => line.contains("Suggestion 1"))
+    expect figures_in(promised, "N") is [effort] and effort <= best * 1.05
+  })
+}
+
+test "the best shift by whole turns of a glued partner is found" with scenarios {
+  design = """
+    friction 0.3
+    speeds 60
+    gear crank 12 drives slow 48
+    cam bird
+      snail 20 28 3
+      weight 150
+      guide-spacing 60
+      glued
+    cam mill
+      on slow
+      flipped
+      snail 20 28 3
+      weight 200
+      guide-spacing 60
+      glued
+    cam cat
+      on slow
+      flipped
+      outline 0:20 60:28 80:28 80:20
+      weight 400
+      guide-spacing 60
+      rotation 265
+    together bird cat
+    """
+  stdout = """
+    The full cycle is 4 turns of the crank.
+      bird makes 4 turns
+      mill makes 1 turn, backward
+      cat makes 1 turn, backward
+
+    Charts at 60 turns a minute, for the whole cycle
+      bird
+         8.0 mm │⡇  ⢀⡼⡇  ⢀⡼⡇  ⢀⡼⡇  ⢀⡼⡇  ⢀⡼⡇  ⢀⡼⡇  ⢀⡼⡇  ⢀⡼⡇  ⢀⡼⡇  ⢀⡼⡇  ⢀⡼⡇  ⢀⡼
+                │⣇ ⢠⠞ ⣇ ⢠⠞ ⣇ ⢠⠞ ⣇ ⢠⠞ ⣇ ⢠⠞ ⣇ ⢠⠞ ⣇ ⢠⠞ ⣇ ⢠⠞ ⣇ ⢠⠞ ⣇ ⢠⠞ ⣇ ⢠⠞ ⣇ ⢠⠞
+                │⢻⣰⠋  ⢻⣰⠋  ⢻⣰⠋  ⢻⣰⠋  ⢻⣰⠋  ⢻⣰⠋  ⢻⣰⠋  ⢻⣰⠋  ⢻⣰⠋  ⢻⣰⠋  ⢻⣰⠋  ⢻⣰⠋
+              0 │⠘⠁   ⠘⠁   ⠘⠁   ⠘⠁   ⠘⠁   ⠘⠁   ⠘⠁   ⠘⠁   ⠘⠁   ⠘⠁   ⠘⠁   ⠘⠁
+      mill
+         8.0 mm │⡇              ⣀⣠⠤⠖⠋⡇              ⣀⣠⠤⠖⠋⡇              ⣀⣠⠤⠖⠋
+                │⣇         ⣀⡤⠴⠚⠋⠁    ⣇         ⣀⡤⠴⠚⠋⠁    ⣇         ⣀⡤⠴⠚⠋⠁
+                │⢿   ⢀⣀⡤⠖⠚⠉⠁         ⢿   ⢀⣀⡤⠖⠚⠉⠁         ⢿   ⢀⣀⡤⠖⠚⠉⠁
+              0 │⠸⠴⠖⠋⠉               ⠸⠴⠖⠋⠉               ⠸⠴⠖⠋⠉
+      cat
+         8.0 mm │                       ⢀⡴⠚⠉⠉⠉⣇
+                │                    ⢀⣠⠞⠉     ⢻
+                │                  ⣠⠴⠋        ⢸
+              0 │⣀⣀⣀⣀⣀⣀⣀⣀⣀⣀⣀⣀⣀⣀⣀⣀⡴⠚⠁          ⢸⣄⣀⣀⣀⣀⣀⣀⣀⣀⣀⣀⣀⣀⣀⣀⣀⣀⣀⣀⣀⣀⣀⣀⣀⣀⣀⣀⣀⣀⣀
+      Effort at the handle
+          3.3 N │⢠                   ⢸    ⢠              ⢠
+                │⢸    ⢸    ⢸    ⢸⡀   ⢸⡄   ⢸    ⢸    ⢸    ⢸    ⢸    ⢸    ⢸
+                │⣸⣇⣀⣀⣀⣸⣆⣀⣀⣀⣸⣆⣀⣀⣀⣸⡗⠒⠒⠒⣾⡗⠒⠒⠒⣾⣆⣀⣀⣰⣾⣆⣀⣀⣀⣸⣆⣀⣀⣀⣸⣇⣀⣀⣀⣸⣆⣀⣀⣀⣸⣆⣀⣀⣀⣸⣆⣀⣀⣀
+              0 │⠿⠇   ⠛⠃   ⠛⠃   ⠛⠁   ⠉⠁   ⠈⠁  ⠉⠟⠃   ⠛⠃   ⠿⠇   ⠛⠃   ⠛⠃   ⠛⠃
+                └┬──────────────┬──────────────┬──────────────┬──────────────
+                 turn 1         turn 2         turn 3         turn 4
+
+    Speeds (allowing 5 N at the handle, and jumps of 1 mm)
+      Turns a minute  Hardest effort  Highest jump  Result
+                  60          3.30 N        0.0 mm  fine
+
+    Bounces at 60 turns a minute
+      bird bounces 0.7 mm when it lands.
+      mill bounces 0.7 mm when it lands.
+      cat bounces 0.7 mm when it lands.
+
+    Spreading out the lifts
+      At 60 turns a minute, the hardest effort is 3.30 N, at 134° into turn 2.
+      Left as glued: bird, mill.
+      Suggestion 1 brings that down to 2.83 N:
+        Set cat to `rotation 85` (it's now 265).
+
+    Recommended speed: up to 60 turns a minute.
+      That was tested at 60. Other speeds can be worse.
+
+    """
+  with_tool(() => {
+    expect run_design(design) == CommandResult { exit_code: 0, stdout }
+  })
+}
+
+test "the only move that a glued partner leaves is found" with scenarios {
+  design = """
+    friction 0.3
+    speeds 90
+    gear crank 12 drives slow 24
+    cam bird
+      snail 20 28
+      weight 100
+      guide-spacing 60
+      glued
+    cam mill
+      on slow
+      flipped
+      snail 20 32
+      weight 200
+      guide-spacing 60
+      glued
+    cam cat
+      on slow
+      flipped
+      snail 20 35
+      weight 150
+      guide-spacing 60
+      rotation 0
+    together bird cat
+    """
+  stdout = """
+    The full cycle is 2 turns of the crank.
+      bird makes 2 turns
+      mill makes 1 turn, backward
+      cat makes 1 turn, backward
+
+    Charts at 90 turns a minute, for the whole cycle
+      bird
+         8.0 mm │⢳                      ⣀⣀⡤⠤⠖⠒⠋⢳                      ⣀⣀⡤⠤⠖⠒⠋
+                │⠈⡇             ⣀⣀⡤⠤⠖⠒⠋⠉⠁      ⠈⡇             ⣀⣀⡤⠤⠖⠒⠋⠉⠁
+                │ ⢳     ⣀⣀⡤⠤⠖⠒⠋⠉⠁               ⢳     ⣀⣀⡤⠤⠖⠒⠋⠉⠁
+              0 │ ⠸⠻⠒⠒⠋⠉⠁                       ⠸⠻⠒⠒⠋⠉⠁
+      mill
+        12.0 mm │⢳⡀                                            ⣀⣀⣀⣀⡤⠤⠤⠤⠖⠒⠒⠒⠋⠉
+                │ ⢧                            ⣀⣀⣀⣀⡤⠤⠤⠤⠖⠒⠒⠒⠋⠉⠉⠉⠁
+                │ ⢸⡀           ⣀⣀⣀⣀⡤⠤⠤⠤⠖⠒⠒⠒⠋⠉⠉⠉⠁
+              0 │ ⠈⠷⠦⠤⠤⠖⠒⠒⠒⠋⠉⠉⠉⠁
+      cat
+        15.0 mm │⠹⡄                                            ⣀⣀⣀⣀⡤⠤⠤⠤⠖⠒⠒⠒⠋⠉
+                │ ⢳                            ⣀⣀⣀⣀⡤⠤⠤⠤⠖⠒⠒⠒⠋⠉⠉⠉⠁
+                │ ⠘⡆           ⣀⣀⣀⣀⡤⠤⠤⠤⠖⠒⠒⠒⠋⠉⠉⠉⠁
+              0 │  ⠷⠲⠤⠤⠖⠒⠒⠒⠋⠉⠉⠉⠁
+      Effort at the handle
+          3.8 N │  ⣿
+                │  ⣿
+                │ ⢠⢿⢀⡄                          ⢸⣇⣀          ⣀⣀⣀⣀⣀⣀⣀⣀⣀⣀⣀⣀⣀⣀⣀⣀
+              0 │⣇⣸⠘⠾⠋⠉⠉⠉⠉⠉⠉⠉⠉⠉⠉⠉⠉⠉⠉⠉⠉⠉⠉⠉⠉⠉⠉⠉⠉⠉⠓⠚⠛⠉⠉⠉⠉⠉⠉⠉⠉⠉⠉⠉⠁
+                └┬─────────────────────────────┬─────────────────────────────
+                 turn 1                        turn 2
+
+    Speeds (allowing 5 N at the handle, and jumps of 1 mm)
+      Turns a minute  Hardest effort  Highest jump  Result
+                  90          3.84 N        0.0 mm  fine
+
+    Bounces at 90 turns a minute
+      bird bounces 0.7 mm when it lands.
+      mill bounces 1.1 mm when it lands.
+      cat bounces 1.3 mm when it lands.
+
+    Spreading out the lifts
+      At 90 turns a minute, the hardest effort is 3.84 N, at 29° into turn 1.
+      Left as glued: bird, mill.
+      Suggestion 1 brings that down to 2.27 N:
+        Set cat to `rotation 180` (it's now 0).
+
+    Recommended speed: up to 90 turns a minute.
+      That was tested at 90. Other speeds can be worse.
+
+    """
+  with_tool(() => {
+    expect run_design(design) == CommandResult { exit_code: 0, stdout }
+  })
+}
+
+test "no rotation is offered if none has a margin" with scenarios {
+  design = """
+    friction 0.3
+    speeds 90
+    gear crank 12 drives slow 24
+    cam bird
+      snail 20 26 3
+      weight 150
+      guide-spacing 60
+      glued
+    cam cat
+      on slow
+      flipped
+      snail 20 30 2
+      weight 300
+      guide-spacing 60
+      rotation 271
+    """
+  stdout = """
+    The full cycle is 2 turns of the crank.
+      bird makes 2 turns
+      cat makes 1 turn, backward
+
+    Charts at 90 turns a minute, for the whole cycle
+      bird
+         6.0 mm │⢳      ⢀⡤⠞⢳      ⢀⡤⠞⢳      ⢀⡤⠞⢳      ⢀⡤⠞⢳      ⢀⡤⠞⢳      ⢀⡤⠞
+                │⠘⡇   ⣠⠖⠋  ⠘⡇   ⣠⠖⠋  ⠘⡇   ⣠⠖⠋  ⠘⡇   ⣠⠖⠋  ⠘⡇   ⣠⠖⠋  ⠘⡇   ⣠⠖⠋
+                │ ⣇⣀⡴⠋⠁     ⣇⣀⡴⠋⠁     ⣇⣀⡴⠋⠁     ⣇⣀⡴⠋⠁     ⣇⣀⡴⠋⠁     ⣇⣀⡴⠋⠁
+              0 │ ⠘         ⠘         ⠘         ⠘         ⠘         ⠘
+      cat
+        10.0 mm │       ⢀⣀⣠⠤⠴⠒⠚⠉⢳                     ⢀⣀⣠⠤⠴⠒⠚⠉⢳
+                │⣀⣠⠤⠴⠒⠚⠉⠉       ⠈⡇            ⢀⣀⣠⠤⠴⠒⠚⠉⠉       ⠈⡇            ⢀
+                │                ⢳    ⢀⣀⣠⠤⠴⠒⠚⠉⠉                ⢳    ⢀⣀⣠⠤⠴⠒⠚⠉⠉
+              0 │                ⠸⠟⠒⠚⠉⠉                        ⠸⠟⠒⠚⠉⠉
+      Effort at the handle
+          3.8 N │                ⢸⡇                            ⢸⡇
+                │ ⢸⡇        ⢸⡇   ⢸⡇   ⢸⡇        ⢸⡇        ⢸⡇   ⢸⡇   ⢸⡇
+                │⡀⢸⣷⣄⣀⣀⣀⣀⣀⣀⡀⢸⣷⣄⣀⡀⢸⡇⣿⣀⡀⢸⣷⣀⣀⣀⣀⣀⣀⣀⡀⢸⣷⣄⣀⣀⣀⣀⣀⣀⡀⢸⣷⣄⣀⡀⢸⡇⣿⣀⡀⢸⣷⣀⣀⣀⣀⣀⣀⣀
+              0 │⠓⠚⠛       ⠓⠚⠛ ⠈⠓⠚⠓⠋ ⠓⠚⠛⠁      ⠓⠚⠛       ⠓⠚⠛ ⠈⠓⠚⠓⠋ ⠓⠚⠛⠁
+                └┬─────────────────────────────┬─────────────────────────────
+                 turn 1                        turn 2
+
+    Speeds (allowing 5 N at the handle, and jumps of 1 mm)
+      Turns a minute  Hardest effort  Highest jump  Result
+                  90          3.82 N        0.0 mm  fine
+
+    Bounces at 90 turns a minute
+      bird bounces 0.5 mm when it lands.
+      cat bounces 0.9 mm when it lands.
+
+    Spreading out the lifts
+      At 90 turns a minute, the hardest effort is 3.82 N, at 206° into turn 1.
+      Left as glued: bird.
+      No rotation was found that makes it noticeably easier.
+
+    Recommended speed: up to 90 turns a minute.
+      That was tested at 90. Other speeds can be worse.
+
+    """
+  with_tool(() => {
+    expect run_design(design) == CommandResult { exit_code: 0, stdout }
+  })
+}
