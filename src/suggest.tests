@@ -1,4 +1,7 @@
+import random
+import ./design { Cam }
 import ./samples { cam_lines, design_of }
+import ./toys
 import ./trial { Peak, Run }
 
 const lift = "outline 0:20 40:28 80:28 200:20"
@@ -98,4 +101,115 @@ test "a loose cam may be shifted by whole turns of a faster partner that's glued
   }
 
   expect offer.retiming.design.cams.map(cam => cam.rotation) == [0, 0, 180]
+}
+
+// A toy with sharp knocks, whose cycle is up to 12 turns. Some cams are glued, or move together.
+fn knocking_toy(seed: u64) -> Text {
+  var rng = random.new(seed)
+  (driver, driven) =
+    toys.pick(edit rng, [(12, 12), (12, 24), (12, 48), (24, 12), (20, 30), (10, 120)])
+  var text = "friction 0.3\nspeeds 45 {toys.pick(edit rng, [60, 90])}\n"
+  text.add(
+    "max-effort {toys.pick(edit rng, [2, 3, 5])}\ngear crank {driver} drives next {driven}\n"
+  )
+  count = 2 + rng.below(2)
+  for index in 0..count {
+    shape =
+      toys.pick(edit rng, ["snail 20 35", "snail 20 30 2", "snail 20 28 3", lift_and_drop, lift])
+    shaft = toys.pick(edit rng, ["", "on next\nflipped"])
+    extra = toys.pick(edit rng, ["", "", "", "glued", "foot round 6"])
+    rotation = toys.pick(edit rng, [0, 0, 3, 271])
+    details = "{shape}\n{shaft}\n{extra}\nrotation {rotation}"
+    text.add(cam_lines("c{index}", details, 50 + 50 * rng.below(5)))
+  }
+
+  if count == 3 and rng.below(2) == 0 { text.add("together c0 c1") }
+  text
+}
+
+fn with_rotations(sample: Design, rotations: [Int]) -> Design {
+  cams = List.filled_by(rotations.size, i => Cam {
+    ..sample.cams[i],
+    rotation: rotations[i].floor_mod(360),
+  })
+
+  Design { ..sample, cams }
+}
+
+// Every move of one cam or group that leaves the glued cams alone, as the rotation of each cam.
+fn every_move(sample: Design) -> List<List<Int>> {
+  var moves = List<List<Int>>()
+  for _, members in sample.cams.group_by(cam => cam.group) {
+    turns = members.map(cam => sample.turns_of(cam))
+    var common = 0
+    for count in turns { common = common.gcd(count) }
+    for step in 0..360 by if turns.all(count => count == common) { 5 } else { 1 } {
+      move = sample.cams.map(cam => {
+        turned = if cam.group == members[0].group {
+          step * sample.turns_of(cam) / common
+        } else {
+          0
+        }
+
+        (cam.rotation + turned) % 360
+      })
+
+      if members.all(cam => not cam.is_glued or step * sample.turns_of(cam) / common % 360 == 0) {
+        moves.push(move)
+      }
+    }
+  }
+
+  moves
+}
+
+fn effort_of(sample: Design, rotations: [Int], speed: Speed) -> F64 {
+  trial.run(with_rotations(sample, rotations), speed, first_turn).peak?.effort else panic("it jams")
+}
+
+// Whether these rotations spoil no speed, and keep half of their gain with any one a degree out.
+fn is_sound_move(sample: Design, before: Verdict, rotations: [Int]) -> Bool {
+  run = before.main_run()
+  now = run.peak?.effort else panic("it jams")
+  gain = now - effort_of(sample, rotations, run.speed)
+  for i, cam in sample.cams {
+    if rotations[i] == cam.rotation { continue }
+    for error in [-1, 1] {
+      var glued = copy rotations
+      glued[i] += error
+      if now - effort_of(sample, glued, run.speed) < gain / 2.0 { return false }
+    }
+  }
+
+  before.runs.all(old_run => {
+    retested = trial.run(with_rotations(sample, rotations), old_run.speed, first_turn)
+    verdict.works(retested, sample) or not verdict.works(old_run, sample)
+  })
+}
+
+// Compares the suggestions with a full run of every move.
+fn expect_best_is_found(text: Str) {
+  sample = design_of(text)
+  before = verdict.judge(sample, first_turn)
+  offers = suggestions(sample, before)
+  offered = offers.map(offer => offer.retiming.design.cams.map(cam => Int(cam.rotation)))
+  expect offered.all(rotations => is_sound_move(sample, before, rotations))
+
+  (now, speed) = (hardest(before, before.main_index()), before.main_run().speed)
+  moves = every_move(sample)
+  ranked = parallel
+    .map(moves, move => (effort_of(sample, move, speed), copy move))
+    .sorted_by(move => move.0)
+  (best, _) = ranked.first_where(((effort, move)) => {
+    effort <= 0.9 * now and is_sound_move(sample, before, move)
+  }) else return
+
+  expect offers.size > 0 and moves.has(offered[0]) and offers[0].effort <= 1.05 * best
+}
+
+test "if a sound move saves 10%, the first suggestion is one that's within 5% of the best" (
+  seed: u64,
+) {
+  set_time_limit(120s)
+  expect_best_is_found(knocking_toy(seed))
 }

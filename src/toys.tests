@@ -15,7 +15,7 @@ const gear_trains: List<List<(Int, Int)>> = [
   [(10, 20), (30, 10)],
 ]
 
-fn pick<T: Copy>(edit rng: random.Rng, choices: [T]) -> T { choices[rng.below(choices.size)] }
+pub fn pick<T: Copy>(edit rng: random.Rng, choices: [T]) -> T { choices[rng.below(choices.size)] }
 
 // It has flats, climbs, gentle and steep falls, and ledges. Some are shorter than a step, and some
 // climbs jam. Its corners are at whole degrees, or anywhere between.
