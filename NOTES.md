@@ -7,6 +7,9 @@
 - Should a jump count toward a foot's reach? The ticket for guides measures it from the cam's highest
   point, so rule 14 is kept for a foot that's on its cam. The usual guide may be just 1 mm above that,
   and a rod that jumps or bounces higher isn't stopped by it. README.md says to allow for that.
+- Should a lone cam, or a toy that's all one group, ever be rotated? That only shifts the cycle's start,
+  but a rod that never settles can make it look over 10% easier, which the ticket for the search would
+  have offered. That would break rule 6, so such a toy gets no suggestion.
 
 ## Rules that must always hold
 1. The cycle is exactly the fewest crank turns that bring every shaft back to where it started.
@@ -63,6 +66,8 @@
 - There are at most two suggestions: the best move of one cam or group, and the best move of them all.
   Each has to lower the hardest effort by 3% more than what came before. They're alternatives, and
   each gives the rotation of every cam that either one moves.
+- The move that the estimate picks is Suggestion 1 if it's sound, saves that 3%, and is within 5% of the
+  best one.
 - The cams that may be a degree out are those on a suggestion's "Set" lines, and each slips alone even
   if it's in a group. Both suggestions measure their gain from the design as it stands.
 - "Left as glued" and "Every cam is glued" go by the `glued` lines alone, in the file's order. A loose

@@ -82,6 +82,19 @@ That margin doesn't cover:
   and that includes one that "It could then be turned at".
 - An outline that's cut or marked a little differently from the design.
 
+Cams are moved in steps of 5° from where they are. A group whose cams turn at different speeds is moved
+by the least shift that turns each of them by whole degrees. A move of one cam or group is *sound* if
+it has that margin, spoils no speed, and respects glue and timing.
+
+In a cycle of up to 12 turns, every such move is tried. If a sound one saves 10% or more, Suggestion 1
+is a sound move that's at most 5% harder than the best. A longer cycle is searched less fully: only the
+move that looks best by an estimate is tried, so the report can find no rotation even though one helps a
+lot. Moving several cams or groups at once is always left to that estimate. A lone cam, or a toy that's
+all one group, has nothing to be moved against, and gets no suggestion.
+
+A toy of six cams usually takes a second or two. With feet, and a rod that never settles, one took
+about 20 seconds.
+
 ## Glued cams
 
 Once you've glued a cam on, add a `glued` line below it. Its load still counts, and the suggestions
@@ -185,8 +198,8 @@ Proved:
   hardest effort is the one promised, and is lower than before. Other speeds may get harder, but any
   that had no trouble still has none. With any one cam that it moves a degree out, a run at that
   speed keeps half of the gain. This holds because each suggestion is tried over the whole cycle, and
-  dropped if it fails. The search itself is only tested, and it can miss a rotation that helps a
-  lot, even when the report says that none was found.
+  dropped if it fails. The search itself is only tested, against a full run of every move of made-up
+  toys. So it isn't proved that Suggestion 1 is within 5% of the best.
 - **Glue.** No suggestion changes a glued cam's rotation. This is checked on every move that the search
   proposes, and the command would stop at a bad one. That the search never proposes one is only tested.
 - **Falling.** A rod never ends a step below the height that was worked out for its cam, or more than

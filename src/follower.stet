@@ -58,24 +58,44 @@ pub type Follower {
   // A rod never sinks into its cam.
   claim not (@height < @surface)
 
-// Starts with the rod resting on the cam at `angle`. The cam must not jam.
-pub fn Follower.new(cam: Cam, design: Design, radians_per_second: F64, angle: F64) -> Follower {
-  claim identical(result.cam, cam) and result.steps.is_empty()
+// What passes under a rod in one turn of its cam. It's the same at any rotation or speed, and a
+// foot's is slow to work out.
+pub type Course { stretches: List<Stretch>, grades: List<Grade>, arcs: List<Arc> }
 
+// The cam must not jam.
+pub fn Course.new(cam: Cam, friction: F64) -> Course {
   path = cam.path()
-  var stretches = path.stretches, grades = List<Grade>(), arcs = List<Arc>()
   if cam.rod.foot is some(foot) {
-    arcs = arc.arcs_of(Track(path, foot), cam.rod, design.friction)
-    stretches = arcs.map(each => each.stretch())
-  } else {
-    grades = List.filled_by(stretches.size, index => Grade {
-      slope: stretches[index].slope(),
-      is_ledge: path.is_ledge(index),
-    })
+    arcs = arc.arcs_of(Track(path, foot), cam.rod, friction)
+    return Course { stretches: arcs.map(each => each.stretch()), grades: [], arcs }
   }
 
+  grades = List.filled_by(path.stretches.size, index => Grade {
+    slope: path.stretches[index].slope(),
+    is_ledge: path.is_ledge(index),
+  })
+
+  Course { stretches: path.stretches, grades, arcs: [] }
+}
+
+// Starts with the rod resting on the cam at `angle`. `course` has to be that cam's.
+pub fn Follower.new(
+  cam: Cam,
+  take course: Course,
+  design: Design,
+  radians_per_second: F64,
+  angle: F64,
+) -> Follower {
+  claim identical(result.cam, cam) and result.steps.is_empty()
+
+  Course { stretches, grades, arcs } = take course
   index = stretches.partition_point(stretch => stretch.end.angle <= angle)
-  surface = if arcs.is_empty() { path.radius_at(angle) } else { arcs[index].height_at(angle) }
+  surface = if arcs.is_empty() {
+    stretches[index].radius_at(angle)
+  } else {
+    arcs[index].height_at(angle)
+  }
+
   Follower {
     stretches,
     grades,

@@ -244,12 +244,14 @@ test "the charts show each figure and the effort, at the speed and turns asked f
 test "following a suggestion gives the effort and the speed that it promised" with scenarios {
   with_tool(() => {
     expect run_command("workshop").stdout.contains("""
-        Suggestion 1 brings that down to 2.12 N:
-          Set hammer to `rotation 155` (it's now 0).
+        Suggestion 1 brings that down to 1.95 N:
+          Set left-arm to `rotation 205` (it's now 0).
+          Set right-arm to `rotation 235` (it's now 30).
           It could then be turned at up to 90 turns a minute.
       """)
-    followed = run_design(workshop.utf8_lossy().replace("cam hammer", "cam hammer\nrotation 155"))
-    expect followed.stdout.contains(" 60          2.12 N ")
+    arms = workshop.utf8_lossy().replace("rotation 30", "rotation 235")
+    followed = run_design(arms.replace("cam left-arm", "cam left-arm\nrotation 205"))
+    expect followed.stdout.contains(" 60          1.95 N ")
     expect followed.stdout.ends_with(recommending(90, "15, 30, 45, 60, 90"))
   })
 }
@@ -1293,11 +1295,12 @@ test "advice for three snails still helps if a cam is glued a degree out" with s
   })
 }
 
-// In turn, these are helped by a at 105, by b at 150, and by b at 10.
+// In turn, these are helped by b at 105, 150 and 10. The first would take 3.68 N with a at 105, but
+// that has no margin, since it takes 3.90 N at 104.
 test "a rotation that helps isn't missed" with scenarios {
   slow = "\non slow\nflipped"
   (design, best) = each(
-    (snails([("20 28 3", 200), ("20 28 3", 50), ("20 35", 200)]), 3.68),
+    (snails([("20 28 3", 200), ("20 28 3", 50), ("20 35", 200)]), 3.75),
     (snails([("20 35{slow}", 300), ("20 30 2", 200)]) + "gear crank 12 drives slow 24", 2.60),
     (snails([("20 28 3{slow}", 300), ("20 30 2", 100)]) + "gear crank 12 drives slow 48", 3.03),
   )

@@ -19,7 +19,7 @@ data Load {
 }
 
 // Cams that move together. Any other cam is a group by itself.
-data Group { number: Int, loads: List<Load>, notch: Degrees = 0 }
+data Group { number: Int, loads: List<Load>, choices: List<Degrees>, notch: Degrees = 0 }
 
 // The groups, and their total effort at each moment.
 data Layout { groups: List<Group>, efforts: List<F64> }
@@ -46,7 +46,11 @@ fn groups_of(design: Design, run: Run) -> List<Group> {
   for rod in run.rods {
     cam = design.cams[rod.cam]
     turns = F64(design.turns_of(cam))
-    groups.get_or_insert(cam.group, Group { number: cam.group, loads: [] }).loads.push(Load {
+    edit group = groups.get_or_insert_by(cam.group, () => {
+      Group { number: cam.group, loads: [], choices: timing.notches_of(design, cam.group) }
+    })
+
+    group.loads.push(Load {
       effort_by_degree: as_felt(rod, cam),
       degree_at_moment: List.filled_by(sampled_moments, moment => {
         degrees = (F64(moment) * golden_ratio).floor_mod(1.0) * turns * 360.0 + F64(cam.rotation)
@@ -96,20 +100,11 @@ fn strain(efforts: [F64]) -> F64 {
 
 fn Group.has_glue(self) -> Bool { @loads.any(load => load.is_glued) }
 
-// A glued cam only lets its group shift by whole turns of it, which may still rotate a geared
-// partner.
-fn Group.can_reach(self, notch: Degrees) -> Bool {
-  @loads.all(load => not load.is_glued or notch * load.degrees_per_notch % 360 == 0)
-}
-
 // Moves a group to where it best fits among `others`. It stays put unless a move clearly helps.
 fn Group.fit(edit self, others: [F64]) {
-  // Multiples of 5 degrees are easy to mark out. In a geared group, a notch is already coarse.
-  spacing = if @loads.all(load => load.degrees_per_notch == 1) { 5 } else { 1 }
   now = @strain_at(@notch, others)
   var to_beat = now - 0.001 * now.abs() - 1e-9
-  for notch in 0..360 by spacing {
-    if not @can_reach(notch) { continue }
+  for notch in @choices {
     found = @strain_at(notch, others)
     if found < to_beat { (@notch, to_beat) = (notch, found) }
   }

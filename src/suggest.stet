@@ -3,12 +3,19 @@ import parallel
 import ./design { Degrees, Design, Speed }
 import ./history
 import ./search
+import ./sweep
 import ./timing { Retiming }
 import ./trial { Run, Turns }
 import ./verdict { Verdict }
 
 // Nobody would reglue a cam unless the hardest effort fell below this share of what it was.
 const worthwhile = 0.97
+
+// In a cycle of up to this many turns, every move of one cam or group is tried.
+const longest_swept_cycle = 12
+
+// A move that's at most this many times as hard as the best one will do.
+const near_enough = 1.05
 
 // A retest is never charted, so any turn will do.
 const first_turn = Turns { first: 1, last: 1 }
@@ -41,14 +48,14 @@ spec fn is_eased(before: Run, after: Run, effort: F64) -> Bool {
     and any tick in 0..before.ticks { history.felt(before.histories(), tick) > effort }
 }
 
-// It keeps half of its gain when any one cam that it moves is a degree out, either way.
-spec fn Suggestion.survives_the_glue(self, design: Design, before: Verdict) -> Bool {
-  (moved, main) = (@retiming.design, before.main_index())
+// A move keeps half of its gain when any one cam that it moves is a degree out, either way.
+spec fn survives_the_glue(design: Design, before: Verdict, moved: Design, effort: F64) -> Bool {
+  main = before.main_index()
   every i in 0..design.cams.size {
     every error in -1..=1 {
       if error != 0 and moved.cams[i].rotation != design.cams[i].rotation {
         hardest_at(timing.slipped(moved, i, error), design.speeds[main])
-          <= (hardest(before, main) + @effort) / 2.0
+          <= (hardest(before, main) + effort) / 2.0
       }
     }
   }
@@ -57,7 +64,7 @@ spec fn Suggestion.survives_the_glue(self, design: Design, before: Verdict) -> B
 spec fn Suggestion.is_sound(self, design: Design, before: Verdict) -> Bool {
   @keeps_promise(design, before)
     and is_improvement(design, before, self)
-    and @survives_the_glue(design, before)
+    and survives_the_glue(design, before, @retiming.design, @effort)
 }
 
 // Each one is easier to turn than the one before. No rotation frees a jam, so a design that jams
@@ -68,23 +75,59 @@ pub fn suggestions(design: Design, outcome: Verdict) -> List<Suggestion> {
   claim if outcome.jams { result.is_empty() }
   claim every offer in result { timing.keeps_timing(design, offer.retiming) }
   claim every offer in result { is_improvement(design, outcome, offer) }
-  claim every offer in result { offer.survives_the_glue(design, outcome) }
+  claim every offer in result {
+    survives_the_glue(design, outcome, offer.retiming.design, offer.effort)
+  }
 
   if outcome.jams { return [] }
-  main = outcome.main_index()
-  var offers = List<Suggestion>(), to_beat = hardest(outcome, main)
-  var proposals =
-    search.proposals(design, outcome.runs[main]).filter(notches => notches.any(n => n != 0))
-  proposals.dedup()
-  for notches in proposals {
-    invariant every offer in offers { offer.is_sound(design, outcome) }
 
-    offer = retest(design, outcome, notches, to_beat * worthwhile) else continue
+  // Moving every cam together only shifts the cycle's start, which can seem to calm a bouncing rod.
+  if design.cams.all(cam => cam.group == design.cams[0].group) { return [] }
+
+  [single, all] = search.proposals(design, outcome.main_run())
+  var offers = List<Suggestion>(), to_beat = hardest(outcome, outcome.main_index())
+  if best_single_move(design, outcome, single, to_beat * worthwhile) is some(offer) {
     to_beat = offer.effort
     offers.push(offer)
   }
 
+  if all != single and retest(design, outcome, all, to_beat * worthwhile) is some(offer) {
+    offers.push(offer)
+  }
+
   offers
+}
+
+// The search's proposal also evens out the lesser lifts, so it stands unless it's beaten clearly.
+fn best_single_move(
+  design: Design,
+  outcome: Verdict,
+  proposed: [Degrees],
+  limit: F64,
+) -> Suggestion? {
+  proved require outcome.is_true_to(design), not outcome.jams
+  claim if result is some(offer) { offer.is_sound(design, outcome) }
+
+  var best = retest(design, outcome, proposed, limit)
+  if design.cycle > longest_swept_cycle { return best }
+
+  var to_beat = if best is some(offer) { offer.effort / near_enough } else { limit }
+  for move in sweep.moves_under(design, outcome.main_run(), to_beat) {
+    invariant if best is some(offer) { offer.is_sound(design, outcome) }
+
+    if move.least_effort >= to_beat { break }
+    notches = move.notches(design)
+
+    // Many moves may fail at this speed alone, which is much quicker to try than every speed.
+    moved = timing.retime(design, notches).design
+    effort = hardest_at(moved, outcome.main_run().speed)
+    if effort >= to_beat or not has_margin(design, outcome, moved, effort) { continue }
+    offer = retest(design, outcome, notches, to_beat) else continue
+    to_beat = offer.effort / near_enough
+    best = offer
+  }
+
+  best
 }
 
 // A move is only offered once its own runs bear it out, with an effort that's under `to_beat`.
@@ -92,6 +135,7 @@ fn retest(design: Design, outcome: Verdict, notches: [Degrees], to_beat: F64) ->
   proved require outcome.is_true_to(design), not outcome.jams
   claim if result is some(offer) { offer.is_sound(design, outcome) }
 
+  if notches.all(notch => notch == 0) { return none }
   main = outcome.main_index()
   retiming = timing.retime(design, notches)
   retested = verdict.judge(retiming.design, first_turn)
@@ -115,7 +159,7 @@ fn retest(design: Design, outcome: Verdict, notches: [Degrees], to_beat: F64) ->
   }
 
   prove offer.keeps_promise(design, outcome)
-  if has_margin(design, outcome, offer) { offer } else { none }
+  if has_margin(design, outcome, retiming.design, offer.effort) { offer } else { none }
 }
 
 pub fn hardest(outcome: Verdict, index: Int) -> F64 {
@@ -134,11 +178,11 @@ fn is_improvement(design: Design, before: Verdict, offer: Suggestion) -> Bool {
 }
 
 // Nobody glues a cam exactly, so half of the gain has to be left when one is a degree out.
-fn has_margin(design: Design, before: Verdict, offer: Suggestion) -> Bool {
-  claim if result { offer.survives_the_glue(design, before) }
+fn has_margin(design: Design, before: Verdict, moved: Design, effort: F64) -> Bool {
+  claim if result { survives_the_glue(design, before, moved, effort) }
 
-  (moved, main) = (offer.retiming.design, before.main_index())
-  halfway = (hardest(before, main) + offer.effort) / 2.0
+  main = before.main_index()
+  halfway = (hardest(before, main) + effort) / 2.0
   for error in [-1, 1] {
     kept = parallel.filled_by(design.cams.size, i => {
       moved.cams[i].rotation == design.cams[i].rotation

@@ -213,3 +213,24 @@ test "if a sound move saves 10%, the first suggestion is one that's within 5% of
   set_time_limit(120s)
   expect_best_is_found(knocking_toy(seed))
 }
+
+test "the best move is found in a cycle of 12 turns" {
+  set_time_limit(120s)
+  cams = cam_lines("a", "snail 20 35\non slow\nflipped", 300) + cam_lines("b", "snail 20 30 2", 200)
+  gears = "gear crank 12 drives slow 24\ngear crank 10 drives idle 120\n"
+  expect_best_is_found("friction 0.3\nspeeds 45\n{gears}{cams}")
+}
+
+// The first rod never settles, so its hardest knock comes long after the first cycle.
+test "the best move is found beside a rod that keeps bouncing" {
+  set_time_limit(120s)
+  cams = cam_lines("a", "snail 20 28 8\nglued") + cam_lines("b", "snail 20 35", 100)
+  expect_best_is_found("friction 0.3\nbounce 0.6\nspeeds 90\n{cams}")
+}
+
+// This rod never settles, and by chance its knocks seem 11% easier at some other rotations.
+test "a lone cam isn't rotated" {
+  cam = "cam a\noutline 0:20 30:20 130:38 150:38 150:20\non fast\nflipped\nrotation 142\n"
+  text = "friction 0.3\nspeeds 90\ngear crank 60 drives fast 12\n{cam}weight 100\nguide-spacing 60"
+  expect offers_for(design_of(text)).is_empty()
+}

@@ -89,6 +89,25 @@ pub fn slipped(design: Design, index: Int, error: Int) -> Design {
   Design { ..design, cams }
 }
 
+// The notches that a group may be moved by, from 0 up.
+pub fn notches_of(design: Design, group: Int) -> List<Degrees> {
+  var is_geared = false, notches = List<Degrees>(), glued_strides = List<Int>()
+  for i, stride in degrees_per_notch(design) {
+    if design.cams[i].group != group { continue }
+    if stride % 360 != 1 { is_geared = true }
+    if design.cams[i].is_glued { glued_strides.push(stride % 360) }
+  }
+
+  // Multiples of 5 degrees are easy to mark out. In a geared group, a notch is already coarse.
+  for notch in 0..360 by if is_geared { 1 } else { 5 } {
+    // A glued cam only lets its group shift by whole turns of it, which may still rotate a geared
+    // partner.
+    if glued_strides.all(stride => notch * stride % 360 == 0) { notches.push(notch) }
+  }
+
+  notches
+}
+
 // How far one notch of its group rotates each cam.
 pub fn degrees_per_notch(design: Design) -> List<Int> {
   claim result.size == design.cams.size

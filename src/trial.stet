@@ -3,7 +3,7 @@ part proofs/stepping
 
 import math { pi, tau }
 import ./design { Cam, Design, Shaft, Speed }
-import ./follower { Follower, Jump, Move, Pose }
+import ./follower { Course, Follower, Jump, Move, Pose }
 import ./guides
 import ./history { History, Leverage, Setup, Tick }
 
@@ -148,7 +148,14 @@ data Station {
   record: RodRecord,
 }
 
-fn Station.new(design: Design, index: Int, speed: Speed, steps: Int, turns_before: Int) -> Station {
+fn Station.new(
+  design: Design,
+  index: Int,
+  take course: Course,
+  speed: Speed,
+  steps: Int,
+  turns_before: Int,
+) -> Station {
   proved require 0 <= index < design.cams.size, turns_before >= 1
   proved require design.cams[index].shaft.ratio.shaft_turns
     <= steps * design.cams[index].shaft.ratio.crank_turns
@@ -165,7 +172,7 @@ fn Station.new(design: Design, index: Int, speed: Speed, steps: Int, turns_befor
   phase = Phase(cam, steps * ticks_per_turn, turns_before)
   ideal = gearing / design.handle_length / step_seconds(speed, steps)
   drag = gear_drag(cam.shaft, design.friction)
-  follower = Follower(cam, design, F64(speed) * gearing * tau / 60.0, phase.degrees())
+  follower = Follower(cam, course, design, F64(speed) * gearing * tau / 60.0, phase.degrees())
   spec setup = Setup { cam, speed, steps_per_tick: steps, run_up: turns_before * ticks_per_turn }
   spec leverage = Leverage { needed: ideal * drag, given_back: ideal / drag }
   past: ProofOnly<History> = proof_only(History { setup, leverage, follower, ticks: [] })
@@ -322,7 +329,7 @@ pub fn run(design: Design, speed: Speed, shown: Turns, patience: Int = usual_pat
     }
 
     if guides.jams_of(cam, design.friction).is_empty() {
-      stations.push(Station(design, index, speed, steps, run_up))
+      stations.push(Station(design, index, Course(cam, design.friction), speed, steps, run_up))
     }
   }
 
@@ -368,6 +375,40 @@ pub fn run(design: Design, speed: Speed, shown: Turns, patience: Int = usual_pat
       prove identical(rods.map(rod => rod.history), pasts(stations))
       return Run { speed, rods, peak, efforts, ticks, hard_ticks, restless }
     }
+  }
+}
+
+// Steps just the rods of one group, as `run` would, and passes `visit` what the hand feels from
+// them at each of the first `ticks`. It stops if that returns false. `courses` has one for each
+// cam.
+pub fn feel_group(
+  design: Design,
+  courses: [Course],
+  group: Int,
+  speed: Speed,
+  ticks: Int,
+  visit: fn(Int, F64) -> Bool,
+) {
+  steps = steps_per_tick(design, speed)
+  seconds = step_seconds(speed, steps)
+  run_up = run_up_turns(design)
+  var stations = List<Station>()
+  spec plan = Plan { design, speed, steps, run_up: run_up * 720 }
+  for index, cam in design.cams {
+    invariant every station in stations {
+      station.follows(plan) and station.is_before(-run_up * 720)
+    }
+
+    if cam.group == group {
+      stations.push(Station(design, index, courses[index], speed, steps, run_up))
+    }
+  }
+
+  for tick in -run_up * ticks_per_turn..ticks {
+    invariant every station in stations { station.follows(plan) and station.is_before(tick) }
+
+    tick_all(edit stations, tick, steps, seconds, none)
+    if tick >= 0 and not visit(tick, felt_effort(stations, proof_only(tick))) { return }
   }
 }
 

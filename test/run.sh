@@ -44,6 +44,20 @@ expect_exit 0 "$PROGRAM" rollers.cams
 expect_text out 'c has a roller foot, 12 mm across. It travels 16.0 mm'
 expect_text out 'Recommended speed: up to 60 turns a minute.'
 
+# Every move of these six cams is tried, over the longest cycle that gets that.
+printf 'friction 0.3\ngear crank 12 drives a 36\ngear crank 12 drives b 48\n' > six.cams
+for ledges in 1 2; do
+  for shaft in crank a b; do
+    printf 'cam %s\non %s\nsnail 20 30 %s\n' $shaft$ledges $shaft $ledges
+    [ $shaft = crank ] || echo flipped
+    printf 'foot round 6\nweight 100\nguide-spacing 60\n'
+  done
+done >> six.cams
+echo 'together crank1 a2' >> six.cams
+expect_exit 0 timeout 30 "$PROGRAM" six.cams
+expect_text out 'The full cycle is 12 turns of the crank.'
+expect_text out 'Suggestion 1 brings that down'
+
 # This outline has a point every tenth of a degree, and one spike with no width at all.
 awk 'BEGIN {
   print "friction 0.3\ncam a\nfoot flat 10\nweight 50\nguide-spacing 50"
