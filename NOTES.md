@@ -1,9 +1,6 @@
 # Notes
 
 ## Open questions about the spec
-- May a loose cam be rotated if it's `together` with a glued one? The ticket for glue says that any cam
-  without a `glued` line is free, but rotating it alone would break rule 5, so that rule wins. Such a
-  group is only shifted by whole turns of its glued cams, which on one shaft means not at all.
 - Should a jump count toward a foot's reach? The ticket for guides measures it from the cam's highest
   point, so rule 14 is kept for a foot that's on its cam. The usual guide may be just 1 mm above that,
   and a rod that jumps or bounces higher isn't stopped by it. README.md says to allow for that.
