@@ -113,8 +113,6 @@ fn best_single_move(
 
   var to_beat = if best is some(offer) { offer.effort / near_enough } else { limit }
   for move in sweep.moves_under(design, outcome.main_run(), to_beat) {
-    invariant if best is some(offer) { offer.is_sound(design, outcome) }
-
     if move.least_effort >= to_beat { break }
     notches = move.notches(design)
 

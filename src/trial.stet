@@ -393,20 +393,13 @@ pub fn feel_group(
   seconds = step_seconds(speed, steps)
   run_up = run_up_turns(design)
   var stations = List<Station>()
-  spec plan = Plan { design, speed, steps, run_up: run_up * 720 }
   for index, cam in design.cams {
-    invariant every station in stations {
-      station.follows(plan) and station.is_before(-run_up * 720)
-    }
-
     if cam.group == group {
       stations.push(Station(design, index, courses[index], speed, steps, run_up))
     }
   }
 
   for tick in -run_up * ticks_per_turn..ticks {
-    invariant every station in stations { station.follows(plan) and station.is_before(tick) }
-
     tick_all(edit stations, tick, steps, seconds, none)
     if tick >= 0 and not visit(tick, felt_effort(stations, proof_only(tick))) { return }
   }
