@@ -198,8 +198,8 @@ Proved:
   hardest effort is the one promised, and is lower than before. Other speeds may get harder, but any
   that had no trouble still has none. With any one cam that it moves a degree out, a run at that
   speed keeps half of the gain. This holds because each suggestion is tried over the whole cycle, and
-  dropped if it fails. The search itself is only tested, against a full run of every move of made-up
-  toys. So it isn't proved that Suggestion 1 is within 5% of the best.
+  dropped if it fails. The search itself, and so that Suggestion 1 is within 5% of the best, is only
+  tested, against a full run of every move of made-up toys.
 - **Glue.** No suggestion changes a glued cam's rotation. This is checked on every move that the search
   proposes, and the command would stop at a bad one. That the search never proposes one is only tested.
 - **Falling.** A rod never ends a step below the height that was worked out for its cam, or more than
@@ -208,7 +208,8 @@ Proved:
   a usual cam into a few thousand). A rod with a foot is simply held to both limits. That this only
   makes up for rounding is only tested, as is that a height is always a number.
 - **Guides.** In every design that's accepted, a foot that rests on its cam's highest point is all below
-  its guide. Finding that point is only tested, and so is the height of the usual guide.
+  its guide. Finding that point is only tested, as are the height of the usual guide, and that a radius
+  is within the proof's range of 1,000 km.
 - **The picture.** It's only saved under a name that doesn't end in `.svg` if a last look found no
   ordinary file there. One that another program makes in the instant between the two isn't seen. Once a
   design is tested, the command tries to save the picture that you asked for, unless its path was refused
