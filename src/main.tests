@@ -5,6 +5,7 @@ import ./samples { cam_lines, design_of }
 
 const workshop: [u8] = embed "../examples/workshop.cams"
 const jammed: [u8] = embed "../examples/jammed.cams"
+const reports = embed "scenes/reports/"
 
 fn with_tool(scene: fn()) {
   scenarios.run(main, autostart: false, files: [("workshop", workshop), ("jammed", jammed)], scene)
@@ -13,6 +14,12 @@ fn with_tool(scene: fn()) {
 fn run_design(text: Str, options: Str = "") -> CommandResult {
   write_file("design", text)
   run_command("design {options}")
+}
+
+// A run that prints just what's in scenes/reports/NAME.txt.
+fn whole_report(name: Str, exit_code: u8) -> CommandResult {
+  (_, text) = reports.first_where(file => file.0 == "{name}.txt") else panic("no such report")
+  CommandResult { exit_code, stdout: text.utf8_lossy() }
 }
 
 fn refusal(message: Str) -> CommandResult {
@@ -568,46 +575,15 @@ test "each rod with a foot is listed, between the charts and the jams" with scen
 test "a wide plate binds in a thin guide, where it touches the outline" with scenarios {
   cam = "cam frog\noutline 0:15 60:50 120:50 300:15\nfoot flat 80\nweight 40\nguide-spacing 6"
   with_tool(() => {
-    expect run_design("friction 0.3\n{cam}") == CommandResult {
-      exit_code: 1,
-      stdout: """
-        The full cycle is 1 turn of the crank.
-          frog makes 1 turn
-
-        Feet
-          frog has a flat foot, 80 mm across. It travels 35.0 mm, of the 35.0 mm that's drawn.
-
-        Jams
-          frog jams from 27° to 60° on its outline.
-            It binds in its guides. Space them well over 13 mm apart, or ease the climb.
-
-        No recommended speed: this design jams.
-
-        """,
-    }
+    expect run_design("friction 0.3\n{cam}") == whole_report("plate-in-thin-guide", exit_code: 1)
   })
 }
 
 test "a foot that meets a ledge from the wrong side is told to flip the cam" with scenarios {
   cam = cam_lines("cat", "on back\noutline 0:20 340:35 340:20\nfoot round 8", grams: 40)
   with_tool(() => {
-    expect run_design("friction 0.3\ngear crank 12 drives back 12\n{cam}") == CommandResult {
-      exit_code: 1,
-      stdout: """
-        The full cycle is 1 turn of the crank.
-          cat makes 1 turn, backward
-
-        Feet
-          cat has a round foot, 8 mm across. It travels 15.0 mm, of the 15.0 mm that's drawn.
-
-        Jams
-          cat jams at 340° on its outline.
-            It runs into a ledge from the wrong side. Flip the cam over.
-
-        No recommended speed: this design jams.
-
-        """,
-    }
+    expect run_design("friction 0.3\ngear crank 12 drives back 12\n{cam}")
+      == whole_report("foot-on-backward-ledge", exit_code: 1)
   })
 }
 
@@ -623,45 +599,8 @@ test "a plate hangs on a snail's ledge, and travels less than is drawn" with sce
       guide-spacing 45
       rotation 20
     """
-  stdout = """
-    The full cycle is 1 turn of the crank.
-      bird makes 1 turn
-
-    Charts at 120 turns a minute, for the whole cycle
-      bird
-        12.9 mm │⣀                                          ⣀⣀⣀⣀⡤⠤⠤⠴⠒⠒⠒⠚⠉⠉⠉⠓⠦
-                │⠈⢧⡀                         ⢀⣀⣀⣀⡤⠤⠤⠤⠖⠒⠒⠚⠉⠉⠉⠁
-                │  ⢳⡀         ⢀⣀⣀⣀⣠⠤⠤⠤⠖⠒⠒⠚⠉⠉⠉⠉
-              0 │   ⠳⠖⠋⠙⠒⠒⠒⠋⠉⠉⠉
-      Effort at the handle
-          1.2 N │   ⢸⢹
-                │   ⢸⢸
-                │   ⢸⢸  ⡤⡄
-              0 │⣀⣀⣀⣸⢸⣀⣀⡇⣷⠓⠒⠒⠒⠒⠒⠒⠒⠒⠒⠒⠒⠒⠒⠒⠒⠒⠒⠒⠒⠒⠒⠒⠒⠒⠒⠒⠒⠒⠒⠒⠒⠒⠒⠒⠒⠒⠒⠒⠒⠒⠒⠒⠒⠒⠒⠒⠦⢤⣀⣀
-                └┬──────────────┬──────────────┬──────────────┬──────────────
-                 0°             90°            180°           270°
-
-    Feet
-      bird has a flat foot, 20 mm across. It travels 12.9 mm, of the 14.0 mm that's drawn.
-
-    Speeds (allowing 5 N at the handle, and jumps of 1 mm)
-      Turns a minute  Hardest effort  Highest jump  Result
-                  60          0.58 N        0.0 mm  fine
-                 120          1.21 N        0.0 mm  fine
-
-    Bounces at 120 turns a minute
-      bird bounces 1.2 mm when it lands.
-
-    Spreading out the lifts
-      At 120 turns a minute, the hardest effort is 1.21 N, at 22° into turn 1.
-      No rotation was found that makes it noticeably easier.
-
-    Recommended speed: up to 120 turns a minute.
-      That was tested at 60, 120. Other speeds can be worse.
-
-    """
   with_tool(() => {
-    expect run_design(design) == CommandResult { exit_code: 0, stdout }
+    expect run_design(design) == whole_report("plate-on-snail", exit_code: 0)
   })
 }
 
@@ -677,48 +616,8 @@ test "a round foot takes off from the corner that it touches" with scenarios {
       guide-spacing 45
       rotation 20
     """
-  stdout = """
-    The full cycle is 1 turn of the crank.
-      hammer makes 1 turn
-
-    Charts at 60 turns a minute, for the whole cycle
-      hammer
-        18.1 mm │              ⣀⡤⠴⠚⠉⠉⠉⠉⠳⡄
-                │         ⢀⣠⠤⠖⠋⠁        ⠹⡄
-                │     ⣀⡤⠴⠚⠉              ⢳
-              0 │⣀⣠⠤⠖⠋⠁                  ⠘⣦⠤⣄⣀⣀⣀⣀⣀⣀⣀⣀⣀⣀⣀⣀⣀⣀⣀⣀⣀⣀⣀⣀⣀⣀⣀⣀⣀⣀⣀⣀⣀⣀⣀⣀
-      Effort at the handle
-          0.5 N │ ⢰⡇
-                │ ⡼⠓⠒⠒⠲⠤⠤⠤⠤⠤⠤⠤⠤⠤⠤⠤⠤⡄      ⡤⡄
-                │ ⡇                ⣇⣀     ⡇⡇ ⡀
-              0 │⠒⠃                ⠘⠋⠉⠙⣆⣀⣀⡇⣇⡏⠷⠒⠒⠒⠒⠒⠒⠒⠒⠒⠒⠒⠒⠒⠒⠒⠒⠒⠒⠒⠒⠒⠒⠒⠒⠒⠒⠒⠒⠒⠒⠒
-                └┬──────────────┬──────────────┬──────────────┬──────────────
-                 0°             90°            180°           270°
-
-    Feet
-      hammer has a round foot, 8 mm across. It travels 18.0 mm, of the 18.0 mm that's drawn.
-
-    Speeds (allowing 5 N at the handle, and jumps of 1 mm)
-      Turns a minute  Hardest effort  Highest jump  Result
-                  60          0.53 N        0.1 mm  fine
-                 150          1.44 N        1.2 mm  hammer jumps
-
-    Trouble
-      At 150, hammer jumps 1.2 mm, taking off at 130° on its outline.
-
-    Bounces at 60 turns a minute
-      hammer bounces 1.6 mm when it lands.
-
-    Spreading out the lifts
-      At 60 turns a minute, the hardest effort is 0.53 N, at 12° into turn 1.
-      No rotation was found that makes it noticeably easier.
-
-    Recommended speed: up to 60 turns a minute.
-      That was tested at 60. Other speeds can be worse.
-
-    """
   with_tool(() => {
-    expect run_design(design) == CommandResult { exit_code: 0, stdout }
+    expect run_design(design) == whole_report("round-foot-takes-off", exit_code: 0)
   })
 }
 
@@ -733,46 +632,8 @@ test "a narrow plate scrapes a climb, which costs it no speed" with scenarios {
       weight 30
       guide-spacing 50
     """
-  stdout = """
-    The full cycle is 1 turn of the crank.
-      frog makes 1 turn
-
-    Charts at 60 turns a minute, for the whole cycle
-      frog
-        18.0 mm │      ⣠⠴⠋⠉⠉⠉⠉⠉⠉⠉⠉⠉⠉⠉⠉⠙⠒⠲⠤⢤⣀⣀
-                │   ⣠⠴⠋⠁                    ⠈⠉⠙⠒⠲⠤⢤⣀⣀
-                │⣠⠴⠋⠁                               ⠈⠉⠙⠒⠒⠦⠤⣄⣀⡀
-              0 │⠁                                           ⠉⠉⠓⠒⠦⠤⣄⣀⣀⣀⣀⣀⣀⣠⠴⠋
-      Effort at the handle
-          0.4 N │                                                         ⢠⡇
-                │⠤⠤⠤⠤⠤⠤⠤⠤⡄                                                ⣸⠧⠤
-                │        ⢳⣠                                               ⡇
-              0 │        ⠸⠏⠉⠉⠉⠉⠉⠉⠉⠉⠉⠉⠓⠦⠤⠤⠤⠤⠤⠤⠤⠤⠤⠤⠤⠤⠤⠤⠤⠤⠤⠤⣄⣀⣀⣀⣀⣀⣀⣀⣀⣀⣀⡴⠒⠒⠒⠒⠒⠃
-                └┬──────────────┬──────────────┬──────────────┬──────────────
-                 0°             90°            180°           270°
-
-    Feet
-      frog has a flat foot, 14 mm across. It travels 18.0 mm, of the 18.0 mm that's drawn.
-        Its edge scrapes a climb. Try a wider foot.
-
-    Speeds (allowing 5 N at the handle, and jumps of 1 mm)
-      Turns a minute  Hardest effort  Highest jump  Result
-                  60          0.43 N        0.2 mm  fine
-                 120          0.95 N        1.4 mm  frog jumps
-
-    Trouble
-      At 120, frog jumps 1.4 mm, taking off at 60° on its outline.
-
-    Spreading out the lifts
-      At 60 turns a minute, the hardest effort is 0.43 N, at 349° into turn 1.
-      No rotation was found that makes it noticeably easier.
-
-    Recommended speed: up to 60 turns a minute.
-      That was tested at 60. Other speeds can be worse.
-
-    """
   with_tool(() => {
-    expect run_design(design) == CommandResult { exit_code: 0, stdout }
+    expect run_design(design) == whole_report("plate-scrapes", exit_code: 0)
   })
 }
 
@@ -792,42 +653,8 @@ test "a roller climbs a cam that jams a point" with scenarios {
       weight 40
       guide-spacing 50
     """
-  stdout = """
-    The full cycle is 1 turn of the crank.
-      point makes 1 turn
-      wheel makes 1 turn
-
-    Charts at 45 turns a minute, for the whole cycle
-      wheel
-        20.0 mm │       ⣠⠴⠋⠉⠉⠉⠉⠉⠉⠉⠉⠉⠉⠉⠓⠒⠦⠤⣄⣀⡀
-                │    ⣀⡴⠚⠁                   ⠉⠉⠓⠒⠦⠤⣄⣀⡀
-                │ ⢀⡴⠚⠁                              ⠉⠉⠓⠒⠦⠤⣄⣀⡀
-              0 │⠚⠉                                         ⠉⠉⠓⠒⠦⠤⣄⣀⣀⣀⣀⣀⣀⣀⣀⣀⡤
-      Effort at the handle
-          0.4 N │                                                           ⣸
-                │⠉⠉⠉⠓⠒⠒⠒⠒⠒⣆                                                 ⡏
-                │         ⢸⡀                                               ⢸⠁
-           -0.1 │          ⠓⠒⠒⠒⠒⠒⠒⠒⠒⠒⢦⣀⣀⣀⣀⣀⣀⣀⣀⣀⣀⣀⣀⣀⣀⣀⣀⣀⣀⣀⣀⣀⣀⣀⣀⣀⣀⣀⣀⣀⣠⠖⠒⠒⠒⠒⠒⠒⠚
-                └┬──────────────┬──────────────┬──────────────┬──────────────
-                 0°             90°            180°           270°
-
-    Feet
-      wheel has a roller foot, 16 mm across. It travels 20.0 mm, of the 20.0 mm that's drawn.
-
-    Jams
-      point jams from 0° to 60° on its outline.
-        It binds in its guides. Space them well over 68 mm apart, or ease the climb.
-
-    Speeds, with the rods that jam lifted out (allowing 5 N at the handle, and jumps of 1 mm)
-      Turns a minute  Hardest effort  Highest jump  Result
-                  45          0.37 N        0.0 mm  fine
-                  60          0.46 N        0.0 mm  fine
-
-    No recommended speed: this design jams.
-
-    """
   with_tool(() => {
-    expect run_design(design) == CommandResult { exit_code: 1, stdout }
+    expect run_design(design) == whole_report("roller-and-point", exit_code: 1)
   })
 }
 
@@ -849,43 +676,8 @@ test "a plate bridges a notch whose wall jams a dowel" with scenarios {
       weight 40
       guide-spacing 50
     """
-  stdout = """
-    The full cycle is 1 turn of the crank.
-      plate makes 1 turn
-      dowel makes 1 turn
-
-    Charts at 45 turns a minute, for the whole cycle
-      plate
-         1.0 mm │
-                │
-                │
-              0 │⠒⠒⠒⠒⠒⠒⠒⠒⠒⠒⠒⠒⠒⠒⠒⢦⠖⠒⠒⠒⠒⠒⠒⠒⠒⠒⠒⠒⠒⠒⠒⠒⠒⠒⠒⠒⠒⠒⠒⠒⠒⠒⠒⠒⠒⠒⠒⠒⠒⠒⠒⠒⠒⠒⠒⠒⠒⠒⠒⠒
-      Effort at the handle
-          0.1 N │                ⣾⡀
-                │⠉⠉⠉⠉⠉⠉⠉⠉⠉⠉⠉⠉⠉⠉⠉⢿⠁⠉⠉⠉⠉⠉⠉⠉⠉⠉⠉⠉⠉⠉⠉⠉⠉⠉⠉⠉⠉⠉⠉⠉⠉⠉⠉⠉⠉⠉⠉⠉⠉⠉⠉⠉⠉⠉⠉⠉⠉⠉⠉⠉
-                │
-              0 │
-                └┬──────────────┬──────────────┬──────────────┬──────────────
-                 0°             90°            180°           270°
-
-    Feet
-      plate has a flat foot, 12 mm across. It travels 0.1 mm, of the 6.0 mm that's drawn.
-      dowel has a round foot, 6 mm across. It travels 1.6 mm, of the 6.0 mm that's drawn.
-
-    Jams
-      dowel jams at 110° on its outline.
-        It runs into a wall. Make that a slope.
-
-    Speeds, with the rods that jam lifted out (allowing 5 N at the handle, and jumps of 1 mm)
-      Turns a minute  Hardest effort  Highest jump  Result
-                  45          0.12 N        0.0 mm  fine
-                  60          0.13 N        0.0 mm  fine
-
-    No recommended speed: this design jams.
-
-    """
   with_tool(() => {
-    expect run_design(design) == CommandResult { exit_code: 1, stdout }
+    expect run_design(design) == whole_report("plate-and-dowel", exit_code: 1)
   })
 }
 
@@ -893,23 +685,8 @@ test "a wheel that needs a higher guide jams in it, and a guide that it would hi
     with scenarios {
   frog = "friction 0.3\ncam frog\noutline 0:20 50:35 180:35 300:20\nweight 50\nguide-spacing 9\n"
   with_tool(() => {
-    expect run_design("{frog}foot roller 20") == CommandResult {
-      exit_code: 1,
-      stdout: """
-        The full cycle is 1 turn of the crank.
-          frog makes 1 turn
-
-        Feet
-          frog has a roller foot, 20 mm across. It travels 15.0 mm, of the 15.0 mm that's drawn.
-
-        Jams
-          frog jams from 5° to 6° on its outline.
-            It binds in its guides. Space them well over 10 mm apart, or ease the climb.
-
-        No recommended speed: this design jams.
-
-        """,
-    }
+    expect run_design("{frog}foot roller 20")
+      == whole_report("wheel-jams-in-usual-guide", exit_code: 1)
 
     expect run_design("{frog}foot roller 20\nguide-height 55")
       == refusal("line 7: the foot reaches 55 mm, so it would hit this guide")
@@ -926,42 +703,8 @@ test "a wide round foot raises the usual guide, which makes the handle harder" w
       guide-spacing 25
       foot round 30
     """
-  stdout = """
-    The full cycle is 1 turn of the crank.
-      frog makes 1 turn
-
-    Charts at 60 turns a minute, for the whole cycle
-      frog
-        15.0 mm │           ⣀⡤⠖⠋⠉⠉⠉⠉⠉⠉⠉⠉⠉⠉⠉⠉⠉⠉⠉⠙⠒⠦⢤⣀⡀
-                │      ⢀⣠⠴⠒⠋⠁                       ⠉⠓⠲⠤⣄⡀
-                │  ⢀⣠⠴⠚⠉                                 ⠉⠙⠒⠦⢤⣀
-              0 │⠴⠚⠉                                          ⠈⠉⠓⠲⠤⣄⣀⣀⣀⣀⣀⣀⣀⣀⣠
-      Effort at the handle
-          2.4 N │                                                           ⢸
-                │⠙⠒⠒⠒⠒⠒⠒⠒⠒⠲⠤⠤⠤⠤⣄                                            ⡏
-                │              ⢸⡀                                           ⡇
-              0 │               ⠉⠉⠉⠉⠉⠉⠉⠉⠉⠉⠉⠉⠉⠉⠉⠳⠤⠤⠤⠤⠤⠤⠤⠤⠤⠤⣄⣀⣀⣀⣀⣀⣀⣀⣀⣠⠟⠒⠒⠒⠒⠒⠒⠒⠃
-                └┬──────────────┬──────────────┬──────────────┬──────────────
-                 0°             90°            180°           270°
-
-    Feet
-      frog has a round foot, 30 mm across. It travels 15.0 mm, of the 15.0 mm that's drawn.
-
-    Speeds (allowing 5 N at the handle, and jumps of 1 mm)
-      Turns a minute  Hardest effort  Highest jump  Result
-                  30          1.84 N        0.0 mm  fine
-                  60          2.36 N        0.0 mm  fine
-
-    Spreading out the lifts
-      At 60 turns a minute, the hardest effort is 2.36 N, at 359° into turn 1.
-      No rotation was found that makes it noticeably easier.
-
-    Recommended speed: up to 60 turns a minute.
-      That was tested at 30, 60. Other speeds can be worse.
-
-    """
   with_tool(() => {
-    expect run_design(design) == CommandResult { exit_code: 0, stdout }
+    expect run_design(design) == whole_report("round-foot-raises-guide", exit_code: 0)
   })
 }
 
@@ -1060,57 +803,8 @@ test "glued cams are named in the file's order, and their loads still count" wit
       weight 110
       guide-spacing 50
     """
-  stdout = """
-    The full cycle is 2 turns of the crank.
-      mill makes 1 turn, backward
-      hen makes 2 turns
-      cock makes 2 turns
-
-    Charts at 60 turns a minute, for the whole cycle
-      mill
-        18.0 mm │            ⢀⣀⣤⠤⠖⠒⠚⠋⠉⠉⠉⠉⠉⠉⠓⠒⠲⠤⢤⣀⡀
-                │       ⢀⣠⠤⠖⠋⠉                   ⠉⠙⠲⠤⣄⣀
-                │  ⣀⣠⠴⠒⠋⠉                             ⠉⠙⠒⠦⣄⣀
-              0 │⠚⠉⠁                                       ⠈⠉⠛⠒⠦⠤⢤⣄⣀⣀⣀⣀⣀⣀⡤⠤⠴⠒
-      hen
-        10.0 mm │            ⢀⡴⠞⠉⠉⠳⢤⡀                      ⢀⡴⠞⠉⠉⠳⢤⡀
-                │         ⢀⣠⠞⠋      ⠉⠳⢦⣀                ⢀⣠⠞⠋      ⠉⠳⢦⣀
-                │       ⣠⠴⠋            ⠈⠓⢦⣀           ⣠⠴⠋            ⠈⠓⢦⣀
-              0 │⣀⣀⣀⣀⣀⡴⠚⠁                 ⠈⠓⠦⣄⣀⣀⣀⣀⣀⣀⡴⠚⠁                 ⠈⠓⠦⣄⣀
-      cock
-        16.0 mm │          ⢀⣤⠖⠛⠉⠉⠙⠲⢤⡀                    ⢀⣤⠖⠛⠉⠉⠙⠲⢤⡀
-                │        ⣠⠖⠋        ⠙⠲⣄                ⣠⠖⠋        ⠙⠲⣄
-                │     ⢀⡴⠞⠁            ⠈⠓⢦⣀          ⢀⡴⠞⠁            ⠈⠓⢦⣀
-              0 │⣀⣀⡤⠴⠚⠉                  ⠉⠓⠦⢤⣀⣀⣀⣀⡤⠴⠚⠉                  ⠉⠓⠦⢤⣀⣀
-      Effort at the handle
-          1.5 N │    ⢀⡶⠒⠋⠉⠉⠓⠲⠤⣄⡀
-                │ ⢀⣀⡤⠞⠁        ⠙⣇⡀                 ⢀⡶⠚⠉⠉⠉⠓⠲⠤⣄⡀
-                │⠚⠉              ⠙⠲⠤⣄⣀⣀        ⣀⣠⠤⠖⠛         ⠙⣇⣀          ⣀⣠⠴
-              0 │                     ⠈⠉⠓⠒⠒⠒⠒⠋⠉⠁               ⠈⠓⠒⠒⠒⠒⠒⠒⠋⠉⠉⠁
-                └┬─────────────────────────────┬─────────────────────────────
-                 turn 1                        turn 2
-
-    Feet
-      mill has a flat foot, 30 mm across. It travels 18.0 mm, of the 18.0 mm that's drawn.
-      hen has a round foot, 6 mm across. It travels 10.0 mm, of the 10.0 mm that's drawn.
-
-    Speeds (allowing 5 N at the handle, and jumps of 1 mm)
-      Turns a minute  Hardest effort  Highest jump  Result
-                  30          1.52 N        0.0 mm  fine
-                  60          1.52 N        0.0 mm  fine
-
-    Spreading out the lifts
-      At 60 turns a minute, the hardest effort is 1.52 N, at 104° into turn 1.
-      Left as glued: mill, cock.
-      Suggestion 1 brings that down to 1.21 N:
-        Set hen to `rotation 150` (it's now 300).
-
-    Recommended speed: up to 60 turns a minute.
-      That was tested at 30, 60. Other speeds can be worse.
-
-    """
   with_tool(() => {
-    expect run_design(design) == CommandResult { exit_code: 0, stdout }
+    expect run_design(design) == whole_report("glued-mill-and-cock", exit_code: 0)
   })
 }
 
@@ -1181,19 +875,8 @@ test "a loose cam that a glued one holds isn't said to be glued" with scenarios 
 
 test "a glued cam that jams gets the same advice, and no word about glue" with scenarios {
   design = two_speeds + cam_lines("cat", "snail 20 35\nflipped\nglued", grams: 40)
-  stdout = """
-    The full cycle is 1 turn of the crank.
-      cat makes 1 turn
-
-    Jams
-      cat jams at 360° on its outline.
-        It runs into a ledge from the wrong side. Flip the cam over.
-
-    No recommended speed: this design jams.
-
-    """
   with_tool(() => {
-    expect run_design(design) == CommandResult { exit_code: 1, stdout }
+    expect run_design(design) == whole_report("glued-cam-jams", exit_code: 1)
     expect advice_with_glue(design + smith).is_empty()
   })
 }
@@ -1336,57 +1019,8 @@ test "the best shift by whole turns of a glued partner is found" with scenarios 
       rotation 265
     together bird cat
     """
-  stdout = """
-    The full cycle is 4 turns of the crank.
-      bird makes 4 turns
-      mill makes 1 turn, backward
-      cat makes 1 turn, backward
-
-    Charts at 60 turns a minute, for the whole cycle
-      bird
-         8.0 mm │⡇  ⢀⡼⡇  ⢀⡼⡇  ⢀⡼⡇  ⢀⡼⡇  ⢀⡼⡇  ⢀⡼⡇  ⢀⡼⡇  ⢀⡼⡇  ⢀⡼⡇  ⢀⡼⡇  ⢀⡼⡇  ⢀⡼
-                │⣇ ⢠⠞ ⣇ ⢠⠞ ⣇ ⢠⠞ ⣇ ⢠⠞ ⣇ ⢠⠞ ⣇ ⢠⠞ ⣇ ⢠⠞ ⣇ ⢠⠞ ⣇ ⢠⠞ ⣇ ⢠⠞ ⣇ ⢠⠞ ⣇ ⢠⠞
-                │⢻⣰⠋  ⢻⣰⠋  ⢻⣰⠋  ⢻⣰⠋  ⢻⣰⠋  ⢻⣰⠋  ⢻⣰⠋  ⢻⣰⠋  ⢻⣰⠋  ⢻⣰⠋  ⢻⣰⠋  ⢻⣰⠋
-              0 │⠘⠁   ⠘⠁   ⠘⠁   ⠘⠁   ⠘⠁   ⠘⠁   ⠘⠁   ⠘⠁   ⠘⠁   ⠘⠁   ⠘⠁   ⠘⠁
-      mill
-         8.0 mm │⡇              ⣀⣠⠤⠖⠋⡇              ⣀⣠⠤⠖⠋⡇              ⣀⣠⠤⠖⠋
-                │⣇         ⣀⡤⠴⠚⠋⠁    ⣇         ⣀⡤⠴⠚⠋⠁    ⣇         ⣀⡤⠴⠚⠋⠁
-                │⢿   ⢀⣀⡤⠖⠚⠉⠁         ⢿   ⢀⣀⡤⠖⠚⠉⠁         ⢿   ⢀⣀⡤⠖⠚⠉⠁
-              0 │⠸⠴⠖⠋⠉               ⠸⠴⠖⠋⠉               ⠸⠴⠖⠋⠉
-      cat
-         8.0 mm │                       ⢀⡴⠚⠉⠉⠉⣇
-                │                    ⢀⣠⠞⠉     ⢻
-                │                  ⣠⠴⠋        ⢸
-              0 │⣀⣀⣀⣀⣀⣀⣀⣀⣀⣀⣀⣀⣀⣀⣀⣀⡴⠚⠁          ⢸⣄⣀⣀⣀⣀⣀⣀⣀⣀⣀⣀⣀⣀⣀⣀⣀⣀⣀⣀⣀⣀⣀⣀⣀⣀⣀⣀⣀⣀⣀
-      Effort at the handle
-          3.3 N │⢠                   ⢸    ⢠              ⢠
-                │⢸    ⢸    ⢸    ⢸⡀   ⢸⡄   ⢸    ⢸    ⢸    ⢸    ⢸    ⢸    ⢸
-                │⣸⣇⣀⣀⣀⣸⣆⣀⣀⣀⣸⣆⣀⣀⣀⣸⡗⠒⠒⠒⣾⡗⠒⠒⠒⣾⣆⣀⣀⣰⣾⣆⣀⣀⣀⣸⣆⣀⣀⣀⣸⣇⣀⣀⣀⣸⣆⣀⣀⣀⣸⣆⣀⣀⣀⣸⣆⣀⣀⣀
-              0 │⠿⠇   ⠛⠃   ⠛⠃   ⠛⠁   ⠉⠁   ⠈⠁  ⠉⠟⠃   ⠛⠃   ⠿⠇   ⠛⠃   ⠛⠃   ⠛⠃
-                └┬──────────────┬──────────────┬──────────────┬──────────────
-                 turn 1         turn 2         turn 3         turn 4
-
-    Speeds (allowing 5 N at the handle, and jumps of 1 mm)
-      Turns a minute  Hardest effort  Highest jump  Result
-                  60          3.30 N        0.0 mm  fine
-
-    Bounces at 60 turns a minute
-      bird bounces 0.7 mm when it lands.
-      mill bounces 0.7 mm when it lands.
-      cat bounces 0.7 mm when it lands.
-
-    Spreading out the lifts
-      At 60 turns a minute, the hardest effort is 3.30 N, at 134° into turn 2.
-      Left as glued: bird, mill.
-      Suggestion 1 brings that down to 2.83 N:
-        Set cat to `rotation 85` (it's now 265).
-
-    Recommended speed: up to 60 turns a minute.
-      That was tested at 60. Other speeds can be worse.
-
-    """
   with_tool(() => {
-    expect run_design(design) == CommandResult { exit_code: 0, stdout }
+    expect run_design(design) == whole_report("best-shift-of-partner", exit_code: 0)
   })
 }
 
@@ -1416,57 +1050,8 @@ test "the only move that a glued partner leaves is found" with scenarios {
       rotation 0
     together bird cat
     """
-  stdout = """
-    The full cycle is 2 turns of the crank.
-      bird makes 2 turns
-      mill makes 1 turn, backward
-      cat makes 1 turn, backward
-
-    Charts at 90 turns a minute, for the whole cycle
-      bird
-         8.0 mm │⢳                      ⣀⣀⡤⠤⠖⠒⠋⢳                      ⣀⣀⡤⠤⠖⠒⠋
-                │⠈⡇             ⣀⣀⡤⠤⠖⠒⠋⠉⠁      ⠈⡇             ⣀⣀⡤⠤⠖⠒⠋⠉⠁
-                │ ⢳     ⣀⣀⡤⠤⠖⠒⠋⠉⠁               ⢳     ⣀⣀⡤⠤⠖⠒⠋⠉⠁
-              0 │ ⠸⠻⠒⠒⠋⠉⠁                       ⠸⠻⠒⠒⠋⠉⠁
-      mill
-        12.0 mm │⢳⡀                                            ⣀⣀⣀⣀⡤⠤⠤⠤⠖⠒⠒⠒⠋⠉
-                │ ⢧                            ⣀⣀⣀⣀⡤⠤⠤⠤⠖⠒⠒⠒⠋⠉⠉⠉⠁
-                │ ⢸⡀           ⣀⣀⣀⣀⡤⠤⠤⠤⠖⠒⠒⠒⠋⠉⠉⠉⠁
-              0 │ ⠈⠷⠦⠤⠤⠖⠒⠒⠒⠋⠉⠉⠉⠁
-      cat
-        15.0 mm │⠹⡄                                            ⣀⣀⣀⣀⡤⠤⠤⠤⠖⠒⠒⠒⠋⠉
-                │ ⢳                            ⣀⣀⣀⣀⡤⠤⠤⠤⠖⠒⠒⠒⠋⠉⠉⠉⠁
-                │ ⠘⡆           ⣀⣀⣀⣀⡤⠤⠤⠤⠖⠒⠒⠒⠋⠉⠉⠉⠁
-              0 │  ⠷⠲⠤⠤⠖⠒⠒⠒⠋⠉⠉⠉⠁
-      Effort at the handle
-          3.8 N │  ⣿
-                │  ⣿
-                │ ⢠⢿⢀⡄                          ⢸⣇⣀          ⣀⣀⣀⣀⣀⣀⣀⣀⣀⣀⣀⣀⣀⣀⣀⣀
-              0 │⣇⣸⠘⠾⠋⠉⠉⠉⠉⠉⠉⠉⠉⠉⠉⠉⠉⠉⠉⠉⠉⠉⠉⠉⠉⠉⠉⠉⠉⠉⠓⠚⠛⠉⠉⠉⠉⠉⠉⠉⠉⠉⠉⠉⠁
-                └┬─────────────────────────────┬─────────────────────────────
-                 turn 1                        turn 2
-
-    Speeds (allowing 5 N at the handle, and jumps of 1 mm)
-      Turns a minute  Hardest effort  Highest jump  Result
-                  90          3.84 N        0.0 mm  fine
-
-    Bounces at 90 turns a minute
-      bird bounces 0.7 mm when it lands.
-      mill bounces 1.1 mm when it lands.
-      cat bounces 1.3 mm when it lands.
-
-    Spreading out the lifts
-      At 90 turns a minute, the hardest effort is 3.84 N, at 29° into turn 1.
-      Left as glued: bird, mill.
-      Suggestion 1 brings that down to 2.27 N:
-        Set cat to `rotation 180` (it's now 0).
-
-    Recommended speed: up to 90 turns a minute.
-      That was tested at 90. Other speeds can be worse.
-
-    """
   with_tool(() => {
-    expect run_design(design) == CommandResult { exit_code: 0, stdout }
+    expect run_design(design) == whole_report("only-shift-of-partner", exit_code: 0)
   })
 }
 
@@ -1488,48 +1073,7 @@ test "no rotation is offered if none has a margin" with scenarios {
       guide-spacing 60
       rotation 271
     """
-  stdout = """
-    The full cycle is 2 turns of the crank.
-      bird makes 2 turns
-      cat makes 1 turn, backward
-
-    Charts at 90 turns a minute, for the whole cycle
-      bird
-         6.0 mm │⢳      ⢀⡤⠞⢳      ⢀⡤⠞⢳      ⢀⡤⠞⢳      ⢀⡤⠞⢳      ⢀⡤⠞⢳      ⢀⡤⠞
-                │⠘⡇   ⣠⠖⠋  ⠘⡇   ⣠⠖⠋  ⠘⡇   ⣠⠖⠋  ⠘⡇   ⣠⠖⠋  ⠘⡇   ⣠⠖⠋  ⠘⡇   ⣠⠖⠋
-                │ ⣇⣀⡴⠋⠁     ⣇⣀⡴⠋⠁     ⣇⣀⡴⠋⠁     ⣇⣀⡴⠋⠁     ⣇⣀⡴⠋⠁     ⣇⣀⡴⠋⠁
-              0 │ ⠘         ⠘         ⠘         ⠘         ⠘         ⠘
-      cat
-        10.0 mm │       ⢀⣀⣠⠤⠴⠒⠚⠉⢳                     ⢀⣀⣠⠤⠴⠒⠚⠉⢳
-                │⣀⣠⠤⠴⠒⠚⠉⠉       ⠈⡇            ⢀⣀⣠⠤⠴⠒⠚⠉⠉       ⠈⡇            ⢀
-                │                ⢳    ⢀⣀⣠⠤⠴⠒⠚⠉⠉                ⢳    ⢀⣀⣠⠤⠴⠒⠚⠉⠉
-              0 │                ⠸⠟⠒⠚⠉⠉                        ⠸⠟⠒⠚⠉⠉
-      Effort at the handle
-          3.8 N │                ⢸⡇                            ⢸⡇
-                │ ⢸⡇        ⢸⡇   ⢸⡇   ⢸⡇        ⢸⡇        ⢸⡇   ⢸⡇   ⢸⡇
-                │⡀⢸⣷⣄⣀⣀⣀⣀⣀⣀⡀⢸⣷⣄⣀⡀⢸⡇⣿⣀⡀⢸⣷⣀⣀⣀⣀⣀⣀⣀⡀⢸⣷⣄⣀⣀⣀⣀⣀⣀⡀⢸⣷⣄⣀⡀⢸⡇⣿⣀⡀⢸⣷⣀⣀⣀⣀⣀⣀⣀
-              0 │⠓⠚⠛       ⠓⠚⠛ ⠈⠓⠚⠓⠋ ⠓⠚⠛⠁      ⠓⠚⠛       ⠓⠚⠛ ⠈⠓⠚⠓⠋ ⠓⠚⠛⠁
-                └┬─────────────────────────────┬─────────────────────────────
-                 turn 1                        turn 2
-
-    Speeds (allowing 5 N at the handle, and jumps of 1 mm)
-      Turns a minute  Hardest effort  Highest jump  Result
-                  90          3.82 N        0.0 mm  fine
-
-    Bounces at 90 turns a minute
-      bird bounces 0.5 mm when it lands.
-      cat bounces 0.9 mm when it lands.
-
-    Spreading out the lifts
-      At 90 turns a minute, the hardest effort is 3.82 N, at 206° into turn 1.
-      Left as glued: bird.
-      No rotation was found that makes it noticeably easier.
-
-    Recommended speed: up to 90 turns a minute.
-      That was tested at 90. Other speeds can be worse.
-
-    """
   with_tool(() => {
-    expect run_design(design) == CommandResult { exit_code: 0, stdout }
+    expect run_design(design) == whole_report("no-margin", exit_code: 0)
   })
 }
