@@ -2,6 +2,7 @@
 import server/scenarios { CommandResult, read_file, run_command, start_command, write_file }
 import ./model { Figure, Toy }
 import ./samples { cam_lines, design_of }
+import ./scenes/advice { Offer, hardest_in, offers_in, rotated }
 
 const workshop: [u8] = embed "../examples/workshop.cams"
 const jammed: [u8] = embed "../examples/jammed.cams"
@@ -21,6 +22,8 @@ fn whole_report(name: Str, exit_code: u8) -> CommandResult {
   (_, text) = reports.first_where(file => file.0 == "{name}.txt") else panic("no such report")
   CommandResult { exit_code, stdout: text.utf8_lossy() }
 }
+
+fn effort_of(design: Str) -> F64 { hardest_in(run_design(design).stdout) }
 
 fn refusal(message: Str) -> CommandResult {
   CommandResult { exit_code: 2, stderr: "camtest: {message}\n" }
@@ -250,14 +253,14 @@ test "the charts show each figure and the effort, at the speed and turns asked f
 
 test "following a suggestion gives the effort and the speed that it promised" with scenarios {
   with_tool(() => {
-    expect run_command("workshop").stdout.contains("""
+    stdout = run_command("workshop").stdout
+    expect stdout.contains("""
         Suggestion 1 brings that down to 1.95 N:
           Set left-arm to `rotation 205` (it's now 0).
           Set right-arm to `rotation 235` (it's now 30).
           It could then be turned at up to 90 turns a minute.
       """)
-    arms = workshop.utf8_lossy().replace("rotation 30", "rotation 235")
-    followed = run_design(arms.replace("cam left-arm", "cam left-arm\nrotation 205"))
+    followed = run_design(offers_in(stdout)[0].followed(workshop.utf8_lossy()))
     expect followed.stdout.contains(" 60          1.95 N ")
     expect followed.stdout.ends_with(recommending(90, "15, 30, 45, 60, 90"))
   })
@@ -272,49 +275,31 @@ test "the printed rotations keep a pair the same angle apart" with scenarios {
     })
 
     stdout = run_design("friction 0.2\nspeeds 30\n{pairs.join("")}").stdout
-    [a, b] = stdout.lines()
-        .filter_map(line => (try line.cut_text("`rotation ").1).cut('`').0.to_int()) else {
+    [a, b] = offers_in(stdout).flat_map(offer => offer.instructions) else {
       panic("expected one pair to move")
     }
 
-    expect (b - a).floor_mod(360) == 350
+    expect (b.rotation - a.rotation).floor_mod(360) == 350
   })
 }
 
-// The rotation that each cam has, once every line that gives one has been obeyed in order.
-fn rotations_in(advice: Str) -> Map<Text, Int> {
-  var rotations = Map<Text, Int>()
-  for line in advice.lines() {
-    if line.words().list() is [_, name, _, "`rotation", degrees, ..] {
-      rotations[name] = degrees.cut('`').0.to_int() else panic("bad rotation")
-    }
-  }
-
-  rotations
-}
-
-// Runs cams named c0, c1 and so on, each with its shape and weight, rotated as `advice` says.
-fn run_as_advised(cams: [(Str, Int)], advice: Str) -> Text {
-  rotations = rotations_in(advice)
-  var text = "friction 0.3\nspeeds 30\n"
-  for index, (shape, grams) in cams {
-    text.add(cam_lines("c{index}", "{shape}\nrotation {rotations.get("c{index}") else 0}", grams))
-  }
-
-  run_design(text).stdout
+// A design of cams named c0, c1 and so on, each with its shape and weight.
+fn design_with(cams: [(Str, Int)]) -> Text {
+  lines = List.filled_by(cams.size, i => cam_lines("c{i}", cams[i].0, cams[i].1))
+  "friction 0.3\nspeeds 30\n{lines.join("")}"
 }
 
 // Suggestion 1 moves c2, and suggestion 2 needs it where it was.
 test "trying the first suggestion doesn't spoil the second" with scenarios {
-  cams: List<(Str, Int)> = [
+  design = design_with([
     ("eccentric 30 10", 40),
     ("outline 40:25 140:40 150:40 180:25", 40),
     ("eccentric 30 10", 60),
-  ]
+  ])
   with_tool(() => {
-    advice = run_as_advised(cams, "")
-    expect advice.contains("Suggestion 2 brings that down to 0.59 N")
-    expect run_as_advised(cams, advice).contains("the hardest effort is 0.59 N")
+    [first, second] = offers_in(run_design(design).stdout) else { panic("expected two offers") }
+    expect second.effort == 0.59
+    expect effort_of(second.followed(first.followed(design))) == 0.59
   })
 }
 
@@ -327,13 +312,12 @@ test "a suggestion gives the effort that it promises, whichever was tried before
   drawn: [(Shape, Grams); 4],
 ) with scenarios {
   set_time_limit(120s)
-  cams: List<(Str, Int)> = drawn.map(((shape, grams)) => (shapes[shape], grams))
+  design = design_with(drawn.map(((shape, grams)) => (shapes[shape], grams)))
   with_tool(() => {
-    offers = run_as_advised(cams, "").split_text("Suggestion ").list().split_off(1)
+    offers = offers_in(run_design(design).stdout)
     for offer in offers {
-      promised = offer.cut_text("down to ").1?.cut(':').0 else panic("no effort is promised")
       for earlier in offers {
-        expect run_as_advised(cams, earlier + offer).contains("the hardest effort is {promised},")
+        expect effort_of(offer.followed(earlier.followed(design))) == offer.effort
       }
     }
   })
@@ -387,26 +371,19 @@ test "no jump or effort that's over its limit is printed as within it, anywhere"
   })
 }
 
-// A toy with the rotations of one suggestion, and the effort that was promised.
-data Followed { toy: Toy, effort: F64 }
-
-fn follow_each(toy: Toy, printed: Str) -> List<Followed> {
-  var all = List<Followed>()
-  for line in printed.lines() {
-    match line.words().list() {
-      ["Suggestion", _, "brings", "that", "down", "to", effort, "N:"] =>
-        all.push(Followed { toy, effort: effort.to_float() else panic("bad effort") })
-      ["Set", name, "to", "`rotation", degrees, "(it's", "now", now] => {
-        index = name.trim_prefix("c").to_int() else panic("bad name")
-        expect now == "{toy.figures[index].rotation})."
-        all[all.size - 1].toy.figures[index].rotation =
-          degrees.trim_suffix("`").to_int() else panic("bad rotation")
-      }
-      else => {}
-    }
+// Follows a suggestion through the model. It has to keep the timing of each of the `groups`, and
+// give the effort that it promised.
+fn expect_model_agrees(offer: Offer, toy: Toy, groups: [List<Int>], speed: Int) {
+  var moved = copy toy
+  for instruction in offer.instructions {
+    index = instruction.cam.trim_prefix("c").to_int() else panic("bad name")
+    expect instruction.now == toy.figures[index].rotation
+    moved.figures[index].rotation = instruction.rotation
   }
 
-  all
+  expect groups.all(members => is_only_sooner(toy, moved, members))
+  felt = model.felt(moved.figures.map(figure => moved.motion(figure, speed)))
+  expect (felt.max() else 0.0).is_near(offer.effort, 0.006)
 }
 
 // Whether one head start of the crank makes all these cams pass under their rods as they did.
@@ -437,14 +414,9 @@ test "the printed rotations keep the timing of geared, backward and flipped cams
   toy = Toy { figures: pair + pair, friction: 0.2 }
   with_tool(() => {
     printed = run_design("speeds 45\n{toy.file()}together c0 c1\ntogether c3 c2").stdout
-    followed = follow_each(toy, printed)
-    expect not followed.is_empty()
-    for offer in followed {
-      moved = offer.toy
-      expect is_only_sooner(toy, moved, [0, 1]) and is_only_sooner(toy, moved, [2, 3])
-      felt = model.felt(moved.figures.map(figure => moved.motion(figure, 45)))
-      expect (felt.max() else 0.0).is_near(offer.effort, 0.006)
-    }
+    offers = offers_in(printed)
+    expect not offers.is_empty()
+    for offer in offers { expect_model_agrees(offer, toy, [[0, 1], [2, 3]], 45) }
   })
 }
 
@@ -721,14 +693,8 @@ test "a foot that nearly binds gets a warning, and a suggestion allows for feet"
   with_tool(() => {
     stdout = run_design(design).stdout
     expect stdout.contains("friction to 0.375\n  a would jam from 1° to 6° on its outline.")
-    promised = stdout.cut_text("down to ").1?.cut(':').0 else panic("no effort is promised")
-    (name, rotation) = rotations_in(stdout)
-        .entry_list()
-        .first()
-        .map(entry => (copy entry.key, entry.value))
-      else panic("no cam is moved")
-    followed = run_design(design.replace("cam {name}", "cam {name}\nrotation {rotation}"))
-    expect followed.stdout.contains("the hardest effort is {promised},")
+    offer = offers_in(stdout).first() else panic("nothing is suggested")
+    expect effort_of(offer.followed(design)) == offer.effort
   })
 }
 
@@ -926,12 +892,7 @@ test "no suggestion names a glued cam, or upsets the timing of its group" (
     advice = advice_with_glue(design)
     expect (advice[1] == "Left as glued: {glued.join(", ")}.") == (1 <= glued.size < 4)
     expect advice[2..].all(line => not glued.any(name => line.contains(name)))
-    for offer in follow_each(toy, advice.join("\n")) {
-      moved = offer.toy
-      expect is_only_sooner(toy, moved, members)
-      felt = model.felt(moved.figures.map(figure => moved.motion(figure, 30)))
-      expect (felt.max() else 0.0).is_near(offer.effort, 0.006)
-    }
+    for offer in offers_in(advice.join("\n")) { expect_model_agrees(offer, toy, [members], 30) }
   })
 }
 
@@ -945,16 +906,6 @@ fn snails(cams: [(Str, Int)]) -> Text {
   text
 }
 
-// The effort at one speed, as the report's table gives it, once the cams have these rotations.
-fn effort_with(design: Str, rotations: Map<Text, Int>, speed: Int) -> F64 {
-  var text = "speeds {speed}\n{design}"
-  for name, rotation in rotations {
-    text = text.replace("cam {name}\n", "cam {name}\nrotation {rotation}\n")
-  }
-
-  figures_in(run_design(text).stdout.lines().filter(line => line.contains(" N   ")), "N")[0]
-}
-
 // In the first, a at 111 takes 5.76 N. In the second, a at 356 gains nothing.
 test "advice for three snails still helps if a cam is glued a degree out" with scenarios {
   (design, speed, now) = each(
@@ -964,14 +915,13 @@ test "advice for three snails still helps if a cam is glued a degree out" with s
   with_tool(() => {
     stdout = run_design(design).stdout
     expect stdout.contains("At {speed} turns a minute, the hardest effort is {now} N")
-    for offer in stdout.split_text("Suggestion ").list().split_off(1) {
-      (promised, rotations) = (figures_in(offer.lines(), "N")[0], rotations_in(offer))
-      expect effort_with(design, rotations, speed) == promised
-      for name, rotation in rotations {
+    for offer in offers_in(stdout) {
+      followed = offer.followed("speeds {speed}\n{design}")
+      expect effort_of(followed) == offer.effort
+      for each in offer.instructions {
         for slip in [-1, 1] {
-          var glued = copy rotations
-          glued[name] = rotation + slip
-          expect effort_with(design, glued, speed) <= (now + promised) / 2.0
+          glued = rotated(followed, each.cam, each.rotation + slip)
+          expect effort_of(glued) <= (now + offer.effort) / 2.0
         }
       }
     }
@@ -988,8 +938,7 @@ test "a rotation that helps isn't missed" with scenarios {
     (snails([("20 28 3{slow}", 300), ("20 30 2", 100)]) + "gear crank 12 drives slow 48", 3.03),
   )
   with_tool(() => {
-    promised = run_design(design).stdout.lines().filter(line => line.contains("Suggestion 1"))
-    expect figures_in(promised, "N") is [effort] and effort <= best * 1.05
+    expect offers_in(run_design(design).stdout) is [first, ..] and first.effort <= best * 1.05
   })
 }
 
