@@ -1,7 +1,7 @@
 // These tests run the real main on a simulated machine.
 import server/scenarios { CommandResult, read_file, run_command, start_command, write_file }
 import ./model { Figure, Toy }
-import ./samples { cam_lines, design_of }
+import ./samples { cam_lines, design_of, numbered_cams }
 import ./scenes/advice { Offer, hardest_in, offers_in, rotated }
 
 const workshop: [u8] = embed "../examples/workshop.cams"
@@ -187,7 +187,7 @@ test "a jump that's just over its limit is rounded up" with scenarios {
 }
 
 test "an effort that's just over its limit is rounded up" with scenarios {
-  cam = "cam a\nsnail 18 33 4\nweight 150\nguide-spacing 80\non slow\nflipped"
+  cam = cam_lines("a", "snail 18 33 4\non slow\nflipped", grams: 150, spacing: 80)
   with_tool(() => {
     stdout = run_design("friction 0.3\nspeeds 60 90\ngear crank 12 drives slow 24\n{cam}").stdout
     expect stdout.contains("""
@@ -283,15 +283,11 @@ test "the printed rotations keep a pair the same angle apart" with scenarios {
   })
 }
 
-// A design of cams named c0, c1 and so on, each with its shape and weight.
-fn design_with(cams: [(Str, Int)]) -> Text {
-  lines = List.filled_by(cams.size, i => cam_lines("c{i}", cams[i].0, cams[i].1))
-  "friction 0.3\nspeeds 30\n{lines.join("")}"
-}
+const one_speed = "friction 0.3\nspeeds 30\n"
 
 // Suggestion 1 moves c2, and suggestion 2 needs it where it was.
 test "trying the first suggestion doesn't spoil the second" with scenarios {
-  design = design_with([
+  design = one_speed + numbered_cams([
     ("eccentric 30 10", 40),
     ("outline 40:25 140:40 150:40 180:25", 40),
     ("eccentric 30 10", 60),
@@ -312,7 +308,7 @@ test "a suggestion gives the effort that it promises, whichever was tried before
   drawn: [(Shape, Grams); 4],
 ) with scenarios {
   set_time_limit(120s)
-  design = design_with(drawn.map(((shape, grams)) => (shapes[shape], grams)))
+  design = one_speed + numbered_cams(drawn.map(((shape, grams)) => (shapes[shape], grams)))
   with_tool(() => {
     offers = offers_in(run_design(design).stdout)
     for offer in offers {
@@ -345,7 +341,7 @@ test "no jump or effort that's over its limit is printed as within it, anywhere"
   is_suggestion_hard: Bool,
 ) with scenarios {
   set_time_limit(120s)
-  cams = List.filled_by(2, i => cam_lines("c{i}", shapes[drawn[i].0], drawn[i].1)).join("")
+  cams = numbered_cams(drawn.map(((shape, grams)) => (shapes[shape], grams)))
   text = "friction 0.3\nbounce 0\nspeeds {speed}\n{cams}"
   strict = design_of("max-effort 0.01\n{text}")
   outcome = verdict.judge(strict, Turns { first: 1, last: 1 })
@@ -481,7 +477,7 @@ const not_a_picture = "--picture would overwrite a file that isn't a picture"
 
 test "forgetting the picture's name doesn't cost another design" with scenarios {
   [bird, cat] = [("bird", 50), ("cat", 80)].map(((name, grams)) => {
-    "friction 0.3\nspeeds 30 60\ncam {name}\nsnail 20 35\nweight {grams}\nguide-spacing 60\n"
+    "friction 0.3\nspeeds 30 60\n{cam_lines(name, "snail 20 35", grams, spacing: 60)}"
   }) else {
     panic("there are two designs")
   }
@@ -545,7 +541,7 @@ test "each rod with a foot is listed, between the charts and the jams" with scen
 }
 
 test "a wide plate binds in a thin guide, where it touches the outline" with scenarios {
-  cam = "cam frog\noutline 0:15 60:50 120:50 300:15\nfoot flat 80\nweight 40\nguide-spacing 6"
+  cam = cam_lines("frog", "outline 0:15 60:50 120:50 300:15\nfoot flat 80", 40, spacing: 6)
   with_tool(() => {
     expect run_design("friction 0.3\n{cam}") == whole_report("plate-in-thin-guide", exit_code: 1)
   })
@@ -655,7 +651,7 @@ test "a plate bridges a notch whose wall jams a dowel" with scenarios {
 
 test "a wheel that needs a higher guide jams in it, and a guide that it would hit is refused"
     with scenarios {
-  frog = "friction 0.3\ncam frog\noutline 0:20 50:35 180:35 300:20\nweight 50\nguide-spacing 9\n"
+  frog = "friction 0.3\n" + cam_lines("frog", "outline 0:20 50:35 180:35 300:20", spacing: 9)
   with_tool(() => {
     expect run_design("{frog}foot roller 20")
       == whole_report("wheel-jams-in-usual-guide", exit_code: 1)
@@ -896,22 +892,13 @@ test "no suggestion names a glued cam, or upsets the timing of its group" (
   })
 }
 
-// Snails named a, b and c, each with its shape and weight, and with guides that are 60 apart.
-fn snails(cams: [(Str, Int)]) -> Text {
-  var text = "friction 0.3\n"
-  for at, (shape, grams) in cams {
-    text.add("cam {["a", "b", "c"][at]}\nsnail {shape}\nweight {grams}\nguide-spacing 60\n")
-  }
-
-  text
-}
-
-// In the first, a at 111 takes 5.76 N. In the second, a at 356 gains nothing.
+// In the first, c0 at 111 takes 5.76 N. In the second, c0 at 356 gains nothing.
 test "advice for three snails still helps if a cam is glued a degree out" with scenarios {
-  (design, speed, now) = each(
-    (snails([("20 28 3", 200), ("20 28 3", 50), ("20 35", 200)]), 60, 3.96),
-    (snails([("20 35", 100), ("20 35", 100), ("20 30 2", 50)]), 90, 4.48),
+  (cams, speed, now) = each(
+    ([("snail 20 28 3", 200), ("snail 20 28 3", 50), ("snail 20 35", 200)], 60, 3.96),
+    ([("snail 20 35", 100), ("snail 20 35", 100), ("snail 20 30 2", 50)], 90, 4.48),
   )
+  design = "friction 0.3\n{numbered_cams(cams, spacing: 60)}"
   with_tool(() => {
     stdout = run_design(design).stdout
     expect stdout.contains("At {speed} turns a minute, the hardest effort is {now} N")
@@ -928,15 +915,24 @@ test "advice for three snails still helps if a cam is glued a degree out" with s
   })
 }
 
-// In turn, these are helped by b at 105, 150 and 10. The first would take 3.68 N with a at 105, but
-// that has no margin, since it takes 3.90 N at 104.
+// In turn, these are helped by c1 at 105, 150 and 10. The first would take 3.68 N with c0 at 105,
+// but that has no margin, since it takes 3.90 N at 104.
 test "a rotation that helps isn't missed" with scenarios {
-  slow = "\non slow\nflipped"
-  (design, best) = each(
-    (snails([("20 28 3", 200), ("20 28 3", 50), ("20 35", 200)]), 3.75),
-    (snails([("20 35{slow}", 300), ("20 30 2", 200)]) + "gear crank 12 drives slow 24", 2.60),
-    (snails([("20 28 3{slow}", 300), ("20 30 2", 100)]) + "gear crank 12 drives slow 48", 3.03),
-  )
+  cases: List<(List<(Str, Int)>, Str, F64)> = [
+    ([("snail 20 28 3", 200), ("snail 20 28 3", 50), ("snail 20 35", 200)], "", 3.75),
+    (
+      [("snail 20 35\non slow\nflipped", 300), ("snail 20 30 2", 200)],
+      "gear crank 12 drives slow 24",
+      2.60,
+    ),
+    (
+      [("snail 20 28 3\non slow\nflipped", 300), ("snail 20 30 2", 100)],
+      "gear crank 12 drives slow 48",
+      3.03,
+    ),
+  ]
+  (cams, gear, best) = each(cases)
+  design = "friction 0.3\n{numbered_cams(cams, spacing: 60)}{gear}"
   with_tool(() => {
     expect offers_in(run_design(design).stdout) is [first, ..] and first.effort <= best * 1.05
   })

@@ -230,7 +230,8 @@ test "the best move is found beside a rod that keeps bouncing" {
 
 // This rod never settles, and by chance its knocks seem 11% easier at some other rotations.
 test "a lone cam isn't rotated" {
-  cam = "cam a\noutline 0:20 30:20 130:38 150:38 150:20\non fast\nflipped\nrotation 142\n"
-  text = "friction 0.3\nspeeds 90\ngear crank 60 drives fast 12\n{cam}weight 100\nguide-spacing 60"
+  details = "outline 0:20 30:20 130:38 150:38 150:20\non fast\nflipped\nrotation 142"
+  cam = cam_lines("a", details, grams: 100, spacing: 60)
+  text = "friction 0.3\nspeeds 90\ngear crank 60 drives fast 12\n{cam}"
   expect offers_for(design_of(text)).is_empty()
 }
