@@ -2,7 +2,8 @@
 import ./design { Design }
 import ./rounding
 import ./track { Track }
-import ./trial { Run, Span, Turns }
+import ./trial { Run }
+import ./view { Span, Turns }
 
 // More turns than this run together into a smear, so they have to be asked for.
 const usual_turns = 12

@@ -12,8 +12,9 @@ import ./picture
 import ./report
 import ./suggest
 import ./text_chart
-import ./trial { Turns }
+import ./trial
 import ./verdict
+import ./view { Turns }
 
 // A save only goes ahead if its name ends in .svg, or the latest look found no ordinary file there.
 claim before io.save(path, _) {

@@ -3,6 +3,7 @@ import server/scenarios { CommandResult, read_file, run_command, start_command, 
 import ./model { Figure, Toy }
 import ./samples { cam_lines, design_of, numbered_cams }
 import ./scenes/advice { Offer, hardest_in, offers_in, rotated }
+import ./view { first_turn }
 
 const workshop: [u8] = embed "../examples/workshop.cams"
 const jammed: [u8] = embed "../examples/jammed.cams"
@@ -344,7 +345,7 @@ test "no jump or effort that's over its limit is printed as within it, anywhere"
   cams = numbered_cams(drawn.map(((shape, grams)) => (shapes[shape], grams)))
   text = "friction 0.3\nbounce 0\nspeeds {speed}\n{cams}"
   strict = design_of("max-effort 0.01\n{text}")
-  outcome = verdict.judge(strict, Turns { first: 1, last: 1 })
+  outcome = verdict.judge(strict, first_turn)
   var effort = suggest.hardest(outcome, 0)
   if is_suggestion_hard {
     for offer in suggest.suggestions(strict, outcome) { effort = offer.effort }

@@ -9,8 +9,8 @@ import ./guides
 import ./outline { Stretch }
 import ./report
 import ./track { Track }
-import ./trial { Span, Turns }
 import ./verdict { Verdict }
+import ./view { Span, Turns }
 
 // Each row has a drawing of a cam on the left, and its chart on the right.
 const page_width = 980

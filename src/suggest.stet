@@ -5,8 +5,9 @@ import ./history
 import ./search
 import ./sweep
 import ./timing { Retiming }
-import ./trial { Run, Turns }
+import ./trial { Run }
 import ./verdict { Verdict }
+import ./view { first_turn }
 
 // Nobody would reglue a cam unless the hardest effort fell below this share of what it was.
 const worthwhile = 0.97
@@ -16,9 +17,6 @@ const longest_swept_cycle = 12
 
 // A move that's at most this many times as hard as the best one will do.
 const near_enough = 1.05
-
-// A retest is never charted, so any turn will do.
-const first_turn = Turns { first: 1, last: 1 }
 
 // `effort` is the hardest at the speed of the original design's main run.
 pub data Suggestion { retiming: Retiming, outcome: Verdict, effort: F64 }

@@ -1,7 +1,5 @@
 import ./samples { cam_lines, design_of }
-import ./trial { Turns }
-
-const first_turn = Turns { first: 1, last: 1 }
+import ./view { first_turn }
 
 test "the sweep finds the effort of a full run for each move, and drops just those over its limit" {
   set_time_limit(120s)

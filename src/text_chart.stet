@@ -1,7 +1,8 @@
 // Draws charts in the terminal. Each character is a Braille cell, which is 2 dots wide and 4 tall.
 import ./chart { Lane }
 import ./design { Design }
-import ./trial { Run, Span, Turns }
+import ./trial { Run }
+import ./view { Span, Turns }
 
 const width = 60
 const rows = 4

@@ -1,5 +1,6 @@
 import ./samples { cam_lines, design_of }
-import ./trial { Turns }
+import ./trial
+import ./view { Turns, first_turn }
 
 fn geared_pair(driver: Int, driven: Int) -> Design {
   design_of("""
@@ -22,7 +23,7 @@ test "the two figures do just what they did before, only sooner" {
   sample = geared_pair(20, 30)
   moved = retime(sample, [120, 0, 0])  // This is a whole turn of the crank.
   before = trial.run(sample, 60, Turns { first: 2, last: 2 })
-  after = trial.run(moved.design, 60, Turns { first: 1, last: 1 })
+  after = trial.run(moved.design, 60, first_turn)
   for rod in 0..2 {
     for column, span in before.rods[rod].heights {
       expect span.high.is_near(after.rods[rod].heights[column].high, 1e-6)

@@ -6,6 +6,7 @@ import ./design { Cam, Design, Shaft, Speed }
 import ./follower { Course, Follower, Jump, Move, Pose }
 import ./guides
 import ./history { History, Leverage, Setup, Tick }
+import ./view { Span, Turns }
 
 // A tick is half a degree of the crank. It takes one or more steps.
 pub const ticks_per_turn = 720
@@ -17,32 +18,6 @@ pub const felt_ticks = 10
 // A rod that keeps bouncing may never repeat itself. It's followed for this many turns of its cam,
 // which is several minutes of cranking.
 pub const usual_patience = 1000
-
-// The crank turns that charts show, counted from 1.
-pub data Turns { first: Int, last: Int } where 1 <= first <= last
-
-pub Turns is Shown {
-  fn text(self) -> Text { "{@first}-{@last}" }
-}
-
-pub Turns is FromText {
-  misfit = "must be a turn or a range of turns, such as 3 or 5-8"
-
-  fn read(text: Str) -> Turns? {
-    (from, to) = text.cut('-')
-    (first, last) = (try from.to_int(), try (to else from).to_int())
-    if 1 <= first <= last { Turns { first, last } } else { none }
-  }
-}
-
-pub fn Turns.count(self) -> Int { @last - @first + 1 }
-
-// The least and the most of something, in one column of a chart.
-pub data Span { low: F64, high: F64 }
-
-pub fn Span.joined(self, other: Span) -> Span {
-  Span { low: min(@low, other.low), high: max(@high, other.high) }
-}
 
 // A trace has this many columns however many turns it shows, so a long cycle needs no more memory.
 pub const trace_columns = ticks_per_turn
@@ -252,9 +227,9 @@ fn add_to_trace(edit trace: List<Span>, column: Int, value: F64) {
   if column == trace.size { trace.push(span) } else { trace[column] = trace[column].joined(span) }
 }
 
-fn Turns.column_of(self, tick: Int) -> Int? {
-  since = tick - (@first - 1) * ticks_per_turn
-  if 0 <= since < @count() * ticks_per_turn { since / @count() } else { none }
+fn column_of(tick: Int, shown: Turns) -> Int? {
+  since = tick - (shown.first - 1) * ticks_per_turn
+  if 0 <= since < shown.count() * ticks_per_turn { since / shown.count() } else { none }
 }
 
 // Every cam makes a whole turn before the cycle, so that its rod is already moving as it will.
@@ -351,7 +326,7 @@ pub fn run(design: Design, speed: Speed, shown: Turns, patience: Int = usual_pat
     for tick in ticks..ticks + design.cycle * ticks_per_turn {
       invariant ticks == tick and are_measured(stations, plan, peak, tick)
 
-      column = shown.column_of(tick)
+      column = column_of(tick, shown)
       spec before = pasts(stations)
       tick_all(edit stations, tick, steps, seconds, column)
       prove every earlier in 0..tick {

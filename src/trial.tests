@@ -2,8 +2,8 @@ import ./foot_model { Pair }
 import ./model { Figure, Toy }
 import ./samples { cam_lines, design_of }
 import ./toys
+import ./view { first_turn }
 
-const first_turn = Turns { first: 1, last: 1 }
 const weight = 0.05 * 9.80665  // of a sample's rod, in newtons
 
 fn peak_of(text: Str, speed: Speed = 15) -> Peak {

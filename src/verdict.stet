@@ -4,7 +4,8 @@ import ./binding
 import ./design { Cam, Design, Speed }
 import ./guides
 import ./history
-import ./trial { RodRecord, Run, Turns }
+import ./trial { RodRecord, Run }
+import ./view { Turns }
 
 pub data Verdict {
   jams: Bool,
