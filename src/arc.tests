@@ -1,7 +1,6 @@
-import ./foot_model { Pair, Shoe }
+import ./foot_model { Shoe }
 import ./model { Figure, Toy }
-import ./samples { design_of }
-import ./toys
+import ./toys { Shod }
 
 // How far an arc is above a height, measured square to the surface of a cam that's up to 40 mm
 // high.
@@ -10,8 +9,8 @@ fn clearance(arc: Arc, turn: F64, height: F64) -> F64 {
 }
 
 fn expect_arcs_to_fit(figure: Figure, shoe: Shoe) {
-  toy = Toy { figures: [shoe.make_room(figure)], friction: 0.0 }
-  cam = design_of(toy.file() + shoe.line()).cams[0]
+  shod = Shod(Toy { figures: [figure], friction: 0.0 }, shoe)
+  (cam, pair) = (shod.cam(), shod.pair)
   track = Track(cam.path(), cam.rod.foot else panic("it's shod"))
   arcs = arcs_of(track, cam.rod, 0.0)
   expect (arcs[0].stretch().start.angle, arcs[arcs.size - 1].stretch().end.angle) == (0.0, 360.0)
@@ -32,7 +31,6 @@ fn expect_arcs_to_fit(figure: Figure, shoe: Shoe) {
     }
   }
 
-  pair = Pair(figure, shoe)
   for at in 0..arcs.size by 37 {
     turn = between(arcs[at].stretch().start.angle, arcs[at].stretch().end.angle, 0.4)
     expect clearance(arcs[at], turn, pair.least_height(turn)) >= -1e-8

@@ -289,11 +289,8 @@ test "a glide leaves a foot on or above its cam, and no lower than a free fall" 
   seed: u64,
   speed: Pace,
 ) {
-  var toy = toys.any_toy(seed)
-  shoe = toys.any_shoe(seed)
-  toy.figures = toy.figures.map(figure => shoe.make_room(figure))
-  sample = design_of(toy.file() + shoe.line())
-  cam = sample.cams[sample.cams.size - 1]
+  sample = toys.any_shod(seed).design
+  cam = sample.cams[0]
   if not guides.jams_of(cam, sample.friction).is_empty() { return }
   var follower = Follower(cam, Course(cam, sample.friction), sample, F64(speed) * tau / 60.0, 0.0)
   var move = Move {}

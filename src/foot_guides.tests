@@ -1,8 +1,6 @@
 import ./design { Cam }
-import ./foot_model { Pair }
-import ./model { Toy }
 import ./samples { design_of }
-import ./toys
+import ./toys { Shod }
 
 fn cam_with(shape: Str, foot: Str, spacing: F64 = 50.0) -> Cam {
   design_of("friction 0\ncam a\n{shape}\nfoot {foot}\nweight 50\nguide-spacing {spacing}").cams[0]
@@ -72,19 +70,14 @@ test "the corners of an eccentric don't break up a jam" {
   expect jams_with("eccentric 25 14", "flat 60", each(3.0, 4.0)).size == 2
 }
 
-fn shod(toy: Toy, seed: u64) -> Cam {
-  shoe = toys.any_shoe(seed)
-  design_of(Toy { ..toy, figures: [shoe.make_room(toy.figures[0])] }.file() + shoe.line()).cams[0]
-}
-
 type Spacing = Int where 2 <= it <= 60
 
 test "a foot jams just where the model's does" (seed: u64, spacing: Spacing) {
   set_time_limit(120s)
   var toy = toys.any_toy(seed)
   toy.figures[0].guide_spacing = F64(spacing)
-  (figure, cam) = (toys.any_shoe(seed).make_room(toy.figures[0]), shod(toy, seed))
-  pair = Pair(figure, toys.any_shoe(seed))
+  shod = Shod(toy, toys.any_shoe(seed))
+  (figure, cam, pair) = (shod.toy.figures[0], shod.cam(), shod.pair)
   found = binds(cam.rod, cam.rod.foot else panic("it's shod"), toy.friction, cam.path())
   jams = find_jams(found)
 
@@ -113,7 +106,7 @@ test "a foot jams just where the model's does" (seed: u64, spacing: Spacing) {
 test "the advised spacing is just enough" (seed: u64, spacing: Spacing) {
   var toy = toys.any_toy(seed)
   toy.figures[0].guide_spacing = F64(spacing)
-  var cam = shod(toy, seed)
+  var cam = copy Shod(toy, toys.any_shoe(seed)).cam()
   remedies = guides.jams_of(cam, toy.friction).map(jam => jam.remedy)
   var remedy = remedies.first() else return
   for other in remedies { remedy = guides.stronger(remedy, other) }

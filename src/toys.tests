@@ -1,8 +1,10 @@
 // Makes up toys for tests, from a seed. trial.tests names some seeds, which a change here would
 // turn into other toys.
 import random
-import ./foot_model { Shoe }
+import ./design { Cam, Design }
+import ./foot_model { Pair, Shoe }
 import ./model { Corner, Figure, Toy }
+import ./samples { design_of }
 
 const gear_trains: List<List<(Int, Int)>> = [
   [],
@@ -74,3 +76,20 @@ pub fn any_shoe(seed: u64) -> Shoe {
     width: pick(edit rng, [0.5, 3.0, 6.0, 12.0, 24.0, 40.0, 100.0]),
   }
 }
+
+// A toy of one figure with a foot, as the models see it and as the program reads it.
+pub data Shod { toy: Toy, pair: Pair, design: Design }
+
+// Keeps just the toy's first figure, and raises its guide if the foot needs that.
+pub fn Shod.new(toy: Toy, shoe: Shoe) -> Shod {
+  alone = Toy { ..toy, figures: [shoe.make_room(toy.figures[0])] }
+  Shod {
+    toy: alone,
+    pair: Pair(alone.figures[0], shoe),
+    design: design_of(alone.file() + shoe.line()),
+  }
+}
+
+pub fn Shod.cam(self) -> read Cam { @design.cams[0] }
+
+pub fn any_shod(seed: u64) -> Shod { Shod(any_toy(seed), any_shoe(seed)) }

@@ -1,15 +1,15 @@
-import ./foot_model { Pair, Shoe }
+import ./design { Cam }
+import ./foot_model { Shoe }
 import ./model { Figure, Toy }
 import ./samples { cam_lines, design_of }
-import ./toys
+import ./toys { Shod }
 
-fn track_of(text: Str) -> Track {
-  cam = design_of(text).cams[0]
+fn track_of(cam: Cam) -> Track {
   Track(cam.path(), cam.rod.foot else panic("this rod has no foot"))
 }
 
 fn track_with(shape: Str, foot: Str) -> Track {
-  track_of("friction 0.3\n{cam_lines("a", "{shape}\nfoot {foot}")}")
+  track_of(design_of("friction 0.3\n{cam_lines("a", "{shape}\nfoot {foot}")}").cams[0])
 }
 
 const notch = "outline 0:30 100:30 100:24 110:24 110:30"
@@ -90,13 +90,13 @@ test "a ledge that's bridged excuses only the fall on its own corner" {
 }
 
 fn expect_rests_as_modeled(figure: Figure, shoe: Shoe) {
-  track = track_of(Toy { figures: [shoe.make_room(figure)], friction: 0.3 }.file() + shoe.line())
+  shod = Shod(Toy { figures: [figure], friction: 0.3 }, shoe)
+  (track, pair) = (track_of(shod.cam()), shod.pair)
   for at in 1..track.legs.size {
     (before, after) = (track.legs[at - 1].end(), track.legs[at].start())
     expect before.turn.is_near(after.turn, 1e-9) and before.height.is_near(after.height, 1e-6)
   }
 
-  pair = Pair(figure, shoe)
   middles = track.legs.map(leg => leg.at(between(leg.from, leg.to, 0.5)).turn.floor_mod(360.0))
   for angle in middles + List.filled_by(120, i => F64(i) * 3.0 + 0.1234) {
     expect track.height_at(angle) >= pair.least_height(angle) - 1e-9

@@ -1,7 +1,6 @@
-import ./foot_model { Pair }
 import ./model { Figure, Toy }
 import ./samples { cam_lines, design_of }
-import ./toys
+import ./toys { Shod }
 import ./view { first_turn }
 
 const weight = 0.05 * 9.80665  // of a sample's rod, in newtons
@@ -292,11 +291,10 @@ test "a run of a rod with a foot agrees with the model" {
   var toy = toys.any_toy(u64(seed))
   first = toy.figures[0]
   (shoe, speed) = (toys.any_shoe(u64(seed)), [20, 45, 60, 90, 120, 200][seed % 6])
-  toy.figures = [
-    shoe.make_room(Figure { ..first, teeth: [], is_flipped: not first.marks_count_up() }),
-  ]
-  outcome = run(design_of(toy.file() + shoe.line()), speed, first_turn, patience: 1)
-  motion = Pair(toy.figures[0], shoe).motion(toy, speed, per_degree: 100)
+  toy.figures = [Figure { ..first, teeth: [], is_flipped: not first.marks_count_up() }]
+  shod = Shod(toy, shoe)
+  outcome = run(shod.design, speed, first_turn, patience: 1)
+  motion = shod.pair.motion(shod.toy, speed, per_degree: 100)
 
   rod = outcome.rods[0]
   expect rod.worst_jump.height.is_near(motion.jump, 0.02)
