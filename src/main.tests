@@ -3,34 +3,35 @@ import server/scenarios { CommandResult, read_file, run_command, start_command, 
 import ./model { Figure, Toy }
 import ./samples { cam_lines, design_of, numbered_cams }
 import ./scenes/advice { Offer, hardest_in, offers_in, rotated }
+import ./scenes/pictures { heading_of }
 import ./view { first_turn }
 
-const workshop: [u8] = embed "../examples/workshop.cams"
-const jammed: [u8] = embed "../examples/jammed.cams"
+pub const workshop: [u8] = embed "../examples/workshop.cams"
+pub const jammed: [u8] = embed "../examples/jammed.cams"
 const reports = embed "scenes/reports/"
 
-fn with_tool(scene: fn()) {
+pub fn with_tool(scene: fn()) {
   scenarios.run(main, autostart: false, files: [("workshop", workshop), ("jammed", jammed)], scene)
 }
 
-fn run_design(text: Str, options: Str = "") -> CommandResult {
+pub fn run_design(text: Str, options: Str = "") -> CommandResult {
   write_file("design", text)
   run_command("design {options}")
 }
 
 // A run that prints just what's in scenes/reports/NAME.txt.
-fn whole_report(name: Str, exit_code: u8) -> CommandResult {
+pub fn whole_report(name: Str, exit_code: u8) -> CommandResult {
   (_, text) = reports.first_where(file => file.0 == "{name}.txt") else panic("no such report")
   CommandResult { exit_code, stdout: text.utf8_lossy() }
 }
 
-fn effort_of(design: Str) -> F64 { hardest_in(run_design(design).stdout) }
+pub fn effort_of(design: Str) -> F64 { hardest_in(run_design(design).stdout) }
 
-fn refusal(message: Str) -> CommandResult {
+pub fn refusal(message: Str) -> CommandResult {
   CommandResult { exit_code: 2, stderr: "camtest: {message}\n" }
 }
 
-fn recommending(speed: Int, tested: Str) -> Text {
+pub fn recommending(speed: Int, tested: Str) -> Text {
   "\nRecommended speed: up to {speed} turns a minute.\n"
     + "  That was tested at {tested}. Other speeds can be worse.\n"
 }
@@ -50,42 +51,6 @@ test "a design that works gets a speed, and its trouble at faster ones" with sce
   })
 }
 
-test "a design that jams is told where and why, and gets no speed" with scenarios {
-  with_tool(() => {
-    CommandResult { exit_code, stdout, .. } = run_command("jammed")
-    expect exit_code == 1
-    expect stdout.contains("""
-      Jams
-        frog jams from 60° to 110° on its outline.
-          It binds in its guides. Space them well over 51 mm apart, or ease the climb.
-        woodpecker jams at 120°, at 240°, at 360° on its outline.
-          It runs into a ledge from the wrong side. Flip the cam over.
-      """)
-    expect stdout.ends_with("\nNo recommended speed: this design jams.\n")
-    expect not stdout.contains("Recommended")
-  })
-}
-
-test "a design whose only rod jams has no table of speeds" with scenarios {
-  with_tool(() => {
-    stdout =
-      run_design("friction 0.3\n{cam_lines("a", "outline 0:20 9:20 9:30 90:30 90:20")}").stdout
-    expect stdout.contains("a jams at 9° on its outline.\n    It runs into a wall.")
-    expect not stdout.contains("Speeds")
-  })
-}
-
-test "a rod that nearly jams gets a warning" with scenarios {
-  with_tool(() => {
-    outcome = run_design("friction 0.3\n{cam_lines("a", "outline 0:20 35:30 90:30", grams: 500)}")
-    expect outcome.exit_code == 1
-    expect outcome.stdout.contains(
-      "friction to 0.375\n  a would jam from 0° to 35° on its outline."
-    )
-    expect outcome.stdout.ends_with("there's trouble even at 15 turns a minute.\n")
-  })
-}
-
 // This rod jumps at 117, between two speeds that work.
 const tossed = "outline 0:20 120:38 140:38 230:20"
 
@@ -95,17 +60,6 @@ test "a recommendation says which speeds were tested, and so does its picture" w
     outcome = run_design("friction 0.2\n{cam_lines("a", tossed, grams: 150)}", "--picture out.svg")
     expect outcome.stdout.ends_with("\nRecommended speed: up to 120 turns a minute.\n  {tested}\n")
     expect (read_file("out.svg") else panic("no picture")).contains(">{tested}</text>")
-  })
-}
-
-// The lines of a picture's text that come before its note about the charts, and the y of each.
-fn heading_of(svg: Str) -> List<(Int, Text)> {
-  above = svg.cut_text("The charts show").0
-  above.lines().filter_map(line => {
-    (element, _) = line.cut_text("</text>")
-    y = try (try element.cut_text(" y=\"").1).cut('"').0.to_int()
-    text = try element.cut('>').1
-    if text.is_empty() { none } else { (y, text.replace("&#39;", "'")) }
   })
 }
 
@@ -429,312 +383,11 @@ test "that check notices a cam that's rotated the wrong way, or by the wrong amo
   expect is_only_sooner(toy, moved, [0, 1]) == (moved.figures[1].rotation == 80)
 }
 
-test "a picture has every speed of every figure, and the effort" with scenarios {
-  with_tool(() => {
-    expect run_command("workshop --picture out.svg") == run_command("workshop")
-    svg = read_file("out.svg") else panic("no picture")
-    expect svg.starts_with("<svg ") and svg.contains("Recommended speed: up to 60 turns a minute.")
-    expect svg.count("<polygon") == 4 + (4 + 1) * 6
-    expect svg.contains(">limit<")
-  })
-}
-
-test "a long list of tested speeds is wrapped in a picture, above all the rest" with scenarios {
-  speeds = List.filled_by(60, i => "{941 + i}")
-  with_tool(() => {
-    design = "friction 0.3\nspeeds {speeds.join(" ")}\n{cam_lines("a", "outline 0:20")}"
-    stdout = run_design(design, "--picture out.svg").stdout
-    expect stdout.ends_with(recommending(1000, speeds.join(", ")))
-
-    svg = read_file("out.svg") else panic("no picture")
-    notes = heading_of(svg).split_off(1)
-    expect stdout.ends_with("  {notes.map(note => note.1).join(" ")}\n")
-    expect notes.all(note => 30.0 + 7.7 * F64(note.1.size) <= 980.0)
-    expect notes.map(note => note.0) == [58, 74, 90]
-    expect svg.contains("y=\"106\">The charts show") and svg.contains("y=\"128\">941<")
-    expect svg.contains("translate(0 148)") and svg.contains("viewBox=\"0 0 980 498\"")
-  })
-}
-
-test "a picture marks each jam, and escapes names" with scenarios {
-  with_tool(() => {
-    text = "friction 0.3\n{cam_lines("<b>&", "snail 20 30 3\nflipped")}"
-    expect run_design(text, "--picture out.svg").exit_code == 1
-    svg = read_file("out.svg") else panic("no picture")
-    expect svg.count("<polyline") == 3 and svg.contains("&lt;b&gt;&amp;")
-  })
-}
-
-test "a picture never replaces the design, and one that can't be saved is reported" with scenarios {
-  with_tool(() => {
-    expect run_command("jammed --picture ./jammed")
-      == refusal("--picture would overwrite the design")
-    expect read_file("jammed") == jammed.utf8_lossy()
-    expect run_command("jammed --picture nowhere/out.svg").exit_code == 3
-  })
-}
-
-const not_a_picture = "--picture would overwrite a file that isn't a picture"
-
-test "forgetting the picture's name doesn't cost another design" with scenarios {
-  [bird, cat] = [("bird", 50), ("cat", 80)].map(((name, grams)) => {
-    "friction 0.3\nspeeds 30 60\n{cam_lines(name, "snail 20 35", grams, spacing: 60)}"
-  }) else {
-    panic("there are two designs")
-  }
-
-  with_tool(() => {
-    for (name, text) in [("a.cams", bird), ("b.cams", cat)] { write_file(name, text) }
-    expect run_command("--picture a.cams b.cams") == refusal(not_a_picture)
-    expect read_file("a.cams") == bird
-
-    write_file("old.SVG", "<svg/>\n")
-    expect run_command("a.cams --picture old.SVG") == run_command("a.cams")
-    expect read_file("old.SVG")?.contains("Recommended speed: up to 60") == true
-  })
-}
-
-test "a picture replaces a file only if it's called .svg, and a new one may have any name"
-    with scenarios {
-  pictures = ["old.svg", "OLD.SVG", "old.cams.sVg", ".svg"]
-  others = ["notes", "svg", "oldsvg", "old.svg.cams", "old.svgz", "old.png"]
-  (name, kept) = (each(pictures[..] + others), each("", "<svg/>", "friction 0.3"))
-  with_tool(() => {
-    usual = run_command("jammed --picture {name}")
-    picture = read_file(name) else panic("no picture")
-    expect usual == run_command("jammed") and picture.starts_with("<svg ")
-
-    write_file(name, kept)
-    again = run_command("jammed --picture {name}")
-    if pictures.has(name) {
-      expect again == usual and read_file(name) == picture
-    } else {
-      expect again == refusal(not_a_picture) and read_file(name) == kept
-    }
-  })
-}
-
 test "an angle that's all but 0 is taken as 0" with scenarios {
   with_tool(() => {
     tiny = run_design("friction 0.2\n{cam_lines("a", "outline 1e-300:20 160:30 360:30")}")
     expect tiny == run_design("friction 0.2\n{cam_lines("a", "outline 0:20 160:30 360:30")}")
     expect tiny.exit_code == 0
-  })
-}
-
-test "each rod with a foot is listed, between the charts and the jams" with scenarios {
-  frog = cam_lines("frog", "outline 0:20 60:38 120:38 300:20\nfoot flat 14")
-  point = cam_lines("point", "snail 20 30\nflipped")
-  dowel = cam_lines("dowel", "outline 0:30 100:30 100:24 110:24 110:30\nfoot round 6.0")
-  with_tool(() => {
-    expect run_design("friction 0.3\n{frog}{point}{dowel}").stdout.contains("""
-      270°
-
-      Feet
-        frog has a flat foot, 14 mm across. It travels 18.0 mm, of the 18.0 mm that's drawn.
-          Its edge scrapes a climb. Try a wider foot.
-        dowel has a round foot, 6 mm across. It travels 1.6 mm, of the 6.0 mm that's drawn.
-
-      Jams
-      """)
-    expect not run_command("workshop").stdout.contains("Feet")
-  })
-}
-
-test "a wide plate binds in a thin guide, where it touches the outline" with scenarios {
-  cam = cam_lines("frog", "outline 0:15 60:50 120:50 300:15\nfoot flat 80", 40, spacing: 6)
-  with_tool(() => {
-    expect run_design("friction 0.3\n{cam}") == whole_report("plate-in-thin-guide", exit_code: 1)
-  })
-}
-
-test "a foot that meets a ledge from the wrong side is told to flip the cam" with scenarios {
-  cam = cam_lines("cat", "on back\noutline 0:20 340:35 340:20\nfoot round 8", grams: 40)
-  with_tool(() => {
-    expect run_design("friction 0.3\ngear crank 12 drives back 12\n{cam}")
-      == whole_report("foot-on-backward-ledge", exit_code: 1)
-  })
-}
-
-test "a plate hangs on a snail's ledge, and travels less than is drawn" with scenarios {
-  design = """
-    friction 0.3
-    speeds 60 120
-
-    cam bird
-      snail 20 34
-      foot flat 20
-      weight 50
-      guide-spacing 45
-      rotation 20
-    """
-  with_tool(() => {
-    expect run_design(design) == whole_report("plate-on-snail", exit_code: 0)
-  })
-}
-
-test "a round foot takes off from the corner that it touches" with scenarios {
-  design = """
-    friction 0.3
-    speeds 60 150
-
-    cam hammer
-      outline 0:20 30:20 130:38 150:38 150:20
-      foot round 8
-      weight 40
-      guide-spacing 45
-      rotation 20
-    """
-  with_tool(() => {
-    expect run_design(design) == whole_report("round-foot-takes-off", exit_code: 0)
-  })
-}
-
-test "a narrow plate scrapes a climb, which costs it no speed" with scenarios {
-  design = """
-    friction 0.3
-    speeds 60 120
-
-    cam frog
-      outline 0:20 60:38 120:38 300:20
-      foot flat 14
-      weight 30
-      guide-spacing 50
-    """
-  with_tool(() => {
-    expect run_design(design) == whole_report("plate-scrapes", exit_code: 0)
-  })
-}
-
-test "a roller climbs a cam that jams a point" with scenarios {
-  design = """
-    friction 0.3
-    speeds 45 60
-
-    cam point
-      outline 0:20 60:40 120:40 300:20
-      weight 40
-      guide-spacing 50
-
-    cam wheel
-      outline 0:20 60:40 120:40 300:20
-      foot roller 16
-      weight 40
-      guide-spacing 50
-    """
-  with_tool(() => {
-    expect run_design(design) == whole_report("roller-and-point", exit_code: 1)
-  })
-}
-
-test "a plate bridges a notch whose wall jams a dowel" with scenarios {
-  design = """
-    friction 0.3
-    speeds 45 60
-
-    cam plate
-      outline 0:30 100:30 100:24 110:24 110:30
-      foot flat 12
-      weight 40
-      guide-spacing 50
-      rotation 10
-
-    cam dowel
-      outline 0:30 100:30 100:24 110:24 110:30
-      foot round 6
-      weight 40
-      guide-spacing 50
-    """
-  with_tool(() => {
-    expect run_design(design) == whole_report("plate-and-dowel", exit_code: 1)
-  })
-}
-
-test "a wheel that needs a higher guide jams in it, and a guide that it would hit is refused"
-    with scenarios {
-  frog = "friction 0.3\n" + cam_lines("frog", "outline 0:20 50:35 180:35 300:20", spacing: 9)
-  with_tool(() => {
-    expect run_design("{frog}foot roller 20")
-      == whole_report("wheel-jams-in-usual-guide", exit_code: 1)
-
-    expect run_design("{frog}foot roller 20\nguide-height 55")
-      == refusal("line 7: the foot reaches 55 mm, so it would hit this guide")
-  })
-}
-
-test "a wide round foot raises the usual guide, which makes the handle harder" with scenarios {
-  design = """
-    friction 0.3
-    speeds 30 60
-    cam frog
-      outline 0:20 90:35 180:35 300:20
-      weight 200
-      guide-spacing 25
-      foot round 30
-    """
-  with_tool(() => {
-    expect run_design(design) == whole_report("round-foot-raises-guide", exit_code: 0)
-  })
-}
-
-test "a foot of another kind is a mistake on its line" with scenarios {
-  with_tool(() => {
-    expect run_design("friction 0.3\n\n{cam_lines("bird", "snail 20 35\nfoot square 10")}")
-      == refusal("line 5: `square` isn't one of the feet: flat, round, roller")
-  })
-}
-
-test "a foot that nearly binds gets a warning, and a suggestion allows for feet" with scenarios {
-  lift = "outline 0:20 31:30 90:30 200:20\nfoot round 4"
-  design = "friction 0.3\nspeeds 30\n{cam_lines("a", lift)}{cam_lines("b", lift)}"
-  with_tool(() => {
-    stdout = run_design(design).stdout
-    expect stdout.contains("friction to 0.375\n  a would jam from 1° to 6° on its outline.")
-    offer = offers_in(stdout).first() else panic("nothing is suggested")
-    expect effort_of(offer.followed(design)) == offer.effort
-  })
-}
-
-fn picture_of(details: Str) -> Text {
-  _ = run_design("friction 0.3\nspeeds 30\n{cam_lines("a", details)}", "--picture out.svg")
-  read_file("out.svg") else panic("no picture")
-}
-
-// This cam is 58 mm high, so a millimeter is a unit of the picture. Its notch is at the top.
-test "a picture has each foot to scale, resting on its cam" with scenarios {
-  (foot, element) = each(
-    ("flat 20", "<rect x='-10.0' y='-32.9' width='20.0' height='3'"),
-    ("round 20", "<path d='M -10.0 -39.5 A 10.0 10.0 0 0 0 10.0 -39.5 Z'"),
-    ("roller 20", "<circle cy='-39.5' r='10.0'"),
-    ("roller 2", "<circle cy='-21.0' r='1.0'"),
-  )
-  shape = "outline 5:20 5:30 90:30 180:58 270:30 355:30 355:20"
-  with_tool(() => {
-    expect picture_of("{shape}\nfoot {foot}\n{each("", "flipped")}").contains(element)
-  })
-}
-
-test "a cam is drawn smaller to make room for a large foot" with scenarios {
-  with_tool(() => {
-    svg = picture_of("outline 0:20\nfoot roller 96")
-    expect svg.contains("<circle cy='-34.0' r='24.0'") and svg.contains("0.0,-10.0 ")
-    expect picture_of("outline 0:20\nfoot flat 232").contains("x='-58.0' y='-13.0' width='116.0'")
-  })
-}
-
-test "a picture is red just where a foot binds" with scenarios {
-  with_tool(() => {
-    expect not picture_of("outline 0:29 90:29 90:29.2 180:58\nfoot roller 30").contains("<polyline")
-
-    // It meets this wall 4.1 mm above its bottom, and binds up to and on the corner.
-    (wall, face, corner) = each(
-      ("0:20 90:20 90:58 180:58", "-24.1,0.0 -58.0,0.0", "-58.0,0.0"),
-      ("0:20 180:58 270:58 270:20\nflipped", "58.0,0.0 24.1,0.0", "58.0,0.0"),
-    )
-    svg = picture_of("outline {wall}\nfoot round 9").replace("-0.0", "0.0")
-    expect svg.count("<polyline") == 2
-    expect svg.contains("points='{face}'")
-    expect svg.contains("points='{corner} {corner}'")
   })
 }
 
