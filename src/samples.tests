@@ -15,3 +15,14 @@ pub fn cam_lines(name: Str, details: Str, grams: Int = 50, spacing: Int = 50) ->
 pub fn numbered_cams(cams: [(Str, Int)], spacing: Int = 50) -> Text {
   List.filled_by(cams.size, i => cam_lines("c{i}", cams[i].0, cams[i].1, spacing)).join("")
 }
+
+const shapes = ["eccentric 30 10", "snail 20 30 2", "outline 40:25 140:40 150:40 180:25"]
+
+pub type Shape = Int where 0 <= it < 3
+
+pub type Grams = Int where 20 <= it <= 150
+
+// Numbered cams, from a test's generated inputs.
+pub fn drawn_cams(drawn: [(Shape, Grams)]) -> Text {
+  numbered_cams(drawn.map(((shape, grams)) => (shapes[shape], grams)))
+}
