@@ -73,11 +73,16 @@ test "the charts show each figure and the effort, at the speed and turns asked f
     )
     expect stdout.contains("  cat\n    22.0 mm │")
       and stdout.contains("Effort at the handle\n      2.9 N │")
-    expect run_command("workshop --speed 150 --turns 2-3").stdout
-      .contains("Charts at 150 turns a minute, for turns 2 to 3 of 3\n")
+    expect run_command("workshop --speed 150 --turns 2-3")
+      == whole_report("workshop-at-150", exit_code: 0)
+  })
+}
+
+test "turns or a speed that the design doesn't have are refused" with scenarios {
+  with_tool(() => {
     expect run_command("workshop --turns 4")
       == refusal("--turns goes past the cycle, which ends with turn 3")
-    expect run_command("workshop --speed 7")
+    expect run_command("workshop --speed {each(7, 120)}")
       == refusal("--speed isn't one of the design's speeds: [15, 30, 45, 60, 90, 150]")
     expect run_command("workshop --turns {each("0", "3-2", "a")}").exit_code == 2
   })

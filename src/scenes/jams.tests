@@ -1,6 +1,7 @@
-// What the report says of pointed rods that jam, or nearly do. feet.tests has the same for feet.
+// What the report says of rods that jam, or nearly do. feet.tests has the jams that only a foot
+// has.
 import server/scenarios { CommandResult, run_command }
-import ../main { run_design, with_tool }
+import ../main { run_design, whole_report, with_tool }
 import ../samples { cam_lines }
 
 test "a design that jams is told where and why, and gets no speed" with scenarios {
@@ -36,5 +37,32 @@ test "a rod that nearly jams gets a warning" with scenarios {
       "friction to 0.375\n  a would jam from 0° to 35° on its outline."
     )
     expect outcome.stdout.ends_with("there's trouble even at 15 turns a minute.\n")
+  })
+}
+
+test "a rod that jams is lifted out, and the others are still warned of" with scenarios {
+  design = """
+    friction 0.3
+    speeds 15 30
+
+    cam cliff
+      outline 0:20 180:35 350:35 355:20
+      weight 50
+      guide-spacing 50
+      flipped
+
+    cam tight
+      outline 0:20 40:30 90:30
+      weight 60
+      guide-spacing 50
+
+    cam dowel
+      outline 0:20 31:30 90:30 200:20
+      weight 50
+      guide-spacing 50
+      foot round 4
+    """
+  with_tool(() => {
+    expect run_design(design) == whole_report("jam-and-near-jams", exit_code: 1)
   })
 }

@@ -21,6 +21,32 @@ test "following a suggestion gives the effort and the speed that it promised" wi
   })
 }
 
+test "each of two suggestions gives the rotation of every cam that either one moves"
+    with scenarios {
+  design = """
+    friction 0.3
+    speeds 30
+
+    cam swan
+      eccentric 30 10
+      weight 40
+      guide-spacing 50
+
+    cam frog
+      outline 40:25 140:40 150:40 180:25
+      weight 40
+      guide-spacing 50
+
+    cam duck
+      eccentric 30 10
+      weight 60
+      guide-spacing 50
+    """
+  with_tool(() => {
+    expect run_design(design) == whole_report("two-suggestions", exit_code: 0)
+  })
+}
+
 const one_speed = "friction 0.3\nspeeds 30\n"
 
 // Suggestion 1 moves c2, and suggestion 2 needs it where it was.
@@ -156,5 +182,72 @@ test "a rotation that helps isn't missed" with scenarios {
   design = "friction 0.3\n{numbered_cams(cams, spacing: 60)}{gear}"
   with_tool(() => {
     expect offers_in(run_design(design).stdout) is [first, ..] and first.effort <= best * 1.05
+  })
+}
+
+test "a cycle of over 12 turns gets the estimate's move" with scenarios {
+  design = """
+    friction 0.25
+    speeds 30 60
+    gear crank 12 drives third 36
+    gear crank 10 drives fifth 50
+
+    cam saw
+      eccentric 28 10
+      weight 90
+      guide-spacing 50
+
+    cam head
+      eccentric 26 7
+      weight 120
+      guide-spacing 50
+      on third
+
+    cam arm
+      outline 0:20 120:34 140:34 300:20
+      weight 100
+      guide-spacing 50
+
+    cam sun
+      eccentric 30 8
+      weight 150
+      guide-spacing 50
+      on fifth
+      foot flat 24
+
+    together saw head
+    """
+  with_tool(() => {
+    expect run_design(design) == whole_report("fifteen-turns", exit_code: 0)
+  })
+}
+
+test "a toy that's all one group gets no suggestion" with scenarios {
+  design = """
+    friction 0.3
+    speeds 30 60
+    gear crank 12 drives slow 24
+
+    cam left
+      eccentric 28 10
+      weight 90
+      guide-spacing 50
+
+    cam right
+      eccentric 28 10
+      weight 90
+      guide-spacing 50
+
+    cam tail
+      eccentric 25 6
+      weight 60
+      guide-spacing 50
+      on slow
+
+    together left right
+    together right tail
+    """
+  with_tool(() => {
+    expect run_design(design) == whole_report("one-group", exit_code: 0)
   })
 }
