@@ -1,29 +1,29 @@
 // When a rod binds, for claims to use. It's in terms of the cam as its maker drew it, and must call
 // nothing of the code's, or one slip would change both sides of a claim.
 //
-// This is the textbook's balance for a pointed rod, at the foot of a climb. Within a ten-thousandth
-// of the limit it says neither that a rod binds nor that it passes, and rounding may decide.
-// Nor does it say either of a rod with a foot.
+// This is the textbook's balance for a pointed rod, at the bottom of a climb. Within a
+// ten-thousandth of the limit it says neither that a rod binds nor that it passes, and rounding may
+// decide. Nor does it say either of a rod with a foot.
 import ./design { Cam, Rod }
 import ./outline { Stretch }
 
 // A part of the edge as the rod meets it: from one radius to another, over `span` degrees.
-pub spec data Climb { foot: F64, top: F64, span: F64 }
+pub spec data Climb { bottom: F64, top: F64, span: F64 }
 
 // Each pair of gears, and flipping the cam, turns the order of its marks around.
 pub spec fn as_met(cam: Cam, drawn: Stretch) -> Climb {
   span = drawn.end.angle - drawn.start.angle
   reversals = cam.shaft.meshes.size + if cam.is_flipped { 1 } else { 0 }
   if reversals % 2 == 0 {
-    Climb { foot: drawn.start.radius, top: drawn.end.radius, span }
+    Climb { bottom: drawn.start.radius, top: drawn.end.radius, span }
   } else {
-    Climb { foot: drawn.end.radius, top: drawn.start.radius, span }
+    Climb { bottom: drawn.end.radius, top: drawn.start.radius, span }
   }
 }
 
 // The rise for each radian.
 pub spec fn steepness(climb: Climb) -> F64 {
-  (climb.top - climb.foot) / climb.span * 57.29577951308232
+  (climb.top - climb.bottom) / climb.span * 57.29577951308232
 }
 
 // The part of a push that would lift the rod, and the part that friction takes, on a common scale.
@@ -55,10 +55,10 @@ pub spec fn must_jam(cam: Cam, friction: F64) -> Bool {
 pub spec fn must_bind(cam: Cam, friction: F64, drawn: Stretch) -> Bool {
   climb = as_met(cam, drawn)
   is_in_range(cam.rod, friction, drawn)
-    and climb.top > climb.foot
+    and climb.top > climb.bottom
     and (climb.span == 0.0
-      or loss(cam.rod, friction, climb.foot, steepness(climb))
-        >= 1.0001 * lift(cam.rod, climb.foot))
+      or loss(cam.rod, friction, climb.bottom, steepness(climb))
+        >= 1.0001 * lift(cam.rod, climb.bottom))
 }
 
 pub spec fn must_run_freely(cam: Cam, friction: F64) -> Bool {
@@ -68,8 +68,8 @@ pub spec fn must_run_freely(cam: Cam, friction: F64) -> Bool {
 pub spec fn must_pass(cam: Cam, friction: F64, drawn: Stretch) -> Bool {
   climb = as_met(cam, drawn)
   is_in_range(cam.rod, friction, drawn)
-    and (climb.top <= climb.foot
+    and (climb.top <= climb.bottom
       or (climb.span > 0.0
-        and loss(cam.rod, friction, climb.foot, steepness(climb))
-          <= 0.9999 * lift(cam.rod, climb.foot)))
+        and loss(cam.rod, friction, climb.bottom, steepness(climb))
+          <= 0.9999 * lift(cam.rod, climb.bottom)))
 }

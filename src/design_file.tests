@@ -36,7 +36,7 @@ test "every kind of line is read" {
   expect (read.handle_length, read.max_effort, read.max_jump) == (30.0, 3.0, 0.5)
   [first, second] = read.cams else { panic("expected two cams") }
   expect (first.shaft.name, first.rotation, first.is_reversed()) == ("slow", 270, false)
-  expect first.outline.radius_at(90.0) == 22.5
+  expect first.outline.stretches[1].start == Point { angle: 90.0, radius: 22.5 }
   expect first.rod == Rod { grams: 40.0, guide_spacing: 50.0, guide_height: 45.0 }
   expect (second.shaft.name, second.rod.guide_height, second.group) == ("crank", 43.0, first.group)
 }

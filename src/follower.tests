@@ -104,8 +104,8 @@ test "a landing ends what's left of a ledge's allowance, even if it bounces" {
   samples = ride("friction 0\nbounce 0.5", shape, 120.0).filter(sample => sample.seconds < 0.2)
   since_landing = 18.0 / 720.0 - (2.0 * 2.0 / gravity).sqrt()
   risen = fallen(0.0, 0.5 * (2.0 * gravity * 2.0).sqrt(), since_landing)
-  over_the_foot = samples.first_where(sample => sample.seconds > 0.1499) else panic("it's ridden")
-  expect over_the_foot.jump.is_near(risen + 1.2 - 0.5, 1e-9)
+  at_the_bottom = samples.first_where(sample => sample.seconds > 0.1499) else panic("it's ridden")
+  expect at_the_bottom.jump.is_near(risen + 1.2 - 0.5, 1e-9)
 }
 
 test "a rod leaves an eccentric when the cam falls away faster than gravity" {
@@ -137,7 +137,7 @@ test "the guides' friction adds to a climb" {
   expect torque.is_near(force * tilt.sin() * 30.0, 1e-6)
 }
 
-// The rod all but binds at the foot of this climb, so the knock there is most of the work.
+// The rod all but binds at the bottom of this climb, so the knock there is most of the work.
 fn steep_climb(shift: F64) -> Text {
   "outline 0:20 {90.0 + shift}:20 {120.0 + shift}:30 {200.0 + shift}:30 {200.0 + shift}:20"
 }
@@ -191,8 +191,8 @@ test "on any cam, a rod stays on or above it, falls no faster than freely, and h
 // How far a cam has fallen along these stretches, between 0 degrees and `angle`.
 fn fall_along(drops: [Stretch], angle: F64) -> F64 {
   drops.filter(drop => drop.start.angle <= angle).sum(drop => {
-    foot = if drop.end.angle <= angle { drop.end.radius } else { drop.radius_at(angle) }
-    drop.start.radius - foot
+    bottom = if drop.end.angle <= angle { drop.end.radius } else { drop.radius_at(angle) }
+    drop.start.radius - bottom
   })
 }
 

@@ -33,7 +33,7 @@ fn Side.corner_at(self, share: F64) -> Corner {
   }
 }
 
-// A foot, and four turns of its cam's edge in the order that they pass.
+// A foot, and five turns of its cam's edge in the order that they pass.
 pub data Pair { shoe: Shoe, sides: List<Side> }
 
 pub fn Pair.new(figure: Figure, shoe: Shoe) -> Pair {

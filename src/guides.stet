@@ -27,7 +27,7 @@ pub fn push(rod: Rod, friction: F64, radius: F64, slope: F64) -> Push {
   Push { sideways, upward: 1.0 - friction * grade - resistance }
 }
 
-// A climb is hardest at its foot, where the edge is steepest and the tip is furthest from the
+// A climb is hardest at its bottom, where the edge is steepest and the tip is furthest from the
 // guides.
 pub fn binds(rod: Rod, friction: F64, stretch: Stretch) -> Bool {
   stretch.rise() > 0.0

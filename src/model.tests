@@ -138,7 +138,7 @@ fn Toy.advantage(self, figure: Figure, ramp: Ramp, radius: F64) -> F64? {
   force
 }
 
-// This tries all along each climb, and doesn't assume that its foot is the worst place.
+// This tries all along each climb, and doesn't assume that its bottom is the worst place.
 pub fn Toy.jams(self, figure: Figure) -> Bool {
   figure.ramps(0.0, 0.0).any(ramp => {
     rise = ramp.to_radius - ramp.from_radius

@@ -104,8 +104,3 @@ pub fn Outline.lowest(self) -> F64 {
 pub fn Outline.highest(self) -> F64 {
   @stretches.map(stretch => stretch.start.radius).max() else panic("an outline has stretches")
 }
-
-// The radius just past `angle`, which must be at least 0 and less than 360.
-pub fn Outline.radius_at(self, angle: F64) -> F64 {
-  @stretches[@stretches.partition_point(stretch => stretch.end.angle <= angle)].radius_at(angle)
-}

@@ -6,6 +6,11 @@ fn outline_of(marks: [(Degree, Radius)]) -> Outline {
   Outline(marks.map(((angle, radius)) => Point { angle: F64(angle), radius: F64(radius) }))
 }
 
+// The radius just past `angle`, which must be at least 0 and less than 360.
+fn Outline.radius_at(self, angle: F64) -> F64 {
+  @stretches[@stretches.partition_point(stretch => stretch.end.angle <= angle)].radius_at(angle)
+}
+
 expect outline_of([(90, 20)]).radius_at(10.0) == 20.0
 expect outline_of([(90, 20), (270, 40)]).radius_at(180.0) == 30.0
 expect outline_of([(90, 20), (270, 40)]).radius_at(0.0) == 30.0

@@ -158,11 +158,11 @@ fn foot_drawing(foot: Foot, rest: F64, scale: F64) -> Html {
 
 // The points of a stretch, about 3 degrees apart.
 fn along(stretch: Stretch, scale: F64) -> Text {
-  sweep = stretch.end.angle - stretch.start.angle
-  pieces = (sweep / 3.0).ceil().to_int_clamped(1, 120)
+  degrees = stretch.end.angle - stretch.start.angle
+  pieces = (degrees / 3.0).ceil().to_int_clamped(1, 120)
   points = List.filled_by(pieces + 1, piece => {
     share = F64(piece) / F64(pieces)
-    angle = (stretch.start.angle + sweep * share).to_radians()
+    angle = (stretch.start.angle + degrees * share).to_radians()
     radius = (stretch.start.radius + stretch.rise() * share) * scale
     "{number(-radius * angle.sin())},{number(-radius * angle.cos())}"
   })

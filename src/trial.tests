@@ -164,7 +164,7 @@ test "a landing is as hard wherever it falls in a tick" {
 }
 
 // Worked out at the end of its step, this knock gave from 14.6 N to 18.3 N, and not about 19.
-test "a knock at the foot of a climb that all but jams isn't understated" {
+test "a knock at the bottom of a climb that all but jams isn't understated" {
   shift = each(shifts)
   toy = toy_with("0:20 {90.0 + shift}:20 {125.0 + shift}:30 200:30")
   expect_as_modeled(toy, 60)
@@ -187,24 +187,24 @@ test "a jump is as high as it is on paper, wherever it falls in a tick" {
   expect jump.left_at.is_near(90.0 + shift, 1e-9)
 }
 
-type FootTenths = Int where 0 <= it <= 30
-type FootDegrees = Int where 1 <= it <= 3
+type FallTenths = Int where 0 <= it <= 30
+type PieceDegrees = Int where 1 <= it <= 3
 type FastPace = Int where 90 <= it <= 200
 
-// The foot is never deeper than the ledge above it, and has passed before the rod has fallen 2 mm.
-test "a foot that the rod drops past changes no jump, movement or effort" (
-  pieces: [(FootDegrees, FootTenths); 3],
+// The wood is never deeper than the ledge above it, and has passed before the rod has fallen 2 mm.
+test "wood in a ledge's corner that the rod drops past changes no jump, movement or effort" (
+  pieces: [(PieceDegrees, FallTenths); 3],
   speed: FastPace,
 ) {
   var angle = 300, tenths = 200 + pieces.sum(piece => piece.1)
-  var foot = "{angle}:{F64(tenths) / 10.0}"
+  var corner = "{angle}:{F64(tenths) / 10.0}"
   for (degrees, fall) in pieces {
     (angle, tenths) = (angle + degrees, tenths - fall)
-    foot.add(" {angle}:{F64(tenths) / 10.0}")
+    corner.add(" {angle}:{F64(tenths) / 10.0}")
   }
 
   square = run(design_of(toy_with("0:20 300:40 300:20").file()), speed, first_turn)
-  rounded = run(design_of(toy_with("0:20 300:40 {foot}").file()), speed, first_turn)
+  rounded = run(design_of(toy_with("0:20 300:40 {corner}").file()), speed, first_turn)
   expect rounded.rods[0].worst_jump.height.is_near(square.rods[0].worst_jump.height, 1e-9)
   for tick in 0..720 {
     expect rounded.rods[0].heights[tick].high.is_near(square.rods[0].heights[tick].high, 1e-9)

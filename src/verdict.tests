@@ -69,7 +69,7 @@ test "the advice for any toy is what the model's motions call for" (seed: u64) {
   expect judge(sample, first_turn, patience: 1).recommended == fastest
 }
 
-// At 120 turns a minute, this rod is still 15 mm up as the foot of the slope passes under it.
+// At 120 turns a minute, this rod is still 15 mm up as the bottom of the slope passes under it.
 test "a nick at the top of a slope doesn't hide the jump over that slope" {
   nick = each("", "180:39.99", "180:38")
   expect recommended("speeds 15 120\n{cam_lines("a", "outline 0:20 180:40 {nick} 210:20")}") == 15
@@ -82,10 +82,10 @@ test "a jump that only comes after the first cycle still costs the speed" {
   expect recommended("speeds 60 90\nbounce 0.6\n{rattle}{idle}") == 60
 }
 
-// At 120 turns a minute, the rod drops past this foot without touching it.
+// At 120 turns a minute, the rod drops past this wood without touching it.
 test "a little wood in the corner of a ledge costs no speed" {
-  foot = each("340:20", "340:23 344:21 350:20")
-  expect recommended(cam_lines("a", "outline 0:20 340:40 {foot}")) == 120
+  corner = each("340:20", "340:23 344:21 350:20")
+  expect recommended(cam_lines("a", "outline 0:20 340:40 {corner}")) == 120
 }
 
 // These are one cam, marked from two places. Its fall is 55 degrees at the top, and 62 halfway

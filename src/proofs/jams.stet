@@ -18,10 +18,10 @@ proof fn push_has_the_balance(rod: Rod, friction: F64, radius: F64, slope: F64) 
 
 // `span` is the climb's, after it may have been mirrored.
 proof fn slope_is_close(climb: binding.Climb, span: F64) {
-  require 1e-20 <= climb.top - climb.foot <= 1e5
+  require 1e-20 <= climb.top - climb.bottom <= 1e5
   require 1e-7 <= climb.span <= 360.0, (span - climb.span).abs() <= 2e-13
 
-  spec slope = (climb.top - climb.foot) / span.to_radians()
+  spec slope = (climb.top - climb.bottom) / span.to_radians()
   spec drawn = binding.steepness(climb)
   claim 0.0 < slope <= 1e15 and 0.0 < drawn <= 1e15
   claim 0.99999 * drawn <= slope <= 1.00001 * drawn
@@ -44,9 +44,11 @@ proof fn binds_as_drawn(cam: Cam, friction: F64, drawn: Stretch) {
   claim if binding.must_pass(cam, friction, drawn) { not binds(cam.rod, friction, met) }
 
   climb = binding.as_met(cam, drawn)
-  if binding.is_in_range(cam.rod, friction, drawn) and climb.top > climb.foot and climb.span > 0.0 {
+  if binding.is_in_range(cam.rod, friction, drawn)
+      and climb.top > climb.bottom
+      and climb.span > 0.0 {
     slope_is_close(climb, met.end.angle - met.start.angle)
-    loss_is_close(cam.rod, friction, climb.foot, binding.steepness(climb), met.slope())
-    push_has_the_balance(cam.rod, friction, climb.foot, met.slope())
+    loss_is_close(cam.rod, friction, climb.bottom, binding.steepness(climb), met.slope())
+    push_has_the_balance(cam.rod, friction, climb.bottom, met.slope())
   }
 }

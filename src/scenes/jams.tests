@@ -1,5 +1,4 @@
-// What the report says of rods that jam, or nearly do. feet.tests has the jams that only a foot
-// has.
+// What the report says of rods that jam, or nearly do. Most jams of feet are in feet.tests.
 import server/scenarios { CommandResult, run_command }
 import ../main { run_design, whole_report, with_tool }
 import ../samples { cam_lines }

@@ -91,8 +91,8 @@ test "a rod that never settles is named, with how long it was tested" with scena
   })
 }
 
-// These are a rounded foot, a slope that's deeper than its ledge, a nick, and a slope that comes
-// after the rod has landed.
+// These are wood in a ledge's corner, a slope that's deeper than its ledge, a nick, and a slope
+// that comes after the rod has landed.
 test "the table shows just the jumps that a ledge doesn't excuse" with scenarios {
   (outline, speeds, jumps, tested) = each(
     ("0:20 340:40 340:23 344:21 350:20", "30 60 120", [0.0, 0.0, 0.1], "30, 60, 120"),
