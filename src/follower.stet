@@ -126,14 +126,14 @@ pub data Jump { height: F64, left_at: F64 }
 
 // What happened during a step. The first two are torques on the cam's shaft, in newton millimeters
 // times the seconds that they acted for. Gears add to the one, and take from the other.
-pub data Move {
+pub data Tally {
   needed: F64 = 0.0,
   given_back: F64 = 0.0,
   jump: Jump = Jump { height: 0.0, left_at: 0.0 },  // the highest at any instant
   rebound: F64 = 0.0,                               // the height of the highest bounce
 }
 
-pub spec data Step { angle: F64, seconds: F64, move: Move }
+pub spec data Step { angle: F64, seconds: F64, tally: Tally }
 
 // A rod as a step begins, and how long that step is.
 spec data Start { height: F64, velocity: F64, seconds: F64 }
@@ -153,7 +153,7 @@ spec fn is_on_a_usual_cam(stretches: [Stretch], angle: F64) -> Bool {
 }
 
 // Turns the cam on to `angle`, which is less than 360 and takes `seconds` to reach.
-pub fn Follower.step(edit self, angle: F64, seconds: F64) -> Move {
+pub fn Follower.step(edit self, angle: F64, seconds: F64) -> Tally {
   spec start = Start { height: old @height, velocity: old @velocity, seconds }
   spec is_usual = is_modest(start) and is_on_a_usual_cam(old @stretches, angle)
 
@@ -164,11 +164,11 @@ pub fn Follower.step(edit self, angle: F64, seconds: F64) -> Move {
       and not (@velocity < start.velocity - 9806.65 * seconds - 0.001)
   }
 
-  claim identical(@steps, old @steps + [Step { angle, seconds, move: result }])
+  claim identical(@steps, old @steps + [Step { angle, seconds, tally: result }])
   claim identical(@cam, old @cam)
 
   // The step is split at each corner, so that the rod leaves a ledge at its very edge.
-  var move = Move {}, remaining = seconds, must_wrap = angle < @angle
+  var tally = Tally {}, remaining = seconds, must_wrap = angle < @angle
   spec var slides = 0
   while must_wrap or angle >= @stretches[@index].end.angle {
     invariant identical(@stretches, old @stretches)
@@ -182,7 +182,7 @@ pub fn Follower.step(edit self, angle: F64, seconds: F64) -> Move {
     corner = @stretches[@index].end
     elapsed = within((corner.angle - @angle).to_radians() / @radians_per_second, remaining)
     spec before = self
-    @slide(corner, elapsed, edit move)
+    @slide(corner, elapsed, edit tally)
     proof if is_usual {
       one_more_slide(before, self, start, remaining, elapsed, slides)
     }
@@ -195,14 +195,14 @@ pub fn Follower.step(edit self, angle: F64, seconds: F64) -> Move {
 
   if angle > @angle or remaining > negligible_time {
     spec before = self
-    @slide(Point { angle, radius: @stretches[@index].radius_at(angle) }, remaining, edit move)
+    @slide(Point { angle, radius: @stretches[@index].radius_at(angle) }, remaining, edit tally)
     proof if is_usual {
       one_more_slide(before, self, start, remaining, remaining, slides)
     }
   }
 
-  @steps = proof_only(@steps + [Step { angle, seconds, move }])
-  move
+  @steps = proof_only(@steps + [Step { angle, seconds, tally }])
+  tally
 }
 
 // Keeps rounding from giving a part of a step more time than is left, or less than none.
@@ -212,33 +212,33 @@ fn within(seconds: F64, limit: F64) -> F64 {
 
 // Turns the cam along one stretch, until `to` is under the rod. It's inline so that the rarer
 // `fly` stays a call, without which every step is about a tenth slower.
-inline fn Follower.slide(edit self, to: Point, seconds: F64, edit move: Move) {
+inline fn Follower.slide(edit self, to: Point, seconds: F64, edit tally: Tally) {
   claim not (@height < fallen(old @height, old @velocity, seconds))
   claim if seconds >= 0.0 { was_only_pushed(old self, self, seconds) }
 
-  slope = @grades.get(@index)?.slope else return @glide(to.angle, seconds, edit move)
+  slope = @grades.get(@index)?.slope else return @glide(to.angle, seconds, edit tally)
   surface_velocity = slope * @radians_per_second
   stays_on = @velocity <= surface_velocity and fallen(@height, @velocity, seconds) <= to.radius
-  if @flight is not none or not stays_on { return @fly(to, seconds, edit move) }
+  if @flight is not none or not stays_on { return @fly(to, seconds, edit tally) }
 
   // The cam knocks the rod up to its own speed, and then carries its weight.
   if @velocity < surface_velocity {
-    @push(surface_velocity - @velocity, @surface, slope, edit move)
+    @push(surface_velocity - @velocity, @surface, slope, edit tally)
   }
 
-  @push(gravity * seconds, 0.5 * (@surface + to.radius), slope, edit move)
+  @push(gravity * seconds, 0.5 * (@surface + to.radius), slope, edit tally)
   (@angle, @surface, @height, @velocity) = (to.angle, to.radius, to.radius, surface_velocity)
 }
 
 // Does the same for a rod that's in the air, or is leaving the cam. It may land again.
-fn Follower.fly(edit self, to: Point, seconds: F64, edit move: Move) {
+fn Follower.fly(edit self, to: Point, seconds: F64, edit tally: Tally) {
   Grade { slope, is_ledge } = @grades[@index]
   is_vertical = @stretches[@index].is_vertical()
   surface_velocity = slope * @radians_per_second
   floor_velocity = if is_ledge { 0.0 } else { min(surface_velocity, 0.0) }
   var flight = @flight else Flight { left_at: @angle, floor: @surface }
   if not is_vertical {
-    @measure(flight, surface_velocity, floor_velocity, seconds, edit move)
+    @measure(flight, surface_velocity, floor_velocity, seconds, edit tally)
   }
 
   flight.floor = max(flight.floor_after(floor_velocity * seconds), to.radius)
@@ -267,12 +267,12 @@ fn Follower.fly(edit self, to: Point, seconds: F64, edit move: Move) {
     // A landing ends the allowance, but the rod may bounce on over the rest of a sloping ledge.
     allowance = if is_ledge { landed_at - to.radius } else { 0.0 }
     @flight = Flight { left_at: to.angle, rebound: peak, floor, allowance }
-    move.rebound = max(move.rebound, peak)
-    @push(impact + rebound, landed_at, slope, edit move)
+    tally.rebound = max(tally.rebound, peak)
+    @push(impact + rebound, landed_at, slope, edit tally)
   } else {
     @velocity = surface_velocity
-    @push(impact, landed_at, slope, edit move)
-    @push(gravity * since, 0.5 * (landed_at + to.radius), slope, edit move)
+    @push(impact, landed_at, slope, edit tally)
+    @push(gravity * since, 0.5 * (landed_at + to.radius), slope, edit tally)
   }
 }
 
@@ -283,7 +283,7 @@ fn Follower.measure(
   surface_velocity: F64,
   floor_velocity: F64,
   seconds: F64,
-  edit move: Move,
+  edit tally: Tally,
 ) {
   // It's when the rod stops rising, or stops gaining on the cam, or the cam climbs past the floor.
   (top, level) = (@velocity / gravity, (@velocity - surface_velocity) / gravity)
@@ -293,18 +293,18 @@ fn Follower.measure(
     time = instant.clamp(0.0, seconds)
     floor = max(@surface + surface_velocity * time, flight.floor_after(floor_velocity * time))
     height = fallen(@height, @velocity, time) - floor - flight.rebound
-    if height > move.jump.height { move.jump = Jump { height, left_at: flight.left_at } }
+    if height > tally.jump.height { tally.jump = Jump { height, left_at: flight.left_at } }
   }
 
-  move.rebound = max(move.rebound, flight.rebound)
+  tally.rebound = max(tally.rebound, flight.rebound)
 }
 
 // Counts the torque that adds `gain` to the rod's velocity. On a steep climb that changes quickly
 // with the radius, so it has to be taken where the push really comes.
-fn Follower.push(self, gain: F64, radius: F64, slope: F64, edit move: Move) {
+fn Follower.push(self, gain: F64, radius: F64, slope: F64, edit tally: Tally) {
   push = guides.push(@rod, @friction, radius, slope)
   impulse = @rod.grams * 1e-6 * gain * radius * push.sideways / push.upward
-  if push.sideways > 0.0 { move.needed += impulse } else { move.given_back -= impulse }
+  if push.sideways > 0.0 { tally.needed += impulse } else { tally.given_back -= impulse }
 }
 
 fn fallen(height: F64, velocity: F64, seconds: F64) -> F64 {

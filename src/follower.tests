@@ -26,15 +26,15 @@ fn ride(settings: Str, shape: Str, speed: F64, steps_per_turn: Int = 3600) -> Li
   )
   var samples = List<Sample>()
   for count in 1..=2 * steps_per_turn {
-    move = follower.step(F64(count % steps_per_turn) * 360.0 / F64(steps_per_turn), step)
+    tally = follower.step(F64(count % steps_per_turn) * 360.0 / F64(steps_per_turn), step)
     samples.push(Sample {
       seconds: F64(count) * step,
       height: follower.height,
       velocity: follower.velocity,
       surface: follower.surface,
-      torque: (move.needed - move.given_back) / step,
-      jump: move.jump.height,
-      rebound: move.rebound,
+      torque: (tally.needed - tally.given_back) / step,
+      jump: tally.jump.height,
+      rebound: tally.rebound,
     })
   }
 
@@ -212,7 +212,7 @@ test "a ledge excuses its own depth of the air under a rod, and at most as much 
     var at_last_touch = (fall_along(ledges, 0.0), 0.0)
     for count in 1..=2 * 720 {
       (turns, angle) = (F64(count / 720), F64(count % 720) / 2.0)
-      move = follower.step(angle, 60.0 / F64(speed) / 720.0)
+      tally = follower.step(angle, 60.0 / F64(speed) / 720.0)
       falls = (
         turns * fall_along(ledges, 360.0) + fall_along(ledges, angle),
         turns * fall_along(slopes, 360.0) + fall_along(slopes, angle),
@@ -220,7 +220,7 @@ test "a ledge excuses its own depth of the air under a rod, and at most as much 
       air = follower.height - follower.surface
       if air == 0.0 { at_last_touch = falls }
       (depth, slope) = (falls.0 - at_last_touch.0, falls.1 - at_last_touch.1)
-      expect air <= move.jump.height + move.rebound + depth + min(slope, depth) + 1e-9
+      expect air <= tally.jump.height + tally.rebound + depth + min(slope, depth) + 1e-9
     }
   }
 }
@@ -293,16 +293,16 @@ test "a glide leaves a foot on or above its cam, and no lower than a free fall" 
   cam = sample.cams[0]
   if not guides.jams_of(cam, sample.friction).is_empty() { return }
   var follower = Follower(cam, Course(cam, sample.friction), sample, F64(speed) * tau / 60.0, 0.0)
-  var move = Move {}
+  var tally = Tally {}
   for index, stretch in copy follower.stretches {
     follower.index = index
     to = follower.rest_at(stretch.end.angle)
     seconds = (to.angle - follower.angle) / 6.0 / F64(speed)
-    pose = follower.pose_after(to, seconds, edit move)
+    pose = follower.pose_after(to, seconds, edit tally)
     expect pose.height >= max(to.height, fallen(follower.height, follower.velocity, seconds)) - 1e-8
     expect pose.velocity >= follower.velocity - gravity * seconds - 1e-6
-    follower.glide(to.angle, seconds, edit move)
-    expect move.needed.is_finite() and move.given_back.is_finite()
+    follower.glide(to.angle, seconds, edit tally)
+    expect tally.needed.is_finite() and tally.given_back.is_finite()
   }
 }
 

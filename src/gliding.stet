@@ -17,12 +17,12 @@ fn Follower.rest_after(self, rest: Rest, seconds: F64) -> Rest {
 fn Follower.rest_acceleration(self) -> F64 { @arcs[@index].bend * @radians_per_second.powi(2) }
 
 // Turns the cam along one arc, until `angle` is under the rod.
-fn Follower.glide(edit self, angle: F64, seconds: F64, edit move: Move) {
+fn Follower.glide(edit self, angle: F64, seconds: F64, edit tally: Tally) {
   claim not (@height < fallen(old @height, old @velocity, seconds))
   claim was_only_pushed(old self, self, seconds)
 
   to = @rest_at(angle)
-  pose = @pose_after(to, seconds, edit move)
+  pose = @pose_after(to, seconds, edit tally)
 
   // The cam only pushes, so these limits are for the rounding in a landing's instant.
   free_height = fallen(@height, @velocity, seconds)
@@ -32,26 +32,26 @@ fn Follower.glide(edit self, angle: F64, seconds: F64, edit move: Move) {
 }
 
 // A rod that's resting on its cam lands at once, and is knocked up to the cam's speed by that.
-fn Follower.pose_after(self, to: Rest, seconds: F64, edit move: Move) -> Pose {
+fn Follower.pose_after(self, to: Rest, seconds: F64, edit tally: Tally) -> Pose {
   pull = gravity + @rest_acceleration()
   var rest = Rest { ..@rest_at(@angle), height: @surface }, pose = @pose(), remaining = seconds
   var can_bounce = @height - @surface > touching_gap
   loop {
     landing = next_landing(pose.height - rest.height, pose.velocity - rest.velocity, pull)
-    if landing > remaining { return @flown(pose, rest, to, remaining, edit move) }
+    if landing > remaining { return @flown(pose, rest, to, remaining, edit tally) }
     landed = @rest_after(rest, landing)
-    if landing > 0.0 { pose = @flown(pose, rest, landed, landing, edit move) }
+    if landing > 0.0 { pose = @flown(pose, rest, landed, landing, edit tally) }
     (rest, remaining) = (landed, remaining - landing)
 
     impact = max(rest.velocity - pose.velocity, 0.0)
     can_bounce = can_bounce and @bounce * impact >= settling_speed
     rebound = if can_bounce { @bounce * impact } else { 0.0 }
-    @push_foot(impact + rebound, rest.angle, edit move)
+    @push_foot(impact + rebound, rest.angle, edit tally)
     pose = Pose { height: rest.height, velocity: rest.velocity + rebound, flight: none }
     if can_bounce {
       pose.flight = Flight { ..@take_off(rest), rebound: rebound * rebound / (2.0 * gravity) }
     } else if pull > 0.0 {
-      @push_foot(pull * remaining, 0.5 * (rest.angle + to.angle), edit move)
+      @push_foot(pull * remaining, 0.5 * (rest.angle + to.angle), edit tally)
       return Pose { height: to.height, velocity: to.velocity, flight: none }
     }
   }
@@ -73,7 +73,7 @@ fn Follower.take_off(self, rest: Rest) -> Flight {
 }
 
 // Follows a rod through the air, and counts the highest jump on the way.
-fn Follower.flown(self, pose: Pose, from: Rest, to: Rest, seconds: F64, edit move: Move) -> Pose {
+fn Follower.flown(self, pose: Pose, from: Rest, to: Rest, seconds: F64, edit tally: Tally) -> Pose {
   var flight = pose.flight else @take_off(from)
   is_drop = @arcs[@index].is_drop
 
@@ -88,10 +88,10 @@ fn Follower.flown(self, pose: Pose, from: Rest, to: Rest, seconds: F64, edit mov
     floor =
       max(surface, flight.floor_after(if is_drop { 0.0 } else { min(surface - from.height, 0.0) }))
     height = fallen(pose.height, pose.velocity, instant) - floor - flight.rebound
-    if height > move.jump.height { move.jump = Jump { height, left_at: flight.left_at } }
+    if height > tally.jump.height { tally.jump = Jump { height, left_at: flight.left_at } }
   }
 
-  move.rebound = max(move.rebound, flight.rebound)
+  tally.rebound = max(tally.rebound, flight.rebound)
   change = min(to.height - from.height, 0.0)
   flight.floor = max(flight.floor_after(if is_drop { 0.0 } else { change }), to.height)
   flight.allowance = max(flight.allowance + if is_drop { -change } else { change }, 0.0)
@@ -103,7 +103,7 @@ fn Follower.flown(self, pose: Pose, from: Rest, to: Rest, seconds: F64, edit mov
 }
 
 // Counts the torque that adds `gain` to the rod's velocity.
-fn Follower.push_foot(self, gain: F64, angle: F64, edit move: Move) {
+fn Follower.push_foot(self, gain: F64, angle: F64, edit tally: Tally) {
   impulse = @rod.grams * 1e-6 * gain * @arcs[@index].leverage_at(angle)
-  if impulse > 0.0 { move.needed += impulse } else { move.given_back -= impulse }
+  if impulse > 0.0 { tally.needed += impulse } else { tally.given_back -= impulse }
 }

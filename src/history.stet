@@ -48,13 +48,13 @@ pub spec fn History.jumps_over(self, height: F64) -> Bool {
 }
 
 pub spec fn has_jump_over(steps: [Step], height: F64) -> Bool {
-  any step in steps { step.move.jump.height > height }
+  any step in steps { step.tally.jump.height > height }
 }
 
 pub spec fn Leverage.total(self, steps: [Step]) -> F64 {
   last = steps.last() else return 0.0
   @total(steps[..steps.size - 1])
-    + (last.move.needed * @needed - last.move.given_back * @given_back)
+    + (last.tally.needed * @needed - last.tally.given_back * @given_back)
 }
 
 pub spec fn Leverage.average(self, steps: [Step]) -> F64 {

@@ -11,7 +11,7 @@ const sampled_moments = 7200
 const golden_ratio = 0.6180339887498949
 
 // One cam's part of the effort.
-data Load {
+data CamEffort {
   effort_by_degree: List<F64>,
   degree_at_moment: List<u16>,
   degrees_per_notch: Int,
@@ -19,7 +19,7 @@ data Load {
 }
 
 // Cams that move together. Any other cam is a group by itself.
-data Group { number: Int, loads: List<Load>, choices: List<Degrees>, notch: Degrees = 0 }
+data Group { number: Int, cams: List<CamEffort>, choices: List<Degrees>, notch: Degrees = 0 }
 
 // The groups, and their total effort at each moment.
 data Layout { groups: List<Group>, efforts: List<F64> }
@@ -47,10 +47,10 @@ fn groups_of(design: Design, run: Run) -> List<Group> {
     cam = design.cams[rod.cam]
     turns = F64(design.turns_of(cam))
     edit group = groups.get_or_insert_by(cam.group, () => {
-      Group { number: cam.group, loads: [], choices: timing.notches_of(design, cam.group) }
+      Group { number: cam.group, cams: [], choices: timing.notches_of(design, cam.group) }
     })
 
-    group.loads.push(Load {
+    group.cams.push(CamEffort {
       effort_by_degree: as_felt(rod, cam),
       degree_at_moment: List.filled_by(sampled_moments, moment => {
         degrees = (F64(moment) * golden_ratio).floor_mod(1.0) * turns * 360.0 + F64(cam.rotation)
@@ -83,10 +83,10 @@ fn as_felt(rod: RodRecord, cam: Cam) -> List<F64> {
 fn Group.add_to(self, edit efforts: [F64], sign: F64) { @add_at(@notch, edit efforts, sign) }
 
 fn Group.add_at(self, notch: Degrees, edit efforts: [F64], sign: F64) {
-  for load in @loads {
-    advance = notch * load.degrees_per_notch
-    for moment, degree in load.degree_at_moment {
-      efforts[moment] += sign * load.effort_by_degree[(advance + degree) % 360]
+  for cam in @cams {
+    advance = notch * cam.degrees_per_notch
+    for moment, degree in cam.degree_at_moment {
+      efforts[moment] += sign * cam.effort_by_degree[(advance + degree) % 360]
     }
   }
 }
@@ -98,7 +98,7 @@ fn strain(efforts: [F64]) -> F64 {
   peak + 0.1 * (efforts.sum(effort => effort * effort) / F64(efforts.size)).sqrt()
 }
 
-fn Group.has_glue(self) -> Bool { @loads.any(load => load.is_glued) }
+fn Group.has_glue(self) -> Bool { @cams.any(cam => cam.is_glued) }
 
 // Moves a group to where it best fits among `others`. It stays put unless a move clearly helps.
 fn Group.fit(edit self, others: [F64]) {

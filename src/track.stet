@@ -11,26 +11,26 @@ import ./solve { between }
 pub const instant = 1e-7
 
 // The tilts between which a foot rocks over a corner.
-data Sweep { from: F64, to: F64 }
+data Rocking { from: F64, to: F64 }
 
 // A time for which a foot touches one stretch, or that stretch's top corner. All through it, the
 // rod only rises, only falls or stays level, as the stretch does.
 pub type Leg {
   pub readonly foot: Foot,
   pub readonly stretch: Stretch,
-  corner: Sweep? = none,
+  corner: Rocking? = none,
   ledge: Int? = none,  // which ledge's drop this is, counted from the start of the track
   lap: F64,            // 360 once the track has passed 0 degrees
 
-  // The part of the stretch or the sweep that's touched, as shares of it.
+  // The part of the stretch or the rocking that's touched, as shares of it.
   pub readonly from: F64 = 0.0,
   pub readonly to: F64 = 1.0,
 }
 
 pub fn Leg.at(self, share: F64) -> Contact {
   (start, end) = (@stretch.start, @stretch.end)
-  (point, tilt) = if @corner is some(sweep) {
-    (if @stretch.rise() > 0.0 { end } else { start }, between(sweep.from, sweep.to, share))
+  (point, tilt) = if @corner is some(rocking) {
+    (if @stretch.rise() > 0.0 { end } else { start }, between(rocking.from, rocking.to, share))
   } else {
     radius = between(start.radius, end.radius, share)
     (Point { angle: between(start.angle, end.angle, share), radius }, @stretch.tilt_at(radius))
@@ -126,9 +126,9 @@ fn within_depths(legs: [Leg], take depths: List<F64>) -> List<Leg> {
 fn legs_on(whole: Leg, before: Stretch, after: Stretch) -> List<Leg> {
   (foot, stretch) = (whole.foot, whole.stretch)
   var legs = List<Leg>()
-  first = sweep_over(foot, before, stretch)
+  first = rocking_over(foot, before, stretch)
   if first.to < min(first.from, 0.0) {
-    legs.push(Leg { ..whole, corner: Sweep { ..first, from: min(first.from, 0.0) } })
+    legs.push(Leg { ..whole, corner: Rocking { ..first, from: min(first.from, 0.0) } })
   }
 
   if edge_share(foot, stretch) is some(share) {
@@ -137,17 +137,17 @@ fn legs_on(whole: Leg, before: Stretch, after: Stretch) -> List<Leg> {
     legs.push(whole)
   }
 
-  last = sweep_over(foot, stretch, after)
+  last = rocking_over(foot, stretch, after)
   if last.from > max(last.to, 0.0) {
-    legs.push(Leg { ..whole, corner: Sweep { ..last, to: max(last.to, 0.0) } })
+    legs.push(Leg { ..whole, corner: Rocking { ..last, to: max(last.to, 0.0) } })
   }
 
   legs
 }
 
-fn sweep_over(foot: Foot, before: Stretch, after: Stretch) -> Sweep {
+fn rocking_over(foot: Foot, before: Stretch, after: Stretch) -> Rocking {
   radius = after.start.radius
-  Sweep {
+  Rocking {
     from: foot.facing(radius, before.tilt_at(radius)),
     to: foot.facing(radius, after.tilt_at(radius)),
   }

@@ -3,7 +3,7 @@ part proofs/stepping
 
 import math { pi, tau }
 import ./design { Cam, Design, Shaft, Speed }
-import ./follower { Course, Follower, Jump, Move, Pose }
+import ./follower { Course, Follower, Jump, Pose, Tally }
 import ./guides
 import ./history { History, Leverage, Setup, Tick }
 import ./view { Span, Turns }
@@ -186,11 +186,11 @@ fn Station.tick(edit self, tick: Int, steps: Int, seconds: F64, column: Int?) {
     proof next_position(tick * steps + count, @phase.advance, @phase.full)
     @phase.step()
     degrees = @phase.degrees()
-    move = @follower.step(degrees, seconds)
-    spec taken = taken + [follower.Step { angle: degrees, seconds, move }]
-    effort = move.needed * @effort_per_needed - move.given_back * @effort_per_given_back
+    tally = @follower.step(degrees, seconds)
+    spec taken = taken + [follower.Step { angle: degrees, seconds, tally }]
+    effort = tally.needed * @effort_per_needed - tally.given_back * @effort_per_given_back
     total += effort
-    if tick >= 0 { @record_step(degrees, move, effort, column) }
+    if tick >= 0 { @record_step(degrees, tally, effort, column) }
   }
 
   @recent_efforts[tick.floor_mod(felt_ticks)] = total / F64(steps)
@@ -198,9 +198,9 @@ fn Station.tick(edit self, tick: Int, steps: Int, seconds: F64, column: Int?) {
   @record.history = proof_only(History { ..@record.history, follower: @follower, ticks })
 }
 
-fn Station.record_step(edit self, degrees: F64, move: Move, effort: F64, column: Int?) {
-  if move.jump.height > @record.worst_jump.height { @record.worst_jump = move.jump }
-  @record.highest_bounce = max(@record.highest_bounce, move.rebound)
+fn Station.record_step(edit self, degrees: F64, tally: Tally, effort: F64, column: Int?) {
+  if tally.jump.height > @record.worst_jump.height { @record.worst_jump = tally.jump }
+  @record.highest_bounce = max(@record.highest_bounce, tally.rebound)
   degree = degrees.to_int(0, 359) else panic("a phase is less than a turn")
   @record.effort_by_degree[degree] += effort
   @visits_by_degree[degree] += 1
