@@ -266,26 +266,15 @@ fn read_rod(section: Section, shape: Outline) -> Rod {
 
   foot = read_foot(section)
   prove if foot is some(shod) { 0.01 <= shod.width <= 10_000.0 }
-  reach = shape.highest() + (foot?.height() else 0.0)
-  var guide_height = max(shape.highest() + usual_guide_clearance, reach + usual_foot_clearance)
-  prove if shape.highest().abs() <= 1e9 { reach.abs() <= 2e9 }
-  prove if shape.highest().abs() <= 1e9 { reach < guide_height }
-  if lines.find(section.lines, "guide-height") is some(line) {
-    guide_height = line.only_measure(:length)
-
-    // Rounding in the sum mustn't let a foot pass that only just touches.
-    if reach > shape.highest() and guide_height <= reach + 1e-9 {
-      fail line.mistake("the foot reaches {reach.round_to(2)} mm, so it would hit this guide")
-    }
-
-    if guide_height <= shape.highest() {
-      fail line.mistake(
-        "the cam reaches {shape.highest().round_to(2)} mm, so it would hit this guide"
-      )
-    }
+  highest = shape.highest()
+  reach = highest + (foot?.height() else 0.0)
+  prove if highest.abs() <= 1e9 { reach.abs() <= 2e9 }
+  guide_height = match lines.find(section.lines, "guide-height") {
+    some(line) => read_guide_height(line, highest, reach)
+    none => usual_guide_height(highest, reach)
   }
 
-  prove if shape.highest().abs() <= 1e9 { reach < guide_height }
+  prove if highest.abs() <= 1e9 { reach < guide_height }
   Rod {
     grams: lines.find_measure(section.lines, "weight", :grams) else fail section.lacks("weight 40"),
     guide_spacing: lines.find_measure(section.lines, "guide-spacing", :length)
@@ -293,6 +282,27 @@ fn read_rod(section: Section, shape: Outline) -> Rod {
     guide_height,
     foot,
   }
+}
+
+// `reach` is the top of a foot that rests on the cam's `highest` point. With no foot, they're
+// equal.
+fn usual_guide_height(highest: F64, reach: F64) -> F64 {
+  claim if highest.abs() <= 1e9 and reach.abs() <= 2e9 { reach < result }
+
+  max(highest + usual_guide_clearance, reach + usual_foot_clearance)
+}
+
+fn read_guide_height(line: Line, highest: F64, reach: F64) -> F64 {
+  claim if succeeds and reach.abs() <= 2e9 { reach < result }
+
+  // Rounding in the sum mustn't let a foot pass that only just touches.
+  (culprit, limit) = if reach > highest { ("foot", reach + 1e-9) } else { ("cam", reach) }
+  height = line.only_measure(:length)
+  if height <= limit {
+    fail line.mistake("the {culprit} reaches {reach.round_to(2)} mm, so it would hit this guide")
+  }
+
+  height
 }
 
 fn read_foot(section: Section) -> Foot? {

@@ -155,6 +155,11 @@ test "a guide that a foot only just touches is refused" {
     == "3: the foot reaches 30.3 mm, so it would hit this guide"
 }
 
+test "a guide may be any amount above a cam, where there's no sum to round" {
+  foot = each("", "foot flat 6")
+  expect complaint("friction 0.3\n{bird}guide-height 35.0000000001\n{foot}") == "accepted"
+}
+
 test "`glued` marks just the cam above it, even in a group" {
   cams = "cam a\nglued  # on Monday\nsnail 20 30\n{rod}{bird}cam b\nsnail 20 30\n{rod}glued\n"
   read = parse("friction 0.3\n{cams}{each("", "together a bird")}")

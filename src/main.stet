@@ -13,7 +13,7 @@ import ./report
 import ./suggest
 import ./text_chart
 import ./trial
-import ./verdict
+import ./verdict { Verdict }
 import ./view { Turns }
 
 // A save only goes ahead if its name ends in .svg, or the latest look found no ordinary file there.
@@ -41,6 +41,14 @@ type BadInput { message: Text }
 
 fn BadInput.new(message: Str) -> BadInput { BadInput { message } }
 
+table Exit    | code: u8 {
+  recommended | 0
+  no_speed    | 1
+  bad_input   | 2
+  output_lost | 3
+  reader_gone | 141
+}
+
 // Beyond this many steps of all the rods, a test takes long enough to deserve a warning.
 const patient_steps = 500_000_000
 
@@ -62,6 +70,20 @@ fn read_design(path: Path) -> Design {
   design
 }
 
+// Returns the turns to chart, once it has checked that the design has them and the chosen speed.
+fn check_charts(options: Options, design: Design) -> Turns {
+  shown = options.turns else chart.usual_view(design)
+  if shown.last > design.cycle {
+    fail BadInput("--turns goes past the cycle, which ends with turn {design.cycle}")
+  }
+
+  if options.speed is some(speed) and not design.speeds.has(speed) {
+    fail BadInput("--speed isn't one of the design's speeds: {design.speeds}")
+  }
+
+  shown
+}
+
 // Refuses a picture that would replace the wrong file. It fails with an `io.Error` if the path
 // can't be looked up.
 fn check_picture(path: Path, design: Path) {
@@ -72,8 +94,42 @@ fn check_picture(path: Path, design: Path) {
   }
 }
 
-// Returns the exit code.
-fn run(options: Options) -> u8 {
+// What's to be done about the picture, after the report. A path that can't be looked up might be
+// the design's. That costs the picture, but not the report.
+type PicturePlan = skip | save(Path) | refuse(BadInput)
+
+fn plan_picture(options: Options) -> PicturePlan {
+  file = options.picture else return :skip
+  check_picture(file.path(), options.design.path()) catch io.Error(e) {
+    return :refuse(BadInput("{e}"))
+  }
+
+  :save(file.path())
+}
+
+fn print_report(design: Design, outcome: Verdict, speed: Speed?, shown: Turns) -> Exit {
+  proved require outcome.is_true_to(design)
+
+  charted = outcome.runs.first_where(run => run.speed == speed) else outcome.main_run()
+  charts = text_chart.draw(design, charted, shown)
+  offers = suggest.suggestions(design, outcome)
+
+  // An ordinary print would end the program here if its reader had gone.
+  io.write_stdout(report.text(design, outcome, offers, charts)) catch e {
+    if e.reason is :closed { return :reader_gone }
+    return complain(:output_lost, "the report is incomplete: {e}")
+  }
+
+  if outcome.recommended is none { :no_speed } else { :recommended }
+}
+
+fn save_picture(svg: Str, path: Path, design: Path) {
+  // A long test leaves time for a file to appear under that name.
+  check_picture(path, design)
+  io.save(path, svg)
+}
+
+fn run(options: Options) -> Exit {
   // Once a design has been tested, we try to save its picture unless that path is ruled out.
   claim not (verdict.judge returned _)
     or options.picture is none
@@ -81,60 +137,31 @@ fn run(options: Options) -> u8 {
     or io.save called
 
   design = read_design(options.design.path())
-  shown = options.turns else chart.usual_view(design)
-  if shown.last > design.cycle {
-    fail BadInput("--turns goes past the cycle, which ends with turn {design.cycle}")
-  }
-
-  if options.speed is some(speed) and not design.speeds.has(speed) {
-    fail BadInput("--speed isn't one of the design's speeds: {design.speeds}")
-  }
-
-  // A path that can't be looked up might be the design's. That costs the picture, but not the
-  // report.
-  var bad_path: BadInput? = none
-  if options.picture is some(file) {
-    check_picture(file.path(), options.design.path()) catch io.Error(e) {
-      bad_path = BadInput("{e}")
-    }
-  }
-
+  shown = check_charts(options, design)
+  plan = plan_picture(options)
   outcome = verdict.judge(design, shown)
-  charted = outcome.runs.first_where(run => run.speed == options.speed) else outcome.main_run()
-  charts = text_chart.draw(design, charted, shown)
-  offers = suggest.suggestions(design, outcome)
-  var exit_code: u8 = if outcome.recommended is none { 1 } else { 0 }
-
-  // An ordinary print would end the program here if its reader had gone.
-  io.write_stdout(report.text(design, outcome, offers, charts)) catch e {
-    exit_code = if e.reason is :closed {
-      141
-    } else {
-      report_error(3, "the report is incomplete: {e}")
+  exit = print_report(design, outcome, options.speed, shown)
+  match plan {
+    :skip => {}
+    :refuse(mistake) => fail mistake
+    :save(path) => {
+      svg = picture.draw(design, outcome, shown)
+      save_picture(svg, path, options.design.path()) catch io.Error(e) {
+        return complain(:output_lost, "the picture wasn't saved: {e}")
+      }
     }
   }
 
-  if bad_path is some(mistake) { fail mistake }
-  if options.picture is some(file) {
-    svg = picture.draw(design, outcome, shown)
-
-    // A long test leaves time for a file to appear under that name.
-    {
-      check_picture(file.path(), options.design.path())
-      io.save(file.path(), svg)
-    } catch io.Error(e) {
-      exit_code = report_error(3, "the picture wasn't saved: {e}")
-    }
-  }
-
-  exit_code
+  exit
 }
 
-fn report_error(exit_code: u8, message: Str) -> u8 {
-  io.report(exit_code, "camtest: {system.unquoted_line(message)}")
+fn complain(exit: Exit, message: Str) -> Exit {
+  _ = io.report(exit.code, "camtest: {system.unquoted_line(message)}")
+  exit
 }
 
 fn main() -> u8 {
   options = cli.read<Options>("camtest") catch e { return cli.report(e) }
-  run(options) catch BadInput { message } { report_error(2, message) }
+  exit = run(options) catch BadInput { message } { complain(:bad_input, message) }
+  exit.code
 }
