@@ -5,7 +5,7 @@ import ./arc { Arc }
 import ./design { Cam, Design, Rod }
 import ./guides
 import ./outline { Point, Stretch }
-import ./track { Track }
+import ./route { Route }
 
 pub const gravity = 9806.65
 
@@ -38,10 +38,12 @@ fn Flight.floor_after(self, change: F64) -> F64 { @floor + min(@allowance + chan
 // What each step needs to know about a stretch.
 data Grade { slope: F64, is_ledge: Bool }
 
+// How the rod's rest moves along each stretch. A point's has a steady slope, and a foot's curves.
+type Profile = grades(List<Grade>) | arcs(List<Arc>)
+
 pub type Follower {
   stretches: List<Stretch>,  // of the cam's path, or of the heights at which a foot rests
-  grades: List<Grade>,       // one for each stretch, if the rod is pointed
-  arcs: List<Arc>,           // one for each stretch, if it has a foot
+  profile: Profile,
   rod: Rod,
   friction: F64,
   bounce: F64,
@@ -58,24 +60,26 @@ pub type Follower {
   // A rod never sinks into its cam.
   claim not (@height < @surface)
 
-// What passes under a rod in one turn of its cam. It's the same at any rotation or speed, and a
-// foot's is slow to work out.
-pub type Course { stretches: List<Stretch>, grades: List<Grade>, arcs: List<Arc> }
+// A rod's route, cut into the stretches that it's stepped along. It's the same at any rotation or
+// speed.
+pub type Course { stretches: List<Stretch>, profile: Profile }
 
-// The cam must not jam.
-pub fn Course.new(cam: Cam, friction: F64) -> Course {
-  path = cam.path()
-  if cam.rod.foot is some(foot) {
-    arcs = arc.arcs_of(Track(path, foot), cam.rod, friction)
-    return Course { stretches: arcs.map(each => each.stretch()), grades: [], arcs }
+// The rod must not jam.
+pub fn Course.new(route: Route, rod: Rod, friction: F64) -> Course {
+  match route {
+    :pointed(path) => {
+      grades = List.filled_by(path.stretches.size, index => Grade {
+        slope: path.stretches[index].slope(),
+        is_ledge: path.is_ledge(index),
+      })
+
+      Course { stretches: path.stretches, profile: :grades(grades) }
+    }
+    :footed(_, track) => {
+      arcs = arc.arcs_of(track, rod, friction)
+      Course { stretches: arcs.map(each => each.stretch()), profile: :arcs(arcs) }
+    }
   }
-
-  grades = List.filled_by(path.stretches.size, index => Grade {
-    slope: path.stretches[index].slope(),
-    is_ledge: path.is_ledge(index),
-  })
-
-  Course { stretches: path.stretches, grades, arcs: [] }
 }
 
 // Starts with the rod resting on the cam at `angle`. `course` has to be that cam's.
@@ -88,18 +92,16 @@ pub fn Follower.new(
 ) -> Follower {
   claim identical(result.cam, cam) and result.steps.is_empty()
 
-  Course { stretches, grades, arcs } = take course
+  Course { stretches, profile } = take course
   index = stretches.partition_point(stretch => stretch.end.angle <= angle)
-  surface = if arcs.is_empty() {
-    stretches[index].radius_at(angle)
-  } else {
-    arcs[index].height_at(angle)
+  surface = match profile {
+    :grades(_) => stretches[index].radius_at(angle)
+    :arcs(arcs) => arcs[index].height_at(angle)
   }
 
   Follower {
     stretches,
-    grades,
-    arcs,
+    profile,
     rod: cam.rod,
     friction: design.friction,
     bounce: design.bounce,
@@ -152,8 +154,9 @@ spec fn is_on_a_usual_cam(stretches: [Stretch], angle: F64) -> Bool {
   stretches.size <= 100_000 and stretches.last() is some(last) and angle < last.end.angle
 }
 
-// Turns the cam on to `angle`, which is less than 360 and takes `seconds` to reach.
-pub fn Follower.step(edit self, angle: F64, seconds: F64) -> Tally {
+// Turns the cam on to `angle`, which is less than 360 and takes `seconds` to reach. It's inline
+// because a call would make a pointed rod's run about a tenth slower.
+pub inline fn Follower.step(edit self, angle: F64, seconds: F64) -> Tally {
   spec start = Start { height: old @height, velocity: old @velocity, seconds }
   spec is_usual = is_modest(start) and is_on_a_usual_cam(old @stretches, angle)
 
@@ -216,10 +219,15 @@ inline fn Follower.slide(edit self, to: Point, seconds: F64, edit tally: Tally) 
   claim not (@height < fallen(old @height, old @velocity, seconds))
   claim if seconds >= 0.0 { was_only_pushed(old self, self, seconds) }
 
-  slope = @grades.get(@index)?.slope else return @glide(to.angle, seconds, edit tally)
+  grade = match @profile {
+    :grades(grades) => grades[@index]
+    :arcs(arcs) => return @glide(arcs[@index], to.angle, seconds, edit tally)
+  }
+
+  slope = grade.slope
   surface_velocity = slope * @radians_per_second
   stays_on = @velocity <= surface_velocity and fallen(@height, @velocity, seconds) <= to.radius
-  if @flight is not none or not stays_on { return @fly(to, seconds, edit tally) }
+  if @flight is not none or not stays_on { return @fly(grade, to, seconds, edit tally) }
 
   // The cam knocks the rod up to its own speed, and then carries its weight.
   if @velocity < surface_velocity {
@@ -231,8 +239,8 @@ inline fn Follower.slide(edit self, to: Point, seconds: F64, edit tally: Tally) 
 }
 
 // Does the same for a rod that's in the air, or is leaving the cam. It may land again.
-fn Follower.fly(edit self, to: Point, seconds: F64, edit tally: Tally) {
-  Grade { slope, is_ledge } = @grades[@index]
+fn Follower.fly(edit self, grade: Grade, to: Point, seconds: F64, edit tally: Tally) {
+  Grade { slope, is_ledge } = grade
   is_vertical = @stretches[@index].is_vertical()
   surface_velocity = slope * @radians_per_second
   floor_velocity = if is_ledge { 0.0 } else { min(surface_velocity, 0.0) }

@@ -13,17 +13,15 @@ data Sample {
   rebound: F64,
 }
 
+fn follower_on(cam: Cam, sample: Design, speed: F64, angle: F64 = 0.0) -> Follower {
+  Follower(cam, Course(Route(cam), cam.rod, sample.friction), sample, speed * tau / 60.0, angle)
+}
+
 // Turns one cam from 0 degrees, for two turns.
 fn ride(settings: Str, shape: Str, speed: F64, steps_per_turn: Int = 3600) -> List<Sample> {
   sample = design_of("{settings}\n{cam_lines("a", shape)}")
   step = 60.0 / speed / F64(steps_per_turn)
-  var follower = Follower(
-    sample.cams[0],
-    Course(sample.cams[0], sample.friction),
-    sample,
-    speed * tau / 60.0,
-    0.0,
-  )
+  var follower = follower_on(sample.cams[0], sample, speed)
   var samples = List<Sample>()
   for count in 1..=2 * steps_per_turn {
     tally = follower.step(F64(count % steps_per_turn) * 360.0 / F64(steps_per_turn), step)
@@ -153,8 +151,7 @@ test "the work of a turn doesn't depend on the steps, or on where a corner falls
 test "a step that ends a hair past the top of a climb has no knock" {
   sample = design_of("friction 0.3\n{cam_lines("a", "outline 0:20 90:30 180:30")}")
   torques = [90.0, (90.0).nextafter(91.0)].map(end => {
-    var follower =
-      Follower(sample.cams[0], Course(sample.cams[0], sample.friction), sample, tau, 89.0)
+    var follower = follower_on(sample.cams[0], sample, 60.0, angle: 89.0)
     _ = follower.step(89.5, 0.5 / 360.0)
     follower.step(end, 0.5 / 360.0).needed
   })
@@ -208,7 +205,7 @@ test "a ledge excuses its own depth of the air under a rod, and at most as much 
     drops = cam.path().stretches.filter(stretch => stretch.rise() < 0.0)
     ledges = drops.filter(drop => drop.is_ledge())
     slopes = drops.filter(drop => not drop.is_ledge())
-    var follower = Follower(cam, Course(cam, sample.friction), sample, F64(speed) * tau / 60.0, 0.0)
+    var follower = follower_on(cam, sample, F64(speed))
     var at_last_touch = (fall_along(ledges, 0.0), 0.0)
     for count in 1..=2 * 720 {
       (turns, angle) = (F64(count / 720), F64(count % 720) / 2.0)
@@ -272,8 +269,7 @@ test "a ledge excuses a foot its depth, and as much again of the gentler fall" {
 test "a jump says where the foot touched as it took off" {
   sample =
     design_of("friction 0\n{cam_lines("a", "outline 0:20 60:38 120:38 300:20\nfoot round 20")}")
-  var follower =
-    Follower(sample.cams[0], Course(sample.cams[0], sample.friction), sample, 3.0 * tau, 30.0)
+  var follower = follower_on(sample.cams[0], sample, 180.0, angle: 30.0)
   var highest = Jump { height: 0.0, left_at: 0.0 }
   for count in 61..200 {
     jump = follower.step(F64(count) / 2.0, 1.0 / 3.0 / 720.0).jump
@@ -292,16 +288,16 @@ test "a glide leaves a foot on or above its cam, and no lower than a free fall" 
   sample = toys.any_shod(seed).design
   cam = sample.cams[0]
   if not guides.jams_of(cam, sample.friction).is_empty() { return }
-  var follower = Follower(cam, Course(cam, sample.friction), sample, F64(speed) * tau / 60.0, 0.0)
+  var follower = follower_on(cam, sample, F64(speed))
   var tally = Tally {}
-  for index, stretch in copy follower.stretches {
-    follower.index = index
-    to = follower.rest_at(stretch.end.angle)
+  :arcs(arcs) = copy follower.profile else panic("this rod has a foot")
+  for each in arcs {
+    to = follower.rest_at(each, each.stretch().end.angle)
     seconds = (to.angle - follower.angle) / 6.0 / F64(speed)
-    pose = follower.pose_after(to, seconds, edit tally)
+    pose = follower.pose_after(each, to, seconds, edit tally)
     expect pose.height >= max(to.height, fallen(follower.height, follower.velocity, seconds)) - 1e-8
     expect pose.velocity >= follower.velocity - gravity * seconds - 1e-6
-    follower.glide(to.angle, seconds, edit tally)
+    follower.glide(each, to.angle, seconds, edit tally)
     expect tally.needed.is_finite() and tally.given_back.is_finite()
   }
 }

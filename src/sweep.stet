@@ -5,6 +5,7 @@
 import parallel
 import ./design { Degrees, Design, Speed }
 import ./follower { Course }
+import ./route { Route }
 import ./timing
 import ./trial { Run }
 
@@ -22,7 +23,7 @@ data Sweep { design: read Design, courses: List<Course>, speed: Speed, limit: F6
 // The design must not jam.
 pub fn moves_under(design: Design, run: Run, limit: F64) -> List<Move> {
   groups = Set.of(design.cams.map(cam => cam.group)).keys()
-  courses = parallel.map(design.cams, cam => Course(cam, design.friction))
+  courses = parallel.map(design.cams, cam => Course(Route(cam), cam.rod, design.friction))
   sweep = Sweep { design, courses, speed: run.speed, limit }
   var total = List.filled(ticks_to_try(design, run), 0.0), moves = List<Move>()
   for group in groups { sweep.add_efforts(group, 1.0, edit total) }

@@ -6,6 +6,7 @@ import ./design { Cam, Design, Shaft, Speed }
 import ./follower { Course, Follower, Jump, Pose, Tally }
 import ./guides
 import ./history { History, Leverage, Setup, Tick }
+import ./route { Route }
 import ./view { Span, Turns }
 
 // A tick is half a degree of the crank. It takes one or more steps.
@@ -304,7 +305,9 @@ pub fn run(design: Design, speed: Speed, shown: Turns, patience: Int = usual_pat
     }
 
     if guides.jams_of(cam, design.friction).is_empty() {
-      stations.push(Station(design, index, Course(cam, design.friction), speed, steps, run_up))
+      stations.push(
+        Station(design, index, Course(Route(cam), cam.rod, design.friction), speed, steps, run_up)
+      )
     }
   }
 
