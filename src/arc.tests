@@ -11,7 +11,7 @@ fn clearance(arc: Arc, turn: F64, height: F64) -> F64 {
 fn expect_arcs_to_fit(figure: Figure, shoe: Shoe) {
   shod = Shod(Toy { figures: [figure], friction: 0.0 }, shoe)
   (cam, pair) = (shod.cam(), shod.pair)
-  track = Track(cam.path(), cam.rod.foot else panic("it's shod"))
+  track = shod.track()
   arcs = arcs_of(track, cam.rod, 0.0)
   expect (arcs[0].stretch().start.angle, arcs[arcs.size - 1].stretch().end.angle) == (0.0, 360.0)
 

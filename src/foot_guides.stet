@@ -2,8 +2,8 @@
 // and where that makes it bind. Unlike a point's, this push can be off center.
 import ./design { Rod }
 import ./foot { Contact, Foot }
-import ./guides { Jam, Remedy }
-import ./outline { Outline }
+import ./guides { Jam, Jamming, Remedy }
+import ./outline { Stretch }
 import ./solve
 import ./track { Leg, Track }
 
@@ -43,8 +43,8 @@ fn remedy(rod: Rod, friction: F64, leg: Leg, contact: Contact) -> Remedy {
 pub data Bind { from: Contact, to: Contact, remedy: Remedy }
 
 // These are in order along the cam's path.
-pub fn binds(rod: Rod, foot: Foot, friction: F64, path: Outline) -> List<Bind> {
-  climbs = Track(path, foot).legs_in_path_order().filter(leg => leg.stretch.rise() > 0.0)
+pub fn binds(rod: Rod, friction: F64, track: Track) -> List<Bind> {
+  climbs = track.legs_in_path_order().filter(leg => leg.stretch.rise() > 0.0)
   climbs.flat_map(leg => binds_on(rod, friction, leg))
 }
 
@@ -74,7 +74,14 @@ fn Bind.runs_into(self, next: Bind) -> Bool {
   @to.turn.is_near(next.from.turn, 1e-9) or next.from.point.angle - @to.point.angle <= 1.0
 }
 
-pub fn find_jams(found: [Bind]) -> List<Jam> {
+// A foot may bind on just a corner, which makes a stretch with no length.
+pub fn jamming(rod: Rod, friction: F64, track: Track) -> Jamming {
+  found = binds(rod, friction, track)
+  stretches = found.map(bind => Stretch { start: bind.from.point, end: bind.to.point })
+  Jamming { jams: find_jams(found), stretches }
+}
+
+fn find_jams(found: [Bind]) -> List<Jam> {
   claim result.is_empty() == found.is_empty()
 
   var runs = List<Bind>()

@@ -78,7 +78,7 @@ test "a foot jams just where the model's does" (seed: u64, spacing: Spacing) {
   toy.figures[0].guide_spacing = F64(spacing)
   shod = Shod(toy, toys.any_shoe(seed))
   (figure, cam, pair) = (shod.toy.figures[0], shod.cam(), shod.pair)
-  found = binds(cam.rod, cam.rod.foot else panic("it's shod"), toy.friction, cam.path())
+  found = binds(cam.rod, toy.friction, shod.track())
   jams = find_jams(found)
 
   // A rod that binds only as its rise ends is just on the limit, and the model sees it as level.

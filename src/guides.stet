@@ -10,6 +10,8 @@ import ./binding
 import ./design { Cam, Rod }
 import ./foot_guides
 import ./outline { Stretch }
+import ./route { Route }
+import ./track { Track }
 
 // The parts of the cam's push, on a common scale. `upward` is what's left after the guides'
 // friction.
@@ -68,23 +70,30 @@ pub fn find_jams(rod: Rod, friction: F64, stretches: [Stretch]) -> List<Jam> {
   jams
 }
 
+// `stretches` are just the parts of the cam's path where the rod binds, which the jams join up.
+pub data Jamming { jams: List<Jam>, stretches: List<Stretch> }
+
 pub spec fn runs_freely(cam: Cam, friction: F64) -> Bool {
   match cam.rod.foot {
-    some(foot) => foot_guides.binds(cam.rod, foot, friction, cam.path()).is_empty()
+    some(foot) => foot_guides.binds(cam.rod, friction, Track(cam.path(), foot)).is_empty()
     none => every stretch in cam.path().stretches { not binds(cam.rod, friction, stretch) }
   }
 }
 
-pub fn jams_of(cam: Cam, friction: F64) -> List<Jam> {
-  claim result.is_empty() == runs_freely(cam, friction)
-  claim if binding.must_jam(cam, friction) { not result.is_empty() }
-  claim if binding.must_run_freely(cam, friction) { result.is_empty() }
+// For a cam whose route hasn't been worked out.
+pub fn jams_of(cam: Cam, friction: F64) -> List<Jam> { jamming_on(Route(cam), cam, friction).jams }
 
-  if cam.rod.foot is some(foot) {
-    return foot_guides.find_jams(foot_guides.binds(cam.rod, foot, friction, cam.path()))
+pub fn jamming_on(route: Route, cam: Cam, friction: F64) -> Jamming {
+  proved require identical(route, Route(cam))
+  claim result.jams.is_empty() == runs_freely(cam, friction)
+  claim if binding.must_jam(cam, friction) { not result.jams.is_empty() }
+  claim if binding.must_run_freely(cam, friction) { result.jams.is_empty() }
+
+  path = match route {
+    :pointed(outline) => outline.stretches
+    :footed(_, track) => return foot_guides.jamming(cam.rod, friction, track)
   }
 
-  path = cam.path().stretches
   spec drawn = cam.outline.stretches
   prove every i in 0..drawn.size {
     spec met = path[if cam.is_reversed() { drawn.size - 1 - i } else { i }]
@@ -104,7 +113,10 @@ pub fn jams_of(cam: Cam, friction: F64) -> List<Jam> {
     }
   }
 
-  find_jams(cam.rod, friction, path)
+  Jamming {
+    jams: find_jams(cam.rod, friction, path),
+    stretches: path.filter(stretch => binds(cam.rod, friction, stretch)),
+  }
 }
 
 // Solves `push` for the spacing that leaves nothing upward.

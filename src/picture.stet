@@ -4,10 +4,10 @@ import unicode/wrapping
 import ./chart { Lane }
 import ./design { Cam, Design }
 import ./foot { Foot }
-import ./foot_guides
 import ./guides
 import ./outline { Stretch }
 import ./report
+import ./route { Route }
 import ./track { Track }
 import ./verdict { Verdict }
 import ./view { Span, Turns }
@@ -118,7 +118,7 @@ fn drawing(cam: Cam, friction: F64) -> Html {
 
   edge = cam.outline.stretches.map(stretch => along(stretch, scale)).join(" ")
   var jams = List<Html>()
-  for stretch in jammed_stretches(cam, friction) {
+  for stretch in guides.jamming_on(Route(cam), cam, friction).stretches {
     drawn = if cam.is_reversed() { stretch.mirrored() } else { stretch }
     jams.push(
       "<polyline points='{along(drawn, scale)}' fill='none' stroke='{alarm}' stroke-width='5' stroke-linecap='round'/>"
@@ -132,15 +132,6 @@ fn drawing(cam: Cam, friction: F64) -> Html {
     <text y="{number(-cam_size - 6.0)}" text-anchor="middle" fill="#666666">0°</text>
     <text x="{number(-cam_size - 6.0)}" y="4" text-anchor="end" fill="#666666">90°</text></g>
     """
-}
-
-// The parts of a cam's path where its rod binds. A foot may bind on just a corner.
-fn jammed_stretches(cam: Cam, friction: F64) -> List<Stretch> {
-  path = cam.path()
-  foot =
-    cam.rod.foot else return path.stretches.filter(each => guides.binds(cam.rod, friction, each))
-  foot_guides.binds(cam.rod, foot, friction, path)
-    .map(bind => Stretch { start: bind.from.point, end: bind.to.point })
 }
 
 // `rest` is the height of its lowest part. A design doesn't say how thick a plate is.

@@ -1,9 +1,14 @@
 // Short ways to write the designs that tests use.
-import ./design { Design }
+import ./design { Cam, Design }
 import ./design_file
+import ./track { Track }
 
 pub fn design_of(text: Str) -> Design {
   design_file.parse(text) catch mistake { panic("bad sample: {mistake.message}") }
+}
+
+pub fn track_of(cam: Cam) -> Track {
+  Track(cam.path(), cam.rod.foot else panic("this rod has no foot"))
 }
 
 // The lines for a cam with an ordinary rod. `details` has its shape, and anything else.

@@ -5,6 +5,7 @@ import ./design { Cam, Design }
 import ./foot_model { Pair, Shoe }
 import ./model { Corner, Figure, Toy }
 import ./samples { design_of }
+import ./track { Track }
 
 const gear_trains: List<List<(Int, Int)>> = [
   [],
@@ -91,5 +92,7 @@ pub fn Shod.new(toy: Toy, shoe: Shoe) -> Shod {
 }
 
 pub fn Shod.cam(self) -> read Cam { @design.cams[0] }
+
+pub fn Shod.track(self) -> Track { samples.track_of(@cam()) }
 
 pub fn any_shod(seed: u64) -> Shod { Shod(any_toy(seed), any_shoe(seed)) }

@@ -1,12 +1,7 @@
-import ./design { Cam }
 import ./foot_model { Shoe }
 import ./model { Figure, Toy }
-import ./samples { cam_lines, design_of }
+import ./samples { cam_lines, design_of, track_of }
 import ./toys { Shod }
-
-fn track_of(cam: Cam) -> Track {
-  Track(cam.path(), cam.rod.foot else panic("this rod has no foot"))
-}
 
 fn track_with(shape: Str, foot: Str) -> Track {
   track_of(design_of("friction 0.3\n{cam_lines("a", "{shape}\nfoot {foot}")}").cams[0])
@@ -91,7 +86,7 @@ test "a ledge that's bridged excuses only the fall on its own corner" {
 
 fn expect_rests_as_modeled(figure: Figure, shoe: Shoe) {
   shod = Shod(Toy { figures: [figure], friction: 0.3 }, shoe)
-  (track, pair) = (track_of(shod.cam()), shod.pair)
+  (track, pair) = (shod.track(), shod.pair)
   for at in 1..track.legs.size {
     (before, after) = (track.legs[at - 1].end(), track.legs[at].start())
     expect before.turn.is_near(after.turn, 1e-9) and before.height.is_near(after.height, 1e-6)
