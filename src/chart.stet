@@ -1,7 +1,7 @@
 // What the charts show, whether they're drawn in the terminal or in a picture.
 import ./design { Design }
+import ./rig { Rig }
 import ./rounding
-import ./track { Track }
 import ./trial { Run }
 import ./view { Span, Turns }
 
@@ -27,22 +27,16 @@ pub fn Lane.top_label(self, top: F64) -> Text {
 }
 
 // A chart for each rod that doesn't jam, with heights above its lowest rest, and then the effort.
-pub fn lanes(design: Design, run: Run) -> List<Lane> {
+pub fn lanes(rig: Rig, run: Run) -> List<Lane> {
   var all = run.rods.map(rod => {
-    cam = design.cams[rod.cam]
-    floor = if cam.rod.foot is some(foot) {
-      Track(cam.path(), foot).lowest()
-    } else {
-      cam.outline.lowest()
-    }
-
+    floor = rig.surveys[rod.cam].route.lowest()
     trace = rod.heights.map(span => Span { low: span.low - floor, high: span.high - floor })
-    Lane { title: cam.name, unit: "mm", scale: scale_for(trace, 1.0), trace }
+    Lane { title: rig.design.cams[rod.cam].name, unit: "mm", scale: scale_for(trace, 1.0), trace }
   })
 
   if not all.is_empty() {
     scale = scale_for(run.efforts, 0.1)
-    limit = design.max_effort
+    limit = rig.design.max_effort
     all.push(Lane { title: "Effort at the handle", unit: "N", scale, trace: run.efforts, limit })
   }
 

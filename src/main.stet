@@ -10,6 +10,7 @@ import ./design_file
 import ./lines { Mistake }
 import ./picture
 import ./report
+import ./rig { Rig }
 import ./suggest
 import ./text_chart
 import ./trial
@@ -107,15 +108,15 @@ fn plan_picture(options: Options) -> PicturePlan {
   :save(file.path())
 }
 
-fn print_report(design: Design, outcome: Verdict, speed: Speed?, shown: Turns) -> Exit {
-  proved require outcome.is_true_to(design)
+fn print_report(rig: Rig, outcome: Verdict, speed: Speed?, shown: Turns) -> Exit {
+  proved require outcome.is_true_to(rig.design)
 
   charted = outcome.runs.first_where(run => run.speed == speed) else outcome.main_run()
-  charts = text_chart.draw(design, charted, shown)
-  offers = suggest.suggestions(design, outcome)
+  charts = text_chart.draw(rig, charted, shown)
+  offers = suggest.suggestions(rig, outcome)
 
   // An ordinary print would end the program here if its reader had gone.
-  io.write_stdout(report.text(design, outcome, offers, charts)) catch e {
+  io.write_stdout(report.text(rig, outcome, offers, charts)) catch e {
     if e.reason is :closed { return :reader_gone }
     return complain(:output_lost, "the report is incomplete: {e}")
   }
@@ -139,13 +140,14 @@ fn run(options: Options) -> Exit {
   design = read_design(options.design.path())
   shown = check_charts(options, design)
   plan = plan_picture(options)
-  outcome = verdict.judge(design, shown)
-  exit = print_report(design, outcome, options.speed, shown)
+  rig = Rig(design)
+  outcome = verdict.judge(rig, shown)
+  exit = print_report(rig, outcome, options.speed, shown)
   match plan {
     :skip => {}
     :refuse(mistake) => fail mistake
     :save(path) => {
-      svg = picture.draw(design, outcome, shown)
+      svg = picture.draw(rig, outcome, shown)
       save_picture(svg, path, options.design.path()) catch io.Error(e) {
         return complain(:output_lost, "the picture wasn't saved: {e}")
       }

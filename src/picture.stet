@@ -4,10 +4,9 @@ import unicode/wrapping
 import ./chart { Lane }
 import ./design { Cam, Design }
 import ./foot { Foot }
-import ./guides
 import ./outline { Stretch }
 import ./report
-import ./route { Route }
+import ./rig { Rig, Survey }
 import ./track { Track }
 import ./verdict { Verdict }
 import ./view { Span, Turns }
@@ -31,11 +30,13 @@ const line_height = 16
 const alarm = "#c1121f"
 const foot_ink = "#4a6274"
 
-pub fn draw(design: Design, outcome: Verdict, shown: Turns) -> Text {
-  proved require outcome.is_true_to(design)
+pub fn draw(rig: Rig, outcome: Verdict, shown: Turns) -> Text {
+  proved require outcome.is_true_to(rig.design)
+
+  design = rig.design
 
   // For each run, this has a lane for each rod that doesn't jam, and then one for the effort.
-  lanes = outcome.runs.map(run => chart.lanes(design, run))
+  lanes = outcome.runs.map(run => chart.lanes(rig, run))
   notes = report.what_was_tested(design, outcome).map(text => wrapped(text)) else []
   lowered = notes.size * line_height
   var rows = List<Html>()
@@ -46,7 +47,7 @@ pub fn draw(design: Design, outcome: Verdict, shown: Turns) -> Text {
       "<text x='{number(plot_left)}' y='90' fill='{alarm}'>This rod jams where the outline is red.</text>"
     }
 
-    rows.push(row(rows.size, lowered, cam.name, drawing(cam, design.friction), body))
+    rows.push(row(rows.size, lowered, cam.name, drawing(cam, rig.surveys[index]), body))
   }
 
   efforts = lanes.filter_map(of_run => try of_run.last())
@@ -108,17 +109,23 @@ fn row(index: Int, lowered: Int, title: Str, left: Html, right: Html) -> Html {
 }
 
 // The cam as its maker drew it, with 0 degrees at the top, and any foot resting on it.
-fn drawing(cam: Cam, friction: F64) -> Html {
+fn drawing(cam: Cam, survey: Survey) -> Html {
   var scale = cam_size / cam.outline.highest(), shod: Html = ""
-  if cam.rod.foot is some(foot) {
-    rest = Track(cam.outline, foot).height_at(0.0)
+  if survey.route is :footed(foot, track) {
+    // A reversed cam's track is the mirror image of what's drawn, and can round the other way.
+    rest = if cam.is_reversed() {
+      Track(cam.outline, foot).height_at(0.0)
+    } else {
+      track.height_at(0.0)
+    }
+
     scale = min(scale, cam_size / max(foot.half_width(), rest + foot.height()))
     shod = foot_drawing(foot, rest, scale)
   }
 
   edge = cam.outline.stretches.map(stretch => along(stretch, scale)).join(" ")
   var jams = List<Html>()
-  for stretch in guides.jamming_on(Route(cam), cam, friction).stretches {
+  for stretch in survey.jamming.stretches {
     drawn = if cam.is_reversed() { stretch.mirrored() } else { stretch }
     jams.push(
       "<polyline points='{along(drawn, scale)}' fill='none' stroke='{alarm}' stroke-width='5' stroke-linecap='round'/>"

@@ -2,25 +2,26 @@
 import unicode
 import ./design { Cam, Design }
 import ./guides { Jam }
+import ./rig { Rig }
 import ./rounding
 import ./suggest { Suggestion }
-import ./track { Track }
 import ./trial { Run }
 import ./verdict { Verdict }
 
 // Wood's friction changes with damp and wear, so we warn of a rod that this much more would jam.
 const friction_margin = 1.25
 
-pub fn text(design: Design, outcome: Verdict, offers: [Suggestion], charts: Str) -> Text {
-  proved require outcome.is_true_to(design)
-  proved require every offer in offers { offer.keeps_promise(design, outcome) }
+pub fn text(rig: Rig, outcome: Verdict, offers: [Suggestion], charts: Str) -> Text {
+  proved require outcome.is_true_to(rig.design)
+  proved require every offer in offers { offer.keeps_promise(rig.design, outcome) }
 
+  design = rig.design
   sections: List<Text> = [
     cycle(design),
     charts,
-    feet(design),
-    jams(design),
-    near_jams(design),
+    feet(rig),
+    jams(rig),
+    near_jams(rig),
     speeds(design, outcome),
     troubles(design, outcome),
     later_cycles(design, outcome),
@@ -54,11 +55,10 @@ fn cycle(design: Design) -> Text {
   section("The full cycle is {design.cycle.with_noun("turn", "turns")} of the crank.", lines)
 }
 
-fn feet(design: Design) -> Text {
+fn feet(rig: Rig) -> Text {
   var lines = List<Text>()
-  for cam in design.cams {
-    foot = cam.rod.foot else continue
-    track = Track(cam.path(), foot)
+  for index, cam in rig.design.cams {
+    :footed(foot, track) = rig.surveys[index].route else continue
     travel = (cam.outline.highest() - track.lowest()).to_fixed(1)
     drawn = (cam.outline.highest() - cam.outline.lowest()).to_fixed(1)
     lines.push(
@@ -102,11 +102,11 @@ fn advice(cam: Cam, jam: Jam, friction: F64) -> Text {
   }
 }
 
-fn jams(design: Design) -> Text {
+fn jams(rig: Rig) -> Text {
   var lines = List<Text>()
-  for cam in design.cams {
-    found = guides.jams_of(cam, design.friction)
-    for cure, alike in found.group_by(jam => advice(cam, jam, design.friction)) {
+  for index, cam in rig.design.cams {
+    found = rig.surveys[index].jamming.jams
+    for cure, alike in found.group_by(jam => advice(cam, jam, rig.design.friction)) {
       lines.push("{cam.name} jams {places(cam, alike)}.")
       lines.push("  {cure}")
     }
@@ -115,11 +115,13 @@ fn jams(design: Design) -> Text {
   section("Jams", lines)
 }
 
-fn near_jams(design: Design) -> Text {
-  friction = design.friction * friction_margin
+fn near_jams(rig: Rig) -> Text {
+  friction = rig.design.friction * friction_margin
   var lines = List<Text>()
-  for cam in design.cams.filter(cam => guides.jams_of(cam, design.friction).is_empty()) {
-    found = guides.jams_of(cam, friction)
+  for index, cam in rig.design.cams {
+    survey = rig.surveys[index]
+    if survey.jams() { continue }
+    found = guides.jamming_on(survey.route, cam, friction).jams
     if not found.is_empty() { lines.push("{cam.name} would jam {places(cam, found)}.") }
   }
 

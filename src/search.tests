@@ -1,3 +1,4 @@
+import ./rig { Rig }
 import ./samples { cam_lines, design_of }
 import ./view { first_turn }
 
@@ -6,7 +7,7 @@ const lift = "outline 0:20 40:28 80:28 200:20"
 
 fn proposals_for(text: Str) -> [List<Degrees>; 2] {
   sample = design_of("friction 0.2\n{text}")
-  proposals(sample, trial.run(sample, 15, first_turn))
+  proposals(sample, trial.run(Rig(sample), 15, first_turn))
 }
 
 fn degrees_apart(a: Int, b: Int) -> Int { min((a - b).floor_mod(360), (b - a).floor_mod(360)) }
@@ -38,7 +39,7 @@ test "loose lifts are separated from each other and from a glued one, which stay
 
 test "a heavy lift is placed around a lighter one that's glued" {
   sample = design_of("friction 0.2\n{cam_lines("a", lift, 200)}{cam_lines("b", "{lift}\nglued")}")
-  groups = groups_of(sample, trial.run(sample, 15, first_turn))
+  groups = groups_of(sample, trial.run(Rig(sample), 15, first_turn))
   notches = placed_heaviest_first(groups).notches(sample)
   expect notches[1] == 0 and degrees_apart(notches[0], 0) >= 40
 }

@@ -2,6 +2,7 @@
 import parallel
 import ./design { Degrees, Design, Speed }
 import ./history
+import ./rig { Rig }
 import ./search
 import ./sweep
 import ./timing { Retiming }
@@ -47,49 +48,49 @@ spec fn is_eased(before: Run, after: Run, effort: F64) -> Bool {
 }
 
 // A move keeps half of its gain when any one cam that it moves is a degree out, either way.
-spec fn survives_the_glue(design: Design, before: Verdict, moved: Design, effort: F64) -> Bool {
+spec fn survives_the_glue(rig: Rig, before: Verdict, moved: Design, effort: F64) -> Bool {
   main = before.main_index()
-  every i in 0..design.cams.size {
+  every i in 0..rig.design.cams.size {
     every error in -1..=1 {
-      if error != 0 and moved.cams[i].rotation != design.cams[i].rotation {
-        hardest_at(timing.slipped(moved, i, error), design.speeds[main])
+      if error != 0 and moved.cams[i].rotation != rig.design.cams[i].rotation {
+        hardest_at(rig.rotated(timing.slipped(moved, i, error)), rig.design.speeds[main])
           <= (hardest(before, main) + effort) / 2.0
       }
     }
   }
 }
 
-spec fn Suggestion.is_sound(self, design: Design, before: Verdict) -> Bool {
-  @keeps_promise(design, before)
-    and is_improvement(design, before, self)
-    and survives_the_glue(design, before, @retiming.design, @effort)
+spec fn Suggestion.is_sound(self, rig: Rig, before: Verdict) -> Bool {
+  @keeps_promise(rig.design, before)
+    and is_improvement(rig.design, before, self)
+    and survives_the_glue(rig, before, @retiming.design, @effort)
 }
 
 // Each one is easier to turn than the one before. No rotation frees a jam, so a design that jams
 // gets none.
-pub fn suggestions(design: Design, outcome: Verdict) -> List<Suggestion> {
-  proved require outcome.is_true_to(design)
-  claim every offer in result { offer.keeps_promise(design, outcome) }
+pub fn suggestions(rig: Rig, outcome: Verdict) -> List<Suggestion> {
+  proved require outcome.is_true_to(rig.design)
+  claim every offer in result { offer.keeps_promise(rig.design, outcome) }
   claim if outcome.jams { result.is_empty() }
-  claim every offer in result { timing.keeps_timing(design, offer.retiming) }
-  claim every offer in result { is_improvement(design, outcome, offer) }
+  claim every offer in result { timing.keeps_timing(rig.design, offer.retiming) }
+  claim every offer in result { is_improvement(rig.design, outcome, offer) }
   claim every offer in result {
-    survives_the_glue(design, outcome, offer.retiming.design, offer.effort)
+    survives_the_glue(rig, outcome, offer.retiming.design, offer.effort)
   }
 
   if outcome.jams { return [] }
 
   // Moving every cam together only shifts the cycle's start, which can seem to calm a bouncing rod.
-  if design.cams.all(cam => cam.group == design.cams[0].group) { return [] }
+  if rig.design.cams.all(cam => cam.group == rig.design.cams[0].group) { return [] }
 
-  [single, all] = search.proposals(design, outcome.main_run())
+  [single, all] = search.proposals(rig.design, outcome.main_run())
   var offers = List<Suggestion>(), to_beat = hardest(outcome, outcome.main_index())
-  if best_single_move(design, outcome, single, to_beat * worthwhile) is some(offer) {
+  if best_single_move(rig, outcome, single, to_beat * worthwhile) is some(offer) {
     to_beat = offer.effort
     offers.push(offer)
   }
 
-  if all != single and retest(design, outcome, all, to_beat * worthwhile) is some(offer) {
+  if all != single and retest(rig, outcome, all, to_beat * worthwhile) is some(offer) {
     offers.push(offer)
   }
 
@@ -97,28 +98,23 @@ pub fn suggestions(design: Design, outcome: Verdict) -> List<Suggestion> {
 }
 
 // The search's proposal also evens out the lesser lifts, so it stands unless it's beaten clearly.
-fn best_single_move(
-  design: Design,
-  outcome: Verdict,
-  proposed: [Degrees],
-  limit: F64,
-) -> Suggestion? {
-  proved require outcome.is_true_to(design), not outcome.jams
-  claim if result is some(offer) { offer.is_sound(design, outcome) }
+fn best_single_move(rig: Rig, outcome: Verdict, proposed: [Degrees], limit: F64) -> Suggestion? {
+  proved require outcome.is_true_to(rig.design), not outcome.jams
+  claim if result is some(offer) { offer.is_sound(rig, outcome) }
 
-  var best = retest(design, outcome, proposed, limit)
-  if design.cycle > longest_swept_cycle { return best }
+  var best = retest(rig, outcome, proposed, limit)
+  if rig.design.cycle > longest_swept_cycle { return best }
 
   var to_beat = if best is some(offer) { offer.effort / near_enough } else { limit }
-  for move in sweep.moves_under(design, outcome.main_run(), to_beat) {
+  for move in sweep.moves_under(rig, outcome.main_run(), to_beat) {
     if move.least_effort >= to_beat { break }
-    notches = move.notches(design)
+    notches = move.notches(rig.design)
 
     // Many moves may fail at this speed alone, which is much quicker to try than every speed.
-    moved = timing.retime(design, notches).design
-    effort = hardest_at(moved, outcome.main_run().speed)
-    if effort >= to_beat or not has_margin(design, outcome, moved, effort) { continue }
-    offer = retest(design, outcome, notches, to_beat) else continue
+    moved = timing.retime(rig.design, notches).design
+    effort = hardest_at(rig.rotated(moved), outcome.main_run().speed)
+    if effort >= to_beat or not has_margin(rig, outcome, moved, effort) { continue }
+    offer = retest(rig, outcome, notches, to_beat) else continue
     to_beat = offer.effort / near_enough
     best = offer
   }
@@ -127,43 +123,44 @@ fn best_single_move(
 }
 
 // A move is only offered once its own runs bear it out, with an effort that's under `to_beat`.
-fn retest(design: Design, outcome: Verdict, notches: [Degrees], to_beat: F64) -> Suggestion? {
-  proved require outcome.is_true_to(design), not outcome.jams
-  claim if result is some(offer) { offer.is_sound(design, outcome) }
+fn retest(rig: Rig, outcome: Verdict, notches: [Degrees], to_beat: F64) -> Suggestion? {
+  proved require outcome.is_true_to(rig.design), not outcome.jams
+  claim if result is some(offer) { offer.is_sound(rig, outcome) }
 
   if notches.all(notch => notch == 0) { return none }
   main = outcome.main_index()
-  retiming = timing.retime(design, notches)
-  retested = verdict.judge(retiming.design, first_turn)
+  retiming = timing.retime(rig.design, notches)
+  retested = verdict.judge(rig.rotated(retiming.design), first_turn)
   offer = Suggestion { retiming, outcome: retested, effort: hardest(retested, main) }
-  if not (is_improvement(design, outcome, offer) and offer.effort < to_beat) { return none }
+  if not (is_improvement(rig.design, outcome, offer) and offer.effort < to_beat) { return none }
 
   prove every i in 0..outcome.runs.size {
-    verdict.works(outcome.runs[i], design) == not verdict.had_trouble(outcome.runs[i], design)
-      and verdict.works(offer.outcome.runs[i], design)
+    verdict.works(outcome.runs[i], rig.design)
+        == not verdict.had_trouble(outcome.runs[i], rig.design)
+      and verdict.works(offer.outcome.runs[i], rig.design)
         == not verdict.had_trouble(offer.outcome.runs[i], offer.retiming.design)
   } by {
-    verdict.works_unless_troubled(outcome.runs[i], design)
+    verdict.works_unless_troubled(outcome.runs[i], rig.design)
   }
 
   prove not offer.outcome.jams
   prove every run in offer.outcome.runs { verdict.has_all_rods(run, offer.retiming.design) }
   prove every i, run in offer.outcome.runs {
-    if run.speed == (outcome.recommended else design.speeds[0]) {
+    if run.speed == (outcome.recommended else rig.design.speeds[0]) {
       i == main and is_eased(outcome.runs[i], run, offer.effort)
     }
   }
 
-  prove offer.keeps_promise(design, outcome)
-  if has_margin(design, outcome, retiming.design, offer.effort) { offer } else { none }
+  prove offer.keeps_promise(rig.design, outcome)
+  if has_margin(rig, outcome, retiming.design, offer.effort) { offer } else { none }
 }
 
 pub fn hardest(outcome: Verdict, index: Int) -> F64 {
   outcome.runs[index].peak?.effort else panic("only a jam leaves a run with no rods")
 }
 
-fn hardest_at(design: Design, speed: Speed) -> F64 {
-  trial.run(design, speed, first_turn).peak?.effort else panic("no rotation makes a rod jam")
+fn hardest_at(rig: Rig, speed: Speed) -> F64 {
+  trial.run(rig, speed, first_turn).peak?.effort else panic("no rotation makes a rod jam")
 }
 
 // The hardest moment is easier, and every speed that worked still does.
@@ -174,15 +171,17 @@ fn is_improvement(design: Design, before: Verdict, offer: Suggestion) -> Bool {
 }
 
 // Nobody glues a cam exactly, so half of the gain has to be left when one is a degree out.
-fn has_margin(design: Design, before: Verdict, moved: Design, effort: F64) -> Bool {
-  claim if result { survives_the_glue(design, before, moved, effort) }
+fn has_margin(rig: Rig, before: Verdict, moved: Design, effort: F64) -> Bool {
+  proved require timing.only_rotates(rig.design, moved)
+  claim if result { survives_the_glue(rig, before, moved, effort) }
 
   main = before.main_index()
   halfway = (hardest(before, main) + effort) / 2.0
   for error in [-1, 1] {
-    kept = parallel.filled_by(design.cams.size, i => {
-      moved.cams[i].rotation == design.cams[i].rotation
-        or hardest_at(timing.slipped(moved, i, error), design.speeds[main]) <= halfway
+    kept = parallel.filled_by(rig.design.cams.size, i => {
+      moved.cams[i].rotation == rig.design.cams[i].rotation
+        or hardest_at(rig.rotated(timing.slipped(moved, i, error)), rig.design.speeds[main])
+          <= halfway
     })
 
     if kept.has(false) { return false }

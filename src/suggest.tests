@@ -11,7 +11,7 @@ const lift = "outline 0:20 40:28 80:28 200:20"
 const lift_and_drop = "outline 0:20 40:28 80:28 80:20"
 
 fn offers_for(sample: Design) -> List<Suggestion> {
-  suggestions(sample, verdict.judge(sample, first_turn))
+  suggestions(Rig(sample), verdict.judge(Rig(sample), first_turn))
 }
 
 fn lifts(names: [Str]) -> Text { names.map(name => cam_lines(name, lift)).join("") }
@@ -21,7 +21,7 @@ test "the first suggestion moves one cam, and the second does better with more" 
   [one, all] = offers_for(sample) else { panic("expected two suggestions") }
   expect one.retiming.advances.count(advance => advance != 0) == 1
   expect all.effort < one.effort
-    and all.effort < 0.5 * hardest(verdict.judge(sample, first_turn), 0)
+    and all.effort < 0.5 * hardest(verdict.judge(Rig(sample), first_turn), 0)
 }
 
 test "there's none if every cam is tied, the lifts are already apart, or a rod jams" {
@@ -164,7 +164,8 @@ fn every_move(sample: Design) -> List<List<Int>> {
 }
 
 fn effort_of(sample: Design, rotations: [Int], speed: Speed) -> F64 {
-  trial.run(with_rotations(sample, rotations), speed, first_turn).peak?.effort else panic("it jams")
+  trial.run(Rig(with_rotations(sample, rotations)), speed, first_turn).peak?.effort
+    else panic("it jams")
 }
 
 // Whether these rotations spoil no speed, and keep half of their gain with any one a degree out.
@@ -182,7 +183,7 @@ fn is_sound_move(sample: Design, before: Verdict, rotations: [Int]) -> Bool {
   }
 
   before.runs.all(old_run => {
-    retested = trial.run(with_rotations(sample, rotations), old_run.speed, first_turn)
+    retested = trial.run(Rig(with_rotations(sample, rotations)), old_run.speed, first_turn)
     verdict.works(retested, sample) or not verdict.works(old_run, sample)
   })
 }
@@ -190,8 +191,8 @@ fn is_sound_move(sample: Design, before: Verdict, rotations: [Int]) -> Bool {
 // Compares the suggestions with a full run of every move.
 fn expect_best_is_found(text: Str) {
   sample = design_of(text)
-  before = verdict.judge(sample, first_turn)
-  offers = suggestions(sample, before)
+  before = verdict.judge(Rig(sample), first_turn)
+  offers = suggestions(Rig(sample), before)
   offered = offers.map(offer => offer.retiming.design.cams.map(cam => Int(cam.rotation)))
   expect offered.all(rotations => is_sound_move(sample, before, rotations))
 

@@ -4,8 +4,7 @@
 // margin, so what it finds has to be tested properly.
 import parallel
 import ./design { Degrees, Design, Speed }
-import ./follower { Course }
-import ./route { Route }
+import ./rig { Rig }
 import ./timing
 import ./trial { Run }
 
@@ -17,14 +16,14 @@ pub fn Move.notches(self, design: Design) -> List<Degrees> {
 }
 
 // What's the same for every move.
-data Sweep { design: read Design, courses: List<Course>, speed: Speed, limit: F64 }
+data Sweep { rig: read Rig, speed: Speed, limit: F64 }
 
 // The moves that may bring the run's hardest effort under `limit`, with the most promising first.
 // The design must not jam.
-pub fn moves_under(design: Design, run: Run, limit: F64) -> List<Move> {
+pub fn moves_under(rig: Rig, run: Run, limit: F64) -> List<Move> {
+  design = rig.design
   groups = Set.of(design.cams.map(cam => cam.group)).keys()
-  courses = parallel.map(design.cams, cam => Course(Route(cam), cam.rod, design.friction))
-  sweep = Sweep { design, courses, speed: run.speed, limit }
+  sweep = Sweep { rig, speed: run.speed, limit }
   var total = List.filled(ticks_to_try(design, run), 0.0), moves = List<Move>()
   for group in groups { sweep.add_efforts(group, 1.0, edit total) }
   for group in groups {
@@ -47,7 +46,7 @@ fn ticks_to_try(design: Design, run: Run) -> Int {
 
 // With a `sign` of -1, this takes the group's effort out again.
 fn Sweep.add_efforts(self, group: Int, sign: F64, edit efforts: [F64]) {
-  trial.feel_group(@design, @courses, group, @speed, efforts.size, (tick, effort) => {
+  trial.feel_group(@rig, group, @speed, efforts.size, (tick, effort) => {
     efforts[tick] += sign * effort
     true
   })
@@ -56,8 +55,8 @@ fn Sweep.add_efforts(self, group: Int, sign: F64, edit efforts: [F64]) {
 // It gives up once the effort reaches the limit.
 fn Sweep.try_move(self, group: Int, notch: Degrees, others: [F64]) -> Move {
   var move = Move { group, notch, least_effort: -F64.infinity() }
-  moved = timing.retime(@design, move.notches(@design)).design
-  trial.feel_group(moved, @courses, group, @speed, others.size, (tick, effort) => {
+  moved = timing.retime(@rig.design, move.notches(@rig.design)).design
+  trial.feel_group(@rig.rotated(moved), group, @speed, others.size, (tick, effort) => {
     move.least_effort = max(move.least_effort, others[tick] + effort)
     move.least_effort < @limit
   })

@@ -1,6 +1,6 @@
 // Draws charts in the terminal. Each character is a Braille cell, which is 2 dots wide and 4 tall.
 import ./chart { Lane }
-import ./design { Design }
+import ./rig { Rig }
 import ./trial { Run }
 import ./view { Span, Turns }
 
@@ -11,10 +11,10 @@ const label_width = 9
 // The bit for each dot of a cell, by its column and then its row.
 const dot_bits = [[0x01, 0x02, 0x04, 0x40], [0x08, 0x10, 0x20, 0x80]]
 
-pub fn draw(design: Design, run: Run, shown: Turns) -> Text {
-  lanes = chart.lanes(design, run)
+pub fn draw(rig: Rig, run: Run, shown: Turns) -> Text {
+  lanes = chart.lanes(rig, run)
   if lanes.is_empty() { return "" }
-  heading = "Charts at {run.speed} turns a minute, for {chart.describe_view(shown, design)}"
+  heading = "Charts at {run.speed} turns a minute, for {chart.describe_view(shown, rig.design)}"
   "{heading}\n{lanes.map(lane => draw_lane(lane)).join("")}{axis(shown)}"
 }
 

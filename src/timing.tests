@@ -1,3 +1,4 @@
+import ./rig { Rig }
 import ./samples { cam_lines, design_of }
 import ./trial
 import ./view { Turns, first_turn }
@@ -22,8 +23,8 @@ test "a cam that's three times as fast is rotated three times as far" {
 test "the two figures do just what they did before, only sooner" {
   sample = geared_pair(20, 30)
   moved = retime(sample, [120, 0, 0])  // This is a whole turn of the crank.
-  before = trial.run(sample, 60, Turns { first: 2, last: 2 })
-  after = trial.run(moved.design, 60, first_turn)
+  before = trial.run(Rig(sample), 60, Turns { first: 2, last: 2 })
+  after = trial.run(Rig(moved.design), 60, first_turn)
   for rod in 0..2 {
     for column, span in before.rods[rod].heights {
       expect span.high.is_near(after.rods[rod].heights[column].high, 1e-6)

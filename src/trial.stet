@@ -6,7 +6,7 @@ import ./design { Cam, Design, Shaft, Speed }
 import ./follower { Course, Follower, Jump, Pose, Tally }
 import ./guides
 import ./history { History, Leverage, Setup, Tick }
-import ./route { Route }
+import ./rig { Rig }
 import ./view { Span, Turns }
 
 // A tick is half a degree of the crank. It takes one or more steps.
@@ -289,25 +289,24 @@ spec fn RodRecord.has_worst_jump(self) -> Bool {
 
 // Tests whole cycles, until each rod ends one as it began it, or its cam has made `patience` turns.
 // A rod that jams is lifted out, so that one run shows what's wrong with the others too.
-pub fn run(design: Design, speed: Speed, shown: Turns, patience: Int = usual_patience) -> Run {
-  require total_steps(design) is not none
-  claim result.speed == speed and result.ticks % (design.cycle * 720) == 0
-  claim result.is_true_to(design)
+pub fn run(rig: Rig, speed: Speed, shown: Turns, patience: Int = usual_patience) -> Run {
+  require total_steps(rig.design) is not none
+  claim result.speed == speed and result.ticks % (rig.design.cycle * 720) == 0
+  claim result.is_true_to(rig.design)
 
+  design = rig.design
   steps = steps_per_tick(design, speed)
   seconds = step_seconds(speed, steps)
   run_up = run_up_turns(design)
   var stations = List<Station>()
   spec plan = Plan { design, speed, steps, run_up: run_up * 720 }
-  for index, cam in design.cams {
+  for index in 0..design.cams.size {
     invariant every station in stations {
       station.follows(plan) and station.is_before(-run_up * 720)
     }
 
-    if guides.jams_of(cam, design.friction).is_empty() {
-      stations.push(
-        Station(design, index, Course(Route(cam), cam.rod, design.friction), speed, steps, run_up)
-      )
+    if rig.surveys[index].course is some(course) {
+      stations.push(Station(design, index, course, speed, steps, run_up))
     }
   }
 
@@ -357,23 +356,16 @@ pub fn run(design: Design, speed: Speed, shown: Turns, patience: Int = usual_pat
 }
 
 // Steps just the rods of one group, as `run` would, and passes `visit` what the hand feels from
-// them at each of the first `ticks`. It stops if that returns false. `courses` has one for each
-// cam.
-pub fn feel_group(
-  design: Design,
-  courses: [Course],
-  group: Int,
-  speed: Speed,
-  ticks: Int,
-  visit: fn(Int, F64) -> Bool,
-) {
+// them at each of the first `ticks`. It stops if that returns false.
+pub fn feel_group(rig: Rig, group: Int, speed: Speed, ticks: Int, visit: fn(Int, F64) -> Bool) {
+  design = rig.design
   steps = steps_per_tick(design, speed)
   seconds = step_seconds(speed, steps)
   run_up = run_up_turns(design)
   var stations = List<Station>()
   for index, cam in design.cams {
-    if cam.group == group {
-      stations.push(Station(design, index, courses[index], speed, steps, run_up))
+    if cam.group == group and rig.surveys[index].course is some(course) {
+      stations.push(Station(design, index, course, speed, steps, run_up))
     }
   }
 

@@ -6,7 +6,7 @@ import ./view { first_turn }
 const weight = 0.05 * 9.80665  // of a sample's rod, in newtons
 
 fn peak_of(text: Str, speed: Speed = 15) -> Peak {
-  run(design_of(text), speed, first_turn).peak else panic("every rod jams")
+  run(Rig(design_of(text)), speed, first_turn).peak else panic("every rod jams")
 }
 
 test "the efforts of several rods add up, and a longer handle eases them" {
@@ -29,7 +29,7 @@ test "two lifts that only meet on the last turn are found" {
   b = cam_lines("b", "on eleven\nflipped\noutline 0:20 347.3:20 348.1:20.125 348.1:20")
   apart = peak_of("friction 0.1\n{gears}{a}").effort
   sample = design_of("friction 0.1\nmax-effort {apart * 1.3}\n{gears}{a}{b}")
-  outcome = run(sample, 15, first_turn)
+  outcome = run(Rig(sample), 15, first_turn)
   expect (sample.cycle, outcome.ticks) == (77, 77 * 720)
   expect (outcome.peak?.tick else 0) / ticks_per_turn + 1 == 77
   expect 0 < outcome.hard_ticks < 30
@@ -50,15 +50,15 @@ test "knocks make a fast turn harder" {
 
 test "a rod that jams is left out, and the others are still run" {
   stuck = cam_lines("a", "snail 20 30\nflipped")
-  both = run(design_of("friction 0.3\n{stuck}{cam_lines("b", "snail 20 30")}"), 30, first_turn)
+  both = run(Rig(design_of("friction 0.3\n{stuck}{cam_lines("b", "snail 20 30")}")), 30, first_turn)
   expect both.rods.map(rod => rod.cam) == [1]
-  expect run(design_of("friction 0.3\n{stuck}"), 30, first_turn).peak is none
+  expect run(Rig(design_of("friction 0.3\n{stuck}")), 30, first_turn).peak is none
 }
 
 test "a trace covers just the turns that are shown" {
   cam = cam_lines("a", "on slow\nflipped\nsnail 20 60")
   sample = design_of("friction 0.1\ngear crank 10 drives slow 40\n{cam}")
-  heights = run(sample, 30, Turns { first: 2, last: 3 }).rods[0].heights
+  heights = run(Rig(sample), 30, Turns { first: 2, last: 3 }).rods[0].heights
   expect heights.size == trace_columns
   expect heights[0].low.is_near(30.0, 0.02) and heights[trace_columns - 1].high.is_near(50.0, 0.02)
 }
@@ -89,7 +89,7 @@ test "a cycle with too many steps to count has no total" {
 // rounding, so the two can't be compared for many cycles.
 fn expect_as_modeled(toy: Toy, speed: Speed, turn: Int = 1, patience: Int = 1) {
   sample = design_of(toy.file())
-  outcome = run(sample, speed, Turns { first: turn, last: turn }, patience)
+  outcome = run(Rig(sample), speed, Turns { first: turn, last: turn }, patience)
   free = List.filled_by(toy.figures.size, i => i).filter(i => not toy.jams(toy.figures[i]))
   expect (sample.cycle, outcome.rods.map(rod => rod.cam)) == (toy.cycle(), free)
 
@@ -142,7 +142,7 @@ const shifts = [0.0, 0.001, 0.13, 0.25, 0.499]
 test "a knock is the size that it is on paper, wherever it falls in a tick" {
   (shift, speed) = (each(shifts), each(15, 60, 120))
   toy = toy_with("0:20 {90.0 + shift}:20 {180.0 + shift}:40 270:40", friction: 0.0)
-  outcome = run(design_of(toy.file()), speed, first_turn)
+  outcome = run(Rig(design_of(toy.file())), speed, first_turn)
 
   // The rod's 50 grams are brought up to the climb's speed, which the hand feels over 5 degrees.
   (advantage, degrees_per_second) = (20.0 / (pi / 2.0) / 40.0, 6.0 * F64(speed))
@@ -159,7 +159,7 @@ test "a landing is as hard wherever it falls in a tick" {
 
   // It falls 20 mm in 23 degrees, and keeps 0.3 of its speed. Friction passes on 0.3 of the blow.
   blow = 0.05 * 1.3 * (2.0 * 9.80665 * 0.020).sqrt()
-  at_115_degrees = run(design_of(toy.file()), 60, first_turn).efforts[230].high
+  at_115_degrees = run(Rig(design_of(toy.file())), 60, first_turn).efforts[230].high
   expect at_115_degrees.is_near(blow * 0.3 * 20.0 / 40.0 / (5.0 / 360.0), 1e-9)
 }
 
@@ -182,7 +182,7 @@ test "a run of any toy agrees with the model" (seed: u64, speed: Pace, turn: u8)
 test "a jump is as high as it is on paper, wherever it falls in a tick" {
   shift = each(shifts)
   toy = toy_with("0:30 {90.0 + shift}:30 {92.0 + shift}:28.8 110:30", friction: 0.0)
-  jump = run(design_of(toy.file()), 60, first_turn).rods[0].worst_jump
+  jump = run(Rig(design_of(toy.file())), 60, first_turn).rods[0].worst_jump
   expect jump.height.is_near(1.2 - 0.5 * 9806.65 * (2.0 / 360.0).powi(2), 1e-9)
   expect jump.left_at.is_near(90.0 + shift, 1e-9)
 }
@@ -203,8 +203,8 @@ test "wood in a ledge's corner that the rod drops past changes no jump, movement
     corner.add(" {angle}:{F64(tenths) / 10.0}")
   }
 
-  square = run(design_of(toy_with("0:20 300:40 300:20").file()), speed, first_turn)
-  rounded = run(design_of(toy_with("0:20 300:40 {corner}").file()), speed, first_turn)
+  square = run(Rig(design_of(toy_with("0:20 300:40 300:20").file())), speed, first_turn)
+  rounded = run(Rig(design_of(toy_with("0:20 300:40 {corner}").file())), speed, first_turn)
   expect rounded.rods[0].worst_jump.height.is_near(square.rods[0].worst_jump.height, 1e-9)
   for tick in 0..720 {
     expect rounded.rods[0].heights[tick].high.is_near(square.rods[0].heights[tick].high, 1e-9)
@@ -229,7 +229,7 @@ test "a jump is as high wherever a cam's marks start" (
 
     figure = Figure { corners: marks.sorted_by(mark => mark.angle), is_flipped }
     toy = Toy { figures: [figure], friction: 0.3, bounce: 0.0 }
-    run(design_of(toy.file()), 120, first_turn).rods[0].worst_jump.height
+    run(Rig(design_of(toy.file())), 120, first_turn).rods[0].worst_jump.height
   })
 
   expect jumps[0].is_near(jumps[1], 1e-9)
@@ -239,14 +239,14 @@ test "a jump is as high wherever a cam's marks start" (
 test "a rebound that's just fast enough to bounce does so wherever it falls in a tick" {
   shift = each(shifts)
   toy = toy_with("0:25 {60.0 + shift}:25 {120.0 + shift}:15")
-  bounce = run(design_of(toy.file()), 100, first_turn).rods[0].highest_bounce
+  bounce = run(Rig(design_of(toy.file())), 100, first_turn).rods[0].highest_bounce
   expect bounce.is_near(30.0 * 30.0 / (2.0 * 9806.65), 1e-9)
 }
 
 test "a rod that keeps bouncing is followed into later cycles, and agrees with the model" {
   snail = List.filled_by(4, ledge => "{ledge * 90}:20 {ledge * 90 + 90}:32").join(" ")
   toy = Toy { ..toy_with(snail), bounce: 0.6 }
-  outcome = run(design_of(toy.file()), 110, first_turn, patience: 3)
+  outcome = run(Rig(design_of(toy.file())), 110, first_turn, patience: 3)
   expect (outcome.ticks, outcome.restless) == (3 * 720, [0])
   expect_as_modeled(toy, 110, patience: 3)
 }
@@ -254,7 +254,7 @@ test "a rod that keeps bouncing is followed into later cycles, and agrees with t
 test "rods that come to rest on their cams need just one cycle" {
   hammer = cam_lines("a", "snail 20 35\nrotation {each(0, 3, 30, 359)}")
   outcome =
-    run(design_of("friction 0.3\n{hammer}{cam_lines("b", "eccentric 25 8")}"), 90, first_turn)
+    run(Rig(design_of("friction 0.3\n{hammer}{cam_lines("b", "eccentric 25 8")}")), 90, first_turn)
   expect (outcome.ticks, outcome.restless) == (720, [])
 }
 
@@ -271,7 +271,7 @@ test "cranking for longer finds no higher jump or bounce, and no harder effort" 
   set_time_limit(120s)
   cams = cam_lines("a", "snail 25 30 {ledges[0]}") + cam_lines("b", "snail 30 34 {ledges[1]}")
   [short, long] = ["", "gear crank 10 drives idle 200"].map(idle => {
-    run(design_of("friction 0.2\nbounce 0.{bounce}\n{cams}{idle}"), speed, first_turn)
+    run(Rig(design_of("friction 0.2\nbounce 0.{bounce}\n{cams}{idle}")), speed, first_turn)
   }) else {
     panic("there are two runs")
   }
@@ -293,7 +293,7 @@ test "a run of a rod with a foot agrees with the model" {
   (shoe, speed) = (toys.any_shoe(u64(seed)), [20, 45, 60, 90, 120, 200][seed % 6])
   toy.figures = [Figure { ..first, teeth: [], is_flipped: not first.marks_count_up() }]
   shod = Shod(toy, shoe)
-  outcome = run(shod.design, speed, first_turn, patience: 1)
+  outcome = run(Rig(shod.design), speed, first_turn, patience: 1)
   motion = shod.pair.motion(shod.toy, speed, per_degree: 100)
 
   rod = outcome.rods[0]
@@ -316,8 +316,12 @@ test "a tiny foot moves as a point does, on a geared cam too" {
   var toy = toy_with("0:20 30.1:20 130:38 150:38 150:20 200.1:20 260:30 300:30")
   toy.figures[0].teeth = each([], [(12, 24), (20, 20)], [(30, 15), (20, 20)])
   speed = each(30, 120)
-  outcome =
-    run(design_of("{toy.file()}foot {each("flat", "round")} 0.01"), speed, first_turn, patience: 1)
+  outcome = run(
+    Rig(design_of("{toy.file()}foot {each("flat", "round")} 0.01")),
+    speed,
+    first_turn,
+    patience: 1,
+  )
   motion = toy.motion(toy.figures[0], speed)
   expect outcome.rods[0].worst_jump.height.is_near(motion.jump, 0.02)
   expect outcome.rods[0].highest_bounce.is_near(motion.bounce, 0.02)
@@ -330,6 +334,6 @@ test "a foot that comes to rest on its cam needs just one cycle" {
     "a",
     "{each("snail 20 35", "eccentric 25 8")}\nfoot {each("flat 20", "roller 8")}",
   )
-  outcome = run(design_of("friction 0.3\n{cam}"), each(15, 90), first_turn)
+  outcome = run(Rig(design_of("friction 0.3\n{cam}")), each(15, 90), first_turn)
   expect (outcome.ticks, outcome.restless) == (720, [])
 }

@@ -4,6 +4,7 @@ import ./binding
 import ./design { Cam, Design, Speed }
 import ./guides
 import ./history
+import ./rig { Rig }
 import ./trial { RodRecord, Run }
 import ./view { Turns }
 
@@ -69,43 +70,43 @@ pub proof fn works_unless_troubled(run: Run, design: Design) {
   claim works(run, design) == not had_trouble(run, design)
 }
 
-pub fn judge(design: Design, shown: Turns, patience: Int = trial.usual_patience) -> Verdict {
-  require trial.total_steps(design) is not none
+pub fn judge(rig: Rig, shown: Turns, patience: Int = trial.usual_patience) -> Verdict {
+  require trial.total_steps(rig.design) is not none
 
-  claim result.is_true_to(design)
+  claim result.is_true_to(rig.design)
 
   // Every speed is run for one or more whole cycles.
-  claim result.runs.size == design.speeds.size
-  claim every i in 0..design.speeds.size {
-    result.runs[i].speed == design.speeds[i]
-      and result.runs[i].ticks >= design.cycle * 720
-      and result.runs[i].ticks % (design.cycle * 720) == 0
+  claim result.runs.size == rig.design.speeds.size
+  claim every i in 0..rig.design.speeds.size {
+    result.runs[i].speed == rig.design.speeds[i]
+      and result.runs[i].ticks >= rig.design.cycle * 720
+      and result.runs[i].ticks % (rig.design.cycle * 720) == 0
   }
 
   // A design that jams gets no recommended speed.
-  claim every cam in design.cams {
-    if binds_anywhere(cam, design.friction) { result.recommended is none }
+  claim every cam in rig.design.cams {
+    if binds_anywhere(cam, rig.design.friction) { result.recommended is none }
   }
 
   // The same by the cams as they were drawn, with none of the code's own helpers.
-  claim every cam in design.cams {
-    if binding.must_jam(cam, design.friction) { result.jams and result.recommended is none }
+  claim every cam in rig.design.cams {
+    if binding.must_jam(cam, rig.design.friction) { result.jams and result.recommended is none }
   }
 
-  claim if every cam in design.cams { binding.must_run_freely(cam, design.friction) } {
+  claim if every cam in rig.design.cams { binding.must_run_freely(cam, rig.design.friction) } {
     not result.jams
   }
 
-  claim result.jams == any cam in design.cams { binds_anywhere(cam, design.friction) }
-  claim result.recommended == if result.jams { none } else { fastest_safe(result.runs, design) }
+  claim result.jams == any cam in rig.design.cams { binds_anywhere(cam, rig.design.friction) }
+  claim result.recommended == if result.jams { none } else { fastest_safe(result.runs, rig.design) }
 
-  jams = design.cams.any(cam => not guides.jams_of(cam, design.friction).is_empty())
-  runs = parallel.map(design.speeds, speed => trial.run(design, speed, shown, patience))
-  prove every run in runs { works(run, design) == not had_trouble(run, design) } by {
-    works_unless_troubled(run, design)
+  jams = rig.surveys.any(survey => survey.jams())
+  runs = parallel.map(rig.design.speeds, speed => trial.run(rig, speed, shown, patience))
+  prove every run in runs { works(run, rig.design) == not had_trouble(run, rig.design) } by {
+    works_unless_troubled(run, rig.design)
   }
 
-  recommended = if jams { none } else { fastest_safe(runs, design) }
+  recommended = if jams { none } else { fastest_safe(runs, rig.design) }
   Verdict { jams, runs, recommended }
 }
 

@@ -5,7 +5,7 @@ import ./trial { Peak }
 import ./view { first_turn }
 
 fn recommended(text: Str) -> Speed? {
-  judge(design_of("friction 0.3\n{text}"), first_turn).recommended
+  judge(Rig(design_of("friction 0.3\n{text}")), first_turn).recommended
 }
 
 // This rod rises at 4/3 mm a second for each turn a minute, so it overshoots by 1 mm at 105.
@@ -46,7 +46,7 @@ test "a fast speed that works isn't recommended if a slower one doesn't" {
 test "a jump that's only over the limit between two steps still costs the speed" {
   dip = cam_lines("a", "outline 0:30 90.25:30 92.25:28.8 110:30")
   sample = design_of("friction 0\nspeeds 30 60\nmax-effort 100\n{dip}")
-  expect judge(sample, first_turn).recommended == 30
+  expect judge(Rig(sample), first_turn).recommended == 30
 }
 
 test "the advice for any toy is what the model's motions call for" (seed: u64) {
@@ -66,7 +66,7 @@ test "the advice for any toy is what the model's motions call for" (seed: u64) {
     }
   }
 
-  expect judge(sample, first_turn, patience: 1).recommended == fastest
+  expect judge(Rig(sample), first_turn, patience: 1).recommended == fastest
 }
 
 // At 120 turns a minute, this rod is still 15 mm up as the bottom of the slope passes under it.

@@ -69,6 +69,14 @@ test "a picture has each foot to scale, resting on its cam" with scenarios {
   })
 }
 
+// This plate's edge meets the wall 15 mm up, which is just halfway between two tenths of a unit.
+test "a foot is drawn in the same place whichever way its cam faces" with scenarios {
+  details = "outline 45:5 45:40 180:40 200:5\nfoot flat 30\n{each("", "flipped")}"
+  with_tool(() => {
+    expect picture_of(details).contains("<rect x='-21.8' y='-24.7'")
+  })
+}
+
 test "a cam is drawn smaller to make room for a large foot" with scenarios {
   with_tool(() => {
     svg = picture_of("outline 0:20\nfoot roller 96")

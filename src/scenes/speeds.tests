@@ -1,6 +1,7 @@
 // The table of speeds, the trouble that's found at each, and the speed that's recommended.
 import server/scenarios { CommandResult, read_file, run_command }
 import ../main { recommending, run_design, with_tool }
+import ../rig { Rig }
 import ../samples { Grams, Shape, cam_lines, design_of, drawn_cams }
 import ../suggest
 import ../verdict
@@ -153,10 +154,10 @@ test "no jump or effort that's over its limit is printed as within it, anywhere"
   cams = drawn_cams(drawn)
   text = "friction 0.3\nbounce 0\nspeeds {speed}\n{cams}"
   strict = design_of("max-effort 0.01\n{text}")
-  outcome = verdict.judge(strict, first_turn)
+  outcome = verdict.judge(Rig(strict), first_turn)
   var effort = suggest.hardest(outcome, 0)
   if is_suggestion_hard {
-    for offer in suggest.suggestions(strict, outcome) { effort = offer.effort }
+    for offer in suggest.suggestions(Rig(strict), outcome) { effort = offer.effort }
   }
 
   jump = outcome.runs[0].rods.map(rod => rod.worst_jump.height).max() else panic("no rods")
