@@ -210,7 +210,7 @@ fn bounces(design: Design, run: Run) -> Text {
 fn suggestions(design: Design, outcome: Verdict, offers: [Suggestion]) -> Text {
   if outcome.jams { return "" }
   main = outcome.main_run()
-  peak = main.peak else panic("only a jam leaves a run with no rods")
+  peak = main.hardest()
   effort = newtons(peak.effort, design)
   var lines: List<Text> = [
     "At {main.speed} turns a minute, the hardest effort is {effort}, at {moment(peak.tick)}.",

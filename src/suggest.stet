@@ -54,7 +54,7 @@ spec fn survives_the_glue(rig: Rig, before: Verdict, moved: Design, effort: F64)
     every error in -1..=1 {
       if error != 0 and moved.cams[i].rotation != rig.design.cams[i].rotation {
         hardest_at(rig.rotated(timing.slipped(moved, i, error)), rig.design.speeds[main])
-          <= (hardest(before, main) + effort) / 2.0
+          <= (before.main_run().hardest().effort + effort) / 2.0
       }
     }
   }
@@ -84,7 +84,7 @@ pub fn suggestions(rig: Rig, outcome: Verdict) -> List<Suggestion> {
   if rig.design.cams.all(cam => cam.group == rig.design.cams[0].group) { return [] }
 
   [single, all] = search.proposals(rig.design, outcome.main_run())
-  var offers = List<Suggestion>(), to_beat = hardest(outcome, outcome.main_index())
+  var offers = List<Suggestion>(), to_beat = outcome.main_run().hardest().effort
   if best_single_move(rig, outcome, single, to_beat * worthwhile) is some(offer) {
     to_beat = offer.effort
     offers.push(offer)
@@ -131,7 +131,7 @@ fn retest(rig: Rig, outcome: Verdict, notches: [Degrees], to_beat: F64) -> Sugge
   main = outcome.main_index()
   retiming = timing.retime(rig.design, notches)
   retested = verdict.judge(rig.rotated(retiming.design), first_turn)
-  offer = Suggestion { retiming, outcome: retested, effort: hardest(retested, main) }
+  offer = Suggestion { retiming, outcome: retested, effort: retested.runs[main].hardest().effort }
   if not (is_improvement(rig.design, outcome, offer) and offer.effort < to_beat) { return none }
 
   prove every i in 0..outcome.runs.size {
@@ -155,17 +155,11 @@ fn retest(rig: Rig, outcome: Verdict, notches: [Degrees], to_beat: F64) -> Sugge
   if has_margin(rig, outcome, retiming.design, offer.effort) { offer } else { none }
 }
 
-pub fn hardest(outcome: Verdict, index: Int) -> F64 {
-  outcome.runs[index].peak?.effort else panic("only a jam leaves a run with no rods")
-}
-
-fn hardest_at(rig: Rig, speed: Speed) -> F64 {
-  trial.run(rig, speed, first_turn).peak?.effort else panic("no rotation makes a rod jam")
-}
+fn hardest_at(rig: Rig, speed: Speed) -> F64 { trial.run(rig, speed, first_turn).hardest().effort }
 
 // The hardest moment is easier, and every speed that worked still does.
 fn is_improvement(design: Design, before: Verdict, offer: Suggestion) -> Bool {
-  offer.effort < hardest(before, before.main_index()) and every i in 0..before.runs.size {
+  offer.effort < before.main_run().hardest().effort and every i in 0..before.runs.size {
     verdict.works(offer.outcome.runs[i], design) or not verdict.works(before.runs[i], design)
   }
 }
@@ -176,7 +170,7 @@ fn has_margin(rig: Rig, before: Verdict, moved: Design, effort: F64) -> Bool {
   claim if result { survives_the_glue(rig, before, moved, effort) }
 
   main = before.main_index()
-  halfway = (hardest(before, main) + effort) / 2.0
+  halfway = (before.main_run().hardest().effort + effort) / 2.0
   for error in [-1, 1] {
     kept = parallel.filled_by(rig.design.cams.size, i => {
       moved.cams[i].rotation == rig.design.cams[i].rotation

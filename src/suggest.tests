@@ -21,7 +21,7 @@ test "the first suggestion moves one cam, and the second does better with more" 
   [one, all] = offers_for(sample) else { panic("expected two suggestions") }
   expect one.retiming.advances.count(advance => advance != 0) == 1
   expect all.effort < one.effort
-    and all.effort < 0.5 * hardest(verdict.judge(Rig(sample), first_turn), 0)
+    and all.effort < 0.5 * verdict.judge(Rig(sample), first_turn).runs[0].hardest().effort
 }
 
 test "there's none if every cam is tied, the lifts are already apart, or a rod jams" {
@@ -196,7 +196,7 @@ fn expect_best_is_found(text: Str) {
   offered = offers.map(offer => offer.retiming.design.cams.map(cam => Int(cam.rotation)))
   expect offered.all(rotations => is_sound_move(sample, before, rotations))
 
-  (now, speed) = (hardest(before, before.main_index()), before.main_run().speed)
+  (now, speed) = (before.main_run().hardest().effort, before.main_run().speed)
   moves = every_move(sample)
   ranked = parallel
     .map(moves, move => (effort_of(sample, move, speed), copy move))

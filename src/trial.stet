@@ -45,6 +45,9 @@ pub data Run {
   restless: List<Int> = [],  // the cams whose rods still hadn't repeated a cycle
 }
 
+// The hardest moment, in a run of a design that doesn't jam.
+pub fn Run.hardest(self) -> Peak { @peak else panic("only a jam leaves a run with no rods") }
+
 // Enough that no cam turns over half a degree in a step, and no step is too long for a bounce.
 fn steps_per_tick(design: Design, speed: Speed) -> Int {
   claim every cam in design.cams {
@@ -241,6 +244,66 @@ fn run_up_turns(design: Design) -> Int {
   turns.max() else panic("a design has cams")
 }
 
+// The rods that are being run. Each tick takes this many `steps`, of this many `seconds`.
+data Bench { stations: List<Station>, steps: Int, seconds: F64 }
+
+// Sets up the rods that don't jam, of one group or else of all, and takes them through the run-up.
+fn Bench.new(rig: Rig, speed: Speed, group: Int?) -> Bench {
+  claim result.is_before(0, Plan {
+    design: rig.design,
+    speed,
+    steps: result.steps,
+    run_up: run_up_turns(rig.design) * 720,
+  })
+
+  claim if group is none {
+    has_free_rods(result.stations, rig.design, rig.design.cams.size)
+  }
+
+  design = rig.design
+  (steps, run_up) = (steps_per_tick(design, speed), run_up_turns(design))
+  var bench = Bench { stations: [], steps, seconds: step_seconds(speed, steps) }
+  spec plan = Plan { design, speed, steps, run_up: run_up * 720 }
+  for index, cam in design.cams {
+    invariant bench.is_before(-run_up * 720, plan)
+    invariant if group is none { has_free_rods(bench.stations, design, index) }
+
+    if (group is none or group == cam.group) and rig.surveys[index].course is some(course) {
+      bench.stations.push(Station(design, index, course, speed, steps, run_up))
+    }
+  }
+
+  for tick in -run_up * ticks_per_turn..0 {
+    invariant bench.is_before(tick, plan)
+
+    // No rod is lost in the run-up.
+    invariant if group is none { has_free_rods(bench.stations, design, design.cams.size) }
+
+    bench.tick(tick, none)
+  }
+
+  bench
+}
+
+fn Bench.tick(edit self, tick: Int, column: Int?) {
+  proved require every station in @stations {
+    station.is_before(tick)
+      and @steps == station.setup().steps_per_tick
+      and identical(@seconds, step_seconds(station.setup().speed, @steps))
+  }
+
+  claim every i in 0..@stations.size {
+    @stations[i].is_before(tick + 1)
+      and identical(@stations[i].setup(), (old @stations)[i].setup())
+      and @stations[i].record.cam == (old @stations)[i].record.cam
+      and every earlier in 0..tick {
+        identical(@stations[i].felt_at(earlier), (old @stations)[i].felt_at(earlier))
+      }
+  }
+
+  for edit station in @stations { station.tick(tick, @steps, @seconds, column) }
+}
+
 // Every rod that doesn't jam was stepped through the whole cycle. The worst jumps and the hardest
 // effort that the run records are the ones that occurred.
 pub spec fn Run.is_true_to(self, design: Design) -> Bool {
@@ -295,61 +358,42 @@ pub fn run(rig: Rig, speed: Speed, shown: Turns, patience: Int = usual_patience)
   claim result.is_true_to(rig.design)
 
   design = rig.design
-  steps = steps_per_tick(design, speed)
-  seconds = step_seconds(speed, steps)
-  run_up = run_up_turns(design)
-  var stations = List<Station>()
-  spec plan = Plan { design, speed, steps, run_up: run_up * 720 }
-  for index in 0..design.cams.size {
-    invariant every station in stations {
-      station.follows(plan) and station.is_before(-run_up * 720)
-    }
-
-    if rig.surveys[index].course is some(course) {
-      stations.push(Station(design, index, course, speed, steps, run_up))
-    }
-  }
-
-  for tick in -run_up * ticks_per_turn..0 {
-    invariant every station in stations { station.follows(plan) and station.is_before(tick) }
-
-    // No rod is lost in the run-up.
-    invariant has_free_rods(stations, design, design.cams.size)
-
-    tick_all(edit stations, tick, steps, seconds, none)
-  }
-
+  var bench = Bench(rig, speed, group: none)
+  spec plan = Plan { design, speed, steps: bench.steps, run_up: run_up_turns(design) * 720 }
   var peak: Peak? = none, efforts = List<Span>(), ticks = 0, hard_ticks = 0, cycles = 0
   loop {
     invariant cycles >= 0 and ticks == cycles * design.cycle * 720
-    invariant are_measured(stations, plan, peak, ticks)
+    invariant are_measured(bench, plan, peak, ticks)
 
-    began = stations.map(station => station.carryover())
+    began = bench.stations.map(station => station.carryover())
     for tick in ticks..ticks + design.cycle * ticks_per_turn {
-      invariant ticks == tick and are_measured(stations, plan, peak, tick)
+      invariant ticks == tick and are_measured(bench, plan, peak, tick)
 
       column = column_of(tick, shown)
-      spec before = pasts(stations)
-      tick_all(edit stations, tick, steps, seconds, column)
+      spec before = pasts(bench.stations)
+      bench.tick(tick, column)
       prove every earlier in 0..tick {
-        identical(history.felt(pasts(stations), earlier), history.felt(before, earlier))
+        identical(history.felt(pasts(bench.stations), earlier), history.felt(before, earlier))
       } by {
-        same_felt(pasts(stations), before, earlier)
+        same_felt(pasts(bench.stations), before, earlier)
       }
 
-      effort = felt_effort(stations, proof_only(tick))
+      effort = felt_effort(bench.stations, proof_only(tick))
       if not effort.is_finite() { panic("a rod that doesn't jam needs a finite effort") }
-      if effort > (peak?.effort else -F64.infinity()) { peak = peak_at(stations, effort, tick) }
+      if effort > (peak?.effort else -F64.infinity()) {
+        peak = peak_at(bench.stations, effort, tick)
+      }
+
       if effort > design.max_effort { hard_ticks += 1 }
       if column is some(at) { add_to_trace(edit efforts, at, effort) }
       ticks += 1
     }
 
     cycles += 1
-    restless = restless_cams(stations, began)
+    restless = restless_cams(bench.stations, began)
     if restless.all(cam => cycles * design.turns_of(design.cams[cam]) >= patience) {
-      rods = stations.map(station => station.finish())
-      prove identical(rods.map(rod => rod.history), pasts(stations))
+      rods = bench.stations.map(station => station.finish())
+      prove identical(rods.map(rod => rod.history), pasts(bench.stations))
       return Run { speed, rods, peak, efforts, ticks, hard_ticks, restless }
     }
   }
@@ -358,20 +402,19 @@ pub fn run(rig: Rig, speed: Speed, shown: Turns, patience: Int = usual_patience)
 // Steps just the rods of one group, as `run` would, and passes `visit` what the hand feels from
 // them at each of the first `ticks`. It stops if that returns false.
 pub fn feel_group(rig: Rig, group: Int, speed: Speed, ticks: Int, visit: fn(Int, F64) -> Bool) {
-  design = rig.design
-  steps = steps_per_tick(design, speed)
-  seconds = step_seconds(speed, steps)
-  run_up = run_up_turns(design)
-  var stations = List<Station>()
-  for index, cam in design.cams {
-    if cam.group == group and rig.surveys[index].course is some(course) {
-      stations.push(Station(design, index, course, speed, steps, run_up))
-    }
+  var bench = Bench(rig, speed, group)
+  spec plan = Plan {
+    design: rig.design,
+    speed,
+    steps: bench.steps,
+    run_up: run_up_turns(rig.design) * 720,
   }
 
-  for tick in -run_up * ticks_per_turn..ticks {
-    tick_all(edit stations, tick, steps, seconds, none)
-    if tick >= 0 and not visit(tick, felt_effort(stations, proof_only(tick))) { return }
+  for tick in 0..ticks {
+    invariant bench.is_before(tick, plan)
+
+    bench.tick(tick, none)
+    if not visit(tick, felt_effort(bench.stations, proof_only(tick))) { return }
   }
 }
 
@@ -383,25 +426,6 @@ fn restless_cams(stations: [Station], began: [Carryover]) -> List<Int> {
   }
 
   cams
-}
-
-fn tick_all(edit stations: [Station], tick: Int, steps: Int, seconds: F64, column: Int?) {
-  proved require every station in stations {
-    station.is_before(tick)
-      and steps == station.setup().steps_per_tick
-      and identical(seconds, step_seconds(station.setup().speed, steps))
-  }
-
-  claim every i in 0..stations.size {
-    stations[i].is_before(tick + 1)
-      and identical(stations[i].setup(), (old stations)[i].setup())
-      and stations[i].record.cam == (old stations)[i].record.cam
-      and every earlier in 0..tick {
-        identical(stations[i].felt_at(earlier), (old stations)[i].felt_at(earlier))
-      }
-  }
-
-  for edit station in stations { station.tick(tick, steps, seconds, column) }
 }
 
 // `tick` is the one that they've just taken.

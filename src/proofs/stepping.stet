@@ -18,6 +18,13 @@ spec fn Station.follows(self, plan: Plan) -> Bool {
   })
 }
 
+// Every rod has followed the plan up to this tick.
+spec fn Bench.is_before(self, tick: Int, plan: Plan) -> Bool {
+  @steps == plan.steps
+    and identical(@seconds, step_seconds(plan.speed, @steps))
+    and every station in @stations { station.follows(plan) and station.is_before(tick) }
+}
+
 // Each of the first `count` cams has a station, unless it jams.
 spec fn has_free_rods(stations: [Station], design: Design, count: Int) -> Bool {
   every i in 0..design.cams.size {
@@ -28,8 +35,9 @@ spec fn has_free_rods(stations: [Station], design: Design, count: Int) -> Bool {
 }
 
 // Every rod that doesn't jam has taken the first `ticks`, and `peak` is the hardest of them.
-spec fn are_measured(stations: [Station], plan: Plan, peak: Peak?, ticks: Int) -> Bool {
-  (every station in stations { station.follows(plan) and station.is_before(ticks) })
+spec fn are_measured(bench: Bench, plan: Plan, peak: Peak?, ticks: Int) -> Bool {
+  stations = bench.stations
+  bench.is_before(ticks, plan)
     and has_free_rods(stations, plan.design, plan.design.cams.size)
     and if ticks == 0 or stations.is_empty() {
       peak is none

@@ -155,7 +155,7 @@ test "no jump or effort that's over its limit is printed as within it, anywhere"
   text = "friction 0.3\nbounce 0\nspeeds {speed}\n{cams}"
   strict = design_of("max-effort 0.01\n{text}")
   outcome = verdict.judge(Rig(strict), first_turn)
-  var effort = suggest.hardest(outcome, 0)
+  var effort = outcome.runs[0].hardest().effort
   if is_suggestion_hard {
     for offer in suggest.suggestions(Rig(strict), outcome) { effort = offer.effort }
   }
