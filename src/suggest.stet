@@ -1,9 +1,14 @@
-// Tests the rotations that the search proposes over the whole cycle, and keeps those that help.
+// Decides which rotations to suggest. Three files share that job:
+// - estimate.stet quickly guesses the best move of one cam or group, and the best move of them all.
+// - sweep.stet ranks every move of one cam or group by its real effort. That's only done in a short
+//   cycle, to see if any beats the first guess.
+// - This file trusts neither. It offers a move only once full runs have borne it out, at every
+//   speed and with each cam that it moves a degree out.
 import parallel
 import ./design { Degrees, Design, Speed }
 import ./history
 import ./rig { Rig }
-import ./search
+import ./estimate
 import ./sweep
 import ./timing { Retiming }
 import ./trial { Run }
@@ -23,7 +28,7 @@ const near_enough = 1.05
 pub data Suggestion { retiming: Retiming, outcome: Verdict, effort: F64 }
 
 // What the user is promised, in terms of the steps that the rods took before and after. This must
-// not call `is_improvement`, `hardest` or `works`, which decide what's offered.
+// not call `is_improvement`, `hardest_before` or `works`, which decide what's offered.
 pub spec fn Suggestion.keeps_promise(self, design: Design, before: Verdict) -> Bool {
   (moved, after) = (@retiming.design, @outcome)
   timing.keeps_timing(design, @retiming)
@@ -54,7 +59,7 @@ spec fn survives_the_glue(rig: Rig, before: Verdict, moved: Design, effort: F64)
     every error in -1..=1 {
       if error != 0 and moved.cams[i].rotation != rig.design.cams[i].rotation {
         hardest_at(rig.rotated(timing.slipped(moved, i, error)), rig.design.speeds[main])
-          <= (before.main_run().hardest().effort + effort) / 2.0
+          <= (hardest_before(before) + effort) / 2.0
       }
     }
   }
@@ -83,38 +88,32 @@ pub fn suggestions(rig: Rig, outcome: Verdict) -> List<Suggestion> {
   // Moving every cam together only shifts the cycle's start, which can seem to calm a bouncing rod.
   if rig.design.cams.all(cam => cam.group == rig.design.cams[0].group) { return [] }
 
-  [single, all] = search.proposals(rig.design, outcome.main_run())
-  var offers = List<Suggestion>(), to_beat = outcome.main_run().hardest().effort
-  if best_single_move(rig, outcome, single, to_beat * worthwhile) is some(offer) {
+  [single, all] = estimate.proposals(rig.design, outcome.main_run())
+  var offers = List<Suggestion>(), to_beat = hardest_before(outcome)
+  if first_suggestion(rig, outcome, single, to_beat * worthwhile) is some(offer) {
     to_beat = offer.effort
     offers.push(offer)
   }
 
-  if all != single and retest(rig, outcome, all, to_beat * worthwhile) is some(offer) {
+  if all != single and try_guess(rig, outcome, all, to_beat * worthwhile) is some(offer) {
     offers.push(offer)
   }
 
   offers
 }
 
-// The search's proposal also evens out the lesser lifts, so it stands unless it's beaten clearly.
-fn best_single_move(rig: Rig, outcome: Verdict, proposed: [Degrees], limit: F64) -> Suggestion? {
+// The estimate's guess also evens out the lesser lifts, so it stands unless it's beaten clearly.
+fn first_suggestion(rig: Rig, outcome: Verdict, guess: [Degrees], limit: F64) -> Suggestion? {
   proved require outcome.is_true_to(rig.design), not outcome.jams
   claim if result is some(offer) { offer.is_sound(rig, outcome) }
 
-  var best = retest(rig, outcome, proposed, limit)
+  var best = try_guess(rig, outcome, guess, limit)
   if rig.design.cycle > longest_swept_cycle { return best }
 
   var to_beat = if best is some(offer) { offer.effort / near_enough } else { limit }
   for move in sweep.moves_under(rig, outcome.main_run(), to_beat) {
     if move.least_effort >= to_beat { break }
-    notches = move.notches(rig.design)
-
-    // Many moves may fail at this speed alone, which is much quicker to try than every speed.
-    moved = timing.retime(rig.design, notches).design
-    effort = hardest_at(rig.rotated(moved), outcome.main_run().speed)
-    if effort >= to_beat or not has_margin(rig, outcome, moved, effort) { continue }
-    offer = retest(rig, outcome, notches, to_beat) else continue
+    offer = try_swept_move(rig, outcome, move.notches(rig.design), to_beat) else continue
     to_beat = offer.effort / near_enough
     best = offer
   }
@@ -122,16 +121,50 @@ fn best_single_move(rig: Rig, outcome: Verdict, proposed: [Degrees], limit: F64)
   best
 }
 
-// A move is only offered once its own runs bear it out, with an effort that's under `to_beat`.
-fn retest(rig: Rig, outcome: Verdict, notches: [Degrees], to_beat: F64) -> Suggestion? {
+// The margin takes two runs for each cam that's moved, so it's left until last.
+fn try_guess(rig: Rig, outcome: Verdict, notches: [Degrees], to_beat: F64) -> Suggestion? {
   proved require outcome.is_true_to(rig.design), not outcome.jams
   claim if result is some(offer) { offer.is_sound(rig, outcome) }
 
   if notches.all(notch => notch == 0) { return none }
-  main = outcome.main_index()
+  offer = try retest(rig, outcome, timing.retime(rig.design, notches), to_beat)
+  if has_margin(rig, outcome, offer.retiming.design, offer.effort) { offer } else { none }
+}
+
+// Many moves may fail at the main speed alone, which is much quicker to try than every speed.
+fn try_swept_move(rig: Rig, outcome: Verdict, notches: [Degrees], to_beat: F64) -> Suggestion? {
+  proved require outcome.is_true_to(rig.design), not outcome.jams
+  claim if result is some(offer) { offer.is_sound(rig, outcome) }
+
   retiming = timing.retime(rig.design, notches)
+  effort = hardest_at(rig.rotated(retiming.design), rig.design.speeds[outcome.main_index()])
+  if effort >= to_beat or not has_margin(rig, outcome, retiming.design, effort) { return none }
+  retest(rig, outcome, retiming, to_beat)
+}
+
+// Runs a move at every speed. It passes if it's an improvement, with an effort under `to_beat`.
+fn retest(rig: Rig, outcome: Verdict, take retiming: Retiming, to_beat: F64) -> Suggestion? {
+  proved require outcome.is_true_to(rig.design), not outcome.jams
+  proved require timing.keeps_timing(rig.design, retiming)
+  proved require timing.only_rotates(rig.design, retiming.design)
+  proved require timing.leaves_glued_cams(rig.design, retiming.design)
+  claim if result is some(offer) {
+    offer.keeps_promise(rig.design, outcome) and is_improvement(rig.design, outcome, offer)
+  }
+
+  // So a margin that was checked beforehand needn't be checked again.
+  claim if result is some(offer) {
+    identical(offer.retiming, old retiming)
+      and identical(
+        offer.effort,
+        hardest_at(rig.rotated((old retiming).design), rig.design.speeds[outcome.main_index()]),
+      )
+  }
+
+  main = outcome.main_index()
   retested = verdict.judge(rig.rotated(retiming.design), first_turn)
-  offer = Suggestion { retiming, outcome: retested, effort: retested.runs[main].hardest().effort }
+  effort = retested.runs[main].hardest().effort
+  offer = Suggestion { retiming, outcome: retested, effort }
   if not (is_improvement(rig.design, outcome, offer) and offer.effort < to_beat) { return none }
 
   prove every i in 0..outcome.runs.size {
@@ -151,15 +184,17 @@ fn retest(rig: Rig, outcome: Verdict, notches: [Degrees], to_beat: F64) -> Sugge
     }
   }
 
-  prove offer.keeps_promise(rig.design, outcome)
-  if has_margin(rig, outcome, retiming.design, offer.effort) { offer } else { none }
+  offer
 }
+
+// The effort that suggestions have to lower.
+fn hardest_before(outcome: Verdict) -> F64 { outcome.main_run().hardest().effort }
 
 fn hardest_at(rig: Rig, speed: Speed) -> F64 { trial.run(rig, speed, first_turn).hardest().effort }
 
 // The hardest moment is easier, and every speed that worked still does.
 fn is_improvement(design: Design, before: Verdict, offer: Suggestion) -> Bool {
-  offer.effort < before.main_run().hardest().effort and every i in 0..before.runs.size {
+  offer.effort < hardest_before(before) and every i in 0..before.runs.size {
     verdict.works(offer.outcome.runs[i], design) or not verdict.works(before.runs[i], design)
   }
 }
@@ -170,7 +205,7 @@ fn has_margin(rig: Rig, before: Verdict, moved: Design, effort: F64) -> Bool {
   claim if result { survives_the_glue(rig, before, moved, effort) }
 
   main = before.main_index()
-  halfway = (before.main_run().hardest().effort + effort) / 2.0
+  halfway = (hardest_before(before) + effort) / 2.0
   for error in [-1, 1] {
     kept = parallel.filled_by(rig.design.cams.size, i => {
       moved.cams[i].rotation == rig.design.cams[i].rotation

@@ -1,7 +1,7 @@
 // Tries every move of one cam or group, by stepping just the rods that it moves.
 //
 // The rods don't feel each other, so the rest needn't be stepped again. This tries one speed and no
-// margin, so what it finds has to be tested properly.
+// margin, so suggest.stet has to test what it finds.
 import parallel
 import ./design { Degrees, Design, Speed }
 import ./rig { Rig }

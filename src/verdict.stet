@@ -75,6 +75,11 @@ pub fn judge(rig: Rig, shown: Turns, patience: Int = trial.usual_patience) -> Ve
 
   claim result.is_true_to(rig.design)
 
+  // Running one speed by itself gives the same answer.
+  claim every i, run in result.runs {
+    identical(run, trial.run(rig, rig.design.speeds[i], shown, patience))
+  }
+
   // Every speed is run for one or more whole cycles.
   claim result.runs.size == rig.design.speeds.size
   claim every i in 0..rig.design.speeds.size {

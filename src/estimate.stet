@@ -1,6 +1,6 @@
-// Looks for rotations that spread out the heavy lifts.
+// Guesses which rotations spread out the heavy lifts, in a cycle of any length.
 //
-// It only estimates the effort, at a sample of moments, so what it finds has to be tested properly.
+// It only estimates the effort, at a sample of moments, so suggest.stet has to test what it finds.
 import ./design { Cam, Degrees, Design }
 import ./timing
 import ./trial { RodRecord, Run }
@@ -34,7 +34,7 @@ pub fn proposals(design: Design, run: Run) -> [List<Degrees>; 2] {
 
   for group in current.groups { group.add_to(edit current.efforts, 1.0) }
 
-  single = best_single_move(current)
+  single = with_one_group_moved(current)
   layouts = [settled(single), settled(placed_heaviest_first(current.groups))]
   best = layouts.min_by(layout => strain(layout.efforts)) else panic("there are two layouts")
   [single.notches(design), best.notches(design)]
@@ -126,7 +126,7 @@ fn Layout.refit(edit self, index: Int) -> Bool {
   group.notch != before
 }
 
-fn best_single_move(current: Layout) -> Layout {
+fn with_one_group_moved(current: Layout) -> Layout {
   var best = current
   for index in 0..current.groups.size {
     var moved = current
