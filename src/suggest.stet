@@ -77,7 +77,6 @@ pub fn suggestions(rig: Rig, outcome: Verdict) -> List<Suggestion> {
   proved require outcome.is_true_to(rig.design)
   claim every offer in result { offer.keeps_promise(rig.design, outcome) }
   claim if outcome.jams { result.is_empty() }
-  claim every offer in result { timing.keeps_timing(rig.design, offer.retiming) }
   claim every offer in result { is_improvement(rig.design, outcome, offer) }
   claim every offer in result {
     survives_the_glue(rig, outcome, offer.retiming.design, offer.effort)

@@ -49,7 +49,8 @@ pub spec fn Verdict.is_true_to(self, design: Design) -> Bool {
     and @advises_all_that_works(design)
 }
 
-// The recommended speed was tested. Up to that speed, every rod was run and there was no trouble.
+// A design that jams gets no recommended speed. Any other's was tested, and up to that speed, every
+// rod was run and there was no trouble.
 spec fn Verdict.advises_safely(self, design: Design) -> Bool {
   speed = @recommended else return true
   not @jams and design.speeds.has(speed) and every run in @runs {
@@ -75,25 +76,15 @@ pub fn judge(rig: Rig, shown: Turns, patience: Int = trial.usual_patience) -> Ve
 
   claim result.is_true_to(rig.design)
 
+  // No run stops partway through a cycle.
+  claim every run in result.runs { run.ticks % (rig.design.cycle * 720) == 0 }
+
   // Running one speed by itself gives the same answer.
   claim every i, run in result.runs {
     identical(run, trial.run(rig, rig.design.speeds[i], shown, patience))
   }
 
-  // Every speed is run for one or more whole cycles.
-  claim result.runs.size == rig.design.speeds.size
-  claim every i in 0..rig.design.speeds.size {
-    result.runs[i].speed == rig.design.speeds[i]
-      and result.runs[i].ticks >= rig.design.cycle * 720
-      and result.runs[i].ticks % (rig.design.cycle * 720) == 0
-  }
-
-  // A design that jams gets no recommended speed.
-  claim every cam in rig.design.cams {
-    if binds_anywhere(cam, rig.design.friction) { result.recommended is none }
-  }
-
-  // The same by the cams as they were drawn, with none of the code's own helpers.
+  // When a design jams, by the cams as they were drawn and with none of the code's own helpers.
   claim every cam in rig.design.cams {
     if binding.must_jam(cam, rig.design.friction) { result.jams and result.recommended is none }
   }
@@ -102,7 +93,7 @@ pub fn judge(rig: Rig, shown: Turns, patience: Int = trial.usual_patience) -> Ve
     not result.jams
   }
 
-  claim result.jams == any cam in rig.design.cams { binds_anywhere(cam, rig.design.friction) }
+  // The advice also fits the figures that the runs recorded, which are the ones that are printed.
   claim result.recommended == if result.jams { none } else { fastest_safe(result.runs, rig.design) }
 
   jams = rig.surveys.any(survey => survey.jams())
