@@ -84,7 +84,7 @@ pub spec fn runs_freely(cam: Cam, friction: F64) -> Bool {
 pub fn jams_of(cam: Cam, friction: F64) -> List<Jam> { jamming_on(Route(cam), cam, friction).jams }
 
 pub fn jamming_on(route: Route, cam: Cam, friction: F64) -> Jamming {
-  proved require identical(route, Route(cam))
+  proved require route.is_of(cam)
   claim result.jams.is_empty() == runs_freely(cam, friction)
   claim if binding.must_jam(cam, friction) { not result.jams.is_empty() }
   claim if binding.must_run_freely(cam, friction) { result.jams.is_empty() }

@@ -25,8 +25,10 @@ fn Survey.new(cam: Cam, friction: F64) -> Survey {
 
 pub fn Survey.jams(self) -> Bool { @course is none }
 
+// Nothing in it is stale for this cam, and it says that the rod jams just when it does.
 pub spec fn Survey.is_of(self, cam: Cam, friction: F64) -> Bool {
-  identical(@route, Route(cam))
+  @route.is_of(cam)
+    and (if @course is some(course) { identical(course, Course(@route, cam.rod, friction)) })
     and @jams() == not guides.runs_freely(cam, friction)
     and (if binding.must_jam(cam, friction) { @jams() })
     and if binding.must_run_freely(cam, friction) { not @jams() }

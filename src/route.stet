@@ -8,9 +8,19 @@ import ./track { Track }
 pub type Route = pointed(Outline) | footed(Foot, Track)
 
 pub fn Route.new(cam: Cam) -> Route {
+  claim result.is_of(cam)
+
   match cam.rod.foot {
     none => :pointed(cam.path())
     some(foot) => :footed(foot, Track(cam.path(), foot))
+  }
+}
+
+pub spec fn Route.is_of(self, cam: Cam) -> Bool {
+  match self {
+    :pointed(path) => cam.rod.foot is none and identical(path, cam.path())
+    :footed(foot, track) =>
+      identical(cam.rod.foot, some(foot)) and identical(track, Track(cam.path(), foot))
   }
 }
 
