@@ -177,6 +177,7 @@ fn retest(rig: Rig, outcome: Verdict, take retiming: Retiming, to_beat: F64) -> 
 
   prove not offer.outcome.jams
   prove every run in offer.outcome.runs { verdict.has_all_rods(run, offer.retiming.design) }
+  prove is_eased(outcome.runs[main], offer.outcome.runs[main], offer.effort)
   prove every i, run in offer.outcome.runs {
     if run.speed == (outcome.recommended else rig.design.speeds[0]) {
       i == main and is_eased(outcome.runs[i], run, offer.effort)

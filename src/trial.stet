@@ -249,13 +249,7 @@ data Bench { stations: List<Station>, steps: Int, seconds: F64 }
 
 // Sets up the rods that don't jam, of one group or else of all, and takes them through the run-up.
 fn Bench.new(rig: Rig, speed: Speed, group: Int?) -> Bench {
-  claim result.is_before(0, Plan {
-    design: rig.design,
-    speed,
-    steps: result.steps,
-    run_up: run_up_turns(rig.design) * 720,
-  })
-
+  claim result.is_before(0, plan_for(rig.design, speed, result.steps))
   claim if group is none {
     has_free_rods(result.stations, rig.design, rig.design.cams.size)
   }
@@ -263,9 +257,8 @@ fn Bench.new(rig: Rig, speed: Speed, group: Int?) -> Bench {
   design = rig.design
   (steps, run_up) = (steps_per_tick(design, speed), run_up_turns(design))
   var bench = Bench { stations: [], steps, seconds: step_seconds(speed, steps) }
-  spec plan = Plan { design, speed, steps, run_up: run_up * 720 }
+  spec plan = plan_for(design, speed, steps)
   for index, cam in design.cams {
-    invariant bench.is_before(-run_up * 720, plan)
     invariant if group is none { has_free_rods(bench.stations, design, index) }
 
     if (group is none or group == cam.group) and rig.surveys[index].course is some(course) {
@@ -359,7 +352,7 @@ pub fn run(rig: Rig, speed: Speed, shown: Turns, patience: Int = usual_patience)
 
   design = rig.design
   var bench = Bench(rig, speed, group: none)
-  spec plan = Plan { design, speed, steps: bench.steps, run_up: run_up_turns(design) * 720 }
+  spec plan = plan_for(design, speed, bench.steps)
   var peak: Peak? = none, efforts = List<Span>(), ticks = 0, hard_ticks = 0, cycles = 0
   loop {
     invariant cycles >= 0 and ticks == cycles * design.cycle * 720
@@ -394,6 +387,7 @@ pub fn run(rig: Rig, speed: Speed, shown: Turns, patience: Int = usual_patience)
     if restless.all(cam => cycles * design.turns_of(design.cams[cam]) >= patience) {
       rods = bench.stations.map(station => station.finish())
       prove identical(rods.map(rod => rod.history), pasts(bench.stations))
+      prove every rod in rods { rod.is_true_to(design, speed, ticks) }
       return Run { speed, rods, peak, efforts, ticks, hard_ticks, restless }
     }
   }
@@ -403,16 +397,7 @@ pub fn run(rig: Rig, speed: Speed, shown: Turns, patience: Int = usual_patience)
 // them at each of the first `ticks`. It stops if that returns false.
 pub fn feel_group(rig: Rig, group: Int, speed: Speed, ticks: Int, visit: fn(Int, F64) -> Bool) {
   var bench = Bench(rig, speed, group)
-  spec plan = Plan {
-    design: rig.design,
-    speed,
-    steps: bench.steps,
-    run_up: run_up_turns(rig.design) * 720,
-  }
-
   for tick in 0..ticks {
-    invariant bench.is_before(tick, plan)
-
     bench.tick(tick, none)
     if not visit(tick, felt_effort(bench.stations, proof_only(tick))) { return }
   }

@@ -3,6 +3,10 @@ part of trial
 
 spec data Plan { design: Design, speed: Speed, steps: Int, run_up: Int }
 
+spec fn plan_for(design: Design, speed: Speed, steps: Int) -> Plan {
+  Plan { design, speed, steps, run_up: run_up_turns(design) * 720 }
+}
+
 spec fn Station.setup(self) -> Setup { @record.history.setup }
 
 spec fn Station.felt_at(self, tick: Int) -> F64 { @record.history.felt_at(tick) }
