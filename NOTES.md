@@ -64,8 +64,6 @@ Suggestions:
   is found, and the second replaces it and ends the section.
 
 The report and the picture:
-- The terminal's charts are for the recommended speed, or else the slowest. Charts show the first 12
-  turns unless `--turns` names others.
 - Every rod with a foot is listed with its travel, in the file's order, even if it jams.
 - The picture draws a cam smaller if its foot wouldn't otherwise fit.
 - If the report and the picture both fail, the exit code is the picture's. A picture's path that can't

@@ -1,21 +1,99 @@
 # camtest
 
-Turns a wooden automaton's crank in simulation, before any cams are cut. It shows where rods jump,
-jam or make the handle hard to turn, charts each figure's movement and the effort, recommends a
-speed, and suggests cam rotations that spread out the heavy lifts.
+camtest is for people who build wooden automata, in which a crank turns cams and the cams lift rods.
+It turns the crank in simulation, before any cams are cut. It shows where rods jump, jam or make the
+handle hard to turn, and charts each figure's movement and the effort. Then it recommends a speed, and
+suggests cam rotations that spread out the heavy lifts.
+
+## A first design
+
+This toy has two figures on one crank. It's saved as examples/smithy.cams.
+
+    friction 0.3
+    speeds 30 60 120
+
+    cam smith
+      outline 0:20 150:34 170:34 320:20
+      weight 120
+      guide-spacing 50
+
+    cam dog
+      snail 20 32
+      weight 100
+      guide-spacing 50
+
+Build the program, and give it that file:
 
     stet build -o camtest
-    ./camtest examples/workshop.cams
-    ./camtest examples/workshop.cams --speed 150 --turns 1    # a closer look at a jump
-    ./camtest examples/jammed.cams --picture jammed.svg       # open this in a browser
+    ./camtest examples/smithy.cams
 
-It exits with 0 if it recommends a speed, 1 if it can't, 2 for a mistake in the design or the
-options, and 3 if its report or its picture couldn't be written. If one of those is lost, you still
-get the other. If the report's reader has gone, as with `| head`, it exits quietly with 141, unless
-the picture couldn't be saved either.
+It prints this report:
+
+    The full cycle is 1 turn of the crank.
+      smith makes 1 turn
+      dog makes 1 turn
+
+    Charts at 120 turns a minute, for the whole cycle
+      smith
+        14.2 mm │                   ⣀⣀⡤⠴⠒⠚⠉⠉⠉⠉⠓⠦⠤⣄⣀
+                │            ⢀⣀⡤⠤⠖⠚⠉⠁             ⠈⠉⠙⠒⠦⢤⣀⣀
+                │     ⢀⣀⣠⠤⠖⠒⠋⠉                           ⠈⠉⠓⠒⠦⢤⣀⡀
+              0 │⣠⠤⠴⠒⠋⠉                                         ⠉⠉⠓⠲⠤⣄⣀⣀⣀⣀⣀⣀⣀
+      dog
+        12.0 mm │⠉⠓⢦⡀                                          ⣀⣀⣀⣀⡤⠤⠤⠤⠖⠒⠒⠒⠋⠉
+                │   ⠹⡄                         ⣀⣀⣀⣀⡤⠤⠤⠤⠖⠒⠒⠒⠋⠉⠉⠉⠁
+                │    ⠙⡆        ⣀⣀⣀⣀⡤⠤⠤⠤⠖⠒⠒⠒⠋⠉⠉⠉⠁
+              0 │     ⠙⠚⠉⠉⠛⠉⠉⠉⠉⠁
+      Effort at the handle
+          3.0 N │     ⢸⢹
+                │     ⢸⢸
+                │⢴    ⢸⢸  ⡏⣇⣄⣀⣀⣀⣀⣀⣀⣀⣀⣀⣀⣀⣀⣀⡀⢀⡀
+              0 │⠈⠉⠉⠉⠉⠉⠈⠉⠉⠁⠉              ⠹⠼⠉⠙⠶⠚⠒⠒⠒⠒⠒⠒⠒⠒⠒⠒⠒⠒⠒⠒⠒⠒⠒⠒⠒⠒⠒⠒⠋⠉⠉⠉⠉⠉⠉
+                └┬──────────────┬──────────────┬──────────────┬──────────────
+                 0°             90°            180°           270°
+
+    Speeds (allowing 5 N at the handle, and jumps of 1 mm)
+      Turns a minute  Hardest effort  Highest jump  Result
+                  30          1.17 N        0.0 mm  fine
+                  60          1.79 N        0.1 mm  fine
+                 120          3.04 N        0.2 mm  fine
+
+    Bounces at 120 turns a minute
+      dog bounces 1.1 mm when it lands.
+
+    Spreading out the lifts
+      At 120 turns a minute, the hardest effort is 3.04 N, at 40° into turn 1.
+      Suggestion 1 brings that down to 2.50 N:
+        Set dog to `rotation 85` (it's now 0).
+
+    Recommended speed: up to 120 turns a minute.
+      That was tested at 30, 60, 120. Other speeds can be worse.
+
+So the toy works at all three speeds. Its hardest moment comes as the dog's rod lands after its ledge,
+and fixing that cam 85° further ahead makes it easier.
+
+## Options and exit codes
+
+- `--speed N` chooses which of the design's speeds the report's charts show. Without it, they show the
+  recommended speed, or the slowest if there's none. Every speed is tested either way.
+- `--turns FIRST-LAST` chooses which turns of the crank the charts show, in the report and in the
+  picture. It takes a range such as `5-8`, or one turn such as `3`, which must be within the cycle.
+  Without it, they show the whole cycle, or the first 12 turns of a longer one.
+- `--picture PATH` also saves an SVG picture, which you can open in a browser. It draws each cam, marks
+  in red where its rod jams, and has every speed on each chart.
+
+The first of these commands takes a closer look at a jump, and the second draws two cams that jam:
+
+    ./camtest examples/workshop.cams --speed 150 --turns 1
+    ./camtest examples/jammed.cams --picture jammed.svg
 
 A new picture may have any name. It only replaces a file if the name that you give ends in `.svg`, in
 capitals or not, and it never replaces the design that's being tested.
+
+The command exits with 0 if it recommends a speed, 1 if it can't, 2 for a mistake in the design or the
+options, and 3 if its report or its picture couldn't be written. If one of those is lost, you still
+get the other. If the report's reader has gone, as with `| head`, it exits quietly with 141, unless
+the picture couldn't be saved either.
 
 ## Writing a design
 
@@ -158,7 +236,12 @@ it, the first ones first, up to the depth of those ledges again. So a 4 mm ledge
 4 mm of slope, such as wood left in its corner, and a 0.01 mm nick excuses 0.02 mm in all. Any
 landing, even one that bounces, ends what's left of that allowance.
 
-Only the listed speeds are tested, and one between them can be worse than both its neighbors. So a
+A ledge is judged stretch by stretch, from one point of the outline to the next. So an extra point on a
+fall that's just under 60° can make its lower part a ledge, and hide most of a jump.
+`outline 0:20 300:40 317:20` jumps 18.4 mm at 120 turns a minute, but only 2.1 mm with `301.7:38` added.
+
+The recommended speed is the fastest listed one that works, if every slower one works too. Only the
+listed speeds are tested, and one between them can be worse than both its neighbors. So a
 recommendation is followed by the speeds that it rests on, in the report and in the picture. If a
 design is near a limit, list more `speeds`.
 
@@ -171,55 +254,69 @@ else in the next cycle, so it's followed until it repeats itself, or for 1,000 t
 A rod with a foot takes about three times as long, and a second or two more if its outline has
 thousands of points.
 
-## What's proved, and what's tested
+## What's proved
+
+The compiler proves the promises in this section for all designs, while a test covers only those that it
+tries. Most of the proofs have exceptions, which are all in the next section.
 
 The crank is turned in small steps. Below, an effort is the force that turns the handle, averaged over
 5° and taken every half degree.
 
-Proved:
-- **The cycle** is the fewest crank turns that bring every shaft back to where it started, by the
-  teeth in the file's `gear` lines.
-- **The whole cycle is tested.** At every listed speed, every rod that doesn't jam takes every step,
-  with its cam at the angle that its gears and its rotation give. The worst jump and the hardest effort
-  of those steps are the ones recorded. That a bouncing rod is followed far enough into later cycles
-  is only tested.
-- **A design that jams gets no recommended speed.** A pointed rod is said to jam if it meets a wall, or
-  a climb that's past the textbook's limit for binding, whichever way its cam turns and faces. A design
-  whose rods are all pointed isn't said to jam otherwise. Within 0.01% of the limit, rounding may
-  decide. The proof assumes wide ranges for the numbers, and that every design is within them is only
-  tested. A foot that's found to bind also rules out every speed, but finding where it binds is only
-  tested.
-- **The speed advice.** At the recommended speed and each slower one that's listed, no jump or effort
-  was over your limits. Those are just the speeds that the advice is said to rest on. Unless a rod
-  jams, the next listed speed is only held back by a jump or an effort that's over them.
-- **Timing.** The cams that a `together` line names are shifted by equal times in every suggestion.
-  Two that share a shaft stay the same angle apart.
-- **A suggestion** changes nothing but rotations. At the one speed that the report names for it, the
-  hardest effort is the one promised, and is lower than before. Other speeds may get harder, but any
-  that had no trouble still has none. With any one cam that it moves a degree out, a run at that
-  speed keeps half of the gain. This holds because each suggestion is tried over the whole cycle, and
-  dropped if it fails. The search itself, and so that Suggestion 1 is within 5% of the best, is only
-  tested, against a full run of every move of made-up toys.
-- **Glue.** No suggestion changes a glued cam's rotation. This is checked on every move that the search
-  proposes, and the command would stop at a bad one. That the search never proposes one is only tested.
-- **Falling.** A rod never ends a step below the height that was worked out for its cam, or more than
-  0.001 mm lower than a free fall would take it. The second is proved for steps of up to 2 ms, rods that
-  are under 100 m up and slower than 1 km a second, and cams with up to 100,000 stretches (a foot cuts
-  a usual cam into a few thousand). A rod with a foot is simply held to both limits. That this only
-  makes up for rounding is only tested, as is that a height is always a number.
-- **Guides.** In every design that's accepted, a foot that rests on its cam's highest point is all below
-  its guide. Finding that point is only tested, as are the height of the usual guide, and that a radius
-  is within the proof's range of 1,000 km.
-- **The picture.** It's only saved under a name that doesn't end in `.svg` if a last look found no
-  ordinary file there. One that another program makes in the instant between the two isn't seen. Once a
-  design is tested, the command tries to save the picture that you asked for, unless its path was refused
-  or couldn't be looked up. That no other path is refused is only tested, as is that a closed pipe
-  doesn't end the command first.
+1. **The cycle** is the fewest crank turns that bring every shaft back to where it started, by the
+   teeth in the file's `gear` lines.
+2. **The whole cycle is tested.** At every listed speed, every rod that doesn't jam takes every step,
+   with its cam at the angle that its gears and its rotation give. The worst jump and the hardest effort
+   of those steps are the ones recorded.
+3. **A design that jams gets no recommended speed.** A pointed rod is said to jam if it meets a wall, or
+   a climb that's past the textbook's limit for binding, whichever way its cam turns and faces. A design
+   whose rods are all pointed isn't said to jam otherwise. A foot that's found to bind also rules out
+   every speed.
+4. **The advice fits the runs.** At the recommended speed and each slower one that's listed, no jump or
+   effort was over your limits. Those are just the speeds that the advice is said to rest on. Unless a
+   rod jams, the next listed speed is only held back by a jump or an effort that's over them.
+5. **Timing is kept.** The cams that a `together` line names are shifted by equal times in every
+   suggestion. Two that share a shaft stay the same angle apart.
+6. **A suggestion helps,** and changes nothing but rotations. At the one speed that the report names for
+   it, the hardest effort is the one promised, and is lower than before. With any one cam that it moves
+   a degree out, a run at that speed keeps half of the gain. Any speed that had no trouble still has none.
+7. **A glued cam stays put.** No suggestion changes its rotation.
+8. **A rod doesn't sink or fall too fast.** It never ends a step below the height that was worked out
+   for its cam, or more than 0.001 mm lower than a free fall would take it.
+9. **A foot clears its guide.** In every design that's accepted, a foot that rests on its cam's highest
+   point is all below its guide.
+10. **A picture spares your other files.** It's only saved under a name that doesn't end in `.svg` if a
+    last look found no ordinary file there. Once a design is tested, the command tries to save the
+    picture that you asked for, unless its path was refused or couldn't be looked up.
+
+## Where the proofs stop
 
 The proofs take each step's jump and torque as given. Those, the cam's height and the force that a
-torque makes at the handle are only tested, against cases worked out on paper and against a second
-model that takes no steps (src/model.tests). On made-up toys with pointed rods, whole runs agree with
-it as follows:
+torque makes at the handle are only tested. These are the other limits, by the numbers above:
+
+- **The whole cycle (2).** It's only tested that a bouncing rod is followed far enough into later cycles.
+- **Jams (3).** Within 0.01% of the limit for binding, rounding may decide. The proof assumes wide ranges
+  for the numbers, and it's only tested that every design is within them. Finding where a foot binds is
+  only tested.
+- **Suggestions (6).** Other speeds than the named one may get harder. The promise holds because each
+  suggestion is tried over the whole cycle, and dropped if it fails. The search itself is only tested,
+  against a full run of every move of made-up toys. So is the promise that Suggestion 1 is within 5% of
+  the best.
+- **Glue (7).** This is checked on every move that the search proposes, and the command would stop at a
+  bad one. It's only tested that the search never proposes one.
+- **Falling (8).** The limit on falling is proved for steps of up to 2 ms, rods that are under 100 m up
+  and slower than 1 km a second, and cams with up to 100,000 stretches. (A foot cuts a usual cam into a
+  few thousand.) A rod with a foot is simply held to both limits, and it's only tested that this does no
+  more than make up for rounding. It's also only tested that a height is always a number.
+- **Guides (9).** Finding the cam's highest point is only tested. So are the height of the usual guide,
+  and that a radius is within the proof's range of 1,000 km.
+- **The picture (10).** A file that another program makes in the instant between the last look and the
+  save isn't seen. It's only tested that no other path is refused, and that a closed pipe doesn't end
+  the command first.
+
+## What's only tested
+
+The physics is tested against cases worked out on paper, and against a second model that takes no steps
+(src/model.tests). On made-up toys with pointed rods, whole runs agree with that model as follows:
 
 | What | Within |
 |-|-|
@@ -248,7 +345,11 @@ can still move a little, since its 5° average is only taken every half degree. 
 knock at its start can miss up to a tenth of the climb that follows, and two knocks that are between
 4.5° and 5° apart may or may not be felt together.
 
-Also only tested: splitting the file into words, reading any line but `gear` and `together` (so
-`glued` too), making an outline from a shape, the charts, the messages and the exit codes.
+Splitting the file into words is only tested, as is reading any line but `gear` and `together`, which
+includes `glued`. So are making an outline from a shape, the charts, the messages and the exit codes.
 So is all that the report prints, including its list of speeds and its "Set" and "Keep" lines. The
 printed rotations are followed through the model, for cams that are geared, backward or flipped.
+
+To run the proofs and the tests, use `stet prove --thorough` and `stet test --thorough --scripts`. Each
+module's tests are beside it. The tests of the whole command are in src/main.tests and, by subject, in
+src/scenes. The scripts in test/ try the built program on large designs and on outputs that fail.

@@ -34,6 +34,19 @@ pub fn recommending(speed: Int, tested: Str) -> Text {
     + "  That was tested at {tested}. Other speeds can be worse.\n"
 }
 
+const readme: [u8] = embed "../README.md"
+const smithy: [u8] = embed "../examples/smithy.cams"
+
+test "README.md's first design prints the report that it shows" with scenarios {
+  page = readme.utf8_lossy().replace("\n    ", "\n")
+  with_tool(() => {
+    outcome = run_design(smithy.utf8_lossy())
+    expect outcome.exit_code == 0
+    expect page.contains("{smithy.utf8_lossy()}\nBuild the program")
+    expect page.contains("It prints this report:\n\n{outcome.stdout}\n")
+  })
+}
+
 test "input that can't be used is refused" with scenarios {
   with_tool(() => {
     expect run_command("x") == refusal("\"x\": no such file or folder")

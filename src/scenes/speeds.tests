@@ -109,6 +109,16 @@ test "the table shows just the jumps that a ledge doesn't excuse" with scenarios
   })
 }
 
+// README.md gives this as a limit. The extra point is on the fall, so the cam's shape is the same.
+test "a point on a fall that's just under 60 degrees can make its lower part a ledge"
+    with scenarios {
+  (point, jump) = each(("", "18.4"), ("301.7:38", "2.1"))
+  cam = cam_lines("a", "outline 0:20 300:40 {point} 317:20")
+  with_tool(() => {
+    expect run_design("friction 0.3\nspeeds 120\n{cam}").stdout.contains("a jumps {jump} mm,")
+  })
+}
+
 test "a jump that's just over its limit is rounded up" with scenarios {
   with_tool(() => {
     stdout = run_design("friction 0.2\nspeeds 90 117 120\n{cam_lines("a", tossed, 150)}").stdout
