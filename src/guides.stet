@@ -81,7 +81,11 @@ pub spec fn runs_freely(cam: Cam, friction: F64) -> Bool {
 }
 
 // For a cam whose route hasn't been worked out.
-pub fn jams_of(cam: Cam, friction: F64) -> List<Jam> { jamming_on(Route(cam), cam, friction).jams }
+pub fn jams_of(cam: Cam, friction: F64) -> List<Jam> {
+  claim result.is_empty() == runs_freely(cam, friction)
+
+  jamming_on(Route(cam), cam, friction).jams
+}
 
 pub fn jamming_on(route: Route, cam: Cam, friction: F64) -> Jamming {
   proved require route.is_of(cam)

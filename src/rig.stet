@@ -23,12 +23,13 @@ fn Survey.new(cam: Cam, friction: F64) -> Survey {
   Survey { route, jamming, course }
 }
 
-pub fn Survey.jams(self) -> Bool { @course is none }
+pub fn Survey.jams(self) -> Bool { not @jamming.jams.is_empty() }
 
 // Nothing in it is stale for this cam, and it says that the rod jams just when it does.
 pub spec fn Survey.is_of(self, cam: Cam, friction: F64) -> Bool {
   @route.is_of(cam)
     and (if @course is some(course) { identical(course, Course(@route, cam.rod, friction)) })
+    and @jams() == (@course is none)
     and @jams() == not guides.runs_freely(cam, friction)
     and (if binding.must_jam(cam, friction) { @jams() })
     and if binding.must_run_freely(cam, friction) { not @jams() }

@@ -175,6 +175,12 @@ fn retest(rig: Rig, outcome: Verdict, take retiming: Retiming, to_beat: F64) -> 
     verdict.works_unless_troubled(outcome.runs[i], rig.design)
   }
 
+  // No speed that worked is spoiled.
+  prove every i, run in offer.outcome.runs {
+    verdict.had_trouble(outcome.runs[i], rig.design)
+      or not verdict.had_trouble(run, offer.retiming.design)
+  }
+
   prove not offer.outcome.jams
   prove every run in offer.outcome.runs { verdict.has_all_rods(run, offer.retiming.design) }
   prove is_eased(outcome.runs[main], offer.outcome.runs[main], offer.effort)
